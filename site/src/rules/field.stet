@@ -1,0 +1,95 @@
+// The field where lots are regrown. It has two rows of plots, which are numbered column by column:
+//
+//     A1  B1  C1  D1  E1
+//     A2  B2  C2  D2  E2
+import ./catalog { LotId, crop_of }
+
+pub const plot_count = 10
+
+pub type Plot = Int where 0 <= it < plot_count
+
+pub fn plot_name(plot: Plot) -> Text { "{["A", "B", "C", "D", "E"][plot / 2]}{plot % 2 + 1}" }
+
+// Plots are neighbors if they touch, even at a corner.
+pub fn are_neighbors(a: Plot, b: Plot) -> Bool { a != b and (a / 2 - b / 2).abs() <= 1 }
+
+pub fn can_cross(a: LotId, b: LotId) -> Bool { a != b and crop_of(a).crosses_with(crop_of(b)) }
+
+// `seeds` is how many are wanted for a full stand. A lot that has fewer sows what it has.
+pub data Planting { lot: LotId, seeds: Size } where seeds <= crop_of(lot).reserve()
+
+// One season's plantings. Whoever fills it in, the console or the curator, no lot is in two plots,
+// and lots that can cross are never neighbors.
+pub type Field { pub readonly plots: List<Planting?> } where plots.size == plot_count
+  claim every a in 0..plot_count {
+    every b in 0..plot_count {
+      if a != b and @plots[a] is some(one) and @plots[b] is some(other) {
+        one.lot != other.lot and not (are_neighbors(a, b) and can_cross(one.lot, other.lot))
+      }
+    }
+  }
+
+pub fn Field.empty() -> Field {
+  claim every planting in result.plots { planting is none }
+
+  Field { plots: List<Planting?>.filled(plot_count, none) }
+}
+
+pub fn Field.lot_in(self, plot: Plot) -> LotId? { @plots[plot]?.lot }
+
+pub fn Field.plot_of(self, lot: LotId) -> Plot? {
+  claim every plot in 0..plot_count { (@lot_in(plot) == lot) == (result == plot) }
+
+  for plot in 0..plot_count {
+    if @lot_in(plot) == lot { return plot }
+  }
+
+  none
+}
+
+// The seeds that this season's planting wants from a lot, which is none if it isn't planted.
+pub fn Field.seeds_wanted(self, lot: LotId) -> Size {
+  claim result <= crop_of(lot).reserve()
+
+  plot = @plot_of(lot) else return 0
+  @plots[plot]?.seeds else 0
+}
+
+// A lot next to this plot that would cross with the given one.
+pub fn Field.clash(self, plot: Plot, lot: LotId) -> LotId? {
+  claim (result is none) == every other in 0..plot_count {
+    if are_neighbors(plot, other) and @lot_in(other) is some(neighbor) {
+      not can_cross(lot, neighbor)
+    }
+  }
+
+  for other in 0..plot_count {
+    if are_neighbors(plot, other)
+        and @lot_in(other) is some(neighbor)
+        and can_cross(lot, neighbor) {
+      return neighbor
+    }
+  }
+
+  none
+}
+
+// Puts a lot in a plot, in place of whatever was there. If it was in another plot, it moves.
+// Returns false, and changes nothing, if it would cross with a neighbor.
+pub fn Field.plant(edit self, plot: Plot, planting: Planting) -> Bool {
+  claim result == (old @clash(plot, planting.lot) is none)
+  claim if result { @plots[plot] == planting } else { identical(self, old self) }
+  claim every other in 0..plot_count {
+    if other != plot {
+      has_moved = result and (old self).lot_in(other) == planting.lot
+      @plots[other] == if has_moved { none } else { (old @plots)[other] }
+    }
+  }
+
+  if @clash(plot, planting.lot) is not none { return false }
+  if @plot_of(planting.lot) is some(earlier) { @plots[earlier] = none }
+  @plots[plot] = planting
+  true
+}
+
+pub fn Field.clear(edit self, plot: Plot) { @plots[plot] = none }
