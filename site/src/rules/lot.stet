@@ -1,0 +1,150 @@
+// One variety's seed: how much there is, where the rest went, and what this year's plan will take.
+import ./catalog { LotId, crop_of }
+import ./crop { Crop }
+import ./ledger { Entry, Event, Mishap, Source, Trial }
+import ./requester { Requester }
+
+pub type Purpose = testing | shipping(Requester)
+pub type Author = console | curator
+
+// Seeds that are set aside, and leave the lot when the year is closed.
+pub data Order { purpose: Purpose, seeds: Size, author: Author } where seeds >= 1
+
+pub type Lot {
+  pub readonly id: LotId,
+  pub readonly seeds: Size,
+  pub readonly ledger: List<Entry>,
+  pub readonly orders: List<Order>,
+}
+  // The count is always just what the ledger adds up to.
+  claim @seeds == @ledger.sum(Entry.change)
+  // No seed is promised twice.
+  claim @orders.sum(seeds_of) <= @seeds
+  // If the console has any order on a lot, then all its orders together leave the reserve whole.
+  claim if @orders.any(order => order.author == :console) {
+    @seeds - @orders.sum(seeds_of) >= crop_of(@id).reserve()
+  }
+
+fn seeds_of(order: Order) -> Size { order.seeds }
+
+pub fn Lot.collected(id: LotId, year: Int, seeds: Size) -> Lot {
+  Lot { id, seeds, ledger: [Entry { year, event: :stored(seeds, :collection) }], orders: [] }
+}
+
+pub fn Lot.crop(self) -> Crop { crop_of(@id) }
+
+// The seeds that this year's tests and shipments will take.
+pub fn Lot.set_aside(self) -> Int { @orders.sum(seeds_of) }
+
+// The seeds that neither an order nor the reserve has a claim on.
+pub fn Lot.spare(self) -> Int { max(0, @seeds - @set_aside() - @crop().reserve()) }
+
+// The seeds that a planting will get, since it's served after the tests and shipments.
+pub fn Lot.sowing(self, wanted: Size) -> Size { min(wanted, @seeds - @set_aside()) }
+
+// All the seeds that have ever gone into tests, plantings and shipments.
+pub fn Lot.used(self) -> Int { @ledger.sum(Entry.used) }
+
+pub fn Lot.order_for(self, purpose: Purpose) -> Order? {
+  @orders.first_where(order => order.purpose == purpose)
+}
+
+// The console's way to set seeds aside. It can only have spare ones.
+pub fn Lot.propose(edit self, purpose: Purpose, seeds: Size) -> Bool {
+  require seeds >= 1
+  claim result == (old @order_for(purpose) is none and seeds <= old @spare())
+  claim if result {
+    @orders == old @orders + [Order { purpose, seeds, author: :console }]
+  }
+
+  claim if not result { identical(self, old self) }
+
+  if @order_for(purpose) is not none or seeds > @spare() { return false }
+  @orders.push(Order { purpose, seeds, author: :console })
+  true
+}
+
+// What would be left if the curator ordered these seeds, which is negative if there aren't enough.
+// The console's orders aren't counted, since they give way.
+pub fn Lot.left_after(self, purpose: Purpose, seeds: Size) -> Int {
+  @seeds - seeds - @curators_other_orders(purpose).sum(seeds_of)
+}
+
+fn Lot.curators_other_orders(self, purpose: Purpose) -> List<Order> {
+  @orders.filter(order => order.purpose != purpose and order.author == :curator)
+}
+
+// The curator's way to set seeds aside, in place of any order for the same purpose. It may cut into
+// the reserve, and then the console's orders are withdrawn. Returns false if there aren't enough.
+pub fn Lot.order(edit self, purpose: Purpose, seeds: Size) -> Bool {
+  require seeds >= 1
+  claim result == (old @left_after(purpose, seeds) >= 0)
+  claim if result {
+    @order_for(purpose) == Order { purpose, seeds, author: :curator }
+  }
+
+  claim if not result { identical(self, old self) }
+
+  if @left_after(purpose, seeds) < 0 { return false }
+  others = @orders.filter(order => order.purpose != purpose)
+  keeps_reserve = @seeds - seeds - others.sum(seeds_of) >= @crop().reserve()
+  kept = if keeps_reserve { others } else { @curators_other_orders(purpose) }
+  @orders = kept + [Order { purpose, seeds, author: :curator }]
+  true
+}
+
+pub fn Lot.cancel(edit self, purpose: Purpose) {
+  claim @order_for(purpose) is none
+
+  @orders = @orders.filter(order => order.purpose != purpose)
+}
+
+pub fn Lot.cancel_all(edit self) { @orders = [] }
+
+// Takes out the seeds for this year's orders, and then those for its planting, if any are wanted.
+// `sprout` says how many of a number of seeds come up. Returns how many plants the plot has.
+pub fn Lot.carry_out(edit self, year: Int, wanted: Size, sprout: fn(Size) -> Size) -> Size {
+  spec taken = old @set_aside() + old @sowing(wanted)
+  claim @seeds == old @seeds - taken
+  claim @used() == old @used() + taken
+  claim @orders.is_empty() and @id == old @id
+
+  sown = @sowing(wanted)
+  var entries = List<Entry>()
+  for order in @orders {
+    event: Event = match order.purpose {
+      :testing => :tested(Trial { seeds: order.seeds, sprouted: sprout(order.seeds) })
+      :shipping(to) => :shipped(order.seeds, to)
+    }
+
+    entries.push(Entry { year, event })
+  }
+
+  plants = if sown > 0 { sprout(sown) } else { 0 }
+  if sown > 0 {
+    entries.push(Entry { year, event: :sown(Trial { seeds: sown, sprouted: plants }) })
+  }
+
+  @seeds -= @set_aside() + sown
+  @ledger.append(entries)
+  @orders = []
+  plants
+}
+
+// Fresh seed takes the place of the old, so that a lot is always of one age.
+pub fn Lot.restock(edit self, year: Int, seeds: Size, source: Source) {
+  claim @seeds == seeds and @used() == old @used()
+
+  if @seeds > 0 { @ledger.push(Entry { year, event: :retired(@seeds) }) }
+  @ledger.push(Entry { year, event: :stored(seeds, source) })
+  @seeds = seeds
+  @orders = []
+}
+
+pub fn Lot.thaw(edit self, year: Int, years: Size) {
+  @ledger.push(Entry { year, event: :thawed(years) })
+}
+
+pub fn Lot.lose_crop(edit self, year: Int, mishap: Mishap) {
+  @ledger.push(Entry { year, event: :ruined(mishap) })
+}
