@@ -1,0 +1,78 @@
+// What really happens to the seeds, which the curator and the console can only guess at. Every
+// answer follows from one number, so a reload changes nothing, and two curators of the same vault
+// meet the same luck.
+import random { Rng }
+import ./aging { Batch, germination, life_at, recovery_line }
+import ./catalog { LotId, crop_of, lot_count }
+import ./ledger { Mishap }
+import ./lot { Lot }
+
+const mishap_chance = 0.08
+
+pub data Nature { number: Int }
+
+pub type Harvest = gathered(seeds: Size) | ruined(Mishap) | too_thin
+
+type Topic = founding | life | sprouting | harvest
+
+// Each question has dice of its own, so that asking one doesn't change the answer to another.
+fn Nature.dice(self, topic: Topic, when: Int, lot: LotId = 0) -> Rng {
+  random.stream(@number, (Int(topic) * 10_000 + when) * lot_count + lot)
+}
+
+// Every batch that's harvested ages at a rate of its own.
+pub fn Nature.life_of(self, id: LotId, generation: Int) -> F64 {
+  var dice = @dice(:life, generation, id)
+  life_at(crop_of(id), dice.normal())
+}
+
+pub fn Nature.germination_of(self, lot: Lot, year: Int) -> F64 {
+  batch = Batch.of(lot.ledger)
+  germination(@life_of(lot.id, batch.generation), batch.age_in(year))
+}
+
+pub fn Nature.is_recoverable(self, lot: Lot, year: Int) -> Bool {
+  @germination_of(lot, year) >= recovery_line(lot.crop(), lot.seeds)
+}
+
+// Carries out a lot's orders and its sowing, and returns how many plants came up in the plot.
+pub fn Nature.sprout(self, edit lot: Lot, year: Int, wanted: Size) -> Size {
+  chance = @germination_of(lot, year)
+  var dice = @dice(:sprouting, year, lot.id)
+  lot.carry_out(year, wanted, seeds => count_sprouts(edit dice, seeds, chance))
+}
+
+fn count_sprouts(edit dice: Rng, seeds: Size, chance: F64) -> Size {
+  var sprouted = 0
+  for _ in 0..seeds {
+    if dice.chance(chance) { sprouted += 1 }
+  }
+
+  sprouted
+}
+
+// A plot is thinned to a full stand, and yields from two to four times the reserve.
+pub fn Nature.harvest(self, id: LotId, year: Int, plants: Size) -> Harvest {
+  crop = crop_of(id)
+  if plants < crop.least_stand() { return :too_thin }
+  var dice = @dice(:harvest, year, id)
+  if dice.chance(mishap_chance) { return :ruined(Mishap.all[dice.below(Mishap.all.size)]) }
+  :gathered(min(plants, crop.full_stand()) * dice.between(800, 1600) / 100)
+}
+
+// A lot as the last curator left it. It's still alive, though it may be old or small, and it may
+// never have been tested.
+pub fn Nature.inherited_lot(self, id: LotId, year: Int) -> Lot {
+  claim result.id == id and result.orders.is_empty()
+
+  var dice = @dice(:founding, 0, id)
+  crop = crop_of(id)
+  oldest = min(@life_of(id, 1), F64(crop.typical_life)) * 1.45
+  age = (oldest * dice.float()).to_int_clamped(1, 60)
+  var lot = Lot.collected(id, year - age, crop.reserve() * dice.between(100, 400) / 100)
+  if dice.chance(0.5) and lot.propose(:testing, 50) {
+    _ = @sprout(edit lot, year - 1 - dice.below(min(age, 12)), 0)
+  }
+
+  lot
+}

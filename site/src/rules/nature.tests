@@ -1,0 +1,27 @@
+test "the same number gives the same lots, and another gives others" {
+  lots_of =
+    [1, 1, 2].map(number => List.filled_by(20, id => Nature { number }.inherited_lot(id, 2030)))
+  expect lots_of[0] == lots_of[1] and lots_of[0] != lots_of[2]
+}
+
+test "every lot can still be regrown when the curator arrives" {
+  nature = Nature { number: each(0..20) }
+  for id in 0..lot_count {
+    expect nature.is_recoverable(nature.inherited_lot(id, 2030), 2030)
+  }
+}
+
+test "seeds sprout about as often as their true germination says" {
+  nature = Nature { number: 3 }
+  var lot = Lot.collected(0, 2000, 10_000)
+  expected = nature.germination_of(lot, 2030) * 10_000.0
+  expect F64(nature.sprout(edit lot, 2030, 10_000)).is_near(expected, 150.0)
+}
+
+test "wheat needs 20 plants for a harvest, and gains nothing from more than 40" {
+  (nature, year) = (Nature { number: 3 }, each(2030..2060))
+  expect nature.harvest(0, year, 19) == :too_thin
+  expect nature.harvest(0, year, 20) != :too_thin
+  expect nature.harvest(0, year, 40) == nature.harvest(0, year, 150)
+  if nature.harvest(0, year, 40) is :gathered(seeds) { expect 320 <= seeds <= 640 }
+}
