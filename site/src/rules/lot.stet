@@ -43,7 +43,12 @@ pub fn Lot.spare(self) -> Int { max(0, @seeds - @set_aside() - @crop().reserve()
 pub fn Lot.sowing(self, wanted: Size) -> Size { min(wanted, @seeds - @set_aside()) }
 
 // All the seeds that have ever gone into tests, plantings and shipments.
-pub fn Lot.used(self) -> Int { @ledger.sum(Entry.used) }
+pub spec fn Lot.used(self) -> Int { @ledger.sum(Entry.used) }
+
+// Whether the last thing that happened to the lot was that this year's harvest was stored.
+pub spec fn Lot.was_just_harvested(self, year: Int) -> Bool {
+  @ledger.last() == Entry { year, event: :stored(@seeds, :harvest) }
+}
 
 pub fn Lot.order_for(self, purpose: Purpose) -> Order? {
   @orders.first_where(order => order.purpose == purpose)

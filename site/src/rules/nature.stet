@@ -35,17 +35,17 @@ pub fn Nature.is_recoverable(self, lot: Lot, year: Int) -> Bool {
   @germination_of(lot, year) >= recovery_line(lot.crop(), lot.seeds)
 }
 
-// Carries out a lot's orders and its sowing, and returns how many plants came up in the plot.
-pub fn Nature.sprout(self, edit lot: Lot, year: Int, wanted: Size) -> Size {
-  chance = @germination_of(lot, year)
-  var dice = @dice(:sprouting, year, lot.id)
-  lot.carry_out(year, wanted, seeds => count_sprouts(edit dice, seeds, chance))
+// A lot's seeds in one spring, each with the same chance of sprouting.
+pub type Seedbed { chance: F64, dice: Rng }
+
+pub fn Nature.seedbed(self, lot: Lot, year: Int) -> Seedbed {
+  Seedbed { chance: @germination_of(lot, year), dice: @dice(:sprouting, year, lot.id) }
 }
 
-fn count_sprouts(edit dice: Rng, seeds: Size, chance: F64) -> Size {
+pub fn Seedbed.sprout(edit self, seeds: Size) -> Size {
   var sprouted = 0
   for _ in 0..seeds {
-    if dice.chance(chance) { sprouted += 1 }
+    if @dice.chance(@chance) { sprouted += 1 }
   }
 
   sprouted
@@ -71,7 +71,9 @@ pub fn Nature.inherited_lot(self, id: LotId, year: Int) -> Lot {
   age = (oldest * dice.float()).to_int_clamped(1, 60)
   var lot = Lot.collected(id, year - age, crop.reserve() * dice.between(100, 400) / 100)
   if dice.chance(0.5) and lot.propose(:testing, 50) {
-    _ = @sprout(edit lot, year - 1 - dice.below(min(age, 12)), 0)
+    tested_in = year - 1 - dice.below(min(age, 12))
+    var seedbed = @seedbed(lot, tested_in)
+    _ = lot.carry_out(tested_in, 0, seeds => seedbed.sprout(seeds))
   }
 
   lot

@@ -13,9 +13,10 @@ test "every lot can still be regrown when the curator arrives" {
 
 test "seeds sprout about as often as their true germination says" {
   nature = Nature { number: 3 }
-  var lot = Lot.collected(0, 2000, 10_000)
+  lot = Lot.collected(0, 2000, 10_000)
+  var seedbed = nature.seedbed(lot, 2030)
   expected = nature.germination_of(lot, 2030) * 10_000.0
-  expect F64(nature.sprout(edit lot, 2030, 10_000)).is_near(expected, 150.0)
+  expect F64(seedbed.sprout(10_000)).is_near(expected, 150.0)
 }
 
 test "wheat needs 20 plants for a harvest, and gains nothing from more than 40" {

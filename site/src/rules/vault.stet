@@ -1,0 +1,108 @@
+// The seed bank's books, and its plan for the year. Nothing here says how the seeds really are, so
+// the console can be given all of it.
+import ./catalog { LotId, crop_of, lot_count }
+import ./field { Field, Planting, Plot, plot_count }
+import ./lot { Author, Lot, Purpose }
+import ./nature { Nature }
+
+pub const first_year = 2030
+
+// The tests that the lab can run in a year.
+pub const dish_count = 12
+
+pub table Sample | seeds: Size {
+  small          | 20
+  standard       | 50
+  large          | 100
+}
+
+pub type Refusal = too_few_seeds | needs_reserve | no_dish_free | would_cross(neighbor: LotId)
+
+pub type Vault { pub readonly year: Int, pub readonly lots: List<Lot>, pub readonly field: Field }
+  where lots.size == lot_count
+  claim every id, lot in @lots { lot.id == id }
+
+pub fn Vault.inherited(nature: Nature) -> Vault {
+  lots = List.filled_by(lot_count, id => nature.inherited_lot(id, first_year))
+  Vault { year: first_year, lots, field: Field.empty() }
+}
+
+pub fn Vault.dishes_used(self) -> Size { @lots.count(lot => lot.order_for(:testing) is not none) }
+
+// The seeds that this year's planting will take from a lot.
+pub fn Vault.sowing(self, id: LotId) -> Size { @lots[id].sowing(@field.seeds_wanted(id)) }
+
+// The seeds that the whole of this year's plan will take from a lot.
+pub fn Vault.planned_use(self, id: LotId) -> Int { @lots[id].set_aside() + @sowing(id) }
+
+pub fn Vault.plan_test(edit self, id: LotId, sample: Sample, author: Author) {
+  if @lots[id].order_for(:testing) is none and @dishes_used() >= dish_count {
+    fail Refusal.no_dish_free
+  }
+
+  @set_aside(id, :testing, sample.seeds, author)
+}
+
+fn Vault.set_aside(edit self, id: LotId, purpose: Purpose, seeds: Size, author: Author) {
+  match author {
+    :console => if not @lots[id].propose(purpose, seeds) { fail Refusal.needs_reserve }
+    :curator => if not @lots[id].order(purpose, seeds) { fail Refusal.too_few_seeds }
+  }
+}
+
+pub fn Vault.cancel(edit self, id: LotId, purpose: Purpose) { @lots[id].cancel(purpose) }
+
+// `percent` is the share of the seeds that are expected to sprout.
+pub fn Vault.plant(edit self, plot: Plot, id: LotId, percent: Int) {
+  crop = crop_of(id)
+  if @lots[id].seeds < crop.least_stand() { fail Refusal.too_few_seeds }
+  if @field.clash(plot, id) is some(neighbor) { fail Refusal.would_cross(neighbor) }
+  _ = @field.plant(plot, Planting { lot: id, seeds: crop.sowing(percent) })
+}
+
+pub fn Vault.clear_plot(edit self, plot: Plot) { @field.clear(plot) }
+
+pub fn Vault.clear_plan(edit self) {
+  for edit lot in @lots { lot.cancel_all() }
+  @field = Field.empty()
+}
+
+// Carries out the plan, and begins the next year with none.
+pub fn Vault.close_year(edit self, nature: Nature) {
+  // Each lot gives up just the seeds that the plan showed, and its ledger says so.
+  claim every id in 0..lot_count {
+    @lots[id].used() == old @lots[id].used() + (old self).planned_use(id)
+  }
+
+  // Its count falls by just that many, unless it was sown and a harvest has taken its place.
+  claim every id in 0..lot_count {
+    @lots[id].seeds == old @lots[id].seeds - (old self).planned_use(id)
+      or ((old self).sowing(id) > 0 and @lots[id].was_just_harvested(old @year))
+  }
+
+  claim @year == old @year + 1
+
+  for edit lot in @lots {
+    pass_year(edit lot, @year, @field.seeds_wanted(lot.id), nature)
+  }
+
+  @field = Field.empty()
+  @year += 1
+}
+
+fn pass_year(edit lot: Lot, year: Int, wanted: Size, nature: Nature) {
+  spec taken = old lot.set_aside() + old lot.sowing(wanted)
+  claim lot.id == old lot.id and lot.used() == old lot.used() + taken
+  claim lot.seeds == old lot.seeds - taken
+    or (old lot.sowing(wanted) > 0 and lot.was_just_harvested(year))
+
+  is_sown = lot.sowing(wanted) > 0
+  var seedbed = nature.seedbed(lot, year)
+  plants = lot.carry_out(year, wanted, seeds => seedbed.sprout(seeds))
+  if not is_sown { return }
+  match nature.harvest(lot.id, year, plants) {
+    :gathered(seeds) => lot.restock(year, seeds, :harvest)
+    :ruined(mishap) => lot.lose_crop(year, mishap)
+    :too_thin => {}
+  }
+}

@@ -1,0 +1,53 @@
+const luck = Nature { number: 1 }
+
+// Every lot was stored last year, and has this many seeds.
+fn fresh_vault(seeds: Size) -> Vault {
+  lots = List.filled_by(lot_count, id => Lot.collected(id, first_year - 1, seeds))
+  Vault { ..Vault.inherited(luck), lots }
+}
+
+test "the lab takes twelve tests, and one of those can still be resized" {
+  var vault = fresh_vault(500)
+  for id in 0..12 { vault.plan_test(id, :standard, :console) }
+  expect vault.plan_test(12, :small, :curator) fails :no_dish_free
+  vault.plan_test(11, :large, :curator)
+  vault.cancel(0, :testing)
+  vault.plan_test(12, :small, :curator)
+  expect [0, 1, 11, 12].map(id => vault.planned_use(id)) == [0, 50, 100, 20]
+}
+
+test "only the curator can test the reserve, and nobody can test seeds that aren't there" {
+  var vault = fresh_vault(60)
+  expect vault.plan_test(0, :small, :console) fails :needs_reserve
+  expect vault.plan_test(0, :large, :curator) fails :too_few_seeds
+  vault.plan_test(0, :standard, :curator)
+}
+
+test "a planting is refused beside a relative, or with too few seeds for a stand" {
+  var vault = fresh_vault(40)
+  vault.plant(0, 75, 90)
+  expect vault.plant(3, 90, 90) fails :would_cross(75)
+  var bare = fresh_vault(39)
+  expect bare.plant(0, 75, 90) fails :too_few_seeds
+}
+
+test "closing a year takes out what was planned, and stores the harvest" {
+  var vault = fresh_vault(200)
+  vault.plan_test(1, :small, :console)
+  vault.plan_test(2, :standard, :curator)
+  vault.plant(0, 2, 80)
+  vault.close_year(luck)
+
+  expect vault.year == 2031 and vault.field == Field.empty() and vault.dishes_used() == 0
+  expect (vault.lots[0].seeds, vault.lots[1].seeds) == (200, 180)
+  expect vault.lots[2].ledger.map(entry => entry.change())
+    == [200, -50, -50, -100, vault.lots[2].seeds]
+  expect vault.lots[2].seeds >= 320
+}
+
+test "a sowing of dead seed is spent, and gives nothing back" {
+  var vault = Vault { ..fresh_vault(200), year: 2400 }
+  vault.plant(0, 0, 5)
+  vault.close_year(luck)
+  expect vault.lots[0].seeds == 40
+}
