@@ -2,7 +2,7 @@
 import ./catalog { LotId, crop_of }
 import ./crop { Crop }
 import ./ledger { Entry, Event, Mishap, Source, Trial }
-import ./requester { Requester }
+import ./requester { Requester, years_grown_on }
 
 pub type Purpose = testing | shipping(Requester)
 pub type Author = console | curator
@@ -52,6 +52,15 @@ pub spec fn Lot.was_just_harvested(self, year: Int) -> Bool {
 
 pub fn Lot.order_for(self, purpose: Purpose) -> Order? {
   @orders.first_where(order => order.purpose == purpose)
+}
+
+// The grower who was last sent this variety, and the last year in which they'll still have it.
+pub fn Lot.last_grower(self) -> (Requester, Int)? {
+  for entry in reverse @ledger {
+    if entry.event is :shipped(_, to) and to.is_grower { return (to, entry.year + years_grown_on) }
+  }
+
+  none
 }
 
 // The console's way to set seeds aside. It can only have spare ones.

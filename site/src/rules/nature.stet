@@ -6,14 +6,16 @@ import ./aging { Batch, germination, life_at, recovery_line }
 import ./catalog { LotId, crop_of, lot_count }
 import ./ledger { Mishap }
 import ./lot { Lot }
+import ./requester { Request, Requester }
 
 const mishap_chance = 0.08
+const requests_a_year = 4
 
 pub data Nature { number: Int }
 
 pub type Harvest = gathered(seeds: Size) | ruined(Mishap) | too_thin
 
-type Topic = founding | life | sprouting | harvest
+type Topic = founding | life | sprouting | harvest | requests
 
 // Each question has dice of its own, so that asking one doesn't change the answer to another.
 fn Nature.dice(self, topic: Topic, when: Int, lot: LotId = 0) -> Rng {
@@ -58,6 +60,14 @@ pub fn Nature.harvest(self, id: LotId, year: Int, plants: Size) -> Harvest {
   var dice = @dice(:harvest, year, id)
   if dice.chance(mishap_chance) { return :ruined(Mishap.all[dice.below(Mishap.all.size)]) }
   :gathered(min(plants, crop.full_stand()) * dice.between(800, 1600) / 100)
+}
+
+// No two of a year's requests are for the same lot.
+pub fn Nature.requests(self, year: Int) -> List<Request> {
+  var dice = @dice(:requests, year)
+  lots = dice.sample(List.filled_by(lot_count, id => id), requests_a_year)
+  requesters = dice.sample(Requester.all, requests_a_year)
+  List.filled_by(requests_a_year, i => Request { lot: lots[i], from: requesters[i] })
 }
 
 // A lot as the last curator left it. It's still alive, though it may be old or small, and it may

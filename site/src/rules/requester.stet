@@ -1,6 +1,11 @@
-// The people who ask the vault for seed.
+// The people who ask the vault for seed, and the funding that their goodwill brings.
+import ./catalog { LotId }
+import ./field { plot_count }
 
-// `goodwill` is what a shipment earns. A grower keeps what it's sent going for some years.
+// A grower keeps what it's sent going for this many years.
+pub const years_grown_on = 20
+
+// `goodwill` is what a shipment earns.
 pub table Requester | label: Str                | reason: Str                              | seeds: Size | goodwill: Int | is_grower: Bool {
   school            | "Millbrook School"        | "for the children's garden"              | 30          | 2             | false
   chef              | "A restaurant's gardener" | "to put a forgotten flavor on the menu"  | 50          | 3             | false
@@ -8,4 +13,28 @@ pub table Requester | label: Str                | reason: Str                   
   breeder           | "A plant breeder"         | "to breed for drier summers"             | 200         | 8             | false
   savers            | "The seed savers' circle" | "to share among its members"             | 60          | 2             | true
   farmers           | "A farmers' cooperative"  | "to bring it back to their fields"       | 150         | 5             | true
+}
+
+pub data Request { lot: LotId, from: Requester }
+
+pub const least_plots = 6
+pub const goodwill_per_plot = 15
+
+pub fn plots_funded(goodwill: Size) -> Size {
+  min(least_plots + goodwill / goodwill_per_plot, plot_count)
+}
+
+// People forget, so a fifth of the vault's goodwill is gone each year.
+pub fn next_goodwill(goodwill: Size, answered: [Request]) -> Size {
+  goodwill - goodwill.ceil_div(5) + answered.sum(request => request.from.goodwill)
+}
+
+test "every 15 points of goodwill fund a plot, until the field is full" {
+  expect [0, 14, 15, 59, 60, 200].map(plots_funded) == [6, 6, 7, 9, 10, 10]
+}
+
+test "goodwill fades to nothing, unless requests are answered" {
+  expect [31, 1, 0].map(goodwill => next_goodwill(goodwill, [])) == [24, 0, 0]
+  expect next_goodwill(30, [Request { lot: 0, from: :breeder }, Request { lot: 1, from: :chef }])
+    == 35
 }

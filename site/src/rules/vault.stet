@@ -2,10 +2,13 @@
 // the console can be given all of it.
 import ./catalog { LotId, crop_of, lot_count }
 import ./field { Field, Planting, Plot, plot_count }
-import ./lot { Author, Lot, Purpose }
+import ./forecast { Forecast }
+import ./lot { Author, Lot, Order, Purpose }
 import ./nature { Nature }
+import ./requester { Request, next_goodwill, plots_funded }
 
 pub const first_year = 2030
+const first_goodwill = 32
 
 // The tests that the lab can run in a year.
 pub const dish_count = 12
@@ -16,15 +19,42 @@ pub table Sample | seeds: Size {
   large          | 100
 }
 
-pub type Refusal = too_few_seeds | needs_reserve | no_dish_free | would_cross(neighbor: LotId)
+pub type Refusal =
+  | too_few_seeds
+  | needs_reserve
+  | no_dish_free
+  | not_requested
+  | not_funded
+  | would_cross(neighbor: LotId)
 
-pub type Vault { pub readonly year: Int, pub readonly lots: List<Lot>, pub readonly field: Field }
-  where lots.size == lot_count
+pub type Vault {
+  pub readonly year: Int,
+  pub readonly lots: List<Lot>,
+  pub readonly field: Field,
+  pub readonly goodwill: Size,
+  pub readonly requests: List<Request> = [],
+} where lots.size == lot_count
   claim every id, lot in @lots { lot.id == id }
+  claim every plot in plots_funded(@goodwill)..plot_count { @field.plots[plot] is none }
 
 pub fn Vault.inherited(nature: Nature) -> Vault {
   lots = List.filled_by(lot_count, id => nature.inherited_lot(id, first_year))
-  Vault { year: first_year, lots, field: Field.empty() }
+  var vault = Vault { year: first_year, lots, field: Field.empty(), goodwill: first_goodwill }
+  vault.open_year(nature)
+  vault
+}
+
+pub fn Vault.forecast(self, id: LotId) -> Forecast { Forecast.of(@lots[id], @year) }
+
+pub fn Vault.plots(self) -> Size { plots_funded(@goodwill) }
+
+pub fn Vault.shipment_for(self, request: Request) -> Order? {
+  @lots[request.lot].order_for(:shipping(request.from))
+}
+
+// The goodwill that next year will begin with, if this plan is carried out.
+pub fn Vault.goodwill_to_come(self) -> Size {
+  next_goodwill(@goodwill, @requests.filter(request => @shipment_for(request) is not none))
 }
 
 pub fn Vault.dishes_used(self) -> Size { @lots.count(lot => lot.order_for(:testing) is not none) }
@@ -43,6 +73,11 @@ pub fn Vault.plan_test(edit self, id: LotId, sample: Sample, author: Author) {
   @set_aside(id, :testing, sample.seeds, author)
 }
 
+pub fn Vault.plan_shipment(edit self, request: Request, author: Author) {
+  if not @requests.has(request) { fail Refusal.not_requested }
+  @set_aside(request.lot, :shipping(request.from), request.from.seeds, author)
+}
+
 fn Vault.set_aside(edit self, id: LotId, purpose: Purpose, seeds: Size, author: Author) {
   match author {
     :console => if not @lots[id].propose(purpose, seeds) { fail Refusal.needs_reserve }
@@ -55,6 +90,7 @@ pub fn Vault.cancel(edit self, id: LotId, purpose: Purpose) { @lots[id].cancel(p
 // `percent` is the share of the seeds that are expected to sprout.
 pub fn Vault.plant(edit self, plot: Plot, id: LotId, percent: Int) {
   crop = crop_of(id)
+  if plot >= @plots() { fail Refusal.not_funded }
   if @lots[id].seeds < crop.least_stand() { fail Refusal.too_few_seeds }
   if @field.clash(plot, id) is some(neighbor) { fail Refusal.would_cross(neighbor) }
   _ = @field.plant(plot, Planting { lot: id, seeds: crop.sowing(percent) })
@@ -67,7 +103,7 @@ pub fn Vault.clear_plan(edit self) {
   @field = Field.empty()
 }
 
-// Carries out the plan, and begins the next year with none.
+// Carries out the plan, and leaves the next year with none.
 pub fn Vault.close_year(edit self, nature: Nature) {
   // Each lot gives up just the seeds that the plan showed, and its ledger says so.
   claim every id in 0..lot_count {
@@ -82,12 +118,29 @@ pub fn Vault.close_year(edit self, nature: Nature) {
 
   claim @year == old @year + 1
 
+  goodwill = @goodwill_to_come()
   for edit lot in @lots {
     pass_year(edit lot, @year, @field.seeds_wanted(lot.id), nature)
   }
 
   @field = Field.empty()
+  @goodwill = goodwill
+  @requests = []
   @year += 1
+}
+
+// Takes in the winter's post. Nobody asks for a variety that has been given up.
+pub fn Vault.open_year(edit self, nature: Nature) {
+  for edit lot in @lots { ask_grower(edit lot, @year) }
+  @requests = nature.requests(@year).filter(request => @forecast(request.lot).status() != :lost)
+}
+
+// If a lot is lost, a grower who still has the variety sends back enough to regrow it.
+fn ask_grower(edit lot: Lot, year: Int) {
+  (grower, last_year) = lot.last_grower() else return
+  if year <= last_year and Forecast.of(lot, year).status() == :lost {
+    lot.restock(year - 1, lot.crop().reserve(), :grower(grower))
+  }
 }
 
 fn pass_year(edit lot: Lot, year: Int, wanted: Size, nature: Nature) {

@@ -51,3 +51,49 @@ test "a sowing of dead seed is spent, and gives nothing back" {
   vault.close_year(luck)
   expect vault.lots[0].seeds == 40
 }
+
+const from_farmers = Request { lot: 0, from: :farmers }
+const from_breeder = Request { lot: 1, from: :breeder }
+
+test "a shipment is subtracted, and earns goodwill" {
+  var vault = Vault { ..fresh_vault(350), requests: [from_farmers, from_breeder] }
+  vault.plan_shipment(from_farmers, :console)
+  expect vault.plan_shipment(from_breeder, :console) fails :needs_reserve
+  expect vault.plan_shipment(Request { lot: 2, from: :chef }, :curator) fails :not_requested
+  vault.close_year(luck)
+  expect (vault.lots[0].seeds, vault.lots[1].seeds, vault.goodwill) == (200, 350, 32 - 7 + 5)
+}
+
+test "only the funded plots can be planted" {
+  var vault = Vault { ..fresh_vault(200), goodwill: 15 }
+  vault.plant(6, 0, 90)
+  expect vault.plant(7, 1, 90) fails :not_funded
+}
+
+test "a grower sends back a variety that's lost, for twenty years" {
+  var vault = Vault { ..fresh_vault(200), requests: [from_farmers, from_breeder] }
+  vault.plan_shipment(from_farmers, :curator)
+  vault.plan_test(0, :standard, :curator)
+  vault.plan_shipment(from_breeder, :curator)
+  vault.close_year(luck)
+
+  (year, returned) = each((2031, 160), (2050, 160), (2051, 0))
+  var later = Vault { ..vault, year }
+  later.open_year(luck)
+  expect (later.lots[0].seeds, later.lots[1].seeds) == (returned, 0)
+}
+
+test "a grower sends nothing while the vault's own seed will do" {
+  var vault = Vault { ..fresh_vault(200), requests: [from_farmers] }
+  vault.plan_shipment(from_farmers, :curator)
+  vault.close_year(luck)
+  vault.open_year(luck)
+  expect vault.lots[0].seeds == 50
+}
+
+test "nobody asks for a lost variety" {
+  var full = fresh_vault(200), bare = fresh_vault(0)
+  full.open_year(luck)
+  bare.open_year(luck)
+  expect (full.requests.size, bare.requests.size) == (4, 0)
+}
