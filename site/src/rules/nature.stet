@@ -3,19 +3,21 @@
 // meet the same luck.
 import random { Rng }
 import ./aging { Batch, germination, life_at, recovery_line }
-import ./catalog { LotId, crop_of, lot_count }
+import ./catalog { LotId, crop_of, freezer_count, lot_count }
 import ./ledger { Mishap }
 import ./lot { Lot }
+import ./outage { Outage }
 import ./requester { Request, Requester }
 
 const mishap_chance = 0.08
 const requests_a_year = 4
+const years_per_outage = 8
 
 pub data Nature { number: Int }
 
 pub type Harvest = gathered(seeds: Size) | ruined(Mishap) | too_thin
 
-type Topic = founding | life | sprouting | harvest | requests
+type Topic = founding | life | sprouting | harvest | requests | outage
 
 // Each question has dice of its own, so that asking one doesn't change the answer to another.
 fn Nature.dice(self, topic: Topic, when: Int, lot: LotId = 0) -> Rng {
@@ -68,6 +70,13 @@ pub fn Nature.requests(self, year: Int) -> List<Request> {
   lots = dice.sample(List.filled_by(lot_count, id => id), requests_a_year)
   requesters = dice.sample(Requester.all, requests_a_year)
   List.filled_by(requests_a_year, i => Request { lot: lots[i], from: requesters[i] })
+}
+
+// One freezer fails in every eight years, though never in the first two of them.
+pub fn Nature.outage(self, years_in: Int) -> Outage? {
+  var dice = @dice(:outage, years_in / years_per_outage)
+  if years_in % years_per_outage != dice.between(2, years_per_outage - 1) { return none }
+  Outage(dice.below(freezer_count), dice.between(5, 12))
 }
 
 // A lot as the last curator left it. It's still alive, though it may be old or small, and it may

@@ -26,3 +26,9 @@ test "wheat needs 20 plants for a harvest, and gains nothing from more than 40" 
   expect nature.harvest(0, year, 40) == nature.harvest(0, year, 150)
   if nature.harvest(0, year, 40) is :gathered(seeds) { expect 320 <= seeds <= 640 }
 }
+
+test "one freezer fails in every eight years" {
+  (nature, start) = (Nature { number: each(0..20) }, each(0, 8, 40))
+  failures = List.filled_by(8, i => nature.outage(start + i) is not none)
+  expect failures.count(it => it) == 1 and not failures[0] and not failures[1]
+}

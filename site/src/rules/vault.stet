@@ -5,6 +5,7 @@ import ./field { Field, Planting, Plot, plot_count }
 import ./forecast { Forecast }
 import ./lot { Author, Lot, Order, Purpose }
 import ./nature { Nature }
+import ./outage { Outage }
 import ./requester { Request, next_goodwill, plots_funded }
 
 pub const first_year = 2030
@@ -25,6 +26,7 @@ pub type Refusal =
   | no_dish_free
   | not_requested
   | not_funded
+  | cabinet_full
   | would_cross(neighbor: LotId)
 
 pub type Vault {
@@ -33,6 +35,7 @@ pub type Vault {
   pub readonly field: Field,
   pub readonly goodwill: Size,
   pub readonly requests: List<Request> = [],
+  pub readonly outage: Outage? = none,
 } where lots.size == lot_count
   claim every id, lot in @lots { lot.id == id }
   claim every plot in plots_funded(@goodwill)..plot_count { @field.plots[plot] is none }
@@ -98,7 +101,19 @@ pub fn Vault.plant(edit self, plot: Plot, id: LotId, percent: Int) {
 
 pub fn Vault.clear_plot(edit self, plot: Plot) { @field.clear(plot) }
 
+// The years by which a freezer failure will age a lot, if this plan is carried out.
+pub fn Vault.thaw_of(self, id: LotId) -> Size { @outage?.thaw_of(id) else 0 }
+
+pub fn Vault.rescue(edit self, id: LotId) {
+  if edit @outage is some(failure) and not failure.rescue(id) { fail Refusal.cabinet_full }
+}
+
+pub fn Vault.leave_to_thaw(edit self, id: LotId) {
+  if edit @outage is some(failure) { failure.leave(id) }
+}
+
 pub fn Vault.clear_plan(edit self) {
+  @outage = @outage.map(failure => Outage(failure.freezer, failure.years))
   for edit lot in @lots { lot.cancel_all() }
   @field = Field.empty()
 }
@@ -120,19 +135,21 @@ pub fn Vault.close_year(edit self, nature: Nature) {
 
   goodwill = @goodwill_to_come()
   for edit lot in @lots {
-    pass_year(edit lot, @year, @field.seeds_wanted(lot.id), nature)
+    pass_year(edit lot, @year, @field.seeds_wanted(lot.id), @outage?.thaw_of(lot.id) else 0, nature)
   }
 
   @field = Field.empty()
   @goodwill = goodwill
   @requests = []
+  @outage = none
   @year += 1
 }
 
-// Takes in the winter's post. Nobody asks for a variety that has been given up.
+// Brings the new year's news. Nobody asks for a variety that has been given up.
 pub fn Vault.open_year(edit self, nature: Nature) {
   for edit lot in @lots { ask_grower(edit lot, @year) }
   @requests = nature.requests(@year).filter(request => @forecast(request.lot).status() != :lost)
+  @outage = nature.outage(@year - first_year)
 }
 
 // If a lot is lost, a grower who still has the variety sends back enough to regrow it.
@@ -143,7 +160,7 @@ fn ask_grower(edit lot: Lot, year: Int) {
   }
 }
 
-fn pass_year(edit lot: Lot, year: Int, wanted: Size, nature: Nature) {
+fn pass_year(edit lot: Lot, year: Int, wanted: Size, thaw: Size, nature: Nature) {
   spec taken = old lot.set_aside() + old lot.sowing(wanted)
   claim lot.id == old lot.id and lot.used() == old lot.used() + taken
   claim lot.seeds == old lot.seeds - taken
@@ -152,6 +169,7 @@ fn pass_year(edit lot: Lot, year: Int, wanted: Size, nature: Nature) {
   is_sown = lot.sowing(wanted) > 0
   var seedbed = nature.seedbed(lot, year)
   plants = lot.carry_out(year, wanted, seeds => seedbed.sprout(seeds))
+  if thaw > 0 { lot.thaw(year, thaw) }
   if not is_sown { return }
   match nature.harvest(lot.id, year, plants) {
     :gathered(seeds) => lot.restock(year, seeds, :harvest)

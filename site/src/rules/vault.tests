@@ -97,3 +97,23 @@ test "nobody asks for a lost variety" {
   bare.open_year(luck)
   expect (full.requests.size, bare.requests.size) == (4, 0)
 }
+
+test "a failed freezer ages its lots, but not those that are rescued or the year's harvest" {
+  var vault = Vault { ..fresh_vault(200), outage: Outage(0, 9) }
+  vault.rescue(1)
+  vault.plant(0, 2, 90)
+  vault.close_year(luck)
+  expect [0, 1, 2, 59, 60].map(id => vault.forecast(id).age) == [11, 2, 1, 11, 2]
+  expect vault.outage is none
+}
+
+test "clearing the plan empties the field, the lab and the cabinet" {
+  before = Vault { ..fresh_vault(500), requests: [from_farmers], outage: Outage(0, 9) }
+  var vault = copy before
+  vault.rescue(1)
+  vault.plant(0, 2, 90)
+  vault.plan_test(3, :small, :curator)
+  vault.plan_shipment(from_farmers, :console)
+  vault.clear_plan()
+  expect vault == before
+}
