@@ -17,8 +17,8 @@ pub table Requester | label: Str                | reason: Str                   
 
 pub data Request { lot: LotId, from: Requester }
 
-pub const least_plots = 6
-pub const goodwill_per_plot = 15
+pub const least_plots = 4
+pub const goodwill_per_plot = 14
 
 pub fn plots_funded(goodwill: Size) -> Size {
   min(least_plots + goodwill / goodwill_per_plot, plot_count)
@@ -29,8 +29,8 @@ pub fn next_goodwill(goodwill: Size, answered: [Request]) -> Size {
   goodwill - goodwill.ceil_div(5) + answered.sum(request => request.from.goodwill)
 }
 
-test "every 15 points of goodwill fund a plot, until the field is full" {
-  expect [0, 14, 15, 59, 60, 200].map(plots_funded) == [6, 6, 7, 9, 10, 10]
+test "every 14 points of goodwill fund a plot, until the field is full" {
+  expect [0, 13, 14, 83, 84, 200].map(plots_funded) == [4, 4, 5, 9, 10, 10]
 }
 
 test "goodwill fades to nothing, unless requests are answered" {

@@ -9,10 +9,10 @@ import ./outage { Outage }
 import ./requester { Request, next_goodwill, plots_funded }
 
 pub const first_year = 2030
-const first_goodwill = 32
+const first_goodwill = 45
 
 // The tests that the lab can run in a year.
-pub const dish_count = 12
+pub const dish_count = 18
 
 pub table Sample | seeds: Size {
   small          | 20

@@ -6,14 +6,14 @@ fn fresh_vault(seeds: Size) -> Vault {
   Vault { ..Vault.inherited(luck), lots }
 }
 
-test "the lab takes twelve tests, and one of those can still be resized" {
+test "the lab takes eighteen tests, and one of those can still be resized" {
   var vault = fresh_vault(500)
-  for id in 0..12 { vault.plan_test(id, :standard, :console) }
-  expect vault.plan_test(12, :small, :curator) fails :no_dish_free
-  vault.plan_test(11, :large, :curator)
+  for id in 0..18 { vault.plan_test(id, :standard, :console) }
+  expect vault.plan_test(18, :small, :curator) fails :no_dish_free
+  vault.plan_test(17, :large, :curator)
   vault.cancel(0, :testing)
-  vault.plan_test(12, :small, :curator)
-  expect [0, 1, 11, 12].map(id => vault.planned_use(id)) == [0, 50, 100, 20]
+  vault.plan_test(18, :small, :curator)
+  expect [0, 1, 17, 18].map(id => vault.planned_use(id)) == [0, 50, 100, 20]
 }
 
 test "only the curator can test the reserve, and nobody can test seeds that aren't there" {
@@ -61,11 +61,11 @@ test "a shipment is subtracted, and earns goodwill" {
   expect vault.plan_shipment(from_breeder, :console) fails :needs_reserve
   expect vault.plan_shipment(Request { lot: 2, from: :chef }, :curator) fails :not_requested
   vault.close_year(luck)
-  expect (vault.lots[0].seeds, vault.lots[1].seeds, vault.goodwill) == (200, 350, 32 - 7 + 5)
+  expect (vault.lots[0].seeds, vault.lots[1].seeds, vault.goodwill) == (200, 350, 45 - 9 + 5)
 }
 
 test "only the funded plots can be planted" {
-  var vault = Vault { ..fresh_vault(200), goodwill: 15 }
+  var vault = Vault { ..fresh_vault(200), goodwill: 42 }
   vault.plant(6, 0, 90)
   expect vault.plant(7, 1, 90) fails :not_funded
 }
