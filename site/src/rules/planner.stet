@@ -1,0 +1,104 @@
+// The console's proposal for a year. It only chooses what to ask for, and the vault turns down
+// whatever would break a rule.
+import ./catalog { LotId, lot_count }
+import ./forecast { Forecast, fading_years }
+import ./lot { Lot }
+import ./vault { Sample, Vault }
+
+// A test is worth its seeds when the estimate spans this many percentage points.
+const least_doubt = 25
+
+pub fn forecast_all(vault: Vault) -> List<Forecast> {
+  List.filled_by(lot_count, id => vault.forecast(id))
+}
+
+// The lots that aren't lost, with those that can least afford to wait first. A lot that's more
+// likely than not past recovery has to wait behind the other critical ones.
+pub fn by_urgency(forecasts: [Forecast]) -> List<LotId> {
+  var ids = List<LotId>()
+  for id in 0..lot_count {
+    if forecasts[id].status() != :lost { ids.push(id) }
+  }
+
+  ids.sorted_by(id => slack(forecasts[id]))
+}
+
+// Roughly twice the years that a lot can wait, leaning to the cautious side.
+fn slack(forecast: Forecast) -> Int {
+  years = forecast.years_left
+  if years.likely < 0 { 6 } else { years.low + years.likely }
+}
+
+// The same seeds, and either the same orders or a reserve that's still whole after all of them.
+spec fn spares_reserves(before: Vault, after: Vault) -> Bool {
+  every id in 0..lot_count { spares_reserve(before.lots[id], after.lots[id]) }
+}
+
+spec fn spares_reserve(before: Lot, after: Lot) -> Bool {
+  left = after.seeds - after.orders.sum(order => order.seeds)
+  after.seeds == before.seeds and (after.orders == before.orders or left >= after.crop().reserve())
+}
+
+// Fills whatever room is left in the year's plan, and changes nothing that's in it already.
+pub fn propose(edit vault: Vault) {
+  claim spares_reserves(old vault, vault)
+
+  forecasts = forecast_all(vault)
+  urgent = by_urgency(forecasts)
+  propose_plantings(edit vault, urgent, forecasts)
+  waiting = urgent.filter(id => vault.field.plot_of(id) is none)
+  propose_rescues(edit vault, waiting)
+  propose_shipments(edit vault)
+  propose_tests(edit vault, waiting, forecasts)
+}
+
+fn propose_plantings(edit vault: Vault, urgent: [LotId], forecasts: [Forecast]) {
+  claim vault.lots == old vault.lots
+
+  for id in urgent {
+    if forecasts[id].years_left.low < fading_years and vault.field.plot_of(id) is none {
+      plant_anywhere(edit vault, id, forecasts[id].percent.low)
+    }
+  }
+}
+
+fn plant_anywhere(edit vault: Vault, id: LotId, percent: Int) {
+  for plot in 0..vault.plots() {
+    if vault.field.lot_in(plot) is not none { continue }
+    vault.plant(plot, id, percent) catch _ { continue }
+    return
+  }
+}
+
+fn propose_rescues(edit vault: Vault, waiting: [LotId]) {
+  claim vault.lots == old vault.lots
+
+  for id in waiting {
+    vault.rescue(id) catch _ { return }
+  }
+}
+
+fn propose_shipments(edit vault: Vault) {
+  claim spares_reserves(old vault, vault)
+
+  for request in copy vault.requests {
+    vault.plan_shipment(request, :console) catch _ { continue }
+  }
+}
+
+// The most urgent lots are tested first, since those answers may change next year's plantings.
+fn propose_tests(edit vault: Vault, waiting: [LotId], forecasts: [Forecast]) {
+  claim spares_reserves(old vault, vault)
+
+  for id in waiting {
+    percent = forecasts[id].percent
+    if percent.high - percent.low < least_doubt { continue }
+    sample: Sample = if vault.lots[id].spare() >= Sample.standard.seeds {
+      :standard
+    } else {
+      :small
+    }
+
+    vault.plan_test(id, sample, :console) catch _ { continue }
+  }
+}
