@@ -10,6 +10,8 @@ pub const lot_count = lots_per_shelf * shelves_per_freezer * freezer_count
 pub type LotId = Int where 0 <= it < lot_count
 pub type Freezer = Int where 0 <= it < freezer_count
 
+pub const all_lots: List<LotId> = List.filled_by(lot_count, id => id)
+
 pub fn crop_of(id: LotId) -> Crop { Crop.all[id / lots_per_shelf] }
 
 pub fn freezer_of(id: LotId) -> Freezer { id / (lots_per_shelf * shelves_per_freezer) }

@@ -2,6 +2,7 @@
 //
 //     A1  B1  C1  D1  E1
 //     A2  B2  C2  D2  E2
+import json { Json }
 import ./catalog { LotId, crop_of }
 
 pub const plot_count = 10
@@ -28,6 +29,8 @@ pub type Field { pub readonly plots: List<Planting?> } where plots.size == plot_
       }
     }
   }
+
+pub Field is Json
 
 pub fn Field.empty() -> Field {
   claim every planting in result.plots { planting is none }

@@ -1,4 +1,5 @@
 // One variety's seed: how much there is, where the rest went, and what this year's plan will take.
+import json { Json }
 import ./catalog { LotId, crop_of }
 import ./crop { Crop }
 import ./ledger { Entry, Event, Mishap, Source, Trial }
@@ -24,6 +25,8 @@ pub type Lot {
   claim if @orders.any(order => order.author == :console) {
     @seeds - @orders.sum(seeds_of) >= crop_of(@id).reserve()
   }
+
+pub Lot is Json
 
 fn seeds_of(order: Order) -> Size { order.seeds }
 

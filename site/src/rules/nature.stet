@@ -3,7 +3,7 @@
 // meet the same luck.
 import random { Rng }
 import ./aging { Batch, germination, life_at, recovery_line }
-import ./catalog { LotId, crop_of, freezer_count, lot_count }
+import ./catalog { LotId, all_lots, crop_of, freezer_count, lot_count }
 import ./ledger { Mishap }
 import ./lot { Lot }
 import ./outage { Outage }
@@ -67,7 +67,7 @@ pub fn Nature.harvest(self, id: LotId, year: Int, plants: Size) -> Harvest {
 // No two of a year's requests are for the same lot.
 pub fn Nature.requests(self, year: Int) -> List<Request> {
   var dice = @dice(:requests, year)
-  lots = dice.sample(List.filled_by(lot_count, id => id), requests_a_year)
+  lots = dice.sample(all_lots, requests_a_year)
   requesters = dice.sample(Requester.all, requests_a_year)
   List.filled_by(requests_a_year, i => Request { lot: lots[i], from: requesters[i] })
 }

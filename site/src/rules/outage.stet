@@ -1,4 +1,5 @@
 // A freezer failure. The spare cabinet has room for only a few of that freezer's lots.
+import json { Json }
 import ./catalog { Freezer, LotId, freezer_of }
 
 pub const cabinet_places = 10
@@ -9,6 +10,8 @@ pub type Outage {
   pub readonly years: Size,
   pub readonly rescued: List<LotId> = [],
 } where rescued.size <= cabinet_places
+
+pub Outage is Json
 
 pub fn Outage.new(freezer: Freezer, years: Size) -> Outage { Outage { freezer, years } }
 

@@ -1,6 +1,6 @@
 // The console's proposal for a year. It only chooses what to ask for, and the vault turns down
 // whatever would break a rule.
-import ./catalog { LotId, lot_count }
+import ./catalog { LotId, all_lots, lot_count }
 import ./forecast { Forecast, fading_years }
 import ./lot { Lot }
 import ./vault { Sample, Vault }
@@ -8,19 +8,12 @@ import ./vault { Sample, Vault }
 // A test is worth its seeds when the estimate spans this many percentage points.
 const least_doubt = 25
 
-pub fn forecast_all(vault: Vault) -> List<Forecast> {
-  List.filled_by(lot_count, id => vault.forecast(id))
-}
+pub fn forecast_all(vault: Vault) -> List<Forecast> { all_lots.map(id => vault.forecast(id)) }
 
 // The lots that aren't lost, with those that can least afford to wait first. A lot that's more
 // likely than not past recovery has to wait behind the other critical ones.
 pub fn by_urgency(forecasts: [Forecast]) -> List<LotId> {
-  var ids = List<LotId>()
-  for id in 0..lot_count {
-    if forecasts[id].status() != :lost { ids.push(id) }
-  }
-
-  ids.sorted_by(id => slack(forecasts[id]))
+  all_lots.filter(id => forecasts[id].status() != :lost).sorted_by(id => slack(forecasts[id]))
 }
 
 // Roughly twice the years that a lot can wait, leaning to the cautious side.

@@ -1,5 +1,6 @@
 // The seed bank's books, and its plan for the year. Nothing here says how the seeds really are, so
 // the console can be given all of it.
+import json { Json }
 import ./catalog { LotId, crop_of, lot_count }
 import ./field { Field, Planting, Plot, plot_count }
 import ./forecast { Forecast }
@@ -39,6 +40,8 @@ pub type Vault {
 } where lots.size == lot_count
   claim every id, lot in @lots { lot.id == id }
   claim every plot in plots_funded(@goodwill)..plot_count { @field.plots[plot] is none }
+
+pub Vault is Json
 
 pub fn Vault.inherited(nature: Nature) -> Vault {
   lots = List.filled_by(lot_count, id => nature.inherited_lot(id, first_year))

@@ -1,0 +1,82 @@
+// A curator's fifty years at one vault. This is what's saved.
+import json { Json }
+import ./catalog { LotId, all_lots, lot_count }
+import ./forecast { Forecast, Status }
+import ./nature { Nature }
+import ./planner
+import ./vault { Vault, first_year }
+
+pub const years_in_post = 50
+pub const last_year = first_year + years_in_post
+
+// How the vault stood at the start of a year, as far as the console could tell.
+pub data Census { secure: Size, fading: Size, critical: Size, lost: List<LotId> }
+
+pub fn Census.of(forecasts: [Forecast]) -> Census {
+  statuses = forecasts.map(forecast => forecast.status())
+  Census {
+    secure: statuses.count(status => status == :secure),
+    fading: statuses.count(status => status == :fading),
+    critical: statuses.count(status => status == :critical),
+    lost: all_lots.filter(id => statuses[id] == :lost),
+  }
+}
+
+pub fn Census.count(self, status: Status) -> Size {
+  match status {
+    :secure => @secure
+    :fading => @fading
+    :critical => @critical
+    :lost => @lost.size
+  }
+}
+
+// There's a census for each year so far, including this one.
+pub data Game { luck: Nature, vault: Vault, censuses: List<Census> }
+
+pub Game is Json
+
+pub fn Game.new(number: Int) -> Game {
+  luck = Nature { number }
+  var game = Game { luck, vault: Vault.inherited(luck), censuses: [] }
+  game.begin_year()
+  game
+}
+
+pub fn Game.is_over(self) -> Bool { @vault.year >= last_year }
+
+pub fn Game.close_year(edit self) {
+  if @is_over() { return }
+  @vault.close_year(@luck)
+  @vault.open_year(@luck)
+  @begin_year()
+}
+
+fn Game.begin_year(edit self) {
+  @censuses.push(Census.of(planner.forecast_all(@vault)))
+  if not @is_over() { planner.propose(edit @vault) }
+}
+
+// The lots that really are past recovery, whatever the console believes.
+pub fn Game.truly_lost(self) -> List<LotId> {
+  all_lots.filter(id => not @luck.is_recoverable(@vault.lots[id], @vault.year))
+}
+
+// The varieties that would last the fifty years if nobody opened the vault.
+pub fn kept_by_nobody(number: Int) -> Int {
+  var game = Game(number)
+  game.vault.clear_plan()
+  while not game.is_over() {
+    game.vault.close_year(game.luck)
+    game.vault.open_year(game.luck)
+  }
+
+  lot_count - game.truly_lost().size
+}
+
+// The varieties that would last the fifty years if every proposal were accepted as it stands.
+pub fn kept_by_console(number: Int) -> Int {
+  var game = Game(number)
+  while not game.is_over() { game.close_year() }
+  lot_count - game.truly_lost().size
+}
