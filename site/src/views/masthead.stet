@@ -1,0 +1,31 @@
+// The bar along the top, which has the year and the controls that move it on.
+import icons { Icon }
+import ../rules/game { years_in_post }
+import ../rules/vault { first_year }
+import ../session
+
+pub view Masthead() {
+  live years_done = session.year - first_year
+
+  <header class="masthead">
+    <h1><Icon name={icons.sprout}/>"Seeds Aging in the Vault"</h1>
+    <div class="calendar">
+      <strong class="year">{session.year}</strong>
+      <div>
+        <small>
+          if session.is_over {
+            "Your term is over"
+          } else {
+            "Year {@years_done + 1} of {years_in_post}"
+          }
+        </small>
+        <progress aria-label="Years in the post" max={years_in_post} value={@years_done}></progress>
+      </div>
+    </div>
+    <div class="controls">
+      <button class="primary" disabled={session.is_over} on.click={session.close_year()}>
+        "Close the year"<Icon name={icons.arrow_right}/>
+      </button>
+    </div>
+  </header>
+}
