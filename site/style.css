@@ -21,3 +21,10 @@
   margin: 0 auto;
   padding: 0 20px 32px;
 }
+
+.desk { display: grid; grid-template-columns: minmax(0, 1fr); gap: 18px; align-items: start; }
+.desk > main { display: grid; grid-template-columns: minmax(0, 1fr); gap: 14px; }
+
+@media (min-width: 1100px) {
+  .desk { grid-template-columns: minmax(0, 1fr) clamp(350px, 28vw, 420px); }
+}

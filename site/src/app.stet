@@ -2,14 +2,18 @@
 // of the screen has a file in views/.
 import widgets/tooltips
 import ./views/horizon { Horizon }
+import ./views/inspector { Inspector }
 import ./views/masthead { Masthead }
 
 view Page() {
   <div class="console">
     <Masthead/>
-    <main>
-      <Horizon/>
-    </main>
+    <div class="desk">
+      <main>
+        <Horizon/>
+      </main>
+      <Inspector/>
+    </div>
     <tooltips.Tooltips/>
   </div>
 }

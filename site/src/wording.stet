@@ -11,3 +11,15 @@ pub fn time_left(forecast: Forecast) -> Text {
   if years == 0 { return "last chance" }
   if years >= far_off { "{far_off}+ years left" } else { "{years.with_noun("year", "years")} left" }
 }
+
+pub fn years_range(forecast: Forecast) -> Text {
+  (low, high) = (forecast.years_left.low, forecast.years_left.high)
+  if high < 0 { return "almost surely past recovery" }
+  if high == 0 { return "this year at most" }
+  if low >= far_off { return "safe for decades" }
+  if high >= far_off {
+    return if low > 0 { "could be as few as {low}" } else { "could be none at all" }
+  }
+
+  if low == high { "with little doubt" } else { "could be {max(low, 0)} to {high}" }
+}

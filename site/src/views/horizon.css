@@ -28,14 +28,17 @@ svg { display: block; width: 100%; min-width: 720px; max-width: none; direction:
 .brink-label { fill: #ffab94; font: italic 13px var(--font-heading); }
 .tick, .caption { fill: #a3b7be; font-size: 11.5px; text-anchor: middle; }
 
-.seed { transition: transform 0.7s ease-in-out; }
+.seed, .halo { transition: transform 0.7s ease-in-out; }
+.halo { fill: none; stroke: #fff; stroke-width: 1.4; pointer-events: none; }
+.seed { cursor: pointer; }
+.seed:hover path { stroke: #fff; }
 .seed rect { fill: transparent; }
 .seed path { fill: var(--status); fill-opacity: 0.12; stroke: var(--status); stroke-width: 1.1; transition: fill 0.7s, stroke 0.7s; }
 .seed.seen path { fill-opacity: 1; }
 .seed.sown path { fill: #fff; fill-opacity: 1; }
 
 @media (prefers-reduced-motion: reduce) {
-  .seed, .seed path { transition: none; }
+  .seed, .halo, .seed path { transition: none; }
 }
 
 @media (max-width: 560px) {

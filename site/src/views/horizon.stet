@@ -1,5 +1,6 @@
 // The whole collection at a glance: every variety is a seed, walking toward the point of no
 // recovery.
+import ../desk
 import ../rules/catalog { LotId, all_lots, full_name_of }
 import ../rules/forecast { Status, critical_years, fading_years }
 import ../session
@@ -28,6 +29,13 @@ pub view Horizon() {
       <svg viewBox="0 0 {width} {height}" role="img" aria-label="Years that each variety has left">
         <Cliff/>
         for id in all_lots { <Seed id={id} at={@points[id]}/> }
+        halo = @points[desk.inspected]
+        <circle
+          class="halo"
+          r="9.5"
+          key={desk.inspected}
+          style.transform="translate({halo.x}px, {halo.y}px)"
+        />
       </svg>
     </div>
   </section>
@@ -68,6 +76,7 @@ view Seed(id: LotId, at: Point) {
     class.sown={session.vault.field.plot_of(id) is not none}
     data-status={@forecast.status().name}
     data-tip="{full_name_of(id)}: {time_left(@forecast)}"
+    on.click={desk.inspect(id)}
     style.transform="translate({at.x}px, {at.y}px)"
   >
     <rect x="-7" y="-6" width="14" height="12"/>

@@ -1,0 +1,25 @@
+// What the curator is looking at. None of this is saved.
+import ./rules/catalog { LotId }
+import ./rules/planner
+import ./session
+
+pub var chosen: LotId? = none
+
+// Until a lot has been chosen, the most urgent one is shown.
+pub live inspected: LotId = @chosen else planner.by_urgency(session.forecasts).first() else 0
+
+// A narrow window has no room for the lot beside the console, so it's shown in a sheet.
+pub var is_wide = has_room()
+
+fn has_room() -> Bool { Window.size().0 >= 1100 }
+
+task follow_window {
+  loop {
+    await Window.wait_for(["resize"])
+    @is_wide = has_room()
+  }
+}
+
+pub fn inspect(id: LotId) { @chosen = id }
+
+pub fn put_lot_away() { @chosen = none }

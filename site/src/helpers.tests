@@ -1,0 +1,74 @@
+// A hand-made vault for the page's tests, whose figures can be worked out on paper.
+import json { Json }
+import test_tabs { BrowserTab, css, open_blank_tab }
+import ./rules/catalog { LotId, all_lots, full_name_of }
+import ./rules/field { Field }
+import ./rules/game { Census, Game }
+import ./rules/lot { Lot }
+import ./rules/nature { Nature }
+import ./rules/outage { Outage }
+import ./rules/planner
+import ./rules/requester { Request }
+import ./rules/vault { Vault }
+
+// Seven plots are funded, and nothing is planned.
+pub data Books {
+  year: Int = 2030,
+  lots: List<Lot> = sample_lots(),
+  field: Field = Field.empty(),
+  goodwill: Int = 45,
+  requests: List<Request> = [Request { lot: 0, from: :farmers }, Request { lot: 1, from: :chef }],
+  outage: Outage? = none,
+}
+
+Books is Json
+
+// Each lot has 500 seeds that were stored last year, apart from these four.
+pub fn sample_lots() -> List<Lot> {
+  var lots = all_lots.map(id => Lot.collected(id, 2029, 500))
+
+  // Red Fife wheat is critical, with 4 years left.
+  lots[0] = Lot.collected(0, 1980, 300)
+
+  // Bere barley has too few seeds for a stand, so it's lost.
+  lots[15] = Lot.collected(15, 2029, 10)
+
+  // January King cabbage is fading, with 12 years left. Half of a large sample sprouted this
+  // spring.
+  lots[75] = Lot.collected(75, 2010, 520)
+  _ = lots[75].order(:testing, 100)
+  _ = lots[75].carry_out(2030, 0, _ => 50)
+
+  // Nero di Toscana kale is fading, with 10 years left.
+  lots[90] = Lot.collected(90, 2005, 400)
+  lots
+}
+
+pub fn game_of(books: Books) -> Game {
+  saved = json.try_decode<Vault>(json.encode(books)) else panic("the books break a rule")
+  Game {
+    luck: Nature { number: 1 },
+    vault: saved,
+    censuses: [Census.of(planner.forecast_all(saved))],
+  }
+}
+
+pub fn open_game(saved: Game, width: Int = 1280) -> BrowserTab {
+  tab = open_blank_tab()
+  tab.resize(width, 800)
+  tab.store(:local, "vault", json.encode(saved))
+  tab.visit("/")
+  tab
+}
+
+pub fn open_vault(books: Books = Books {}, width: Int = 1280) -> BrowserTab {
+  open_game(game_of(books), width: width)
+}
+
+pub fn seed_of(id: LotId) -> Text { css(".seed[data-tip^=\"{full_name_of(id)}:\"]") }
+
+// The text of the one element that matches a selector.
+pub fn text_at(tab: BrowserTab, selector: Str) -> Text {
+  [text] = tab.texts(css(selector)) else panic("not just one element matches {selector}")
+  text
+}

@@ -1,0 +1,66 @@
+// Everything that's known about one lot.
+import icons { Icon }
+import widgets/dialog
+import ../desk
+import ../rules/catalog { LotId, crop_of, freezer_name, freezer_of, name_of }
+import ../rules/forecast { Forecast }
+import ../session
+import ../wording { time_left, years_range }
+import ./crop_art { CropArt }
+import ./decline_chart { DeclineChart }
+
+pub view Inspector() {
+  if desk.is_wide {
+    <aside class="inspector docked" aria-label="The lot">
+      <LotSheet id={desk.inspected} key={desk.inspected}/>
+    </aside>
+  } else if desk.chosen is some(id) {
+    <dialog.Sheet
+      side={:right}
+      class="inspector"
+      aria-label="The lot"
+      on.close={desk.put_lot_away()}
+    >
+      <button class="ghost icon close" aria-label="Close" on.click={desk.put_lot_away()}>
+        <Icon name={icons.x}/>
+      </button>
+      <LotSheet id={id}/>
+    </dialog.Sheet>
+  }
+}
+
+view LotSheet(id: LotId) {
+  live forecast = session.forecasts[id]
+
+  <article class="lot-sheet" data-status={@forecast.status().name}>
+    <header>
+      <CropArt crop={crop_of(id)}/>
+      <div>
+        <h2>{name_of(id)}</h2>
+        <p>
+          "{crop_of(id).label} · {freezer_name(freezer_of(id))} · seed of {@forecast.batch.since}"
+        </p>
+      </div>
+    </header>
+    <Outlook forecast={@forecast}/>
+    <DeclineChart forecast={@forecast} year={session.year}/>
+  </article>
+}
+
+view Outlook(forecast: Forecast) {
+  <dl class="outlook">
+    <div>
+      <dt>"Would sprout"</dt>
+      <dd class="figure">"{forecast.percent.likely}%"</dd>
+      <dd>
+        "{forecast.percent.low} to {forecast.percent.high}%, "
+        if forecast.last_seen() is some(year) { "seen in {year}" } else { "untested" }
+      </dd>
+    </div>
+    <div>
+      <dt>{forecast.status().label}</dt>
+      <dd class="figure toned">{time_left(forecast)}</dd>
+      <dd>{years_range(forecast)}</dd>
+    </div>
+  </dl>
+}

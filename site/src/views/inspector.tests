@@ -1,0 +1,38 @@
+import test_tabs { css }
+import ../helpers { open_vault, seed_of, text_at }
+
+with test_tabs
+
+test "the most urgent lot is shown until another is chosen" {
+  tab = open_vault()
+  expect text_at(tab, ".lot-sheet header") == "Red Fife Wheat · Freezer 1 · seed of 1980"
+  expect tab.texts(css(".outlook > div"))
+    == ["Would sprout 18% 1 to 64%, untested", "Critical 4 years left could be none at all"]
+
+  tab.click(seed_of(75))
+  expect text_at(tab, ".lot-sheet header") == "January King Cabbage · Freezer 2 · seed of 2010"
+  expect tab.texts(css(".outlook > div"))
+    == ["Would sprout 50% 44 to 57%, seen in 2030", "Fading 12 years left could be 9 to 15"]
+}
+
+test "the chart draws the test, the estimate and the point of no recovery where they belong" {
+  tab = open_vault()
+  tab.click(seed_of(75))
+
+  // The chart runs from 2010 to 2050, so this year and 50% are both in its middle.
+  expect tab.texts(css(".decline .tick")) == ["2010", "2020", "2030", "2040", "2050"]
+  expect ["cx", "cy"].map(name => tab.attribute(css(".decline circle"), name) else "")
+    == ["182", "76"]
+  expect tab.attribute(css(".decline .today"), "x1") == "182"
+  expect (tab.attribute(css(".decline .likely"), "points") else "").contains(" 182,7")
+  expect tab.attribute(css(".decline .brink"), "y1") == "121"
+}
+
+test "on a phone a lot opens in a sheet, which can be closed" {
+  tab = open_vault(width: 390)
+  expect not tab.is_visible(css(".lot-sheet"))
+  tab.click(seed_of(0))
+  expect text_at(tab, "dialog h2") == "Red Fife"
+  tab.click("Close")
+  expect not tab.is_visible(css(".lot-sheet"))
+}
