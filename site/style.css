@@ -7,6 +7,7 @@
   --font-heading: "Iowan Old Style", "Palatino Linotype", Palatino, Georgia, "Liberation Serif", serif;
   --background: light-dark(#f8f5ee, #131817);
   --card: light-dark(#fffefb, #1b2220);
+  --frost: light-dark(#3f86b8, #7dbde8);
   --masthead-height: 64px;
 }
 
@@ -15,6 +16,9 @@
 [data-status="fading"] { --status: light-dark(#dda02b, #f0c05a); --status-ink: light-dark(#85580a, #f0c05a); }
 [data-status="critical"] { --status: light-dark(#d9532f, #ff7f5e); --status-ink: light-dark(#ad3414, #ff9a80); }
 [data-status="lost"] { --status: light-dark(#948d86, #8d8a94); --status-ink: light-dark(#67615b, #aaa7b0); }
+
+h2 { font-family: var(--font-heading); font-weight: 400; font-variant-numeric: lining-nums; letter-spacing: 0; }
+h3 { margin: 0; font: 1.12rem/1.3 var(--font-heading); font-variant-numeric: lining-nums; letter-spacing: 0; }
 
 .console {
   max-width: 1560px;

@@ -1,5 +1,6 @@
 // Phrases that several parts of the page share.
 import ./rules/forecast { Forecast }
+import ./rules/ledger { Mishap }
 
 // Beyond this many years, a forecast is too loose to be worth a number.
 pub const far_off = 40
@@ -22,4 +23,11 @@ pub fn years_range(forecast: Forecast) -> Text {
   }
 
   if low == high { "with little doubt" } else { "could be {max(low, 0)} to {high}" }
+}
+
+pub table mishap_text(mishap: Mishap) -> Str {
+  :hail    => "Flattened by hail"
+  :blight  => "Taken by blight"
+  :drought => "Withered by drought"
+  :voles   => "Eaten by voles"
 }

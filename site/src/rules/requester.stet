@@ -6,13 +6,13 @@ import ./field { plot_count }
 pub const years_grown_on = 20
 
 // `goodwill` is what a shipment earns.
-pub table Requester | label: Str                | reason: Str                              | seeds: Size | goodwill: Int | is_grower: Bool {
-  school            | "Millbrook School"        | "for the children's garden"              | 30          | 2             | false
-  chef              | "A restaurant's gardener" | "to put a forgotten flavor on the menu"  | 50          | 3             | false
-  university        | "The university"          | "to look for resistance to a new blight" | 120         | 5             | false
-  breeder           | "A plant breeder"         | "to breed for drier summers"             | 200         | 8             | false
-  savers            | "The seed savers' circle" | "to share among its members"             | 60          | 2             | true
-  farmers           | "A farmers' cooperative"  | "to bring it back to their fields"       | 150         | 5             | true
+pub table Requester | noun: Str             | reason: Str                      | seeds: Size | goodwill: Int | is_grower: Bool {
+  school            | "a school"            | "for the children's garden"      | 30          | 2             | false
+  chef              | "a chef"              | "to revive a forgotten flavor"   | 50          | 3             | false
+  university        | "a university"        | "to study a new blight"          | 120         | 5             | false
+  breeder           | "a plant breeder"     | "to breed for drier summers"     | 200         | 8             | false
+  savers            | "a seed savers' club" | "to share among its members"     | 60          | 2             | true
+  farmers           | "a farmers' co-op"    | "to bring it back to the fields" | 150         | 5             | true
 }
 
 pub data Request { lot: LotId, from: Requester }

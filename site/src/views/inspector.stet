@@ -8,6 +8,7 @@ import ../session
 import ../wording { time_left, years_range }
 import ./crop_art { CropArt }
 import ./decline_chart { DeclineChart }
+import ./lot_books { Ledger, Stock }
 
 pub view Inspector() {
   if desk.is_wide {
@@ -44,6 +45,8 @@ view LotSheet(id: LotId) {
     </header>
     <Outlook forecast={@forecast}/>
     <DeclineChart forecast={@forecast} year={session.year}/>
+    <Stock id={id}/>
+    <Ledger id={id}/>
   </article>
 }
 

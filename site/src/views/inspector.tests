@@ -36,3 +36,14 @@ test "on a phone a lot opens in a sheet, which can be closed" {
   tab.click("Close")
   expect not tab.is_visible(css(".lot-sheet"))
 }
+
+test "the stock is divided into the reserve and what's spare, and the ledger adds up to it" {
+  tab = open_vault()
+  tab.click(seed_of(75))
+  expect text_at(tab, ".stock") == "420 seeds 320 in reserve 100 spare 0 to test or ship"
+  expect tab.texts(css(".ledger tbody td"))
+    == ["2030", "Tested, 50 sprouted", "−100", "420", "2010", "Collected", "+520", "520"]
+
+  tab.click(seed_of(15))
+  expect text_at(tab, ".stock") == "10 seeds 10 of a 160 reserve 0 spare 0 to test or ship"
+}
