@@ -32,3 +32,8 @@ h3 { margin: 0; font: 1.12rem/1.3 var(--font-heading); font-variant-numeric: lin
 @media (min-width: 1100px) {
   .desk { grid-template-columns: minmax(0, 1fr) clamp(350px, 28vw, 420px); }
 }
+
+/* A section's title, then its count, and then a line of help. */
+.heading { display: flex; flex-wrap: wrap; align-items: baseline; gap: 0 0.6rem; margin-bottom: 6px; }
+.heading .count { font-size: 0.85rem; }
+.heading p { margin: 0 0 0 auto; color: var(--muted-foreground); font-size: 0.8rem; }

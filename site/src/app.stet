@@ -1,6 +1,8 @@
 // A seed bank's console. The rules are in rules/, the saved game is in session.stet, and each part
 // of the screen has a file in views/.
+import widgets/toasts
 import widgets/tooltips
+import ./views/field_plan { FieldPlan }
 import ./views/horizon { Horizon }
 import ./views/inspector { Inspector }
 import ./views/masthead { Masthead }
@@ -11,9 +13,11 @@ view Page() {
     <div class="desk">
       <main>
         <Horizon/>
+        <FieldPlan/>
       </main>
       <Inspector/>
     </div>
+    <toasts.ToastList/>
     <tooltips.Tooltips/>
   </div>
 }

@@ -72,3 +72,14 @@ pub fn text_at(tab: BrowserTab, selector: Str) -> Text {
   [text] = tab.texts(css(selector)) else panic("not just one element matches {selector}")
   text
 }
+
+// Picks the first lot that a search finds, in the dialog that's open.
+pub fn pick(tab: BrowserTab, search: Str) {
+  tab.type("Variety or crop", search)
+  tab.press("enter")
+}
+
+pub fn plant(tab: BrowserTab, plot: Str, search: Str) {
+  tab.click("Plant in {plot}")
+  pick(tab, search)
+}

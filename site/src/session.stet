@@ -3,6 +3,7 @@
 import storage
 import ./rules/game { Census, Game }
 import ./rules/planner
+import ./rules/vault { Vault }
 
 live store = storage.slot("vault", Game(1))
 
@@ -17,4 +18,8 @@ pub live census = Census.of(@forecasts)
 pub fn close_year() {
   shown = @year
   @store.change(saved => if saved.vault.year == shown { saved.close_year() })
+}
+
+pub fn revise<E>(change: pure fn(edit Vault) fails E) fails E {
+  @store.change(saved => if not saved.is_over() { change(edit saved.vault) })
 }

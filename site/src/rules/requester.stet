@@ -1,6 +1,6 @@
 // The people who ask the vault for seed, and the funding that their goodwill brings.
 import ./catalog { LotId }
-import ./field { plot_count }
+import ./field { Plot, plot_count }
 
 // A grower keeps what it's sent going for this many years.
 pub const years_grown_on = 20
@@ -23,6 +23,9 @@ pub const goodwill_per_plot = 14
 pub fn plots_funded(goodwill: Size) -> Size {
   min(least_plots + goodwill / goodwill_per_plot, plot_count)
 }
+
+// The goodwill that it takes to fund a plot, along with all those before it.
+pub fn goodwill_for_plot(plot: Plot) -> Int { (plot + 1 - least_plots) * goodwill_per_plot }
 
 // People forget, so a fifth of the vault's goodwill is gone each year.
 pub fn next_goodwill(goodwill: Size, answered: [Request]) -> Size {

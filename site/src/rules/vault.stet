@@ -93,13 +93,19 @@ fn Vault.set_aside(edit self, id: LotId, purpose: Purpose, seeds: Size, author: 
 
 pub fn Vault.cancel(edit self, id: LotId, purpose: Purpose) { @lots[id].cancel(purpose) }
 
+// Fails with the reason, if a lot can't go in a plot.
+pub fn Vault.check_planting(self, plot: Plot, id: LotId) {
+  if plot >= @plots() { fail Refusal.not_funded }
+  if @lots[id].seeds < crop_of(id).least_stand() { fail Refusal.too_few_seeds }
+  if @field.clash(plot, id) is some(neighbor) { fail Refusal.would_cross(neighbor) }
+}
+
 // `percent` is the share of the seeds that are expected to sprout.
 pub fn Vault.plant(edit self, plot: Plot, id: LotId, percent: Int) {
-  crop = crop_of(id)
-  if plot >= @plots() { fail Refusal.not_funded }
-  if @lots[id].seeds < crop.least_stand() { fail Refusal.too_few_seeds }
-  if @field.clash(plot, id) is some(neighbor) { fail Refusal.would_cross(neighbor) }
-  _ = @field.plant(plot, Planting { lot: id, seeds: crop.sowing(percent) })
+  claim if succeeds { @field.lot_in(plot) == id }
+
+  @check_planting(plot, id)
+  _ = @field.plant(plot, Planting { lot: id, seeds: crop_of(id).sowing(percent) })
 }
 
 pub fn Vault.clear_plot(edit self, plot: Plot) { @field.clear(plot) }

@@ -1,0 +1,61 @@
+import test_tabs { BrowserTab, css, role }
+import ../helpers { open_vault, plant, text_at }
+
+with test_tabs
+
+fn planted(tab: BrowserTab) -> List<Text> { tab.texts(css(".plot:has(.planted)")) }
+
+test "a lot is planted, and taken out again" {
+  tab = open_vault()
+  plant(tab, "B2", "january")
+
+  // 80 plants at the cautious 44% take 182 seeds.
+  expect planted(tab) == ["B2 January King 182 seeds · 12 years left"]
+  expect text_at(tab, ".field-plan .count") == "1 of 7 plots"
+  expect tab.count(css(".seed.sown")) == 1
+
+  tab.click("Don't regrow January King cabbage")
+  expect planted(tab).is_empty() and tab.count(css(".seed.sown")) == 0
+}
+
+test "the plots that aren't funded say what they'd take" {
+  expect open_vault().texts(css(".unfunded"))
+    == ["D2 Funded at 56 goodwill", "E1 Funded at 70 goodwill", "E2 Funded at 84 goodwill"]
+}
+
+test "the most urgent lots are offered first" {
+  tab = open_vault()
+  tab.click("Plant in A1")
+  expect tab.texts(css("[role=option] b"))[..3]
+    == ["Red Fife wheat", "Nero di Toscana kale", "January King cabbage"]
+  tab.type("Variety or crop", "turnip greens")
+  expect tab.is_visible("The vault has nothing by that name.")
+  tab.press("escape")
+  expect not tab.is_visible(role(:dialog)) and planted(tab).is_empty()
+}
+
+test "kale can't be picked for a plot that touches cabbage, and the list says why" {
+  tab = open_vault()
+  plant(tab, "A1", "january")
+  plant(tab, "B2", "nero di")
+  expect text_at(tab, "[role=option][aria-disabled=true] small")
+    == "Would cross with January King cabbage"
+  expect planted(tab).size == 1
+
+  tab.click("Close")
+  plant(tab, "C1", "nero di")
+  expect planted(tab).size == 2
+}
+
+test "a lot with too few seeds for a stand can't be picked" {
+  tab = open_vault()
+  plant(tab, "A1", "bere barley")
+  expect text_at(tab, "[role=option][aria-disabled=true] small") == "Too few seeds to regrow"
+}
+
+test "a lot that's planted twice moves" {
+  tab = open_vault()
+  plant(tab, "A1", "red fife")
+  plant(tab, "C2", "red fife")
+  expect planted(tab) == ["C2 Red Fife 160 seeds · 4 years left"]
+}
