@@ -1,12 +1,11 @@
 // What the curator is looking at. None of this is saved.
 import ./rules/catalog { LotId }
-import ./rules/planner
 import ./session
 
 pub var chosen: LotId? = none
 
 // Until a lot has been chosen, the most urgent one is shown.
-pub live inspected: LotId = @chosen else planner.by_urgency(session.forecasts).first() else 0
+pub live inspected: LotId = @chosen else session.by_urgency[0]
 
 // A narrow window has no room for the lot beside the console, so it's shown in a sheet.
 pub var is_wide = has_room()

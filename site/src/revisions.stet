@@ -1,16 +1,64 @@
 // The changes that the curator can make to this year's plan, and what they're told about each.
+import widgets/dialog
 import widgets/toasts
+import ./rules/aging { recovery_line, to_percent }
 import ./rules/catalog { LotId, full_name_of }
 import ./rules/field { Plot }
-import ./rules/vault { Refusal, dish_count }
+import ./rules/lot { Lot, Purpose }
+import ./rules/vault { Refusal, Sample, dish_count }
 import ./session
 
 pub fn plant(plot: Plot, id: LotId) {
   percent = session.forecasts[id].percent.low
-  session.revise(books => books.plant(plot, id, percent)) catch refusal { refuse(id, refusal) }
+  occupant = copy session.vault.field.lot_in(plot)
+  session.revise(books => books.plant(plot, id, percent)) catch refusal {
+    return refuse(id, refusal)
+  }
+
+  if occupant is some(other) and other != id {
+    toasts.show("{full_name_of(other)} has lost its plot.")
+  }
 }
 
 pub fn clear_plot(plot: Plot) { session.revise(books => books.clear_plot(plot)) }
+
+pub action plan_test(id: LotId, sample: Sample) {
+  skip if running
+
+  if not session.vault.has_dish_for(id) { return refuse(id, :no_dish_free) }
+  if not await is_agreed(id, :testing, sample.seeds) { return }
+  session.revise(books => books.plan_test(id, sample, :curator)) catch refusal {
+    refuse(id, refusal)
+  }
+}
+
+pub fn cancel(id: LotId, purpose: Purpose) { session.revise(books => books.cancel(id, purpose)) }
+
+// Asks the curator before an order cuts into a reserve. The answer is only good for the lot as it
+// was described, and another tab may change that meanwhile.
+fn is_agreed(id: LotId, purpose: Purpose, seeds: Size) -> Bool {
+  before = copy (session.year, session.vault.lots[id])
+  left = before.1.left_after(purpose, seeds)
+  if left < 0 or left >= before.1.crop().reserve() { return true }
+
+  is_accepted = await dialog.confirm(
+    "Cut into the reserve?",
+    detail: reserve_warning(before.1, left),
+    accept: "Use the reserve",
+    decline: "Keep the reserve",
+    is_destructive: true,
+  )
+  if not is_accepted or before == (session.year, session.vault.lots[id]) { return is_accepted }
+  toasts.show("The vault changed while you were deciding, so nothing was done.", kind: :warning)
+  false
+}
+
+fn reserve_warning(described: Lot, left: Int) -> Text {
+  crop = described.crop()
+  shortfall = "That leaves {left.with_noun("seed", "seeds")} of {full_name_of(described.id)}, short of the {crop.reserve()} kept for regrowing."
+  if left <= crop.least_stand() { return "{shortfall} That's too few to regrow it." }
+  "{shortfall} Its point of no recovery rises to {to_percent(recovery_line(crop, left))}% germination."
+}
 
 fn refuse(id: LotId, refusal: Refusal) { toasts.show(explain(id, refusal), kind: :error) }
 

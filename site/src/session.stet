@@ -14,6 +14,9 @@ pub live is_over = @current.is_over()
 pub live forecasts = planner.forecast_all(@vault)
 pub live census = Census.of(@forecasts)
 
+// Every lot, with the lost ones last.
+pub live by_urgency = planner.by_urgency(@forecasts) + @census.lost
+
 // If another tab has just closed the same year, the next one isn't closed unseen.
 pub fn close_year() {
   shown = @year

@@ -36,6 +36,8 @@ pub fn Crop.crosses_with(self, other: Crop) -> Bool {
   @pollination != :itself and @pollination == other.pollination
 }
 
+pub fn Crop.relatives(self) -> List<Crop> { Crop.all.filter(other => @crosses_with(other)) }
+
 // The plants that a plot aims for. An open-pollinated crop needs more, or it becomes inbred.
 pub fn Crop.full_stand(self) -> Int {
   if @pollination == :itself { 40 } else { 80 }

@@ -86,12 +86,10 @@ fn propose_tests(edit vault: Vault, waiting: [LotId], forecasts: [Forecast]) {
   for id in waiting {
     percent = forecasts[id].percent
     if percent.high - percent.low < least_doubt { continue }
-    sample: Sample = if vault.lots[id].spare() >= Sample.standard.seeds {
-      :standard
-    } else {
-      :small
-    }
-
-    vault.plan_test(id, sample, :console) catch _ { continue }
+    vault.plan_test(id, sample_for(vault.lots[id]), :console) catch _ { continue }
   }
+}
+
+pub fn sample_for(lot: Lot) -> Sample {
+  if lot.spare() >= Sample.standard.seeds { :standard } else { :small }
 }

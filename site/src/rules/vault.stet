@@ -71,11 +71,13 @@ pub fn Vault.sowing(self, id: LotId) -> Size { @lots[id].sowing(@field.seeds_wan
 // The seeds that the whole of this year's plan will take from a lot.
 pub fn Vault.planned_use(self, id: LotId) -> Int { @lots[id].set_aside() + @sowing(id) }
 
-pub fn Vault.plan_test(edit self, id: LotId, sample: Sample, author: Author) {
-  if @lots[id].order_for(:testing) is none and @dishes_used() >= dish_count {
-    fail Refusal.no_dish_free
-  }
+// A lot that's being tested already can keep its dish.
+pub fn Vault.has_dish_for(self, id: LotId) -> Bool {
+  @lots[id].order_for(:testing) is not none or @dishes_used() < dish_count
+}
 
+pub fn Vault.plan_test(edit self, id: LotId, sample: Sample, author: Author) {
+  if not @has_dish_for(id) { fail Refusal.no_dish_free }
   @set_aside(id, :testing, sample.seeds, author)
 }
 

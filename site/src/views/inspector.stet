@@ -9,6 +9,7 @@ import ../wording { time_left, years_range }
 import ./crop_art { CropArt }
 import ./decline_chart { DeclineChart }
 import ./lot_books { Ledger, Stock }
+import ./lot_orders { LotOrders }
 
 pub view Inspector() {
   if desk.is_wide {
@@ -46,6 +47,7 @@ view LotSheet(id: LotId) {
     <Outlook forecast={@forecast}/>
     <DeclineChart forecast={@forecast} year={session.year}/>
     <Stock id={id}/>
+    if not session.is_over { <LotOrders id={id}/> }
     <Ledger id={id}/>
   </article>
 }

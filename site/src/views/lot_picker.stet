@@ -3,8 +3,7 @@ import icons { Icon }
 import text_search
 import widgets/combobox
 import widgets/dialog
-import ../rules/catalog { LotId, all_lots, full_name_of }
-import ../rules/planner
+import ../rules/catalog { LotId, full_name_of }
 import ../session
 import ./lot_label { LotLabel, TimeLeft }
 
@@ -13,8 +12,8 @@ const most_offered = 60
 // `obstacle` says why a lot can't be picked, if it can't.
 pub view LotPicker(title: Str, obstacle: fn(LotId) -> Text?, on.pick: LotId, on.close) {
   var typed = ""
-  live in_order = planner.by_urgency(session.forecasts) + session.census.lost
-  live found = @in_order.filter(id => text_search.contains(full_name_of(id), @typed.trim()))
+  live found =
+    session.by_urgency.filter(id => text_search.contains(full_name_of(id), @typed.trim()))
   live offered: List<LotId> = @found[..min(@found.size, most_offered)]
 
   <dialog.Dialog class="picker" aria-label={title} on.close={on.close()}>

@@ -1,0 +1,69 @@
+// This year's germination tests.
+import icons { Icon }
+import ../revisions
+import ../rules/catalog { LotId, full_name_of }
+import ../rules/lot { Order }
+import ../rules/planner
+import ../rules/vault { Sample, dish_count }
+import ../session
+import ./lot_label { LotButton }
+import ./lot_picker { LotPicker }
+
+pub view LabPlan() {
+  var is_choosing = false
+  live used = session.vault.dishes_used()
+
+  <section class="lab-plan">
+    <header class="heading">
+      <h3>"Test"</h3>
+      <span class="count">"{@used} of {dish_count} dishes"</span>
+      <p>"Tested seeds are gone for good."</p>
+    </header>
+    <ul class="dishes" tabindex="-1">
+      for id in session.by_urgency {
+        if session.vault.lots[id].order_for(:testing) is some(order) {
+          <Dish id={id} order={order}/>
+        }
+      }
+      if @used < dish_count {
+        <li class="add">
+          <button class="ghost" on.click={@is_choosing = true}>
+            <Icon name={icons.plus}/>"Add a test"
+          </button>
+        </li>
+      }
+    </ul>
+    if @is_choosing {
+      <LotPicker
+        title="Add a test"
+        obstacle={id => obstacle(id)}
+        on.pick={
+          @is_choosing = false
+          revisions.plan_test(value, planner.sample_for(session.vault.lots[value]))
+        }
+        on.close={@is_choosing = false}
+      />
+    }
+  </section>
+}
+
+fn obstacle(id: LotId) -> Text? {
+  lot = session.vault.lots[id]
+  if lot.order_for(:testing) is not none { return "Already being tested" }
+  if lot.left_after(:testing, Sample.small.seeds) < 0 { "Too few seeds to test" } else { none }
+}
+
+view Dish(id: LotId, order: Order) {
+  live percent = session.forecasts[id].percent
+
+  <li class="dish">
+    <LotButton id={id}>"{order.seeds} seeds · expect {@percent.low}–{@percent.high}%"</LotButton>
+    <button
+      class="ghost icon small"
+      aria-label="Don't test {full_name_of(id)}"
+      on.click={revisions.cancel(id, :testing)}
+    >
+      <Icon name={icons.x}/>
+    </button>
+  </li>
+}

@@ -1,0 +1,77 @@
+import test_tabs { css, role }
+import ../helpers { Books, open_vault, plant, sample_lots, seed_of, text_at }
+import ../rules/lot { Lot }
+
+with test_tabs
+
+// Red Fife is the first lot shown, and its reserve is 160.
+fn with_red_fife(seeds: Size) -> Books {
+  var lots = sample_lots()
+  lots[0] = Lot.collected(0, 1970, seeds)
+  Books { lots }
+}
+
+test "a test is set aside, resized, and subtracted when the year closes" {
+  tab = open_vault()
+  tab.click(seed_of(0))
+  tab.click("Test 100 seeds")
+  tab.click("Test 20 seeds")
+  expect text_at(tab, ".stock") == "300 seeds 160 in reserve 120 spare 20 to test or ship"
+  expect tab.texts(css(".dish")) == ["Red Fife wheat 20 seeds · expect 1–64%"]
+  tab.click("Close the year")
+  expect text_at(tab, ".stock h3") == "280 seeds"
+  expect tab.texts(css(".ledger tbody td"))[2..4] == ["−20", "280"]
+}
+
+test "a test that leaves just the reserve needs no warning" {
+  tab = open_vault(books: with_red_fife(180))
+  tab.click("Test 20 seeds")
+  expect text_at(tab, ".shares") == "160 in reserve 0 spare 20 to test or ship"
+}
+
+test "a test that cuts into the reserve has to be confirmed" {
+  tab = open_vault(books: with_red_fife(180))
+  tab.click("Test 100 seeds")
+  expect tab.has_text(role(:dialog), "That leaves 80 seeds of Red Fife wheat, short of the 160")
+  expect tab.has_text(role(:dialog), "rises to 25% germination")
+  tab.click("Keep the reserve")
+  expect tab.count(css(".dish")) == 0
+
+  tab.click("Test 100 seeds")
+  tab.click("Use the reserve")
+  expect text_at(tab, ".shares") == "80 of a 160 reserve 0 spare 100 to test or ship"
+  tab.click("No test")
+  expect tab.count(css(".dish")) == 0
+}
+
+test "a test can't have more seeds than there are" {
+  tab = open_vault()
+  tab.click(seed_of(15))
+  tab.click("Test 20 seeds")
+  expect tab.is_visible("There aren't enough seeds of Bere barley for that.")
+}
+
+test "a lot is planted, moved and taken out from its own sheet" {
+  tab = open_vault()
+  expect text_at(tab, ".pollination")
+    == "It takes 20 plants to save it, and it can have any neighbor."
+  tab.click("Plot A1")
+  tab.click("Plot B2")
+  expect text_at(tab, ".regrow small") == "160 seeds in B2" and tab.count(css(".planted")) == 1
+  tab.click("Plot B2")
+  expect tab.count(css(".planted")) == 0 and tab.is_disabled("Plot D2")
+}
+
+test "the plots beside a relative are ruled out, but the relative can be replaced" {
+  tab = open_vault()
+  plant(tab, "A1", "january")
+  tab.click(seed_of(90))
+  expect text_at(tab, ".pollination")
+    == "It takes 40 plants to save it, with no other cabbage or kale next door."
+  expect tab.texts(css(".ruled-out:enabled")) == ["A2", "B1", "B2"]
+  tab.click("Plot B2")
+  expect tab.is_visible("Nero di Toscana kale would cross with the January King cabbage next door.")
+  tab.click("Plot A1")
+  expect tab.texts(css(".planted b")) == ["Nero di Toscana"]
+  expect tab.is_visible("January King cabbage has lost its plot.")
+}
