@@ -8,6 +8,7 @@ import ./views/horizon { Horizon }
 import ./views/inspector { Inspector }
 import ./views/lab_plan { LabPlan }
 import ./views/masthead { Masthead }
+import ./views/request_desk { RequestDesk }
 
 view Page() {
   <div class="console">
@@ -16,6 +17,7 @@ view Page() {
       <main>
         <Horizon/>
         <FieldPlan/>
+        <RequestDesk/>
         <LabPlan/>
       </main>
       <Inspector/>

@@ -5,7 +5,8 @@ import ./rules/aging { recovery_line, to_percent }
 import ./rules/catalog { LotId, full_name_of }
 import ./rules/field { Plot }
 import ./rules/lot { Lot, Purpose }
-import ./rules/vault { Refusal, Sample, dish_count }
+import ./rules/requester { Request }
+import ./rules/vault { Refusal, Sample, Vault, dish_count }
 import ./session
 
 pub fn plant(plot: Plot, id: LotId) {
@@ -26,13 +27,34 @@ pub action plan_test(id: LotId, sample: Sample) {
   skip if running
 
   if not session.vault.has_dish_for(id) { return refuse(id, :no_dish_free) }
-  if not await is_agreed(id, :testing, sample.seeds) { return }
-  session.revise(books => books.plan_test(id, sample, :curator)) catch refusal {
-    refuse(id, refusal)
+  if await is_agreed(id, :testing, sample.seeds) {
+    place_order(id, books => books.plan_test(id, sample, :curator))
+  }
+}
+
+pub action ship(request: Request) {
+  skip if running
+
+  if await is_agreed(request.lot, :shipping(request.from), request.from.seeds) {
+    place_order(request.lot, books => books.plan_shipment(request, :curator))
   }
 }
 
 pub fn cancel(id: LotId, purpose: Purpose) { session.revise(books => books.cancel(id, purpose)) }
+
+// The curator's order can push out one of the console's, which mustn't go unnoticed.
+fn place_order(id: LotId, order: pure fn(edit Vault) fails Refusal) {
+  before = copy session.vault.lots[id].orders
+  session.revise(order) catch refusal { return refuse(id, refusal) }
+  for earlier in before {
+    if session.vault.lots[id].order_for(earlier.purpose) is none {
+      kind = if earlier.purpose == :testing { "test" } else { "shipment" }
+      toasts.show(
+        "The console has withdrawn its {kind} of {full_name_of(id)}, to spare the reserve."
+      )
+    }
+  }
+}
 
 // Asks the curator before an order cuts into a reserve. The answer is only good for the lot as it
 // was described, and another tab may change that meanwhile.

@@ -47,3 +47,5 @@ pub fn planting_obstacle(books: Vault, plot: Plot, id: LotId) -> Text? {
 
   none
 }
+
+pub fn capitalized(phrase: Str) -> Text { "{phrase[..1].upper_ascii()}{phrase[1..]}" }

@@ -1,0 +1,71 @@
+import test_tabs { css, open_tab, role }
+import ../helpers { Books, open_vault, seed_of, text_at }
+import ../rules/requester { Request }
+
+with test_tabs
+
+test "each request says what it would cost, and what it would earn" {
+  tab = open_vault()
+  expect tab.texts(css(".letter .wish")) == [
+    "A farmers' co-op wants 150 seeds to bring it back to the fields. They'll keep it alive.",
+    "A chef wants 50 seeds to revive a forgotten flavor.",
+  ]
+  expect tab.texts(css(".letter footer")) == ["10 from reserve Ship +5", "Seeds to spare Ship +3"]
+}
+
+test "shipments raise next year's goodwill and plots by just what was promised" {
+  tab = open_vault()
+  expect text_at(tab, ".request-desk .heading")
+    == "Ship 0 of 2 requests Goodwill goes from 45 to 36, which funds 6 plots next year."
+  tab.click("Ship Turkey Red wheat")
+  tab.click("Ship Red Fife wheat")
+  tab.click("Use the reserve")
+  expect text_at(tab, ".request-desk .heading")
+    == "Ship 2 of 2 requests Goodwill goes from 45 to 44, which funds 7 plots next year."
+
+  tab.click("Close the year")
+  expect tab.has_text(css(".request-desk .heading"), "Goodwill goes from 44 to")
+  expect tab.count(css(".unfunded")) == 3
+  tab.click(seed_of(0))
+  expect tab.texts(css(".ledger tbody td"))[..4]
+    == ["2030", "Sent to a farmers' co-op", "−150", "150"]
+}
+
+test "a second press takes a shipment back" {
+  tab = open_vault()
+  tab.click("Ship Turkey Red wheat")
+  tab.click("Ship Turkey Red wheat")
+  tab.click("Close the year")
+  tab.click(seed_of(1))
+  expect text_at(tab, ".stock h3") == "500 seeds"
+}
+
+test "a request for more than the lot has can't be shipped" {
+  tab = open_vault(books: Books { requests: [Request { lot: 15, from: :school }] })
+  expect tab.is_disabled("Ship Bere barley") and tab.is_visible("Too few seeds")
+}
+
+test "a year with no requests says so" {
+  expect open_vault(books: Books { requests: [] }).is_visible("Nobody has written this year.")
+}
+
+test "the console withdraws its test when the curator ships the seeds that were spare" {
+  var books = Books {}
+  expect books.lots[0].propose(:testing, 50)
+  tab = open_vault(books: books)
+  tab.click("Ship Red Fife wheat")
+  tab.click("Use the reserve")
+  expect tab.count(css(".dish")) == 0
+  expect tab.is_visible(
+    "The console has withdrawn its test of Red Fife wheat, to spare the reserve."
+  )
+}
+
+test "an answer about the reserve doesn't count once another tab has closed the year" {
+  tab = open_vault()
+  tab.click("Ship Red Fife wheat")
+  expect tab.is_visible(role(:dialog))
+  open_tab("/").click("Close the year")
+  tab.click("Use the reserve")
+  expect tab.is_visible("The vault changed while you were deciding, so nothing was done.")
+}
