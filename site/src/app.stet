@@ -3,12 +3,10 @@
 import widgets/dialog
 import widgets/toasts
 import widgets/tooltips
-import ./views/field_plan { FieldPlan }
 import ./views/horizon { Horizon }
 import ./views/inspector { Inspector }
-import ./views/lab_plan { LabPlan }
 import ./views/masthead { Masthead }
-import ./views/request_desk { RequestDesk }
+import ./views/year_plan { YearPlan }
 
 view Page() {
   <div class="console">
@@ -16,9 +14,7 @@ view Page() {
     <div class="desk">
       <main>
         <Horizon/>
-        <FieldPlan/>
-        <RequestDesk/>
-        <LabPlan/>
+        <YearPlan/>
       </main>
       <Inspector/>
     </div>

@@ -5,6 +5,7 @@ import ./rules/aging { recovery_line, to_percent }
 import ./rules/catalog { LotId, full_name_of }
 import ./rules/field { Plot }
 import ./rules/lot { Lot, Purpose }
+import ./rules/planner
 import ./rules/requester { Request }
 import ./rules/vault { Refusal, Sample, Vault, dish_count }
 import ./session
@@ -41,6 +42,27 @@ pub action ship(request: Request) {
 }
 
 pub fn cancel(id: LotId, purpose: Purpose) { session.revise(books => books.cancel(id, purpose)) }
+
+pub fn rescue(id: LotId) {
+  session.revise(books => books.rescue(id)) catch refusal { refuse(id, refusal) }
+}
+
+pub fn leave_to_thaw(id: LotId) { session.revise(books => books.leave_to_thaw(id)) }
+
+pub fn fill_gaps() {
+  before = copy session.vault
+  session.revise(books => planner.propose(edit books))
+  if session.vault == before { toasts.show("The console has nothing to add.") }
+}
+
+pub fn restore_proposal() {
+  session.revise(books => {
+    books.clear_plan()
+    planner.propose(edit books)
+  })
+}
+
+pub fn clear_plan() { session.revise(books => books.clear_plan()) }
 
 // The curator's order can push out one of the console's, which mustn't go unnoticed.
 fn place_order(id: LotId, order: pure fn(edit Vault) fails Refusal) {

@@ -43,6 +43,7 @@ pub view FieldPlan() {
     if @choosing_for is some(plot) {
       <LotPicker
         title="Plant in {plot_name(plot)}"
+        lots={session.by_urgency}
         obstacle={id => planting_obstacle(session.vault, plot, id)}
         on.pick={
           revisions.plant(plot, value)

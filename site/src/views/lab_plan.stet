@@ -36,6 +36,7 @@ pub view LabPlan() {
     if @is_choosing {
       <LotPicker
         title="Add a test"
+        lots={session.by_urgency}
         obstacle={id => obstacle(id)}
         on.pick={
           @is_choosing = false

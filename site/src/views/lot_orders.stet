@@ -11,6 +11,17 @@ pub view LotOrders(id: LotId) {
   <section class="orders">
     <TestChoice id={id}/>
     <PlotChoice id={id}/>
+    if session.vault.outage is some(failure) and failure.affects(id) {
+      <label class="rescue">
+        <input
+          type="checkbox"
+          role="switch"
+          checked={failure.rescued.has(id)}
+          on.change={if checked { revisions.rescue(id) } else { revisions.leave_to_thaw(id) }}
+        />
+        "Keep in the spare cabinet"
+      </label>
+    }
   </section>
 }
 

@@ -10,10 +10,15 @@ import ./lot_label { LotLabel, TimeLeft }
 const most_offered = 60
 
 // `obstacle` says why a lot can't be picked, if it can't.
-pub view LotPicker(title: Str, obstacle: fn(LotId) -> Text?, on.pick: LotId, on.close) {
+pub view LotPicker(
+  title: Str,
+  lots: [LotId],
+  obstacle: fn(LotId) -> Text?,
+  on.pick: LotId,
+  on.close,
+) {
   var typed = ""
-  live found =
-    session.by_urgency.filter(id => text_search.contains(full_name_of(id), @typed.trim()))
+  live found = lots.filter(id => text_search.contains(full_name_of(id), @typed.trim()))
   live offered: List<LotId> = @found[..min(@found.size, most_offered)]
 
   <dialog.Dialog class="picker" aria-label={title} on.close={on.close()}>

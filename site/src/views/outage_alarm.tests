@@ -1,0 +1,56 @@
+import test_tabs { BrowserTab, css }
+import ../helpers { Books, open_vault, pick, plant, seed_of, text_at }
+import ../rules/outage { Outage }
+
+with test_tabs
+
+// Freezer 2 has the cabbage with 12 years left, and the kale with 10.
+fn open_outage(years: Size) -> BrowserTab { open_vault(books: Books { outage: Outage(1, years) }) }
+
+test "the alarm names the lots that the thaw would finish" {
+  expect not open_outage(9).is_visible(css(".doomed"))
+  expect text_at(open_outage(10), ".doomed")
+    == "Likely to be past recovery if left: Nero di Toscana kale"
+
+  tab = open_outage(12)
+  expect text_at(tab, ".alarm h3") == "Freezer 2 has failed"
+  expect tab.has_text(css(".doomed"), "Nero di Toscana kale, January King cabbage")
+  plant(tab, "A1", "nero di")
+  tab.click("Rescue a lot")
+  pick(tab, "january")
+  expect not tab.is_visible(css(".doomed"))
+}
+
+test "a rescued lot ages one year, and one that's left ages by the thaw too" {
+  tab = open_outage(7)
+  tab.click(seed_of(75))
+  tab.click("Keep in the spare cabinet")
+  expect tab.texts(css(".cabinet .lot-label")) == ["January King cabbage 12 years left"]
+  tab.click("Close the year")
+
+  expect not tab.is_visible(css(".alarm"))
+  expect text_at(tab, ".outlook .toned") == "11 years left"
+  tab.click(seed_of(90))
+  expect text_at(tab, ".outlook .toned") == "2 years left"
+  expect tab.is_visible("Thawed, aged 7 years")
+}
+
+test "only the failed freezer's lots are offered, and the cabinet takes ten" {
+  tab = open_outage(7)
+  expect not tab.is_visible("Keep in the spare cabinet")
+  for _ in 0..10 {
+    tab.click("Rescue a lot")
+    expect not tab.has_text(css("[role=listbox]"), "wheat")
+    tab.press("enter")
+  }
+
+  expect text_at(tab, ".alarm .count") == "10 of 10 places" and not tab.is_visible("Rescue a lot")
+  tab.click(seed_of(60))
+  tab.click("Keep in the spare cabinet")
+  expect tab.is_visible("The spare cabinet is full. Take another lot out first.")
+  expect not tab.is_checked("Keep in the spare cabinet")
+
+  tab.click("Don't rescue January King cabbage")
+  tab.click("Keep in the spare cabinet")
+  expect tab.is_checked("Keep in the spare cabinet")
+}

@@ -1,0 +1,1 @@
+.year-plan { display: grid; grid-template-columns: minmax(0, 1fr); gap: 16px; }

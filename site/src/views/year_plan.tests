@@ -1,0 +1,33 @@
+import test_tabs { BrowserTab, css }
+import ../helpers { open_game, open_vault, plant }
+import ../rules/game { Game }
+
+with test_tabs
+
+fn counts(tab: BrowserTab) -> List<Text> { tab.texts(css(".year-plan .count")) }
+
+test "the console fills the gaps round the curator's choices, and spares the reserve" {
+  tab = open_vault()
+  plant(tab, "A1", "brandywine")
+  tab.click("Let the console fill the gaps")
+  expect tab.texts(css(".planted b"))[..3] == ["Brandywine", "Red Fife", "Nero di Toscana"]
+  expect tab.texts(css(".letter.shipping .lot-label b")) == ["Turkey Red wheat"]
+}
+
+test "a plan is cleared, and the proposal is brought back" {
+  tab = open_game(Game(1))
+  proposal = tab.texts(css(".year-plan"))
+  tab.click("Clear the plan")
+  expect counts(tab) == ["0 of 7 plots", "0 of 4 requests", "0 of 18 dishes"]
+  plant(tab, "A1", "brandywine")
+  tab.click("Go back to its proposal")
+  expect tab.texts(css(".year-plan")) == proposal
+}
+
+test "a revised plan is still there after a reload" {
+  tab = open_vault()
+  plant(tab, "B1", "brandywine")
+  tab.click("Ship Turkey Red wheat")
+  tab.reload()
+  expect counts(tab) == ["1 of 7 plots", "1 of 2 requests", "0 of 18 dishes"]
+}
