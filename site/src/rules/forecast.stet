@@ -2,7 +2,7 @@
 // crop. It weighs a range of possible lives by how well each explains the sprouts that were seen.
 import ./aging { Batch, germination, life_at, recovery_line, to_percent, years_above }
 import ./crop { Crop }
-import ./ledger { Trial }
+import ./ledger { Entry, Trial }
 import ./lot { Lot }
 
 // A lot is critical with fewer years left than this, and fading with fewer than the next.
@@ -46,6 +46,12 @@ pub fn Forecast.status(self) -> Status {
 }
 
 pub fn Forecast.last_seen(self) -> Int? { @batch.observations.last()?.year }
+
+// The percentage that would most likely sprout in a year, going by these lines of a ledger.
+pub fn expected_percent(crop: Crop, entries: [Entry], year: Int) -> Int {
+  batch = Batch.of(entries)
+  to_percent(germination(estimate_life(crop, batch).likely, batch.age_in(year)))
+}
 
 fn each_life(life: Spread<F64>, measure: fn(F64) -> Int) -> Spread<Int> {
   Spread { low: measure(life.low), likely: measure(life.likely), high: measure(life.high) }
