@@ -6,7 +6,7 @@ import widgets/tooltips
 import ./views/horizon { Horizon }
 import ./views/inspector { Inspector }
 import ./views/masthead { Masthead }
-import ./views/year_plan { YearPlan }
+import ./views/workbench { Workbench }
 
 view Page() {
   <div class="console">
@@ -14,7 +14,7 @@ view Page() {
     <div class="desk">
       <main>
         <Horizon/>
-        <YearPlan/>
+        <Workbench/>
       </main>
       <Inspector/>
     </div>

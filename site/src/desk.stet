@@ -2,6 +2,12 @@
 import ./rules/catalog { LotId }
 import ./session
 
+pub table Tab | label: Str {
+  plan        | "This year"
+  yearbook    | "Yearbook"
+}
+
+pub var tab = Tab.plan
 pub var chosen: LotId? = none
 
 // Until a lot has been chosen, the most urgent one is shown.
@@ -18,6 +24,8 @@ task follow_window {
     @is_wide = has_room()
   }
 }
+
+pub fn show(next: Tab) { @tab = next }
 
 pub fn inspect(id: LotId) { @chosen = id }
 

@@ -1,6 +1,7 @@
 // The plan for this year, as the console has proposed it and the curator has revised it.
 import ../revisions
 import ../session
+import ./briefing { Briefing }
 import ./field_plan { FieldPlan }
 import ./lab_plan { LabPlan }
 import ./outage_alarm { OutageAlarm }
@@ -9,6 +10,7 @@ import ./request_desk { RequestDesk }
 // A dialog that was opened for one year's plan doesn't carry over to the next.
 pub view YearPlan() {
   <div class="year-plan" key={session.year}>
+    <Briefing/>
     if session.vault.outage is some(failure) { <OutageAlarm failure={failure}/> }
     <FieldPlan/>
     <RequestDesk/>

@@ -1,0 +1,25 @@
+// The tabs under the picture of the collection.
+import widgets/tabs
+import ../desk { Tab }
+import ./year_plan { YearPlan }
+import ./yearbook { Yearbook }
+
+pub view Workbench() {
+  <div class="workbench">
+    <tabs.Tabs
+      id="bench"
+      aria-label="The console"
+      items={Tab.all}
+      selected={desk.tab}
+      on.select={desk.show(value)}
+    >
+      view label(tab) { {tab.label} }
+    </tabs.Tabs>
+    <tabs.Panel id="bench" class="panel">
+      match desk.tab {
+        :plan => <YearPlan/>
+        :yearbook => <Yearbook/>
+      }
+    </tabs.Panel>
+  </div>
+}

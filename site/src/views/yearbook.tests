@@ -1,0 +1,77 @@
+import test_tabs { BrowserTab, css }
+import ../helpers { Books, game_of, open_game, open_vault, text_at }
+import ../rules/catalog
+import ../rules/game { Census }
+import ../rules/lot { Lot }
+import ../rules/planner
+
+with test_tabs
+
+fn test_lot(edit lot: Lot, seeds: Size, sprouted: Size) {
+  expect lot.order(:testing, seeds)
+  _ = lot.carry_out(2030, 0, _ => sprouted)
+}
+
+// It's 2031, and last year's results have been written into the ledgers by hand.
+fn open_after_a_year() -> BrowserTab {
+  var books = Books { year: 2031 }
+  test_lot(edit books.lots[0], 100, 0)
+  test_lot(edit books.lots[1], 20, 20)
+  expect books.lots[2].order(:shipping(:school), 30)
+  _ = books.lots[2].carry_out(2030, 44, _ => 41)
+  books.lots[2].restock(2030, 512, :harvest)
+  _ = books.lots[3].carry_out(2030, 50, _ => 45)
+  books.lots[3].lose_crop(2030, :hail)
+  _ = books.lots[90].carry_out(2030, 80, _ => 39)
+  books.lots[15].restock(2030, 160, :grower(:savers))
+  books.lots[200].thaw(2030, 6)
+  books.lots[201].thaw(2030, 6)
+
+  var played = game_of(books)
+  played.censuses.insert(0, Census.of(planner.forecast_all(game_of(Books {}).vault)))
+  open_game(played)
+}
+
+test "the briefing sums up last year" {
+  expect text_at(open_after_a_year(), ".briefing")
+    == "In 2030: 1 of 3 sowings gave new seed. Given up: Red Fife wheat. Bere barley came back from a seed savers' club. See the results"
+}
+
+test "the yearbook has each sowing, shipment and loss" {
+  tab = open_after_a_year()
+  tab.click("See the results")
+  expect tab.texts(css(".sowings li")) == [
+    "Sonora wheat 41 of 44 came up. 512 new seeds.",
+    "Marquis wheat 45 of 50 came up. Flattened by hail.",
+    "Nero di Toscana kale 39 of 80 came up. It needed 40.",
+  ]
+  expect tab.texts(css(".shipments li")) == ["Sonora wheat 30 seeds to a school"]
+  expect tab.texts(css(".given-up b")) == ["Red Fife wheat"]
+  expect tab.texts(css(".sent-back li")) == ["Bere barley Saved by a seed savers' club"]
+  expect tab.is_visible("Freezer 4 failed, and 2 lots thawed")
+}
+
+test "the dishes show every seed, with the worst surprise first" {
+  tab = open_after_a_year()
+  tab.click("Yearbook")
+  expect tab.texts(css(".result")) == [
+    "Red Fife wheat 0 of 100 sprouted 0%, expected 18%",
+    "January King cabbage 50 of 100 sprouted 50%, expected 50%",
+    "Turkey Red wheat 20 of 20 sprouted 100%, expected 96%",
+  ]
+  expect (tab.count(css(".petri ellipse")), tab.count(css(".petri .sprout"))) == (220, 70)
+  expect tab.texts(css(".result .danger")) == ["0%, expected 18%"]
+}
+
+test "the yearbook starts empty, turns back, and opens again at each new year" {
+  tab = open_vault(books: Books { lots: catalog.all_lots.map(id => Lot.collected(id, 2029, 500)) })
+  tab.click("Yearbook")
+  expect tab.has_text(css(".yearbook"), "Close your first year")
+  tab.click("Close the year")
+  tab.click("Close the year")
+  expect text_at(tab, ".yearbook h2") == "2031" and tab.is_disabled("Later year")
+  tab.click("Earlier year")
+  expect tab.is_visible("Nothing was sown, tested or shipped.") and tab.is_disabled("Earlier year")
+  tab.click("Close the year")
+  expect text_at(tab, ".yearbook h2") == "2032"
+}
