@@ -5,6 +5,8 @@ import ./session
 pub table Tab | label: Str {
   plan        | "This year"
   yearbook    | "Yearbook"
+  freezers    | "Freezers"
+  register    | "Register"
 }
 
 pub var tab = Tab.plan

@@ -1,6 +1,8 @@
 // The tabs under the picture of the collection.
 import widgets/tabs
 import ../desk { Tab }
+import ./freezers { Freezers }
+import ./register { Register }
 import ./year_plan { YearPlan }
 import ./yearbook { Yearbook }
 
@@ -19,6 +21,8 @@ pub view Workbench() {
       match desk.tab {
         :plan => <YearPlan/>
         :yearbook => <Yearbook/>
+        :freezers => <Freezers/>
+        :register => <Register/>
       }
     </tabs.Panel>
   </div>

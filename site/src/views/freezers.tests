@@ -1,0 +1,25 @@
+import test_tabs { css }
+import ../helpers { Books, open_vault, text_at }
+import ../rules/outage { Outage }
+
+with test_tabs
+
+test "a jar shows how much seed a lot has, and opens it" {
+  tab = open_vault()
+  tab.click("Freezers")
+  expect tab.count(css(".jar")) == 240
+
+  // A jar of cabbage holds 1,280 seeds.
+  jar = "January King cabbage: 420 seeds, 12 years left"
+  expect tab.attribute(jar, "data-status") == "fading"
+  expect (tab.attribute(css(".jar[aria-label^=January] i"), "style") else "").contains("33%")
+  tab.click(jar)
+  expect text_at(tab, ".lot-sheet h2") == "January King"
+}
+
+test "only the freezer that has failed is marked" {
+  tab = open_vault(books: Books { outage: Outage(2, 7) })
+  tab.click("Freezers")
+  expect tab.texts(css(".freezer header span")) == ["−18 °C", "−18 °C", "Failed", "−18 °C"]
+  expect tab.texts(css(".failed .tag")) == ["Pea", "Beet", "Chard", "Onion"]
+}

@@ -1,0 +1,25 @@
+import test_tabs { css, role }
+import ../helpers { open_vault, plant, text_at }
+
+with test_tabs
+
+test "the register starts with the lots that have least time, and shows their plans" {
+  tab = open_vault()
+  plant(tab, "B1", "red fife")
+  tab.click("Test 20 seeds")
+  tab.click("Register")
+  expect tab.texts(css(".register tbody tr"))[..3] == [
+    "Red Fife Wheat Critical 4 years left 18% 300 Test, Plot B1",
+    "Nero di Toscana Kale Fading 10 years left 39% 400",
+    "January King Cabbage Fading 12 years left 50% 420 2030",
+  ]
+}
+
+test "a lot is found by searching, and opened" {
+  tab = open_vault()
+  tab.click("Register")
+  tab.type(css(".register input[type=search]"), "bere")
+  expect tab.texts(css(".register tbody tr")) == ["Bere Barley Lost given up 96% 10"]
+  tab.click(role(:button, "Bere"))
+  expect text_at(tab, ".lot-sheet h2") == "Bere"
+}
