@@ -62,6 +62,12 @@ pub fn Game.truly_lost(self) -> List<LotId> {
   all_lots.filter(id => not @luck.is_recoverable(@vault.lots[id], @vault.year))
 }
 
+// The year in which the console last gave a lot up, unless it still has hope for it.
+pub fn Game.year_given_up(self, id: LotId) -> Int? {
+  last_hope = try @censuses.find_last_where(census => not census.lost.has(id))
+  if last_hope == @censuses.size - 1 { none } else { first_year + last_hope }
+}
+
 // The varieties that would last the fifty years if nobody opened the vault.
 pub fn kept_by_nobody(number: Int) -> Int {
   var game = Game(number)

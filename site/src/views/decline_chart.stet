@@ -33,7 +33,8 @@ fn curve(span: Span, batch: Batch, life: F64) -> List<Text> {
   })
 }
 
-pub view DeclineChart(forecast: Forecast, year: Int) {
+// `true_life` is only known once the curator's term is over.
+pub view DeclineChart(forecast: Forecast, year: Int, true_life: F64?) {
   span = span_of(forecast, year)
   (batch, life) = (forecast.batch, forecast.life)
   band = curve(span, batch, life.high) + curve(span, batch, life.low).reversed()
@@ -45,6 +46,9 @@ pub view DeclineChart(forecast: Forecast, year: Int) {
       <Axes span={span}/>
       <polygon class="band" points={band.join(" ")}/>
       <polyline class="likely" points={curve(span, batch, life.likely).join(" ")}/>
+      if true_life is some(years) {
+        <polyline class="truth" points={curve(span, batch, years).join(" ")}/>
+      }
       <line class="brink" x1={left} x2={right} y1={line_y} y2={line_y}/>
       <text class="brink-label" x={left + 5.0} y={bottom - 4.0}>"no recovery"</text>
       <line class="today" x1={span.x(year)} x2={span.x(year)} y1={top - 3.0} y2={bottom}/>
@@ -62,6 +66,7 @@ pub view DeclineChart(forecast: Forecast, year: Int) {
       <span><i class="key-seen"></i>"seen"</span>
       <span><i class="key-likely"></i>"estimate"</span>
       <span><i class="key-band"></i>"right 8 times in 10"</span>
+      if true_life is not none { <span><i class="key-truth"></i>"truth"</span> }
     </figcaption>
   </figure>
 }

@@ -22,3 +22,6 @@ header p { margin: 2px 0 0; color: var(--muted-foreground); font-size: 0.82rem; 
 .outlook dt, .outlook dd { margin: 0; color: var(--muted-foreground); font-size: 0.78rem; font-weight: 400; }
 .outlook .figure { color: var(--foreground); font: 1.4rem/1.25 var(--font-heading); font-variant-numeric: lining-nums; }
 .outlook .toned { color: var(--status-ink); }
+
+.audit, .grower { margin: 0; font-size: 0.85rem; }
+.grower { color: var(--primary-text); }

@@ -2,10 +2,11 @@
 import icons { Icon }
 import widgets/dialog
 import ../desk
+import ../rules/aging { to_percent }
 import ../rules/catalog { LotId, crop_of, freezer_name, freezer_of, name_of }
 import ../rules/forecast { Forecast }
 import ../session
-import ../wording { time_left, years_range }
+import ../wording { capitalized, time_left, years_range }
 import ./crop_art { CropArt }
 import ./decline_chart { DeclineChart }
 import ./lot_books { Ledger, Stock }
@@ -33,6 +34,11 @@ pub view Inspector() {
 
 view LotSheet(id: LotId) {
   live forecast = session.forecasts[id]
+  live true_life: F64? = if session.is_over {
+    session.current.luck.life_of(id, @forecast.batch.generation)
+  } else {
+    none
+  }
 
   <article class="lot-sheet" data-status={@forecast.status().name}>
     <header>
@@ -45,8 +51,10 @@ view LotSheet(id: LotId) {
       </div>
     </header>
     <Outlook forecast={@forecast}/>
-    <DeclineChart forecast={@forecast} year={session.year}/>
+    <DeclineChart forecast={@forecast} year={session.year} true_life={@true_life}/>
+    if session.is_over { <Audit id={id}/> }
     <Stock id={id}/>
+    <Grower id={id}/>
     if not session.is_over { <LotOrders id={id}/> }
     <Ledger id={id}/>
   </article>
@@ -68,4 +76,24 @@ view Outlook(forecast: Forecast) {
       <dd>{years_range(forecast)}</dd>
     </div>
   </dl>
+}
+
+view Grower(id: LotId) {
+  if session.vault.lots[id].last_grower() is some((grower, last_year))
+      and session.year <= last_year {
+    <p class="grower">"{capitalized(grower.noun)} is keeping it alive until {last_year}."</p>
+  }
+}
+
+view Audit(id: LotId) {
+  (luck, lot) = (session.current.luck, session.vault.lots[id])
+
+  <p class="audit">
+    "The audit found that {to_percent(luck.germination_of(lot, session.year))}% would sprout, "
+    if luck.is_recoverable(lot, session.year) {
+      "so it can be regrown."
+    } else {
+      "and it's past recovery."
+    }
+  </p>
 }

@@ -1,7 +1,9 @@
 // The tabs under the picture of the collection.
 import widgets/tabs
 import ../desk { Tab }
+import ../session
 import ./freezers { Freezers }
+import ./handover { Handover }
 import ./register { Register }
 import ./year_plan { YearPlan }
 import ./yearbook { Yearbook }
@@ -19,7 +21,7 @@ pub view Workbench() {
     </tabs.Tabs>
     <tabs.Panel id="bench" class="panel">
       match desk.tab {
-        :plan => <YearPlan/>
+        :plan => if session.is_over { <Handover/> } else { <YearPlan/> }
         :yearbook => <Yearbook/>
         :freezers => <Freezers/>
         :register => <Register/>

@@ -6,6 +6,7 @@ import ../rules/report { Report, Sowing, TestResult }
 import ../rules/vault { first_year }
 import ../session
 import ../wording { mishap_text }
+import ./census_chart { CensusChart }
 import ./lot_label { LotButton }
 import ./petri_dish { PetriDish }
 
@@ -13,7 +14,7 @@ import ./petri_dish { PetriDish }
 const surprising = 15
 
 pub view Yearbook() {
-  <div class="yearbook" key={session.year}><Pages/></div>
+  <div class="yearbook" key={session.year}><CensusChart/><Pages/></div>
 }
 
 view Pages() {

@@ -75,3 +75,14 @@ test "the yearbook starts empty, turns back, and opens again at each new year" {
   tab.click("Close the year")
   expect text_at(tab, ".yearbook h2") == "2032"
 }
+
+test "the census has a bar for each year so far" {
+  tab = open_after_a_year()
+  tab.click("Yearbook")
+  expect tab.attribute(css(".census .year:first-child"), "data-tip")
+    == "2030: 236 secure, 2 fading, 1 critical, 1 lost"
+  expect (tab.attribute(css(".census .year:first-child i:first-child"), "style") else "").contains(
+    "98.3%"
+  )
+  expect tab.count(css(".census .to-come")) == 49
+}

@@ -1,0 +1,64 @@
+// The end of the curator's term, when an audit finds out how every lot really is.
+import ../rules/catalog { LotId, lot_count }
+import ../rules/game { kept_by_console, kept_by_nobody }
+import ../session
+import ./census_chart { CensusChart }
+import ./lot_label { LotButton }
+
+pub view Handover() {
+  live number = session.current.luck.number
+  live gone = session.current.truly_lost()
+  live kept = lot_count - @gone.size
+  live by_console = kept_by_console(@number)
+  live by_nobody = kept_by_nobody(@number)
+
+  <div class="handover">
+    <header>
+      <h2>"You hand on " <b>{@kept}</b> " of {lot_count} varieties"</h2>
+      <p>
+        "{verdict(@kept - @by_console)} An audit has found how every lot really aged, so open any of them to see."
+      </p>
+    </header>
+    <dl class="scores">
+      <Score label="You" kept={@kept} is_yours={true}/>
+      <Score label="The console alone" kept={@by_console}/>
+      <Score label="A locked door" kept={@by_nobody}/>
+    </dl>
+    <CensusChart/>
+    if not @gone.is_empty() {
+      <section>
+        <header class="heading">
+          <h3>"Past recovery"</h3><span class="count">{@gone.size}</span>
+          <p>"The console's own count was {session.census.lost.size}."</p>
+        </header>
+        <ul class="gone">
+          for id in @gone { <li><LotButton id={id}>{epitaph(id)}</LotButton></li> }
+        </ul>
+      </section>
+    }
+  </div>
+}
+
+view Score(label: Str, kept: Int, is_yours: Bool = false) {
+  <div class.yours={is_yours}>
+    <dt>{label}</dt>
+    <dd><i style.width="{kept * 90 / lot_count}%"></i>{kept}</dd>
+  </div>
+}
+
+fn verdict(lead: Int) -> Text {
+  if lead > 0 {
+    return "That's {lead} more than the console would have kept without you."
+  }
+
+  if lead < 0 {
+    return "That's {-lead} fewer than the console would have kept without you."
+  }
+
+  "That's just what the console would have kept without you."
+}
+
+fn epitaph(id: LotId) -> Text {
+  year = session.current.year_given_up(id) else return "Slipped away unnoticed"
+  "Given up in {year}"
+}

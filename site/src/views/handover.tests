@@ -1,0 +1,41 @@
+import test_tabs { css }
+import ../helpers { Books, game_of, open_game, seed_of, text_at }
+import ../rules/catalog { all_lots }
+import ../rules/game { Census, Game, kept_by_console, kept_by_nobody }
+import ../rules/lot { Lot }
+
+with test_tabs
+
+test "a curator who changes nothing ties with the console" {
+  var played = Game(1)
+  for _ in 0..49 { played.close_year() }
+  tab = open_game(played)
+  expect not tab.is_visible(css(".decline .truth"))
+  tab.click("Close the year")
+
+  expect text_at(tab, ".calendar") == "2080 Your term is over"
+  expect tab.texts(css(".scores dd"))
+    == [kept_by_console(1), kept_by_console(1), kept_by_nobody(1)].map(kept => "{kept}")
+  expect tab.has_text(css(".handover"), "That's just what the console would have kept")
+  expect tab.is_visible(css(".decline .truth")) and not tab.is_visible(css(".orders"))
+}
+
+test "the audit counts what's really left, and says when each loss was known" {
+  var lots = all_lots.map(id => Lot.collected(id, 2080, 500))
+  lots[3] = Lot.collected(3, 2080, 5)
+  lots[20] = Lot.collected(20, 1700, 500)
+  var played = game_of(Books { year: 2080, lots, requests: [] })
+  final = copy played.censuses[0]
+  played.censuses =
+    List.filled_by(51, i => Census { ..final, lost: if i < 12 or i == 20 { [] } else { [3] } })
+  tab = open_game(played)
+
+  expect text_at(tab, ".handover h2") == "You hand on 238 of 240 varieties"
+  expect tab.has_text(css(".handover"), "That's {238 - kept_by_console(1)} more than the console")
+  expect tab.texts(css(".gone li"))
+    == ["Marquis wheat Given up in 2050", "Maris Otter barley Slipped away unnoticed"]
+  tab.click(seed_of(20))
+  expect text_at(tab, ".audit") == "The audit found that 0% would sprout, and it's past recovery."
+  tab.click(seed_of(21))
+  expect text_at(tab, ".audit") == "The audit found that 96% would sprout, so it can be regrown."
+}
