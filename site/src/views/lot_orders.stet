@@ -1,4 +1,5 @@
 // The controls for what this year's plan does with one lot.
+import ../pace
 import ../revisions
 import ../rules/catalog { LotId, crop_of, full_name_of }
 import ../rules/field { Plot, plot_count, plot_name }
@@ -8,7 +9,7 @@ import ../wording { planting_obstacle }
 import ./crop_art { CropArt }
 
 pub view LotOrders(id: LotId) {
-  <section class="orders">
+  <section class="orders" on.click={pace.pause()}>
     <TestChoice id={id}/>
     <PlotChoice id={id}/>
     if session.vault.outage is some(failure) and failure.affects(id) {

@@ -19,3 +19,4 @@ h1 :global(svg) { color: var(--primary-text); }
 progress { width: 100%; height: 4px; }
 
 .controls { display: flex; gap: 0.4rem; }
+.run { min-width: 7.4rem; }

@@ -1,5 +1,6 @@
 // The bar along the top, which has the year and the controls that move it on.
 import icons { Icon }
+import ../pace
 import ../rules/game { years_in_post }
 import ../rules/vault { first_year }
 import ../session
@@ -23,9 +24,22 @@ pub view Masthead() {
       </div>
     </div>
     <div class="controls">
-      <button class="primary" disabled={session.is_over} on.click={session.close_year()}>
-        "Close the year"<Icon name={icons.arrow_right}/>
-      </button>
+      if not session.is_over {
+        <button
+          class="run"
+          data-tip="The console accepts its own plans until a freezer fails"
+          on.click={pace.toggle()}
+        >
+          if pace.is_running {
+            <Icon name={icons.pause}/>"Pause"
+          } else {
+            <Icon name={icons.play}/>"Let it run"
+          }
+        </button>
+        <button class="primary" on.click={pace.step()}>
+          "Close the year"<Icon name={icons.arrow_right}/>
+        </button>
+      }
     </div>
   </header>
 }

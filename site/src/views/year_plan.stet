@@ -1,4 +1,5 @@
 // The plan for this year, as the console has proposed it and the curator has revised it.
+import ../pace
 import ../revisions
 import ../session
 import ./briefing { Briefing }
@@ -7,9 +8,10 @@ import ./lab_plan { LabPlan }
 import ./outage_alarm { OutageAlarm }
 import ./request_desk { RequestDesk }
 
-// A dialog that was opened for one year's plan doesn't carry over to the next.
+// A dialog that was opened for one year's plan doesn't carry over to the next. Any click here stops
+// the years from running, so that the plan holds still while it's being revised.
 pub view YearPlan() {
-  <div class="year-plan" key={session.year}>
+  <div class="year-plan" key={session.year} on.click={pace.pause()}>
     <Briefing/>
     if session.vault.outage is some(failure) { <OutageAlarm failure={failure}/> }
     <FieldPlan/>

@@ -1,0 +1,39 @@
+// Moving time on, a year at a time or by itself.
+import ./desk
+import ./session
+
+const time_per_year = 1100ms
+
+pub var is_running = false
+
+// The console runs the vault, and accepts its own proposals, until something needs the curator.
+task run_years {
+  run while @is_running
+
+  loop {
+    close_year()
+    if needs_curator() { break }
+    await sleep(time_per_year)
+
+    // Nobody would want to come back to a hidden tab and find that decades had gone.
+    if needs_curator() or not Window.is_visible() { break }
+  }
+
+  @is_running = false
+}
+
+fn needs_curator() -> Bool { session.is_over or session.vault.outage is not none }
+
+fn close_year() {
+  session.close_year()
+  if needs_curator() { desk.show(:plan) }
+}
+
+pub fn step() {
+  pause()
+  close_year()
+}
+
+pub fn toggle() { @is_running = not @is_running }
+
+pub fn pause() { @is_running = false }
