@@ -1,15 +1,27 @@
 // A seed bank's console. The rules are in rules/, the saved game is in session.stet, and each part
 // of the screen has a file in views/.
 import widgets/dialog
+import widgets/shortcuts
 import widgets/toasts
 import widgets/tooltips
+import ./commands
 import ./views/horizon { Horizon }
 import ./views/inspector { Inspector }
 import ./views/masthead { Masthead }
+import ./views/popups { Popups }
 import ./views/workbench { Workbench }
 
 view Page() {
-  <div class="console">
+  var listener = shortcuts.Listener()
+
+  // A key that's held down mustn't spend a decade.
+  fn press(key: KeyEvent) {
+    if not key.repeat and @listener.press(key, commands.available) is some(chosen) {
+      commands.run(chosen)
+    }
+  }
+
+  <div class="console" on.keydown={press(event)}>
     <Masthead/>
     <div class="desk">
       <main>
@@ -18,6 +30,7 @@ view Page() {
       </main>
       <Inspector/>
     </div>
+    <Popups/>
     <dialog.ConfirmDialog/>
     <toasts.ToastList/>
     <tooltips.Tooltips/>

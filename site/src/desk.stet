@@ -9,6 +9,9 @@ pub table Tab | label: Str {
   register    | "Register"
 }
 
+pub type Popup = guide | finder | new_vault
+
+pub var popup: Popup? = none
 pub var tab = Tab.plan
 pub var chosen: LotId? = none
 
@@ -32,3 +35,9 @@ pub fn show(next: Tab) { @tab = next }
 pub fn inspect(id: LotId) { @chosen = id }
 
 pub fn put_lot_away() { @chosen = none }
+
+pub fn open(next: Popup) { @popup = next }
+
+pub fn close_popup() { @popup = none }
+
+pub fn tidy() { (@popup, @tab, @chosen) = (none, Tab.plan, none) }

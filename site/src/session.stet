@@ -26,3 +26,5 @@ pub fn close_year() {
 pub fn revise<E>(change: pure fn(edit Vault) fails E) fails E {
   @store.change(saved => if not saved.is_over() { change(edit saved.vault) })
 }
+
+pub fn start_over(number: Int) { @store.set(Game(number)) }

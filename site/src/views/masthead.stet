@@ -1,5 +1,6 @@
 // The bar along the top, which has the year and the controls that move it on.
 import icons { Icon }
+import ../commands
 import ../pace
 import ../rules/game { years_in_post }
 import ../rules/vault { first_year }
@@ -10,6 +11,11 @@ pub view Masthead() {
 
   <header class="masthead">
     <h1><Icon name={icons.sprout}/>"Seeds Aging in the Vault"</h1>
+    <div class="tools">
+      <Tool label="Find a variety" icon={icons.search} does={:find}/>
+      <Tool label="How it works" icon={icons.circle_help} does={:guide}/>
+      <Tool label="New vault" icon={icons.rotate_ccw} does={:new_vault}/>
+    </div>
     <div class="calendar">
       <strong class="year">{session.year}</strong>
       <div>
@@ -24,11 +30,13 @@ pub view Masthead() {
       </div>
     </div>
     <div class="controls">
-      if not session.is_over {
+      if session.is_over {
+        <button class="primary" on.click={commands.run(:new_vault)}>"Try another vault"</button>
+      } else {
         <button
           class="run"
           data-tip="The console accepts its own plans until a freezer fails"
-          on.click={pace.toggle()}
+          on.click={commands.run(:run_or_pause)}
         >
           if pace.is_running {
             <Icon name={icons.pause}/>"Pause"
@@ -36,10 +44,16 @@ pub view Masthead() {
             <Icon name={icons.play}/>"Let it run"
           }
         </button>
-        <button class="primary" on.click={pace.step()}>
+        <button class="primary" on.click={commands.run(:close_year)}>
           "Close the year"<Icon name={icons.arrow_right}/>
         </button>
       }
     </div>
   </header>
+}
+
+view Tool(label: Str, icon: icons.Drawing, does: commands.Action) {
+  <button class="ghost icon" aria-label={label} data-tip={label} on.click={commands.run(does)}>
+    <Icon name={icon}/>
+  </button>
 }

@@ -1,0 +1,122 @@
+// The dialogs that the masthead opens.
+import icons { Icon }
+import widgets/dialog
+import widgets/shortcuts
+import ../commands
+import ../desk
+import ../rules/catalog { lot_count }
+import ../rules/game { years_in_post }
+import ../rules/requester { goodwill_per_plot, years_grown_on }
+import ../rules/vault { first_year }
+import ../session
+import ./crop_art { CropArt }
+import ./lot_picker { LotPicker }
+
+const most_vaults = 99_999
+
+type VaultNumber = Int where 1 <= it <= most_vaults, "Choose a number from 1 to 99,999."
+
+pub view Popups() {
+  match desk.popup {
+    none => {}
+    some(:guide) => <Guide/>
+    some(:new_vault) => <NewVault/>
+    some(:finder) => <Finder/>
+  }
+}
+
+view Finder() {
+  <LotPicker
+    title="Find a variety"
+    lots={session.by_urgency}
+    obstacle={_ => none}
+    on.pick={
+      desk.close_popup()
+      desk.inspect(value)
+    }
+    on.close={desk.close_popup()}
+  />
+}
+
+view NewVault() {
+  var number: VaultNumber? = 1 + Random.below(most_vaults)
+
+  fn begin() {
+    session.start_over(@number else return)
+    desk.tidy()
+  }
+
+  <dialog.Dialog class="new-vault" aria-label="A new vault" on.close={desk.close_popup()}>
+    <form on.submit={begin()}>
+      <h2>"A new vault"</h2>
+      <label>
+        "Vault number"
+        <input inputmode="numeric" required value={edit @number}/>
+        <small>
+          "The same number always gives the same seeds and the same luck, so a friend can try to beat you. You're in vault {session.current.luck.number}."
+        </small>
+      </label>
+      if not session.is_over and session.year > first_year {
+        <p class="alert warning">
+          "You'll lose your {(session.year - first_year).with_noun("year", "years")} of work in this one."
+        </p>
+      }
+      <footer>
+        <button type="button" on.click={desk.close_popup()}>"Stay here"</button>
+        <button class="primary">"Open the vault"</button>
+      </footer>
+    </form>
+  </dialog.Dialog>
+}
+
+view Guide() {
+  <dialog.Dialog class="guide" aria-label="How it works" on.close={desk.close_popup()}>
+    <header>
+      <h2>"How it works"</h2>
+      <button class="ghost icon" aria-label="Close" on.click={desk.close_popup()}>
+        <Icon name={icons.x}/>
+      </button>
+    </header>
+    <p>
+      "You look after {lot_count} heirloom varieties for {years_in_post} years. Every lot is dying, each at a rate that nobody knows. Once too few of its seeds would sprout to fill half a plot, it's past the point of no recovery."
+    </p>
+    <ul>
+      <li>
+        <CropArt crop={:pea}/>
+        <p>
+          <b>"Test to find out. "</b>
+          "A test narrows the console's estimate, and uses up the seeds. It tells you little about a lot that's still young."
+        </p>
+      </li>
+      <li>
+        <CropArt crop={:kale}/>
+        <p>
+          <b>"Regrow to start afresh. "</b>
+          "A harvest replaces the old seed, unless the crop fails. Open-pollinated relatives, such as kale and cabbage, can't be neighbors."
+        </p>
+      </li>
+      <li>
+        <CropArt crop={:wheat}/>
+        <p>
+          <b>"Ship to earn plots. "</b>
+          "Every {goodwill_per_plot} points of goodwill fund one more, and a fifth of it fades each year. Growers keep what you send for {years_grown_on} years, and send some back if you lose it."
+        </p>
+      </li>
+      <li>
+        <CropArt crop={:bean}/>
+        <p>
+          <b>"Mind the reserve. "</b>
+          "Each lot keeps back enough seed to fill a plot. The console never tests or ships those. You may, and it's sometimes worth it."
+        </p>
+      </li>
+      <li>
+        <CropArt crop={:onion}/>
+        <p>
+          <b>"Choose whom to save. "</b>
+          "Onions and lettuce fade in a decade or two, while peas last for generations. The console just takes the most urgent first, so you can do better."
+        </p>
+      </li>
+    </ul>
+    <shortcuts.Sheet commands={commands.available}/>
+  </dialog.Dialog>
+}

@@ -1,0 +1,56 @@
+import test_tabs { css, role, wait }
+import ../helpers { Books, open_game, open_vault, pick, text_at }
+import ../rules/game { Game }
+
+with test_tabs
+
+test "a new vault warns of what will be lost, and follows its number" {
+  tab = open_vault(books: Books { year: 2042 })
+  tab.click("Yearbook")
+  tab.click("New vault")
+  expect tab.is_visible("You'll lose your 12 years of work in this one.")
+  tab.click("Stay here")
+  expect text_at(tab, ".calendar .year") == "2042"
+
+  tab.click("New vault")
+  tab.type(css(".new-vault input"), "77")
+  tab.click("Open the vault")
+  shown = tab.texts(css("main"))
+  expect shown == open_game(Game(77)).texts(css("main"))
+}
+
+test "a vault's number has to be in range" {
+  tab = open_vault(books: Books { year: 2042 })
+  tab.click("New vault")
+  tab.type(css(".new-vault input"), each("", "0", "100000", "seven"))
+  tab.click("Open the vault")
+  expect tab.is_visible(role(:dialog)) and text_at(tab, ".calendar .year") == "2042"
+}
+
+test "the keys close a year and find a variety, but not while a name is being typed" {
+  tab = open_vault()
+  tab.press("n")
+  tab.press("/")
+  pick(tab, "hana barley")
+  expect text_at(tab, ".lot-sheet h2") == "Haná"
+  tab.click("Register")
+  tab.type(css(".register input[type=search]"), "onion")
+  expect text_at(tab, ".calendar .year") == "2031"
+}
+
+test "holding a key down closes only one year" {
+  tab = open_vault()
+  tab.key_down("n")
+  tab.key_repeat("n")
+  tab.key_up("n")
+  expect text_at(tab, ".calendar .year") == "2031"
+}
+
+test "the years stand still while the guide is open" {
+  tab = open_vault()
+  tab.press("r")
+  tab.click("How it works")
+  tab.press("n")
+  wait(10s)
+  expect tab.is_visible(role(:dialog)) and text_at(tab, ".calendar .year") == "2031"
+}
