@@ -43,8 +43,8 @@ pub view FieldPlan() {
     if @choosing_for is some(plot) {
       <LotPicker
         title="Plant in {plot_name(plot)}"
-        lots={session.by_urgency}
-        obstacle={id => planting_obstacle(session.vault, plot, id)}
+        lots={session.by_urgency.sorted_by(id => session.vault.field.plot_of(id) is not none)}
+        obstacle={id => obstacle(plot, id)}
         on.pick={
           revisions.plant(plot, value)
           @choosing_for = none
@@ -53,6 +53,12 @@ pub view FieldPlan() {
       />
     }
   </section>
+}
+
+// Picking a lot that has a plot already would quietly empty that one.
+fn obstacle(plot: Plot, id: LotId) -> Text? {
+  if session.vault.field.plot_of(id) is some(taken) { return "Already in {plot_name(taken)}" }
+  planting_obstacle(session.vault, plot, id)
 }
 
 view Planted(plot: Plot, id: LotId) {

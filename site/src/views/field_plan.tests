@@ -1,5 +1,5 @@
 import test_tabs { BrowserTab, css, role }
-import ../helpers { open_vault, plant, text_at }
+import ../helpers { open_vault, pick, plant, text_at }
 
 with test_tabs
 
@@ -29,7 +29,7 @@ test "the most urgent lots are offered first" {
   expect tab.texts(css("[role=option] b"))[..3]
     == ["Red Fife wheat", "Nero di Toscana kale", "January King cabbage"]
   tab.type("Variety or crop", "turnip greens")
-  expect tab.is_visible("The vault has nothing by that name.")
+  expect tab.is_visible("There's no lot here by that name.")
   tab.press("escape")
   expect not tab.is_visible(role(:dialog)) and planted(tab).is_empty()
 }
@@ -53,9 +53,12 @@ test "a lot with too few seeds for a stand can't be picked" {
   expect text_at(tab, "[role=option][aria-disabled=true] small") == "Too few seeds to regrow"
 }
 
-test "a lot that's planted twice moves" {
+test "a lot that has a plot isn't offered first for another, and can't be picked for it" {
   tab = open_vault()
   plant(tab, "A1", "red fife")
-  plant(tab, "C2", "red fife")
-  expect planted(tab) == ["C2 Red Fife 160 seeds · 4 years left"]
+  tab.click("Plant in C2")
+  expect tab.texts(css("[role=option] b"))[0] == "Nero di Toscana kale"
+  pick(tab, "red fife")
+  expect text_at(tab, "[role=option][aria-disabled=true] small") == "Already in A1"
+  expect planted(tab) == ["A1 Red Fife 160 seeds · 4 years left"]
 }

@@ -36,7 +36,7 @@ pub view LotPicker(
       text={@typed}
       options={@offered}
       disabled={@offered.filter(id => obstacle(id) is not none)}
-      no_options="The vault has nothing by that name."
+      no_options="There's no lot here by that name."
       on.input={@typed = value}
       on.pick={on.pick(value)}
     >
