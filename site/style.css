@@ -5,8 +5,8 @@
 :root {
   --font-size: 14px;
   --font-heading: "Iowan Old Style", "Palatino Linotype", Palatino, Georgia, "Liberation Serif", serif;
-  --background: light-dark(#f8f5ee, #131817);
-  --card: light-dark(#fffefb, #1b2220);
+  --background: light-dark(#f8f5ee, #171512);
+  --card: light-dark(#fffefb, #211e1a);
   --frost: light-dark(#3f86b8, #7dbde8);
   --masthead-height: 64px;
 }
@@ -37,3 +37,8 @@ h3 { margin: 0; font: 1.12rem/1.3 var(--font-heading); font-variant-numeric: lin
 .heading { display: flex; flex-wrap: wrap; align-items: baseline; gap: 0 0.6rem; margin-bottom: 6px; }
 .heading .count { font-size: 0.85rem; }
 .heading p { margin: 0 0 0 auto; color: var(--muted-foreground); font-size: 0.8rem; }
+
+@media (max-width: 720px) {
+  .console { padding-inline: 12px; }
+  .heading p { flex-basis: 100%; }
+}

@@ -5,6 +5,7 @@ import widgets/shortcuts
 import widgets/toasts
 import widgets/tooltips
 import ./commands
+import ./session
 import ./views/horizon { Horizon }
 import ./views/inspector { Inspector }
 import ./views/masthead { Masthead }
@@ -25,6 +26,11 @@ view Page() {
     <Masthead/>
     <div class="desk">
       <main>
+        if session.is_unreadable {
+          <p class="alert warning" role="alert">
+            "Your saved vault couldn't be read, so this is a new one."
+          </p>
+        }
         <Horizon/>
         <Workbench/>
       </main>

@@ -1,4 +1,7 @@
-import test_tabs { css, open_tab }
+import json
+import test_tabs { css, open_blank_tab, open_tab, wait }
+import ./helpers { open_game, open_vault, seed_of, text_at }
+import ./rules/game { Game }
 
 with test_tabs
 
@@ -17,4 +20,77 @@ test "the tally counts the seeds that are drawn" {
   )
   expect tab.texts(css(".tally dd")) == drawn.map(count => "{count}")
   expect drawn.sum() == 240
+}
+
+test "the hand-made vault's seeds stand where their years put them" {
+  tab = open_vault()
+  expect text_at(tab, ".tally") == "Secure 236 Fading 2 Critical 1 Lost 1"
+
+  // The edge is at 764, and a year is 16 wide.
+  for (id, place) in [(0, "(692px, 132px)"), (75, "(564px, 132px)"), (15, "(786px, 184px)")] {
+    expect (tab.attribute(seed_of(id), "style") else "").contains(place)
+  }
+
+  expect tab.count(css(".seed.seen")) == 1
+}
+
+test "a saved vault that can't be read is reported, and the page still works" {
+  tab = open_blank_tab()
+  tab.store(:local, "vault", "\{\"luck\": 7")
+  tab.visit("/")
+  expect tab.is_visible("Your saved vault couldn't be read, so this is a new one.")
+  tab.click("Close the year")
+  expect text_at(tab, ".calendar .year") == "2031" and not tab.is_visible(css(".alert"))
+}
+
+test "two tabs share one vault, and neither loses the other's change" {
+  first = open_vault()
+  second = open_tab("/")
+  first.click("Ship Turkey Red wheat")
+  second.click("Plot A1")
+  expect first.texts(css(".year-plan .count"))[..2] == ["1 of 7 plots", "1 of 2 requests"]
+}
+
+test "a tab that has fallen behind doesn't close a year that it hasn't shown" {
+  tab = open_game(Game(1))
+  var ahead = Game(1)
+  ahead.close_year()
+  tab.store(:local, "vault", json.encode(ahead), is_heard: false)
+  tab.click("Close the year")
+  expect text_at(tab, ".calendar .year") == "2031"
+}
+
+test "a tab that has fallen behind doesn't revise a year that it hasn't shown" {
+  tab = open_game(Game(1))
+  var ahead = Game(1)
+  ahead.close_year()
+  tab.store(:local, "vault", json.encode(ahead), is_heard: false)
+  tab.click("Clear the plan")
+  expect text_at(tab, ".calendar .year") == "2031" and tab.count(css(".planted")) == 7
+}
+
+test "every tab fits a phone" {
+  set_time_limit(2m)
+  var played = Game(1)
+  for _ in 0..each(7, 50) { played.close_year() }
+  tab = open_game(played, width: 360)
+  for name in ["Yearbook", "Freezers", "Register", "This year"] {
+    tab.click(name)
+    expect not tab.overflows_horizontally(css("html"))
+  }
+}
+
+test "a freezer failure is scrolled into view" {
+  var played = Game(1)
+  for _ in 0..6 { played.close_year() }
+  tab = open_game(played)
+  tab.scroll_by(css(".lab-plan"), 0.0, 2000.0)
+  tab.press("n")
+  wait(1s)
+  expect 64.0 < tab.bounding_box(css(".alarm")).y < 500.0
+}
+
+test "random use never breaks the page" {
+  set_time_limit(3m)
+  open_tab("/").run_random_steps(60)
 }

@@ -26,7 +26,10 @@ fn needs_curator() -> Bool { session.is_over or session.vault.outage is not none
 
 fn close_year() {
   session.close_year()
-  if needs_curator() { desk.show(:plan) }
+  if needs_curator() {
+    desk.show(:plan)
+    Window.scroll_into_view("horizon")
+  }
 }
 
 pub fn step() {

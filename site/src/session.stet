@@ -8,6 +8,7 @@ import ./rules/vault { Vault }
 live store = storage.slot("vault", Game(1))
 
 pub live current = @store.value
+pub live is_unreadable = @store.is_unreadable
 pub live vault = @current.vault
 pub live year = @vault.year
 pub live is_over = @current.is_over()
@@ -17,14 +18,19 @@ pub live census = Census.of(@forecasts)
 // Every lot, with the lost ones last.
 pub live by_urgency = planner.by_urgency(@forecasts) + @census.lost
 
-// If another tab has just closed the same year, the next one isn't closed unseen.
-pub fn close_year() {
-  shown = @year
-  @store.change(saved => if saved.vault.year == shown { saved.close_year() })
-}
+pub fn close_year() { change_shown_year(saved => saved.close_year()) }
 
 pub fn revise<E>(change: pure fn(edit Vault) fails E) fails E {
-  @store.change(saved => if not saved.is_over() { change(edit saved.vault) })
+  change_shown_year(saved => change(edit saved.vault))
+}
+
+// Another tab may have moved on without this one hearing of it. A change that was meant for the
+// year on the screen is then dropped, and the screen catches up.
+fn change_shown_year<E>(change: pure fn(edit Game) fails E) fails E {
+  shown = copy (@current.luck, @year)
+  @store.change(saved => {
+    if (saved.luck, saved.vault.year) == shown and not saved.is_over() { change(edit saved) }
+  })
 }
 
 pub fn start_over(number: Int) { @store.set(Game(number)) }

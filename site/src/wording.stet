@@ -18,6 +18,7 @@ pub fn time_left(forecast: Forecast) -> Text {
 
 pub fn years_range(forecast: Forecast) -> Text {
   (low, high) = (forecast.years_left.low, forecast.years_left.high)
+  if forecast.line >= 1.0 { return "too few seeds to regrow" }
   if high < 0 { return "almost surely past recovery" }
   if high == 0 { return "this year at most" }
   if low >= far_off { return "safe for decades" }

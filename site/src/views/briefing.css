@@ -1,3 +1,3 @@
-.briefing { margin: 0; font-size: 0.92rem; }
+.briefing { margin: 0; }
 b { font-weight: 600; }
 button { font-size: inherit; }

@@ -19,7 +19,7 @@ pub view Briefing() {
       <button class="link" on.click={desk.show(:yearbook)}>"See the results"</button>
     } else {
       <b>"Keep {lot_count} varieties alive until {last_year}. "</b>
-      "The console has drafted this year's plan. Change what you like, and then close the year. "
+      "Revise the console's plan as you like, and then close the year. "
       <button class="link" on.click={desk.open(:guide)}>"Read the guide"</button>
     }
   </p>

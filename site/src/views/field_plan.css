@@ -23,7 +23,7 @@
 .unfunded {
   place-items: center;
   color: var(--muted-foreground);
-  background: repeating-linear-gradient(135deg, light-dark(#eceadb, #1b231e) 0 8px, light-dark(#e5e5d2, #18201b) 8px 16px);
+  background: repeating-linear-gradient(135deg, light-dark(#eceadb, #22231b) 0 8px, light-dark(#e5e5d2, #1d1e17) 8px 16px);
 }
 
 .stake { position: absolute; top: 5px; left: 8px; font-size: 0.7rem; opacity: 0.75; pointer-events: none; }

@@ -15,6 +15,7 @@ const reserves_per_jar = 4
 pub view Freezers() {
   <p class="note">
     "A jar's color is its condition, and its level is how much seed is left. The line marks the reserve."
+    if session.vault.outage is not none { " Those ringed in blue are going to the spare cabinet." }
   </p>
   <div class="freezers">
     for freezer in 0..freezer_count { <Cabinet freezer={freezer}/> }

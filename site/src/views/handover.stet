@@ -5,12 +5,14 @@ import ../session
 import ./census_chart { CensusChart }
 import ./lot_label { LotButton }
 
+// Playing the term over again takes a moment, so it's done once, and not at each visit to the tab.
+live finished_vault: Int? = if session.is_over { session.current.luck.number } else { none }
+live by_console = @finished_vault.map(kept_by_console) else 0
+live by_nobody = @finished_vault.map(kept_by_nobody) else 0
+
 pub view Handover() {
-  live number = session.current.luck.number
   live gone = session.current.truly_lost()
   live kept = lot_count - @gone.size
-  live by_console = kept_by_console(@number)
-  live by_nobody = kept_by_nobody(@number)
 
   <div class="handover">
     <header>

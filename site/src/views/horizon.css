@@ -1,5 +1,6 @@
 .horizon {
   overflow: hidden;
+  scroll-margin-top: 8rem;
   border-radius: 14px;
   color: #e9f1f2;
   background: radial-gradient(60% 130% at 100% 100%, #3a1c26 0, transparent 60%), linear-gradient(#0e1c27, #16303a);
@@ -27,6 +28,7 @@ svg { display: block; width: 100%; min-width: 720px; max-width: none; direction:
 .brink { stroke: #ff8f73; stroke-dasharray: 2 4; opacity: 0.7; }
 .brink-label { fill: #ffab94; font: italic 13px var(--font-heading); }
 .tick, .caption { fill: #a3b7be; font-size: 11.5px; text-anchor: middle; }
+.caption { text-anchor: end; }
 
 .seed, .halo { transition: transform 0.7s ease-in-out; }
 .halo { fill: none; stroke: #fff; stroke-width: 1.4; pointer-events: none; }

@@ -10,7 +10,7 @@ import ./horizon_layout { Point, column_x, edge, ground, height, place_seeds, wi
 pub view Horizon() {
   live points = place_seeds(session.forecasts)
 
-  <section class="horizon dark" aria-label="The collection">
+  <section id="horizon" class="horizon dark" aria-label="The collection">
     <header>
       <dl class="tally">
         for status in Status.all {
@@ -58,8 +58,8 @@ view Cliff() {
       {years}
     </text>
   }
-  <text class="caption" x={edge / 2.0} y={height - 13.0}>
-    "years left in which to regrow, as the console estimates them"
+  <text class="caption" x={edge - 16.0} y={height - 13.0}>
+    "years left to regrow, as far as the console can tell"
   </text>
 }
 

@@ -1,5 +1,5 @@
 import test_tabs { css }
-import ../helpers { open_vault, seed_of, text_at }
+import ../helpers { Books, open_vault, sample_lots, seed_of, text_at }
 
 with test_tabs
 
@@ -46,4 +46,13 @@ test "the stock is divided into the reserve and what's spare, and the ledger add
 
   tab.click(seed_of(15))
   expect text_at(tab, ".stock") == "10 seeds 10 of a 160 reserve 0 spare 0 to test or ship"
+  expect text_at(tab, ".outlook > div:last-child") == "Lost given up too few seeds to regrow"
+}
+
+test "a long ledger shows every line" {
+  var lots = sample_lots()
+  for year in 1990..2020 { lots[0].thaw(year, 1) }
+  tab = open_vault(books: Books { lots })
+  tab.click(seed_of(0))
+  expect tab.count(css(".ledger tbody tr")) == 31
 }

@@ -54,11 +54,16 @@ pub view Register() {
   live columns = [
     data_table.column("variety", "Variety", cell_class: "card-top"),
     data_table.column("crop", "Crop", options: Crop.all.map(it => option(it.name, it.label))),
-    data_table.column("status", "Status", options: Status.all.map(it => option(it.name, it.label))),
+    data_table.column(
+      "status",
+      "Status",
+      options: Status.all.map(it => option(it.name, it.label)),
+      cell_class: "wide-only",
+    ),
     data_table.column("years", "Time"),
     data_table.column("percent", "Would sprout"),
     data_table.column("seeds", "Seeds"),
-    data_table.column("seen", "Last seen"),
+    data_table.column("seen", "Last seen", cell_class: "wide-only"),
     data_table.column("plan", "Plan"),
   ]
   live rows = all_lots.map(id => row_of(id))
