@@ -43,7 +43,14 @@ pub fn Lot.set_aside(self) -> Int { @orders.sum(seeds_of) }
 pub fn Lot.spare(self) -> Int { max(0, @seeds - @set_aside() - @crop().reserve()) }
 
 // The seeds that a planting will get, since it's served after the tests and shipments.
-pub fn Lot.sowing(self, wanted: Size) -> Size { min(wanted, @seeds - @set_aside()) }
+pub fn Lot.sowing(self, wanted: Size) -> Size {
+  // A planting never goes short of seed because of something that the console did.
+  claim if @orders.any(order => order.author == :console) and wanted <= @crop().reserve() {
+    result == wanted
+  }
+
+  min(wanted, @seeds - @set_aside())
+}
 
 // All the seeds that have ever gone into tests, plantings and shipments.
 pub spec fn Lot.used(self) -> Int { @ledger.sum(Entry.used) }

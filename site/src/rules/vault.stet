@@ -142,6 +142,13 @@ pub fn Vault.close_year(edit self, nature: Nature) {
       or ((old self).sowing(id) > 0 and @lots[id].was_just_harvested(old @year))
   }
 
+  // If the console took anything from a lot that wasn't sown, that lot can still fill a plot.
+  claim every id, lot in old @lots {
+    if lot.orders.any(order => order.author == :console) and (old self).sowing(id) == 0 {
+      @lots[id].seeds >= crop_of(id).reserve()
+    }
+  }
+
   claim @year == old @year + 1
 
   goodwill = @goodwill_to_come()
@@ -158,6 +165,8 @@ pub fn Vault.close_year(edit self, nature: Nature) {
 
 // Brings the new year's news. Nobody asks for a variety that has been given up.
 pub fn Vault.open_year(edit self, nature: Nature) {
+  claim every id in 0..lot_count { @lots[id].used() == old @lots[id].used() }
+
   for edit lot in @lots { ask_grower(edit lot, @year) }
   @requests = nature.requests(@year).filter(request => @forecast(request.lot).status() != :lost)
   @outage = nature.outage(@year - first_year)
