@@ -4,4 +4,11 @@
 .year:hover { opacity: 0.75; }
 .to-come { background: var(--secondary); }
 i { background: var(--status); }
-figcaption { display: flex; justify-content: space-between; margin: 2px 0 0; color: var(--muted-foreground); font-size: 0.72rem; }
+
+figcaption {
+  display: flex;
+  justify-content: space-between;
+  margin: 2px 0 0;
+  color: var(--muted-foreground);
+  font-size: 0.72rem;
+}

@@ -1,4 +1,10 @@
-.crop-art { flex: none; width: var(--art-size, 26px); height: var(--art-size, 26px); stroke-linecap: round; }
+.crop-art {
+  flex: none;
+  width: var(--art-size, 26px);
+  height: var(--art-size, 26px);
+  stroke-linecap: round;
+}
+
 .stems { fill: none; stroke: var(--stem, #6d9a4e); stroke-width: 1.6; }
 .leaves { fill: #55934f; }
 .body { fill: var(--body); }

@@ -8,12 +8,29 @@ text { fill: var(--muted-foreground); font-size: 10.5px; text-anchor: middle; }
 .brink-label { fill: var(--destructive); font-style: italic; text-anchor: start; }
 .band { fill: var(--status); opacity: 0.22; }
 .likely { fill: none; stroke: var(--status); stroke-width: 2.2; stroke-linejoin: round; }
-.truth { fill: none; stroke: var(--foreground); stroke-width: 1.6; stroke-dasharray: 1 3; stroke-linecap: round; }
+
+.truth {
+  fill: none;
+  stroke: var(--foreground);
+  stroke-width: 1.6;
+  stroke-dasharray: 1 3;
+  stroke-linecap: round;
+}
+
 .today { stroke: var(--foreground); opacity: 0.45; }
 .today-label { fill: var(--foreground); }
 circle { fill: var(--foreground); stroke: var(--card); stroke-width: 1.4; }
 
-figcaption { display: flex; flex-wrap: wrap; justify-content: center; gap: 0 0.9rem; margin: 0; color: var(--muted-foreground); font-size: 0.75rem; }
+figcaption {
+  display: flex;
+  flex-wrap: wrap;
+  justify-content: center;
+  gap: 0 0.9rem;
+  margin: 0;
+  color: var(--muted-foreground);
+  font-size: 0.75rem;
+}
+
 figcaption span { display: inline-flex; align-items: center; gap: 0.3rem; }
 .key-seen { width: 7px; height: 7px; border-radius: 50%; background: var(--foreground); }
 .key-likely { width: 14px; height: 2px; background: var(--status); }

@@ -11,6 +11,5 @@ dd i { height: 16px; border-radius: 4px; background: var(--input); opacity: 0.55
 .yours dt, .yours dd { font-weight: 600; }
 .yours i { background: var(--primary); opacity: 1; }
 
-.gone { display: grid; grid-template-columns: repeat(auto-fill, minmax(200px, 1fr)); margin: 0; padding: 6px 8px; border: 1px solid var(--border); border-radius: 10px; background: var(--card); list-style: none; }
-.gone li { display: flex; min-width: 0; margin: 0; }
+.gone { --item-width: 198px; }
 .gone :global(.crop-art) { filter: grayscale(1); opacity: 0.7; }

@@ -33,7 +33,7 @@ pub view Handover() {
           <h3>"Past recovery"</h3><span class="count">{@gone.size}</span>
           <p>"The console's own count was {session.census.lost.size}."</p>
         </header>
-        <ul class="gone">
+        <ul class="tray gone">
           for id in @gone { <li><LotButton id={id}>{epitaph(id)}</LotButton></li> }
         </ul>
       </section>

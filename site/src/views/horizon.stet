@@ -67,11 +67,14 @@ view Stretch(status: Status, from: F64, to: F64) {
   <rect class="stretch" data-status={status.name} x={from} y={ground} width={to - from} height="3"/>
 }
 
+// A seed is a shortcut for the pointer. The keyboard reaches every lot by the finder and the
+// register.
 view Seed(id: LotId, at: Point) {
   live forecast = session.forecasts[id]
 
   <g
     class="seed"
+    role="presentation"
     class.seen={@forecast.last_seen() is not none}
     class.sown={session.vault.field.plot_of(id) is not none}
     data-status={@forecast.status().name}

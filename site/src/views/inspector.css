@@ -9,7 +9,13 @@
   background: var(--card);
 }
 
-dialog.inspector { width: min(420px, 100vw); max-width: none; padding: 16px; background: var(--card); }
+dialog.inspector {
+  width: min(420px, 100vw);
+  max-width: none;
+  padding: 16px;
+  background: var(--card);
+}
+
 .close { position: absolute; top: 10px; right: 10px; }
 
 .lot-sheet { display: grid; grid-template-columns: minmax(0, 1fr); gap: 14px; }
@@ -19,8 +25,20 @@ h2 { margin: 0; font-size: 1.5rem; font-weight: 400; line-height: 1.15; }
 header p { margin: 2px 0 0; color: var(--muted-foreground); font-size: 0.82rem; }
 
 .outlook { display: grid; grid-template-columns: 1fr 1fr; gap: 12px; margin: 0; }
-.outlook dt, .outlook dd { margin: 0; color: var(--muted-foreground); font-size: 0.78rem; font-weight: 400; }
-.outlook .figure { color: var(--foreground); font: 1.4rem/1.25 var(--font-heading); font-variant-numeric: lining-nums; }
+
+.outlook dt, .outlook dd {
+  margin: 0;
+  color: var(--muted-foreground);
+  font-size: 0.78rem;
+  font-weight: 400;
+}
+
+.outlook .figure {
+  color: var(--foreground);
+  font: 1.4rem/1.25 var(--font-heading);
+  font-variant-numeric: lining-nums;
+}
+
 .outlook .toned { color: var(--status-ink); }
 
 .audit, .grower { margin: 0; font-size: 0.85rem; }

@@ -19,14 +19,14 @@ pub view LabPlan() {
       <span class="count">"{@used} of {dish_count} dishes"</span>
       <p>"Tested seeds are gone for good."</p>
     </header>
-    <ul class="dishes" tabindex="-1">
+    <ul class="tray" tabindex="-1">
       for id in session.by_urgency {
         if session.vault.lots[id].order_for(:testing) is some(order) {
           <Dish id={id} order={order}/>
         }
       }
       if @used < dish_count {
-        <li class="add">
+        <li>
           <button class="ghost" on.click={@is_choosing = true}>
             <Icon name={icons.plus}/>"Add a test"
           </button>

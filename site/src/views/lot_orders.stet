@@ -9,7 +9,7 @@ import ../wording { planting_obstacle }
 import ./crop_art { CropArt }
 
 pub view LotOrders(id: LotId) {
-  <section class="orders" on.click={pace.pause()}>
+  <div class="orders" role="presentation" on.click={pace.pause()}>
     <TestChoice id={id}/>
     <PlotChoice id={id}/>
     if session.vault.outage is some(failure) and failure.affects(id) {
@@ -23,7 +23,7 @@ pub view LotOrders(id: LotId) {
         "Keep in the spare cabinet"
       </label>
     }
-  </section>
+  </div>
 }
 
 view TestChoice(id: LotId) {

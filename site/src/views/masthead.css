@@ -9,7 +9,16 @@
   background: var(--background);
 }
 
-h1 { display: flex; align-items: center; gap: 0.5rem; margin: 0; font-size: 1.3rem; font-weight: 400; white-space: nowrap; }
+h1 {
+  display: flex;
+  align-items: center;
+  gap: 0.5rem;
+  margin: 0;
+  font-size: 1.3rem;
+  font-weight: 400;
+  white-space: nowrap;
+}
+
 h1 :global(svg) { color: var(--primary-text); }
 
 .tools { display: flex; margin-left: -0.75rem; }

@@ -1,11 +1,15 @@
-.alarm { display: grid; gap: 8px; padding: 12px; border: 1px solid color-mix(in srgb, var(--destructive) 45%, transparent); border-radius: 12px; background: var(--destructive-soft); }
+.alarm {
+  display: grid;
+  gap: 8px;
+  padding: 12px;
+  border: 1px solid color-mix(in srgb, var(--destructive) 45%, transparent);
+  border-radius: 12px;
+  background: var(--destructive-soft);
+}
 
 header { display: flex; flex-wrap: wrap; align-items: center; gap: 4px 10px; }
 header > :global(svg) { width: 30px; height: 30px; color: var(--destructive); }
 header div { flex: 1 1 14rem; }
 h3 { color: var(--destructive); font-size: 1.3rem; }
 p, .count { margin: 0; font-size: 0.85rem; }
-
-.cabinet { display: grid; grid-template-columns: repeat(auto-fill, minmax(195px, 1fr)); gap: 0 4px; margin: 0; padding: 4px 6px; border-radius: 8px; outline: none; background: var(--card); list-style: none; }
-li { display: flex; align-items: center; min-height: 42px; margin: 0; }
-li > .icon { color: var(--muted-foreground); }
+.cabinet { --item-width: 190px; }

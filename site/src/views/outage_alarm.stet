@@ -23,7 +23,7 @@ pub view OutageAlarm(failure: Outage) {
       </div>
       <span class="count">"{failure.rescued.size} of {cabinet_places} places"</span>
     </header>
-    <ul class="cabinet" tabindex="-1">
+    <ul class="tray cabinet" tabindex="-1">
       for id in failure.rescued {
         <li>
           <LotButton id={id}><TimeLeft id={id}/></LotButton>

@@ -1,4 +1,11 @@
-.letters { display: grid; grid-template-columns: repeat(auto-fill, minmax(200px, 1fr)); gap: 6px; margin: 0; padding: 0; list-style: none; }
+.letters {
+  display: grid;
+  grid-template-columns: repeat(auto-fill, minmax(200px, 1fr));
+  gap: 6px;
+  margin: 0;
+  padding: 0;
+  list-style: none;
+}
 
 .letter {
   display: grid;
@@ -18,7 +25,19 @@
 b { color: var(--foreground); font-weight: 600; }
 .grower { color: var(--primary-text); text-decoration: underline dotted; cursor: help; }
 
-footer { display: flex; align-items: center; justify-content: space-between; gap: 4px; margin-left: 4px; }
+footer {
+  display: flex;
+  align-items: center;
+  justify-content: space-between;
+  gap: 4px;
+  margin-left: 4px;
+}
+
 small { font-size: 0.76rem; }
 small:not(.danger) { color: var(--muted-foreground); }
-button[aria-pressed="true"] { border-color: transparent; color: var(--background); background: light-dark(#2a6b99, #7dbde8); }
+
+button[aria-pressed="true"] {
+  border-color: transparent;
+  color: var(--background);
+  background: light-dark(#2a6b99, #7dbde8);
+}

@@ -55,31 +55,31 @@ view Pages() {
 
 view Outcomes(found: Report) {
   <Chapter title="Given up" count={found.given_up.size}>
-    <ul class="lots given-up">
+    <ul class="tray given-up">
       for id in found.given_up {
         <li><LotButton id={id}>"Almost surely past recovery"</LotButton></li>
       }
     </ul>
   </Chapter>
   <Chapter title="Sent back" count={found.sent_back.size}>
-    <ul class="lots sent-back">
+    <ul class="tray sent-back">
       for gift in found.sent_back key gift.lot {
         <li><LotButton id={gift.lot}>"Saved by {gift.from.noun}"</LotButton></li>
       }
     </ul>
   </Chapter>
   <Chapter title="Sown" count={found.sowings.size}>
-    <ul class="lots sowings">
+    <ul class="tray sowings">
       for sowing in found.sowings key sowing.lot { <li><SowingLine sowing={sowing}/></li> }
     </ul>
   </Chapter>
   <Chapter title="Tested" count={found.tests.size}>
-    <ul class="results">
+    <ul class="tray results">
       for tested in found.tests key tested.lot { <li><Result tested={tested}/></li> }
     </ul>
   </Chapter>
   <Chapter title="Shipped" count={found.shipments.size}>
-    <ul class="lots shipments">
+    <ul class="tray shipments">
       for sent in found.shipments key sent.lot {
         <li><LotButton id={sent.lot}>"{sent.from.seeds} seeds to {sent.from.noun}"</LotButton></li>
       }
