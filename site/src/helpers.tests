@@ -83,3 +83,13 @@ pub fn plant(tab: BrowserTab, plot: Str, search: Str) {
   tab.click("Plant in {plot}")
   pick(tab, search)
 }
+
+// The percentages at which one of the decline chart's shapes crosses the line marked "now".
+pub fn percents_now(tab: BrowserTab, shape: Str) -> List<Int> {
+  now = tab.attribute(css(".decline .today"), "x1") else panic("the chart has no line for now")
+  points = tab.attribute(css(".decline {shape}"), "points") else panic("the chart has no {shape}")
+  heights = points.split(' ').list().filter_map(point => point.strip_prefix("{now},")?.to_float())
+
+  // The chart has 0% at 136, and 100% at 16.
+  heights.map(y => ((136.0 - y) / 1.2).round().to_int_clamped(0, 100))
+}

@@ -1,5 +1,6 @@
 import test_tabs { css }
-import ../helpers { Books, game_of, open_game, seed_of, text_at }
+import ../helpers { Books, game_of, open_game, percents_now, seed_of, text_at }
+import ../rules/aging { to_percent }
 import ../rules/catalog { all_lots }
 import ../rules/game { Census, Game, kept_by_console, kept_by_nobody }
 import ../rules/lot { Lot }
@@ -38,4 +39,12 @@ test "the audit counts what's really left, and says when each loss was known" {
   expect text_at(tab, ".audit") == "The audit found that 0% would sprout, and it's past recovery."
   tab.click(seed_of(21))
   expect text_at(tab, ".audit") == "The audit found that 96% would sprout, so it can be regrown."
+}
+
+test "the chart's dotted line is the truth, and not the estimate" {
+  played = game_of(Books { year: 2080, lots: all_lots.map(id => Lot.collected(id, 2050, 500)) })
+  tab = open_game(played)
+  tab.click(seed_of(2))
+  truth = to_percent(played.luck.germination_of(played.vault.lots[2], 2080))
+  expect percents_now(tab, ".truth") == [truth] and percents_now(tab, ".likely") != [truth]
 }

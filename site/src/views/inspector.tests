@@ -1,5 +1,5 @@
 import test_tabs { css }
-import ../helpers { Books, open_vault, sample_lots, seed_of, text_at }
+import ../helpers { Books, open_vault, percents_now, sample_lots, seed_of, text_at }
 
 with test_tabs
 
@@ -24,7 +24,7 @@ test "the chart draws the test, the estimate and the point of no recovery where 
   expect ["cx", "cy"].map(name => tab.attribute(css(".decline circle"), name) else "")
     == ["182", "76"]
   expect tab.attribute(css(".decline .today"), "x1") == "182"
-  expect (tab.attribute(css(".decline .likely"), "points") else "").contains(" 182,7")
+  expect percents_now(tab, ".likely") == [50] and percents_now(tab, ".band") == [57, 44]
   expect tab.attribute(css(".decline .brink"), "y1") == "121"
 }
 
@@ -41,6 +41,9 @@ test "the stock is divided into the reserve and what's spare, and the ledger add
   tab = open_vault()
   tab.click(seed_of(75))
   expect text_at(tab, ".stock") == "420 seeds 320 in reserve 100 spare 0 to test or ship"
+  expect tab.bounding_boxes(css(".stock .bar i")).map(box => box.width) is [held, spare, ordered]
+    and (held / spare).is_near(3.2, 0.05)
+    and ordered == 0.0
   expect tab.texts(css(".ledger tbody td"))
     == ["2030", "Tested, 50 sprouted", "−100", "420", "2010", "Collected", "+520", "520"]
 

@@ -75,3 +75,15 @@ test "the plots beside a relative are ruled out, but the relative can be replace
   expect tab.texts(css(".planted b")) == ["Nero di Toscana"]
   expect tab.is_visible("January King cabbage has lost its plot.")
 }
+
+test "a plot shows the seeds that are left for it, and that's what is sown" {
+  tab = open_vault(books: with_red_fife(180))
+  tab.click("Plot A1")
+  tab.click("Test 100 seeds")
+  tab.click("Use the reserve")
+  expect tab.has_text(css(".planted"), "80 seeds")
+    and text_at(tab, ".regrow small") == "80 seeds in A1"
+  tab.click("Close the year")
+  tab.click("Yearbook")
+  expect tab.has_text(css(".sowings"), " of 80 came up.")
+}
