@@ -50,9 +50,14 @@ pub fn Field.plot_of(self, lot: LotId) -> Plot? {
   none
 }
 
-// The seeds that this season's planting wants from a lot, which is none if it isn't planted.
+// The seeds that this season's planting wants from a lot, which is 0 if it isn't planted.
 pub fn Field.seeds_wanted(self, lot: LotId) -> Size {
   claim result <= crop_of(lot).reserve()
+  claim every entry in @plots {
+    if entry is some(planting) and planting.lot == lot { result == planting.seeds }
+  }
+
+  claim if @plot_of(lot) is none { result == 0 }
 
   plot = @plot_of(lot) else return 0
   @plots[plot]?.seeds else 0
