@@ -21,6 +21,12 @@ pub type Lot {
   claim @seeds == @ledger.sum(Entry.change)
   // No seed is promised twice.
   claim @orders.sum(seeds_of) <= @seeds
+  // The page shows one order for each purpose, so no second one can hide behind it.
+  // allow(slow-guard): there are only seven purposes, and the test stops at the first repeat.
+  claim every later, order in @orders {
+    every earlier in 0..later { @orders[earlier].purpose != order.purpose }
+  }
+
   // If the console has any order on a lot, then all its orders together leave the reserve whole.
   claim if @orders.any(order => order.author == :console) {
     @seeds - @orders.sum(seeds_of) >= crop_of(@id).reserve()
@@ -107,18 +113,34 @@ pub fn Lot.order(edit self, purpose: Purpose, seeds: Size) -> Bool {
     @order_for(purpose) == Order { purpose, seeds, author: :curator }
   }
 
+  // The curator's other orders all stay, and the console's stay if the reserve has room for them.
+  spec others = (old @orders).filter(order => order.purpose != purpose)
+  spec has_room = old @seeds - seeds - others.sum(seeds_of) >= old @crop().reserve()
+  claim every order in others {
+    @orders.has(order) or (order.author == :console and not has_room)
+  }
+
+  claim every order in @orders { order.purpose == purpose or others.has(order) }
+
+  // The reserve is cut into just when `left_after` warned that it would be, and by that much.
+  claim if result {
+    min(@seeds - @set_aside(), @crop().reserve())
+      == min(old @left_after(purpose, seeds), @crop().reserve())
+  }
+
   claim if not result { identical(self, old self) }
 
   if @left_after(purpose, seeds) < 0 { return false }
-  others = @orders.filter(order => order.purpose != purpose)
-  keeps_reserve = @seeds - seeds - others.sum(seeds_of) >= @crop().reserve()
-  kept = if keeps_reserve { others } else { @curators_other_orders(purpose) }
+  rest = @orders.filter(order => order.purpose != purpose)
+  keeps_reserve = @seeds - seeds - rest.sum(seeds_of) >= @crop().reserve()
+  kept = if keeps_reserve { rest } else { @curators_other_orders(purpose) }
   @orders = kept + [Order { purpose, seeds, author: :curator }]
   true
 }
 
 pub fn Lot.cancel(edit self, purpose: Purpose) {
   claim @order_for(purpose) is none
+  claim @orders == (old @orders).filter(order => order.purpose != purpose)
 
   @orders = @orders.filter(order => order.purpose != purpose)
 }

@@ -40,6 +40,14 @@ pub type Vault {
 } where lots.size == lot_count
   claim every id, lot in @lots { lot.id == id }
   claim every plot in plots_funded(@goodwill)..plot_count { @field.plots[plot] is none }
+  // A shipment is always of the number of seeds that its requester asks for.
+  claim every lot in @lots {
+    every order in lot.orders {
+      if order.purpose is :shipping(to) { order.seeds == to.seeds }
+    }
+  }
+
+  claim @lots.count(lot => lot.order_for(:testing) is not none) <= dish_count
 
 pub Vault is Json
 
@@ -77,23 +85,67 @@ pub fn Vault.has_dish_for(self, id: LotId) -> Bool {
 }
 
 pub fn Vault.plan_test(edit self, id: LotId, sample: Sample, author: Author) {
+  claim succeeds
+    == ((old self).has_dish_for(id) and can_give(old @lots[id], :testing, sample.seeds, author))
+  claim if succeeds {
+    @lots[id].order_for(:testing) == Order { purpose: :testing, seeds: sample.seeds, author }
+  }
+
+  claim if succeeds { differ_only_in_lot(old self, self, id) } else { identical(self, old self) }
+
   if not @has_dish_for(id) { fail Refusal.no_dish_free }
   @set_aside(id, :testing, sample.seeds, author)
 }
 
 pub fn Vault.plan_shipment(edit self, request: Request, author: Author) {
+  spec asked = Order { purpose: :shipping(request.from), seeds: request.from.seeds, author }
+  claim succeeds
+    == (old @requests.has(request)
+      and can_give(old @lots[request.lot], asked.purpose, asked.seeds, author))
+  claim if succeeds { @shipment_for(request) == asked }
+  claim if succeeds {
+    differ_only_in_lot(old self, self, request.lot)
+  } else {
+    identical(self, old self)
+  }
+
   if not @requests.has(request) { fail Refusal.not_requested }
   @set_aside(request.lot, :shipping(request.from), request.from.seeds, author)
 }
 
+// The console can have the seeds above the reserve. The curator can have any that they haven't
+// promised to something else.
+spec fn can_give(lot: Lot, purpose: Purpose, seeds: Size, author: Author) -> Bool {
+  match author {
+    :console =>
+      lot.order_for(purpose) is none and lot.seeds - lot.set_aside() - seeds >= lot.crop().reserve()
+    :curator => lot.left_after(purpose, seeds) >= 0
+  }
+}
+
+spec fn differ_only_in_lot(before: Vault, after: Vault, id: LotId) -> Bool {
+  after.field == before.field
+    and after.outage == before.outage
+    and every other in 0..lot_count { other == id or after.lots[other] == before.lots[other] }
+}
+
 fn Vault.set_aside(edit self, id: LotId, purpose: Purpose, seeds: Size, author: Author) {
+  proved require match purpose {
+    :testing => @has_dish_for(id)
+    :shipping(to) => seeds == to.seeds
+  }
+
   match author {
     :console => if not @lots[id].propose(purpose, seeds) { fail Refusal.needs_reserve }
     :curator => if not @lots[id].order(purpose, seeds) { fail Refusal.too_few_seeds }
   }
 }
 
-pub fn Vault.cancel(edit self, id: LotId, purpose: Purpose) { @lots[id].cancel(purpose) }
+pub fn Vault.cancel(edit self, id: LotId, purpose: Purpose) {
+  claim @lots[id].order_for(purpose) is none and differ_only_in_lot(old self, self, id)
+
+  @lots[id].cancel(purpose)
+}
 
 // Fails with the reason, if a lot can't go in a plot.
 pub fn Vault.check_planting(self, plot: Plot, id: LotId) {
@@ -183,6 +235,7 @@ fn ask_grower(edit lot: Lot, year: Int) {
 fn pass_year(edit lot: Lot, year: Int, wanted: Size, thaw: Size, nature: Nature) {
   spec taken = old lot.set_aside() + old lot.sowing(wanted)
   claim lot.id == old lot.id and lot.used() == old lot.used() + taken
+  claim lot.orders.is_empty()
   claim lot.seeds == old lot.seeds - taken
     or (old lot.sowing(wanted) > 0 and lot.was_just_harvested(year))
 

@@ -1,6 +1,6 @@
 import test_tabs { css, open_tab, role }
 import ../helpers { Books, open_vault, seed_of, text_at }
-import ../rules/requester { Request }
+import ../rules/requester { Request, Requester }
 
 with test_tabs
 
@@ -69,4 +69,24 @@ test "an answer about the reserve doesn't count once another tab has closed the 
   open_tab("/").click("Close the year")
   tab.click("Use the reserve")
   expect tab.is_visible("The vault changed while you were deciding, so nothing was done.")
+}
+
+test "whoever asks, the seeds in the letter are the seeds in the ledger" {
+  (from, who, seeds) = each(
+    (Requester.school, "a school", 30),
+    (Requester.chef, "a chef", 50),
+    (Requester.university, "a university", 120),
+    (Requester.breeder, "a plant breeder", 200),
+    (Requester.savers, "a seed savers' club", 60),
+    (Requester.farmers, "a farmers' co-op", 150),
+  )
+  tab = open_vault(books: Books { requests: [Request { lot: 1, from }] })
+  expect text_at(tab, ".wish b") == "{seeds} seeds"
+  tab.click("Ship Turkey Red wheat")
+  tab.click("Close the year")
+  tab.click(seed_of(1))
+  expect tab.texts(css(".ledger tbody td"))[..4]
+    == ["2030", "Sent to {who}", "−{seeds}", "{500 - seeds}"]
+  tab.click("Yearbook")
+  expect tab.texts(css(".shipments li")) == ["Turkey Red wheat {seeds} seeds to {who}"]
 }
