@@ -34,9 +34,33 @@ pub fn Entry.used(self) -> Size {
 
 // What this line adds to the count of seeds, which is negative if it takes some away.
 pub fn Entry.change(self) -> Int {
+  // The lots' claims add up lines by this and by `used`, so both are pinned down here.
+  claim (result, @used()) == match @event {
+    :tested(trial) | :sown(trial) => (-trial.seeds, trial.seeds)
+    :shipped(seeds, _) => (-seeds, seeds)
+    :stored(seeds, _) => (seeds, 0)
+    :retired(seeds) => (-seeds, 0)
+    :thawed(_) | :ruined(_) => (0, 0)
+  }
+
   match @event {
     :stored(seeds, _) => seeds
     :retired(seeds) => -seeds
     else => -@used()
+  }
+}
+
+pub type Destination = dish | plot | requester(Requester)
+
+// What claims read in a line: when seeds were used, how many, and where they went.
+pub spec data Withdrawal { year: Int, seeds: Int, to: Destination }
+
+// A line records one withdrawal, or none.
+pub spec fn Entry.withdrawals(self) -> [Withdrawal] {
+  match @event {
+    :tested(trial) => [Withdrawal { year: @year, seeds: trial.seeds, to: :dish }]
+    :sown(trial) => [Withdrawal { year: @year, seeds: trial.seeds, to: :plot }]
+    :shipped(seeds, to) => [Withdrawal { year: @year, seeds, to: :requester(to) }]
+    :stored(_, _) | :retired(_) | :thawed(_) | :ruined(_) => []
   }
 }

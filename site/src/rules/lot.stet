@@ -2,7 +2,7 @@
 import json { Json }
 import ./catalog { LotId, crop_of }
 import ./crop { Crop }
-import ./ledger { Entry, Event, Mishap, Source, Trial }
+import ./ledger { Entry, Event, Mishap, Source, Trial, Withdrawal }
 import ./requester { Requester, years_grown_on }
 
 pub type Purpose = testing | shipping(Requester)
@@ -32,6 +32,9 @@ pub type Lot {
     @seeds - @orders.sum(seeds_of) >= crop_of(@id).reserve()
   }
 
+  // A line that has been written is never changed or removed.
+  claim every method { @id == old @id and @ledger.starts_with(old @ledger) }
+
 pub Lot is Json
 
 fn seeds_of(order: Order) -> Size { order.seeds }
@@ -50,6 +53,10 @@ pub fn Lot.spare(self) -> Int { max(0, @seeds - @set_aside() - @crop().reserve()
 
 // The seeds that a planting will get, since it's served after the tests and shipments.
 pub fn Lot.sowing(self, wanted: Size) -> Size {
+  // It gets all that it wants, or else all that's left.
+  claim result <= wanted and result + @set_aside() <= @seeds
+  claim result == wanted or result + @set_aside() == @seeds
+
   // A planting never goes short of seed because of something that the console did.
   claim if @orders.any(order => order.author == :console) and wanted <= @crop().reserve() {
     result == wanted
@@ -64,6 +71,22 @@ pub spec fn Lot.used(self) -> Int { @ledger.sum(Entry.used) }
 // Whether the last thing that happened to the lot was that this year's harvest was stored.
 pub spec fn Lot.was_just_harvested(self, year: Int) -> Bool {
   @ledger.last() == Entry { year, event: :stored(@seeds, :harvest) }
+}
+
+// Each test, planting and shipment that the ledger records, in order.
+pub spec fn Lot.withdrawals(self) -> [Withdrawal] { @ledger.flat_map(Entry.withdrawals) }
+
+// Those that a plan calls for: one for each order, and then the sowing, if there is one.
+pub spec fn Lot.planned_withdrawals(self, year: Int, sown: Int) -> [Withdrawal] {
+  @orders.map(order => withdrawal_for(order, year))
+    + if sown > 0 { [Withdrawal { year, seeds: sown, to: :plot }] } else { [] }
+}
+
+spec fn withdrawal_for(order: Order, year: Int) -> Withdrawal {
+  match order.purpose {
+    :testing => Withdrawal { year, seeds: order.seeds, to: :dish }
+    :shipping(to) => Withdrawal { year, seeds: order.seeds, to: :requester(to) }
+  }
 }
 
 pub fn Lot.order_for(self, purpose: Purpose) -> Order? {
@@ -154,10 +177,14 @@ pub fn Lot.carry_out(edit self, year: Int, wanted: Size, sprout: fn(Size) -> Siz
   claim @seeds == old @seeds - taken
   claim @used() == old @used() + taken
   claim @orders.is_empty() and @id == old @id
+  claim @withdrawals() == old @withdrawals() + old @planned_withdrawals(year, @sowing(wanted))
 
   sown = @sowing(wanted)
   var entries = List<Entry>()
-  for order in @orders {
+  for at, order in @orders {
+    invariant entries.flat_map(Entry.withdrawals)
+      == @orders[..at].map(it => withdrawal_for(it, year))
+
     event: Event = match order.purpose {
       :testing => :tested(Trial { seeds: order.seeds, sprouted: sprout(order.seeds) })
       :shipping(to) => :shipped(order.seeds, to)
@@ -180,6 +207,8 @@ pub fn Lot.carry_out(edit self, year: Int, wanted: Size, sprout: fn(Size) -> Siz
 // Fresh seed takes the place of the old, so that a lot is always of one age.
 pub fn Lot.restock(edit self, year: Int, seeds: Size, source: Source) {
   claim @seeds == seeds and @used() == old @used()
+  spec retired = if old @seeds > 0 { [Entry { year, event: :retired(old @seeds) }] } else { [] }
+  claim @ledger == old @ledger + retired + [Entry { year, event: :stored(seeds, source) }]
 
   if @seeds > 0 { @ledger.push(Entry { year, event: :retired(@seeds) }) }
   @ledger.push(Entry { year, event: :stored(seeds, source) })

@@ -4,6 +4,7 @@ import json { Json }
 import ./catalog { LotId, crop_of, lot_count }
 import ./field { Field, Planting, Plot, plot_count }
 import ./forecast { Forecast }
+import ./ledger { Withdrawal }
 import ./lot { Author, Lot, Order, Purpose }
 import ./nature { Nature }
 import ./outage { Outage }
@@ -48,8 +49,18 @@ pub type Vault {
   }
 
   claim @lots.count(lot => lot.order_for(:testing) is not none) <= dish_count
+  // Planning only promises seeds. None leaves or arrives, except at the turn of the year.
+  claim every method except [close_year, open_year] { @has_books_of(old self) }
 
 pub Vault is Json
+
+// Whether two vaults differ in nothing but their plans for the year.
+pub spec fn Vault.has_books_of(self, other: Vault) -> Bool {
+  (@year, @goodwill, @requests) == (other.year, other.goodwill, other.requests)
+    and every id in 0..lot_count {
+      @lots[id].seeds == other.lots[id].seeds and @lots[id].ledger == other.lots[id].ledger
+    }
+}
 
 pub fn Vault.inherited(nature: Nature) -> Vault {
   lots = List.filled_by(lot_count, id => nature.inherited_lot(id, first_year))
@@ -78,6 +89,10 @@ pub fn Vault.sowing(self, id: LotId) -> Size { @lots[id].sowing(@field.seeds_wan
 
 // The seeds that the whole of this year's plan will take from a lot.
 pub fn Vault.planned_use(self, id: LotId) -> Int { @lots[id].set_aside() + @sowing(id) }
+
+pub spec fn Vault.planned_withdrawals(self, id: LotId) -> [Withdrawal] {
+  @lots[id].planned_withdrawals(@year, @sowing(id))
+}
 
 // A lot that's being tested already can keep its dish.
 pub fn Vault.has_dish_for(self, id: LotId) -> Bool {
@@ -188,6 +203,11 @@ pub fn Vault.close_year(edit self, nature: Nature) {
     @lots[id].used() == old @lots[id].used() + (old self).planned_use(id)
   }
 
+  // Each test, shipment and sowing gets a true line of its own.
+  claim every id in 0..lot_count {
+    @lots[id].withdrawals() == old @lots[id].withdrawals() + (old self).planned_withdrawals(id)
+  }
+
   // Its count falls by just that many, unless it was sown and a harvest has taken its place.
   claim every id in 0..lot_count {
     @lots[id].seeds == old @lots[id].seeds - (old self).planned_use(id)
@@ -236,6 +256,8 @@ fn pass_year(edit lot: Lot, year: Int, wanted: Size, thaw: Size, nature: Nature)
   spec taken = old lot.set_aside() + old lot.sowing(wanted)
   claim lot.id == old lot.id and lot.used() == old lot.used() + taken
   claim lot.orders.is_empty()
+  claim lot.withdrawals()
+    == old lot.withdrawals() + old lot.planned_withdrawals(year, lot.sowing(wanted))
   claim lot.seeds == old lot.seeds - taken
     or (old lot.sowing(wanted) > 0 and lot.was_just_harvested(year))
 
