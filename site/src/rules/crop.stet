@@ -44,11 +44,20 @@ pub fn Crop.full_stand(self) -> Int {
 }
 
 // With fewer plants than this, what's harvested is no longer the variety that was sown.
-pub fn Crop.least_stand(self) -> Int { @full_stand() / 2 }
+pub fn Crop.least_stand(self) -> Int {
+  claim result == if @pollination is :open(_) { 40 } else { 20 }
+
+  @full_stand() / 2
+}
 
 // The seeds that are kept back for regrowing. It's as many as a plot has room for, and gives a full
 // stand even if only one in four sprouts.
-pub fn Crop.reserve(self) -> Int { @full_stand() * 4 }
+pub fn Crop.reserve(self) -> Int {
+  // Every claim about a reserve takes its size from here.
+  claim result == if @pollination is :open(_) { 320 } else { 160 }
+
+  @full_stand() * 4
+}
 
 // The seeds to sow for a full stand, if this percentage of them will sprout.
 pub fn Crop.sowing(self, percent: Int) -> Int {

@@ -64,3 +64,8 @@ pub spec fn Entry.withdrawals(self) -> [Withdrawal] {
     :stored(_, _) | :retired(_) | :thawed(_) | :ruined(_) => []
   }
 }
+
+// A line records the plants that came up in one plot, or in none.
+pub spec fn Entry.stands(self) -> [Size] {
+  if @event is :sown(trial) { [trial.sprouted] } else { [] }
+}

@@ -73,6 +73,9 @@ pub spec fn Lot.was_just_harvested(self, year: Int) -> Bool {
   @ledger.last() == Entry { year, event: :stored(@seeds, :harvest) }
 }
 
+// The plants that came up when the lot was last sown, going by its ledger.
+pub spec fn Lot.last_stand(self) -> Size { @ledger.flat_map(Entry.stands).last() else 0 }
+
 // Each test, planting and shipment that the ledger records, in order.
 pub spec fn Lot.withdrawals(self) -> [Withdrawal] { @ledger.flat_map(Entry.withdrawals) }
 
@@ -87,6 +90,13 @@ spec fn withdrawal_for(order: Order, year: Int) -> Withdrawal {
     :testing => Withdrawal { year, seeds: order.seeds, to: :dish }
     :shipping(to) => Withdrawal { year, seeds: order.seeds, to: :requester(to) }
   }
+}
+
+// Whether two ledgers record the same tests, plantings and shipments.
+pub spec fn Lot.has_same_uses(self, other: Lot) -> Bool {
+  @used() == other.used()
+    and @withdrawals() == other.withdrawals()
+    and @last_stand() == other.last_stand()
 }
 
 pub fn Lot.order_for(self, purpose: Purpose) -> Order? {
@@ -178,6 +188,7 @@ pub fn Lot.carry_out(edit self, year: Int, wanted: Size, sprout: fn(Size) -> Siz
   claim @used() == old @used() + taken
   claim @orders.is_empty() and @id == old @id
   claim @withdrawals() == old @withdrawals() + old @planned_withdrawals(year, @sowing(wanted))
+  claim if old @sowing(wanted) > 0 { result == @last_stand() }
 
   sown = @sowing(wanted)
   var entries = List<Entry>()
@@ -206,7 +217,7 @@ pub fn Lot.carry_out(edit self, year: Int, wanted: Size, sprout: fn(Size) -> Siz
 
 // Fresh seed takes the place of the old, so that a lot is always of one age.
 pub fn Lot.restock(edit self, year: Int, seeds: Size, source: Source) {
-  claim @seeds == seeds and @used() == old @used()
+  claim @seeds == seeds and @orders.is_empty() and @has_same_uses(old self)
   spec retired = if old @seeds > 0 { [Entry { year, event: :retired(old @seeds) }] } else { [] }
   claim @ledger == old @ledger + retired + [Entry { year, event: :stored(seeds, source) }]
 
@@ -217,9 +228,13 @@ pub fn Lot.restock(edit self, year: Int, seeds: Size, source: Source) {
 }
 
 pub fn Lot.thaw(edit self, year: Int, years: Size) {
+  claim @seeds == old @seeds and @orders == old @orders and @has_same_uses(old self)
+
   @ledger.push(Entry { year, event: :thawed(years) })
 }
 
 pub fn Lot.lose_crop(edit self, year: Int, mishap: Mishap) {
+  claim @seeds == old @seeds and @orders == old @orders and @has_same_uses(old self)
+
   @ledger.push(Entry { year, event: :ruined(mishap) })
 }

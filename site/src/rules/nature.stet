@@ -55,8 +55,16 @@ pub fn Seedbed.sprout(edit self, seeds: Size) -> Size {
   sprouted
 }
 
-// A plot is thinned to a full stand, and yields from two to four times the reserve.
+// A plot is thinned to a full stand, which yields from two to four times the reserve.
 pub fn Nature.harvest(self, id: LotId, year: Int, plants: Size) -> Harvest {
+  claim (result == :too_thin) == (plants < crop_of(id).least_stand())
+
+  // Even the thinnest harvest can fill a plot again.
+  spec reserve = crop_of(id).reserve()
+  claim if result is :gathered(seeds) {
+    reserve <= seeds <= 4 * reserve and (plants < crop_of(id).full_stand() or seeds >= 2 * reserve)
+  }
+
   crop = crop_of(id)
   if plants < crop.least_stand() { return :too_thin }
   var dice = @dice(:harvest, year, id)

@@ -27,6 +27,21 @@ test "wheat needs 20 plants for a harvest, and gains nothing from more than 40" 
   if nature.harvest(0, year, 40) is :gathered(seeds) { expect 320 <= seeds <= 640 }
 }
 
+test "kale is open-pollinated, so it needs 40 plants, and gains nothing from more than 80" {
+  (nature, kale, year) = (Nature { number: 3 }, 90, each(2030..2060))
+  expect nature.harvest(kale, year, 39) == :too_thin
+  expect nature.harvest(kale, year, 40) != :too_thin
+  expect nature.harvest(kale, year, 80) == nature.harvest(kale, year, 300)
+  if nature.harvest(kale, year, 80) is :gathered(seeds) { expect 640 <= seeds <= 1280 }
+}
+
+test "about one crop in twelve is ruined" {
+  nature = Nature { number: 3 }
+  ruined =
+    List.filled_by(10, i => all_lots.count(id => nature.harvest(id, 2030 + i, 80) is :ruined(_)))
+  expect 160 <= ruined.sum() <= 230
+}
+
 test "one freezer fails in every eight years" {
   (nature, start) = (Nature { number: each(0..20) }, each(0, 8, 40))
   failures = List.filled_by(8, i => nature.outage(start + i) is not none)

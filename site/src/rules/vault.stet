@@ -214,6 +214,13 @@ pub fn Vault.close_year(edit self, nature: Nature) {
       or ((old self).sowing(id) > 0 and @lots[id].was_just_harvested(old @year))
   }
 
+  // A harvest takes its place just when nature gives one, for the plants that the ledger records.
+  claim every id in 0..lot_count {
+    if (old self).sowing(id) > 0 {
+      has_outcome(@lots[id], old @year, old @lots[id].seeds - (old self).planned_use(id), nature)
+    }
+  }
+
   // If the console took anything from a lot that wasn't sown, that lot can still fill a plot.
   claim every id, lot in old @lots {
     if lot.orders.any(order => order.author == :console) and (old self).sowing(id) == 0 {
@@ -233,6 +240,15 @@ pub fn Vault.close_year(edit self, nature: Nature) {
   @requests = []
   @outage = none
   @year += 1
+}
+
+// Whether a lot that was sown has what nature gave for the plants that came up. `left` is the old
+// seed that wasn't used.
+spec fn has_outcome(sown: Lot, year: Int, left: Int, nature: Nature) -> Bool {
+  match nature.harvest(sown.id, year, sown.last_stand()) {
+    :gathered(seeds) => sown.seeds == seeds and sown.was_just_harvested(year)
+    :ruined(_) | :too_thin => sown.seeds == left
+  }
 }
 
 // Brings the new year's news. Nobody asks for a variety that has been given up.
@@ -260,6 +276,7 @@ fn pass_year(edit lot: Lot, year: Int, wanted: Size, thaw: Size, nature: Nature)
     == old lot.withdrawals() + old lot.planned_withdrawals(year, lot.sowing(wanted))
   claim lot.seeds == old lot.seeds - taken
     or (old lot.sowing(wanted) > 0 and lot.was_just_harvested(year))
+  claim if old lot.sowing(wanted) > 0 { has_outcome(lot, year, old lot.seeds - taken, nature) }
 
   is_sown = lot.sowing(wanted) > 0
   var seedbed = nature.seedbed(lot, year)
