@@ -1,6 +1,7 @@
 // The console's proposal for a year. It only chooses what to ask for, and the vault turns down
 // whatever would break a rule.
 import ./catalog { LotId, all_lots, lot_count }
+import ./field { plot_count }
 import ./forecast { Forecast, fading_years }
 import ./lot { Lot }
 import ./vault { Sample, Vault }
@@ -32,9 +33,25 @@ spec fn spares_reserve(before: Lot, after: Lot) -> Bool {
   after.seeds == before.seeds and (after.orders == before.orders or left >= after.crop().reserve())
 }
 
+// The books are untouched, and so is all that was planned. Each new order is marked as the
+// console's, which is what makes it give way if the curator later needs the seeds.
+pub spec fn only_adds(before: Vault, after: Vault) -> Bool {
+  after.has_books_of(before)
+    and (every id in 0..lot_count { only_adds_orders(before.lots[id], after.lots[id]) })
+    and (every plot in 0..plot_count {
+      before.field.plots[plot] is none or after.field.plots[plot] == before.field.plots[plot]
+    })
+    and every id in 0..lot_count { after.thaw_of(id) <= before.thaw_of(id) }
+}
+
+spec fn only_adds_orders(before: Lot, after: Lot) -> Bool {
+  after.orders.starts_with(before.orders)
+    and every i in before.orders.size..after.orders.size { after.orders[i].author == :console }
+}
+
 // Fills whatever room is left in the year's plan, and changes nothing that's in it already.
 pub fn propose(edit vault: Vault) {
-  claim spares_reserves(old vault, vault)
+  claim spares_reserves(old vault, vault) and only_adds(old vault, vault)
 
   forecasts = forecast_all(vault)
   urgent = by_urgency(forecasts)
@@ -46,7 +63,7 @@ pub fn propose(edit vault: Vault) {
 }
 
 fn propose_plantings(edit vault: Vault, urgent: [LotId], forecasts: [Forecast]) {
-  claim vault.lots == old vault.lots
+  claim vault.lots == old vault.lots and only_adds(old vault, vault)
 
   for id in urgent {
     if forecasts[id].years_left.low < fading_years and vault.field.plot_of(id) is none {
@@ -56,6 +73,9 @@ fn propose_plantings(edit vault: Vault, urgent: [LotId], forecasts: [Forecast]) 
 }
 
 fn plant_anywhere(edit vault: Vault, id: LotId, percent: Int) {
+  proved require vault.field.plot_of(id) is none
+  claim vault.lots == old vault.lots and only_adds(old vault, vault)
+
   for plot in 0..vault.plots() {
     if vault.field.lot_in(plot) is not none { continue }
     vault.plant(plot, id, percent) catch _ { continue }
@@ -64,7 +84,7 @@ fn plant_anywhere(edit vault: Vault, id: LotId, percent: Int) {
 }
 
 fn propose_rescues(edit vault: Vault, waiting: [LotId]) {
-  claim vault.lots == old vault.lots
+  claim vault.lots == old vault.lots and only_adds(old vault, vault)
 
   for id in waiting {
     vault.rescue(id) catch _ { return }
@@ -72,7 +92,7 @@ fn propose_rescues(edit vault: Vault, waiting: [LotId]) {
 }
 
 fn propose_shipments(edit vault: Vault) {
-  claim spares_reserves(old vault, vault)
+  claim spares_reserves(old vault, vault) and only_adds(old vault, vault)
 
   for request in copy vault.requests {
     vault.plan_shipment(request, :console) catch _ { continue }
@@ -81,7 +101,7 @@ fn propose_shipments(edit vault: Vault) {
 
 // The most urgent lots are tested first, since those answers may change next year's plantings.
 fn propose_tests(edit vault: Vault, waiting: [LotId], forecasts: [Forecast]) {
-  claim spares_reserves(old vault, vault)
+  claim spares_reserves(old vault, vault) and only_adds(old vault, vault)
 
   for id in waiting {
     percent = forecasts[id].percent

@@ -1,5 +1,4 @@
 import ./catalog { crop_of }
-import ./field { plot_count }
 import ./lot { Purpose }
 import ./nature { Nature }
 

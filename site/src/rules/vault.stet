@@ -171,7 +171,18 @@ pub fn Vault.check_planting(self, plot: Plot, id: LotId) {
 
 // `percent` is the share of the seeds that are expected to sprout.
 pub fn Vault.plant(edit self, plot: Plot, id: LotId, percent: Int) {
+  claim succeeds
+    == (plot < old @plots()
+      and old @lots[id].seeds >= crop_of(id).least_stand()
+      and old @field.clash(plot, id) is none)
   claim if succeeds { @field.lot_in(plot) == id }
+  claim if succeeds {
+    @field.seeds_wanted(id) == crop_of(id).sowing(percent)
+  } else {
+    identical(self, old self)
+  }
+
+  claim @lots == old @lots and @outage == old @outage
 
   @check_planting(plot, id)
   _ = @field.plant(plot, Planting { lot: id, seeds: crop_of(id).sowing(percent) })
