@@ -37,6 +37,8 @@ pub data Game { luck: Nature, vault: Vault, censuses: List<Census> }
 pub Game is Json
 
 pub fn Game.new(number: Int) -> Game {
+  claim result.vault.year == first_year and is_consoles_plan(result.vault)
+
   luck = Nature { number }
   var game = Game { luck, vault: Vault.inherited(luck), censuses: [] }
   game.begin_year()
@@ -45,14 +47,49 @@ pub fn Game.new(number: Int) -> Game {
 
 pub fn Game.is_over(self) -> Bool { @vault.year >= last_year }
 
+// This is what the page calls. It carries out the plan, brings the new year's news, and has the
+// console propose the next plan.
 pub fn Game.close_year(edit self) {
+  claim if old @is_over() { identical(self, old self) }
+  claim if not old @is_over() {
+    @vault.year == old @vault.year + 1
+      and @luck == old @luck
+      and every id in 0..lot_count { is_a_year_on(old @vault, @vault, id) }
+  }
+
+  claim if not old @is_over() { is_consoles_plan(@vault) }
+
   if @is_over() { return }
   @vault.close_year(@luck)
+  prove every id in 0..lot_count { is_a_year_on(old @vault, @vault, id) }
   @vault.open_year(@luck)
+  prove every id in 0..lot_count { is_a_year_on(old @vault, @vault, id) }
   @begin_year()
 }
 
+// A lot's ledger has gained just the withdrawals that were planned, and its count has fallen by
+// just that many, unless fresh seed has taken its place.
+spec fn is_a_year_on(before: Vault, after: Vault, id: LotId) -> Bool {
+  (was, now) = (before.lots[id], after.lots[id])
+  now.withdrawals() == was.withdrawals() + before.planned_withdrawals(id)
+    and now.ledger.starts_with(was.ledger)
+    and (now.seeds == was.seeds - before.planned_use(id)
+      or (before.sowing(id) > 0 and now.was_just_harvested(before.year))
+      or now.was_just_sent_back(before.year))
+}
+
+// Every order is the console's, and leaves its lot with a whole reserve.
+spec fn is_consoles_plan(books: Vault) -> Bool {
+  every lot in books.lots {
+    every order in lot.orders {
+      order.author == :console and lot.seeds - lot.set_aside() >= lot.crop().reserve()
+    }
+  }
+}
+
 fn Game.begin_year(edit self) {
+  claim planner.only_adds(old @vault, @vault) and @luck == old @luck
+
   @censuses.push(Census.of(planner.forecast_all(@vault)))
   if not @is_over() { planner.propose(edit @vault) }
 }

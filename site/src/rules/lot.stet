@@ -68,9 +68,18 @@ pub fn Lot.sowing(self, wanted: Size) -> Size {
 // All the seeds that have ever gone into tests, plantings and shipments.
 pub spec fn Lot.used(self) -> Int { @ledger.sum(Entry.used) }
 
-// Whether the last thing that happened to the lot was that this year's harvest was stored.
+// Whether the last thing that happened to the lot was that this year's harvest was stored, with
+// enough seed to fill a plot.
 pub spec fn Lot.was_just_harvested(self, year: Int) -> Bool {
-  @ledger.last() == Entry { year, event: :stored(@seeds, :harvest) }
+  @seeds >= @crop().reserve() and @ledger.last() == Entry { year, event: :stored(@seeds, :harvest) }
+}
+
+// Whether it was that a grower sent back a full reserve, at the end of this year.
+pub spec fn Lot.was_just_sent_back(self, year: Int) -> Bool {
+  @seeds == @crop().reserve()
+    and @ledger.last() is some(line)
+    and line.year == year
+    and line.event is :stored(_, :grower(_))
 }
 
 // The plants that came up when the lot was last sown, going by its ledger.
@@ -105,6 +114,12 @@ pub fn Lot.order_for(self, purpose: Purpose) -> Order? {
 
 // The grower who was last sent this variety, and the last year in which they'll still have it.
 pub fn Lot.last_grower(self) -> (Requester, Int)? {
+  spec last = @ledger.last_where(entry => entry.event is :shipped(_, to) and to.is_grower)
+  claim (result is none) == (last is none)
+  claim if result is some((grower, until)) and last is some(entry) {
+    entry.event is :shipped(_, to) and to == grower and until == entry.year + 20
+  }
+
   for entry in reverse @ledger {
     if entry.event is :shipped(_, to) and to.is_grower { return (to, entry.year + years_grown_on) }
   }

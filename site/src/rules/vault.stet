@@ -51,6 +51,9 @@ pub type Vault {
   claim @lots.count(lot => lot.order_for(:testing) is not none) <= dish_count
   // Planning only promises seeds. None leaves or arrives, except at the turn of the year.
   claim every method except [close_year, open_year] { @has_books_of(old self) }
+  claim every method {
+    every id in 0..lot_count { @lots[id].ledger.starts_with(old @lots[id].ledger) }
+  }
 
 pub Vault is Json
 
@@ -63,6 +66,8 @@ pub spec fn Vault.has_books_of(self, other: Vault) -> Bool {
 }
 
 pub fn Vault.inherited(nature: Nature) -> Vault {
+  claim result.year == first_year and every lot in result.lots { lot.orders.is_empty() }
+
   lots = List.filled_by(lot_count, id => nature.inherited_lot(id, first_year))
   var vault = Vault { year: first_year, lots, field: Field.empty(), goodwill: first_goodwill }
   vault.open_year(nature)
@@ -239,7 +244,8 @@ pub fn Vault.close_year(edit self, nature: Nature) {
     }
   }
 
-  claim @year == old @year + 1
+  claim @year == old @year + 1 and @goodwill == old @goodwill_to_come()
+  claim every lot in @lots { lot.orders.is_empty() }
 
   goodwill = @goodwill_to_come()
   for edit lot in @lots {
@@ -265,14 +271,33 @@ spec fn has_outcome(sown: Lot, year: Int, left: Int, nature: Nature) -> Bool {
 // Brings the new year's news. Nobody asks for a variety that has been given up.
 pub fn Vault.open_year(edit self, nature: Nature) {
   claim every id in 0..lot_count { @lots[id].used() == old @lots[id].used() }
+  claim every id in 0..lot_count { is_opened(old @lots[id], @lots[id], @year) }
+  claim (@year, @goodwill, @field) == old (@year, @goodwill, @field)
 
   for edit lot in @lots { ask_grower(edit lot, @year) }
   @requests = nature.requests(@year).filter(request => @forecast(request.lot).status() != :lost)
   @outage = nature.outage(@year - first_year)
 }
 
+// If the console has given a lot up and a grower still has its variety, a full reserve takes the
+// place of its seed. Any other lot is left as it was.
+spec fn is_opened(before: Lot, after: Lot, year: Int) -> Bool {
+  if before.last_grower() is some((grower, until))
+      and year <= until
+      and Forecast.of(before, year).status() == :lost {
+    after.was_just_sent_back(year - 1)
+      and after.ledger.last()?.event == :stored(after.seeds, :grower(grower))
+      and after.has_same_uses(before)
+      and after.orders.is_empty()
+  } else {
+    after == before
+  }
+}
+
 // If a lot is lost, a grower who still has the variety sends back enough to regrow it.
 fn ask_grower(edit lot: Lot, year: Int) {
+  claim is_opened(old lot, lot, year)
+
   (grower, last_year) = lot.last_grower() else return
   if year <= last_year and Forecast.of(lot, year).status() == :lost {
     lot.restock(year - 1, lot.crop().reserve(), :grower(grower))

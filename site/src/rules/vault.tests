@@ -1,3 +1,5 @@
+import ./ledger { Entry }
+
 const luck = Nature { number: 1 }
 
 // Every lot was stored last year, and has this many seeds.
@@ -81,6 +83,19 @@ test "a grower sends back a variety that's lost, for twenty years" {
   var later = Vault { ..vault, year }
   later.open_year(luck)
   expect (later.lots[0].seeds, later.lots[1].seeds) == (returned, 0)
+}
+
+test "a grower sends back the larger reserve of an open-pollinated crop" {
+  (kale, request) = (90, Request { lot: 90, from: :savers })
+  var vault = Vault { ..fresh_vault(70), requests: [request] }
+  vault.plan_shipment(request, :curator)
+  vault.close_year(luck)
+  vault.open_year(luck)
+  expect vault.lots[kale].ledger[1..] == [
+    Entry { year: 2030, event: :shipped(60, :savers) },
+    Entry { year: 2030, event: :retired(10) },
+    Entry { year: 2030, event: :stored(320, :grower(:savers)) },
+  ]
 }
 
 test "a grower sends nothing while the vault's own seed will do" {
