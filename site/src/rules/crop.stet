@@ -33,6 +33,15 @@ pub table Crop | label: Str | noun: Str | typical_life: Int | pollination: Polli
 
 // Whether two different varieties of these crops would cross, if they flowered side by side.
 pub fn Crop.crosses_with(self, other: Crop) -> Bool {
+  // This is the list in a seed saver's handbook, which checks the table above.
+  claim result == match self {
+    :maize | :onion | :carrot => other == self
+    :cabbage | :kale => other is :cabbage | :kale
+    :beet | :chard => other is :beet | :chard
+    :pumpkin | :squash => other is :pumpkin | :squash
+    :wheat | :barley | :lettuce | :bean | :rice | :pea | :tomato => false
+  }
+
   @pollination != :itself and @pollination == other.pollination
 }
 

@@ -12,7 +12,27 @@ pub type Plot = Int where 0 <= it < plot_count
 pub fn plot_name(plot: Plot) -> Text { "{["A", "B", "C", "D", "E"][plot / 2]}{plot % 2 + 1}" }
 
 // Plots are neighbors if they touch, even at a corner.
-pub fn are_neighbors(a: Plot, b: Plot) -> Bool { a != b and (a / 2 - b / 2).abs() <= 1 }
+pub fn are_neighbors(a: Plot, b: Plot) -> Bool {
+  claim result == is_drawn_touching(a, b)
+
+  a != b and (a / 2 - b / 2).abs() <= 1
+}
+
+// This was read off the drawing above, where A1 is 0, A2 is 1, and so on.
+spec fn is_drawn_touching(a: Plot, b: Plot) -> Bool {
+  match a {
+    0 => b is 1 | 2 | 3
+    1 => b is 0 | 2 | 3
+    2 => b is 0 | 1 | 3 | 4 | 5
+    3 => b is 0 | 1 | 2 | 4 | 5
+    4 => b is 2 | 3 | 5 | 6 | 7
+    5 => b is 2 | 3 | 4 | 6 | 7
+    6 => b is 4 | 5 | 7 | 8 | 9
+    7 => b is 4 | 5 | 6 | 8 | 9
+    8 => b is 6 | 7 | 9
+    else => b is 6 | 7 | 8
+  }
+}
 
 pub fn can_cross(a: LotId, b: LotId) -> Bool { a != b and crop_of(a).crosses_with(crop_of(b)) }
 
@@ -25,7 +45,8 @@ pub type Field { pub readonly plots: List<Planting?> } where plots.size == plot_
   claim every a in 0..plot_count {
     every b in 0..plot_count {
       if a != b and @plots[a] is some(one) and @plots[b] is some(other) {
-        one.lot != other.lot and not (are_neighbors(a, b) and can_cross(one.lot, other.lot))
+        one.lot != other.lot
+          and not (are_neighbors(a, b) and crop_of(one.lot).crosses_with(crop_of(other.lot)))
       }
     }
   }

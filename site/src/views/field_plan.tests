@@ -1,5 +1,6 @@
-import test_tabs { BrowserTab, css, role }
-import ../helpers { open_vault, pick, plant, text_at }
+import test_tabs { BoundingBox, BrowserTab, css, role }
+import ../helpers { open_vault, pick, plant, seed_of, text_at }
+import ../rules/field { are_neighbors, plot_count }
 
 with test_tabs
 
@@ -61,4 +62,30 @@ test "a lot that has a plot isn't offered first for another, and can't be picked
   pick(tab, "red fife")
   expect text_at(tab, "[role=option][aria-disabled=true] small") == "Already in A1"
   expect planted(tab) == ["A1 Red Fife 160 seeds · 4 years left"]
+}
+
+// Plots are drawn a few pixels apart, and the smallest is 30 across.
+fn are_touching(a: BoundingBox, b: BoundingBox) -> Bool {
+  across = max(a.x - (b.x + b.width), b.x - (a.x + a.width))
+  down = max(a.y - (b.y + b.height), b.y - (a.y + a.height))
+  max(across, down) < 15.0
+}
+
+fn expect_drawn_as_ruled(tab: BrowserTab, selector: Str) {
+  boxes = tab.bounding_boxes(css(selector))
+  expect boxes.size == plot_count
+  for a in 0..plot_count {
+    for b in 0..a {
+      expect are_touching(boxes[a], boxes[b]) == are_neighbors(a, b)
+    }
+  }
+}
+
+test "the plots that touch on the screen are those that the rule keeps apart, even on a phone" {
+  tab = open_vault(width: each(1280, 390))
+  expect tab.texts(css(".stake")).join(" ") == "A1 A2 B1 B2 C1 C2 D1 D2 E1 E2"
+  expect_drawn_as_ruled(tab, ".plot")
+  tab.click(seed_of(0))
+  expect tab.texts(css(".small-plot")).join(" ") == "A1 A2 B1 B2 C1 C2 D1 D2 E1 E2"
+  expect_drawn_as_ruled(tab, ".small-plot")
 }
