@@ -1,7 +1,8 @@
 import json
-import test_tabs { css, open_blank_tab, open_tab, wait }
-import ./helpers { open_game, open_vault, seed_of, text_at }
+import test_tabs { BrowserTab, css, open_blank_tab, open_tab, role, wait }
+import ./helpers { Books, game_of, open_game, open_vault, seed_of, text_at }
 import ./rules/game { Game }
+import ./rules/requester { Request }
 
 with test_tabs
 
@@ -67,6 +68,49 @@ test "a tab that has fallen behind doesn't revise a year that it hasn't shown" {
   tab.store(:local, "vault", json.encode(ahead), is_heard: false)
   tab.click("Clear the plan")
   expect text_at(tab, ".calendar .year") == "2031" and tab.count(css(".planted")) == 7
+}
+
+// Red Fife has 300 seeds and a reserve of 160. Another tab has shipped 50, and this one missed it.
+fn open_behind_on_the_plan() -> BrowserTab {
+  request = Request { lot: 0, from: :chef }
+  var ahead = game_of(Books { requests: [request] })
+  tab = open_game(ahead)
+  tab.click(seed_of(0))
+  ahead.vault.plan_shipment(request, :curator)
+  tab.store(:local, "vault", json.encode(ahead), is_heard: false)
+  tab
+}
+
+test "a tab that has missed an order doesn't cut into the reserve without asking" {
+  tab = open_behind_on_the_plan()
+  tab.click("Test 100 seeds")
+  expect text_at(tab, ".shares") == "160 in reserve 90 spare 50 to test or ship"
+  expect tab.is_visible("The vault had changed in another tab, so nothing was done.")
+  tab.click("Test 100 seeds")
+  expect tab.has_text(role(:dialog), "That leaves 150 seeds of Red Fife wheat")
+}
+
+test "a tab that has missed an order doesn't carry out a plan that it hasn't shown" {
+  tab = open_behind_on_the_plan()
+  tab.click("Close the year")
+  expect text_at(tab, ".calendar .year") == "2030" and tab.count(css(".letter.shipping")) == 1
+  tab.click("Close the year")
+  expect text_at(tab, ".calendar .year") == "2031" and text_at(tab, ".stock h3") == "250 seeds"
+}
+
+test "the game goes on while the browser can't save it" {
+  tab = open_vault()
+  tab.set_storage_full(true)
+  tab.click(seed_of(1))
+  tab.click("Test 20 seeds")
+  tab.click("Ship Turkey Red wheat")
+  tab.click("Close the year")
+  tab.set_storage_full(false)
+  tab.click("Clear the plan")
+  tab.click("Close the year")
+  tab.reload()
+  tab.click(seed_of(1))
+  expect text_at(tab, ".calendar .year") == "2032" and text_at(tab, ".stock h3") == "430 seeds"
 }
 
 test "every tab fits a phone" {

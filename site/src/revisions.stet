@@ -13,11 +13,11 @@ import ./session
 pub fn plant(plot: Plot, id: LotId) {
   percent = session.forecasts[id].percent.low
   occupant = copy session.vault.field.lot_in(plot)
-  session.revise(books => books.plant(plot, id, percent)) catch refusal {
+  is_done = session.revise(books => books.plant(plot, id, percent)) catch refusal {
     return refuse(id, refusal)
   }
 
-  if occupant is some(other) and other != id {
+  if is_done and occupant is some(other) and other != id {
     toasts.show("{full_name_of(other)} has lost its plot.")
   }
 }
@@ -51,8 +51,8 @@ pub fn leave_to_thaw(id: LotId) { session.revise(books => books.leave_to_thaw(id
 
 pub fn fill_gaps() {
   before = copy session.vault
-  session.revise(books => planner.propose(edit books))
-  if session.vault == before { toasts.show("The console has nothing to add.") }
+  is_done = session.revise(books => planner.propose(edit books))
+  if is_done and session.vault == before { toasts.show("The console has nothing to add.") }
 }
 
 pub fn restore_proposal() {
@@ -67,7 +67,8 @@ pub fn clear_plan() { session.revise(books => books.clear_plan()) }
 // The curator's order can push out one of the console's, which mustn't go unnoticed.
 fn place_order(id: LotId, order: pure fn(edit Vault) fails Refusal) {
   before = copy session.vault.lots[id].orders
-  session.revise(order) catch refusal { return refuse(id, refusal) }
+  is_done = session.revise(order) catch refusal { return refuse(id, refusal) }
+  if not is_done { return }
   for earlier in before {
     if session.vault.lots[id].order_for(earlier.purpose) is none {
       kind = if earlier.purpose == :testing { "test" } else { "shipment" }

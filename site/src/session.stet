@@ -1,6 +1,7 @@
 // The game that's being played, which is saved in the browser. Other files can read it, and can
 // change it only by calling the functions here.
 import storage
+import widgets/toasts
 import ./rules/game { Census, Game }
 import ./rules/planner
 import ./rules/vault { Vault }
@@ -18,19 +19,30 @@ pub live census = Census.of(@forecasts)
 // Every lot, with the lost ones last.
 pub live by_urgency = planner.by_urgency(@forecasts) + @census.lost
 
-pub fn close_year() { change_shown_year(saved => saved.close_year()) }
+pub fn close_year() { change_shown_game(saved => saved.close_year()) }
 
-pub fn revise<E>(change: pure fn(edit Vault) fails E) fails E {
-  change_shown_year(saved => change(edit saved.vault))
+// Returns false if the change was dropped.
+pub fn revise<E>(change: pure fn(edit Vault) fails E) -> ignorable Bool fails E {
+  change_shown_game(saved => change(edit saved.vault))
 }
 
-// Another tab may have moved on without this one hearing of it. A change that was meant for the
-// year on the screen is then dropped, and the screen catches up.
-fn change_shown_year<E>(change: pure fn(edit Game) fails E) fails E {
-  shown = copy (@current.luck, @year)
-  @store.change(saved => {
-    if (saved.luck, saved.vault.year) == shown and not saved.is_over() { change(edit saved) }
+// Another tab may have changed the plan, or moved on, without this one hearing of it. A change that
+// was meant for the vault on the screen is then dropped, and the screen catches up. Otherwise it
+// could cut into a reserve that looked whole, or carry out orders that weren't shown.
+fn change_shown_game<E>(change: pure fn(edit Game) fails E) -> ignorable Bool fails E {
+  if @is_over { return false }
+  shown = copy @current
+  was_shown = @store.change(saved => {
+    if saved != shown { return false }
+    change(edit saved)
+    true
   })
+
+  if not was_shown {
+    toasts.show("The vault had changed in another tab, so nothing was done.", kind: :warning)
+  }
+
+  was_shown
 }
 
 pub fn start_over(number: Int) { @store.set(Game(number)) }
