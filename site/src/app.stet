@@ -5,12 +5,28 @@ import widgets/shortcuts
 import widgets/toasts
 import widgets/tooltips
 import ./commands
+import ./revisions
+import ./rules/game { Game }
+import ./rules/lot { Lot }
+import ./rules/vault { Vault }
 import ./session
 import ./views/horizon { Horizon }
 import ./views/inspector { Inspector }
 import ./views/masthead { Masthead }
 import ./views/popups { Popups }
 import ./views/workbench { Workbench }
+
+// Whatever a handler does, the years turn only by way of `Game.close_year`, whose claims cover the
+// whole turn. The audit's locked vault is played apart from the saved game.
+claim never uses Vault.close_year except [Game.close_year, game.kept_by_nobody]
+claim never uses Vault.open_year except [Game.close_year, Game.new, game.kept_by_nobody]
+
+// No order is placed in the curator's name unless they've agreed to any cut that it makes.
+claim never uses Lot.order except [Vault.set_aside]
+
+claim before Vault.set_aside(_, id, purpose, seeds, author) {
+  author == :console or revisions.is_agreed(id, purpose, seeds) returned true
+}
 
 view Page() {
   var listener = shortcuts.Listener()

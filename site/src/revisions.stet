@@ -2,7 +2,7 @@
 import widgets/dialog
 import widgets/toasts
 import ./rules/aging { recovery_line, to_percent }
-import ./rules/catalog { LotId, full_name_of }
+import ./rules/catalog { LotId, crop_of, full_name_of }
 import ./rules/field { Plot }
 import ./rules/lot { Lot, Purpose }
 import ./rules/planner
@@ -82,6 +82,10 @@ fn place_order(id: LotId, order: pure fn(edit Vault) fails Refusal) {
 // Asks the curator before an order cuts into a reserve. The answer is only good for the lot as it
 // was described, and another tab may change that meanwhile.
 fn is_agreed(id: LotId, purpose: Purpose, seeds: Size) -> Bool {
+  claim if result and would_cut_reserve(old session.vault, id, purpose, seeds) {
+    dialog.confirm returned true
+  }
+
   before = copy (session.year, session.vault.lots[id])
   left = before.1.left_after(purpose, seeds)
   if left < 0 or left >= before.1.crop().reserve() { return true }
@@ -96,6 +100,10 @@ fn is_agreed(id: LotId, purpose: Purpose, seeds: Size) -> Bool {
   if not is_accepted or before == (session.year, session.vault.lots[id]) { return is_accepted }
   toasts.show("The vault changed while you were deciding, so nothing was done.", kind: :warning)
   false
+}
+
+spec fn would_cut_reserve(books: Vault, id: LotId, purpose: Purpose, seeds: Size) -> Bool {
+  0 <= books.lots[id].left_after(purpose, seeds) < crop_of(id).reserve()
 }
 
 fn reserve_warning(described: Lot, left: Int) -> Text {
