@@ -74,8 +74,17 @@ pub fn Nature.harvest(self, id: LotId, year: Int, plants: Size) -> Harvest {
 
 // No two of a year's requests are for the same lot.
 pub fn Nature.requests(self, year: Int) -> List<Request> {
+  claim every later in 0..result.size {
+    every earlier in 0..later { result[earlier].lot != result[later].lot }
+  }
+
   var dice = @dice(:requests, year)
   lots = dice.sample(all_lots, requests_a_year)
+  prove every i in 0..lot_count { all_lots[i] == i }
+  prove every later in 0..lots.size {
+    every earlier in 0..later { lots[earlier] != lots[later] }
+  }
+
   requesters = dice.sample(Requester.all, requests_a_year)
   List.filled_by(requests_a_year, i => Request { lot: lots[i], from: requesters[i] })
 }

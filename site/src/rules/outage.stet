@@ -25,6 +25,7 @@ pub fn Outage.thaw_of(self, id: LotId) -> Size {
 // Returns false if the lot needs a place in the cabinet, and there's none left.
 pub fn Outage.rescue(edit self, id: LotId) -> Bool {
   claim result == (@thaw_of(id) == 0)
+  claim (result or old @rescued.size == cabinet_places) and @differs_only_for(old self, id)
 
   if @thaw_of(id) == 0 { return true }
   if @rescued.size == cabinet_places { return false }
@@ -32,7 +33,18 @@ pub fn Outage.rescue(edit self, id: LotId) -> Bool {
   true
 }
 
-pub fn Outage.leave(edit self, id: LotId) { @rescued.retain(other => other != id) }
+pub fn Outage.leave(edit self, id: LotId) {
+  claim not @rescued.has(id) and @differs_only_for(old self, id)
+
+  @rescued.retain(other => other != id)
+}
+
+// Whether it's the same failure, and every other lot is in the cabinet just if it was before.
+spec fn Outage.differs_only_for(self, before: Outage, id: LotId) -> Bool {
+  (@freezer, @years) == (before.freezer, before.years) and every other: LotId {
+    other == id or @rescued.has(other) == before.rescued.has(other)
+  }
+}
 
 test "the cabinet takes ten lots, and each takes one place however often it's moved" {
   var outage = Outage(1, 8)

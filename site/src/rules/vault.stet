@@ -188,25 +188,51 @@ pub fn Vault.plant(edit self, plot: Plot, id: LotId, percent: Int) {
   }
 
   claim @lots == old @lots and @outage == old @outage
+  claim every other in 0..plot_count {
+    other == plot
+      or (old @field).lot_in(other) == id
+      or @field.plots[other] == (old @field).plots[other]
+  }
 
   @check_planting(plot, id)
   _ = @field.plant(plot, Planting { lot: id, seeds: crop_of(id).sowing(percent) })
 }
 
-pub fn Vault.clear_plot(edit self, plot: Plot) { @field.clear(plot) }
+pub fn Vault.clear_plot(edit self, plot: Plot) {
+  claim @field.plots[plot] is none and @lots == old @lots and @outage == old @outage
+  claim every other in 0..plot_count {
+    other == plot or @field.plots[other] == (old @field).plots[other]
+  }
+
+  @field.clear(plot)
+}
 
 // The years by which a freezer failure will age a lot, if this plan is carried out.
 pub fn Vault.thaw_of(self, id: LotId) -> Size { @outage?.thaw_of(id) else 0 }
 
 pub fn Vault.rescue(edit self, id: LotId) {
+  claim succeeds == (@thaw_of(id) == 0)
+  claim differ_only_in_thaw(old self, self, id)
+
   if edit @outage is some(failure) and not failure.rescue(id) { fail Refusal.cabinet_full }
 }
 
 pub fn Vault.leave_to_thaw(edit self, id: LotId) {
+  claim if old @outage is some(failure) and failure.affects(id) { @thaw_of(id) == failure.years }
+  claim differ_only_in_thaw(old self, self, id)
+
   if edit @outage is some(failure) { failure.leave(id) }
 }
 
+spec fn differ_only_in_thaw(before: Vault, after: Vault, id: LotId) -> Bool {
+  after.field == before.field
+    and after.lots == before.lots
+    and every other in 0..lot_count { other == id or after.thaw_of(other) == before.thaw_of(other) }
+}
+
 pub fn Vault.clear_plan(edit self) {
+  claim every id in 0..lot_count { @planned_use(id) == 0 }
+
   @outage = @outage.map(failure => Outage(failure.freezer, failure.years))
   for edit lot in @lots { lot.cancel_all() }
   @field = Field.empty()
