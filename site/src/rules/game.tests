@@ -1,3 +1,10 @@
+import random { Rng }
+import ./crop { Crop }
+import ./ledger { Entry, Event, Source, Trial }
+import ./lot { Lot, Order }
+import ./requester { Requester }
+import ./vault { Sample }
+
 test "a game lasts fifty years, and then has no plan" {
   var game = Game(1)
   for _ in 0..60 { game.close_year() }
@@ -22,4 +29,156 @@ test "a saved game whose count doesn't match its ledger isn't loaded" {
   count = `"id":0,"seeds":`
   expect json.encode(game).contains(count)
   expect json.try_decode<Game>(json.encode(game).replace(count, "{count}1")) is none
+}
+
+// What follows is a plain model of a year, with its figures written out by hand. It asks nature
+// what sprouts and what's harvested, and the console which lots are lost, but shares no other code.
+fn model_reserve(crop: Crop) -> Size {
+  if crop is :wheat | :barley | :lettuce | :bean | :rice | :pea | :tomato { 160 } else { 320 }
+}
+
+// The seeds that each requester takes, and the goodwill that they earn.
+table model_terms(from: Requester) -> (Size, Int) {
+  :school     => (30, 2)
+  :chef       => (50, 3)
+  :university => (120, 5)
+  :breeder    => (200, 8)
+  :savers     => (60, 2)
+  :farmers    => (150, 5)
+}
+
+// What a lot's ledger gains in a year, and the seeds that are then left.
+fn model_year(played: Game, id: LotId) -> (List<Event>, Int) {
+  (plan, lot) = (played.vault, played.vault.lots[id])
+  var events = List<Event>(), left: Int = lot.seeds, seedbed = played.luck.seedbed(lot, plan.year)
+  for order in lot.orders {
+    if order.purpose is :shipping(to) {
+      events.push(:shipped(model_terms(to).0, to))
+      left -= model_terms(to).0
+    } else {
+      events.push(:tested(Trial { seeds: order.seeds, sprouted: seedbed.sprout(order.seeds) }))
+      left -= order.seeds
+    }
+  }
+
+  planting = plan.field.plots.filter_map(it => it).first_where(it => it.lot == id)
+  sown = min(planting?.seeds else 0, left)
+  plants = seedbed.sprout(sown)
+  left -= sown
+  if sown > 0 { events.push(:sown(Trial { seeds: sown, sprouted: plants })) }
+  if plan.outage is some(failure) and id / 60 == failure.freezer and not failure.rescued.has(id) {
+    events.push(:thawed(failure.years))
+  }
+
+  match played.luck.harvest(id, plan.year, plants) {
+    :gathered(seeds) => model_replace(edit events, edit left, seeds, :harvest)
+    :ruined(mishap) => events.push(:ruined(mishap))
+    :too_thin => {}
+  }
+
+  if model_grower(lot, events, plan.year) is some(grower)
+      and is_lost_after(lot, events, left, plan.year) {
+    model_replace(edit events, edit left, model_reserve(lot.crop()), :grower(grower))
+  }
+
+  (events, left)
+}
+
+fn model_replace(edit events: List<Event>, edit left: Int, seeds: Size, source: Source) {
+  if left > 0 { events.push(:retired(left)) }
+  events.push(:stored(seeds, source))
+  left = seeds
+}
+
+// Who will still be growing a lot's variety next year.
+fn model_grower(lot: Lot, events: [Event], year: Int) -> Requester? {
+  var grower: Requester? = none
+  for line in lot.ledger + events.map(event => Entry { year, event }) {
+    if line.event is :shipped(_, to) and to is :savers | :farmers and year + 1 - line.year <= 20 {
+      grower = to
+    }
+  }
+
+  grower
+}
+
+data Books { id: LotId, seeds: Int, ledger: List<Entry>, orders: List<Order> = [] }
+
+Books is Json
+
+fn is_lost_after(lot: Lot, events: [Event], left: Int, year: Int) -> Bool {
+  books = Books {
+    id: lot.id,
+    seeds: left,
+    ledger: lot.ledger + events.map(event => Entry { year, event }),
+  }
+
+  after = json.try_decode<Lot>(json.encode(books)) else panic("the model's ledger doesn't add up")
+  Forecast.of(after, year + 1).status() == :lost
+}
+
+// This curator spends reserves freely, and piles tests and sowings on the lots that are shipped.
+fn meddle(edit plan: Vault, edit rng: Rng) {
+  for request in copy plan.requests {
+    if rng.chance(0.7) {
+      plan.plan_shipment(request, :curator) catch _ {}
+    }
+
+    if rng.chance(0.5) {
+      if plan.lots.first_where(lot => lot.order_for(:testing) is not none)?.id is some(tested) {
+        plan.cancel(tested, :testing)
+      }
+
+      plan.plan_test(request.lot, Sample.all[rng.below(3)], :curator) catch _ {}
+    }
+
+    if rng.chance(0.2) {
+      plan.plant(rng.below(4), request.lot, rng.below(100)) catch _ {}
+    }
+  }
+}
+
+test "a meddling curator's term agrees with the model, line by line" {
+  set_time_limit(2m)
+  number = each(1, 2, 3)
+  var played = Game(number), rng = random.new(number)
+  while not played.is_over() {
+    meddle(edit played.vault, edit rng)
+    before = copy played
+    played.close_year()
+
+    var goodwill = before.vault.goodwill * 4 / 5
+    for id, lot in played.vault.lots {
+      (events, left) = model_year(before, id)
+      lines = events.map(event => Entry { year: before.vault.year, event })
+      expect (lot.ledger, lot.seeds) == (before.vault.lots[id].ledger + lines, left)
+      for event in events {
+        if event is :shipped(_, to) { goodwill += model_terms(to).1 }
+      }
+    }
+
+    expect played.vault.goodwill == goodwill
+  }
+
+  // The comparison is only worth much if the rarer things happened.
+  events = played.vault.lots.flat_map(lot => lot.ledger.map(line => line.event))
+  expect events.any(it => it is :stored(160, :grower(_)))
+    and events.any(it => it is :stored(320, :grower(_)))
+  expect events.any(it => it is :ruined(_)) and events.any(it => it is :thawed(_))
+}
+
+test "a saved game whose plan breaks a rule isn't loaded" {
+  var plan = Vault.inherited(Nature { number: 1 })
+  plan.plant(0, 75, 50)
+  plan.plant(3, 135, 50)
+  roomy = plan.lots.first_where(lot => lot.spare() >= 100) else panic("some lot has seeds to spare")
+  (id, spare) = copy (roomy.id, roomy.spare())
+  plan.plan_test(id, :large, :console)
+  saved = json.encode(plan)
+  expect json.try_decode<Vault>(saved) == plan
+
+  (fair, unfair) =
+    each((`"lot":135`, `"lot":90`), (`"seeds":100,"author"`, "\"seeds\":{spare + 1},\"author\""))
+  expect saved.contains(fair)
+  expect json.try_decode<Vault>(saved.replace(fair, unfair)) is none
 }
