@@ -7,6 +7,11 @@ test "the point of no recovery rises once the reserve has been cut into" {
     == [0.125, 0.125, 0.25, 1.0, 1.0]
 }
 
+test "an open-pollinated crop reaches each point with twice the seeds" {
+  expect [900, 320, 160, 40, 30].map(seeds => recovery_line(:kale, seeds))
+    == [0.125, 0.125, 0.25, 1.0, 1.0]
+}
+
 test "the years that are left end where the curve meets the line" (life: u8, age: u8, seeds: u8) {
   (line, years) = (recovery_line(:wheat, seeds), F64(life) + 1.5)
   left = years_above(line, years, age)

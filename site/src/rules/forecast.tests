@@ -28,6 +28,13 @@ test "a test narrows the estimate, and moves it toward what sprouted" {
   expect 30 <= percent.likely <= 32 and percent.high - percent.low <= 13
 }
 
+test "a sowing tells as much as a test of the same seeds" {
+  var tested = wheat(), sown = wheat()
+  sprout(edit tested, 2020, 100, 30)
+  _ = sown.carry_out(2020, 100, _ => 30)
+  expect Forecast.of(sown, 2025).percent == Forecast.of(tested, 2025).percent
+}
+
 test "a lot where nothing sprouts is given up, however young it is" {
   year = each(2001, 2020, 2400)
   var lot = wheat()

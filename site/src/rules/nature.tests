@@ -47,3 +47,21 @@ test "one freezer fails in every eight years" {
   failures = List.filled_by(8, i => nature.outage(start + i) is not none)
   expect failures.count(it => it) == 1 and not failures[0] and not failures[1]
 }
+
+test "any of the four freezers can fail, and it costs from 5 to 12 years" {
+  failures =
+    List.filled_by(800, years_in => Nature { number: 3 }.outage(years_in)).filter_map(it => it)
+  for freezer in 0..4 { expect failures.any(failure => failure.freezer == freezer) }
+  expect (failures.map(it => it.years).min(), failures.map(it => it.years).max())
+    == (some(5), some(12))
+}
+
+test "each lot, and each batch of it, ages at a rate of its own" {
+  nature = Nature { number: 3 }
+  lives = all_lots.flat_map(id => [1, 2, 3].map(generation => "{nature.life_of(id, generation)}"))
+  expect Set.of(lives).size == 720
+
+  var lot = Lot.collected(0, 1990, 500)
+  lot.restock(2000, 500, :harvest)
+  expect nature.germination_of(lot, 2030) == germination(nature.life_of(0, 2), 30)
+}

@@ -1,4 +1,5 @@
 import ./catalog { crop_of }
+import ./game { Game }
 import ./lot { Purpose }
 import ./nature { Nature }
 
@@ -110,4 +111,40 @@ test "when a freezer fails, the cabinet is filled with lots that aren't being re
   propose(edit vault)
   rescued = vault.outage?.rescued else []
   expect rescued.size == 10 and rescued.all(id => vault.sowing(id) == 0)
+}
+
+// Whether every lot that was chosen is at least as urgent as every one that was passed over.
+fn are_most_urgent(candidates: [LotId], is_chosen: fn(LotId) -> Bool) -> Bool {
+  chosen = candidates.count(is_chosen)
+  0 < chosen < candidates.size and candidates[..chosen].all(is_chosen)
+}
+
+test "the cabinet and the lab go to the most urgent lots that can use them" {
+  luck = Nature { number: each(1, 2) }
+  var vault = Vault.inherited(luck)
+  while vault.outage is none { take_step(edit vault, :close_year, luck) }
+  before = copy vault
+  propose(edit vault)
+
+  forecasts = forecast_all(before)
+  waiting = by_urgency(forecasts).filter(id => vault.sowing(id) == 0)
+  expect are_most_urgent(waiting.filter(id => before.thaw_of(id) > 0), id => vault.thaw_of(id) == 0)
+
+  is_tested = all_lots.map(id => vault.lots[id].order_for(:testing) is not none)
+  doubtful = waiting.filter(id => forecasts[id].percent.high - forecasts[id].percent.low >= 25)
+  testable = doubtful.filter(id => is_tested[id] or vault.lots[id].spare() >= 20)
+  expect are_most_urgent(testable, id => is_tested[id])
+  expect testable.count(id => is_tested[id]) == vault.dishes_used()
+}
+
+test "the console sows enough for a full stand at the cautious end of its estimate" {
+  var played = Game(1)
+  for _ in 0..10 {
+    for planting in played.vault.field.plots.filter_map(it => it) {
+      percent = played.vault.forecast(planting.lot).percent.low
+      expect planting.seeds == crop_of(planting.lot).sowing(percent)
+    }
+
+    played.close_year()
+  }
 }

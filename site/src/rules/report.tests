@@ -1,4 +1,6 @@
+import ../helpers { Books, game_of, sample_lots }
 import ./catalog { all_lots }
+import ./requester { Requester }
 
 test "there's a report only for the years that have been closed" {
   var played = Game(1)
@@ -29,4 +31,14 @@ test "each year's report has just what was planned, and what the console expecte
       expect it.harvest == played.luck.harvest(it.lot, plan.year, it.trial.sprouted)
     }
   }
+}
+
+test "a report names the grower who sent a variety back" {
+  request = Request { lot: 0, from: each(Requester.savers, Requester.farmers) }
+  var lots = sample_lots()
+  lots[0] = Lot.collected(0, 2029, request.from.seeds)
+  var played = game_of(Books { lots, requests: [request] })
+  played.vault.plan_shipment(request, :curator)
+  played.close_year()
+  expect Report.of(played, 2030)?.sent_back == [request]
 }
