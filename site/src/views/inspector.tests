@@ -59,3 +59,31 @@ test "a long ledger shows every line" {
   tab.click(seed_of(0))
   expect tab.count(css(".ledger tbody tr")) == 31
 }
+
+test "the ledger says what each kind of line was, and what it left" {
+  var lots = sample_lots()
+  edit lot = lots[0]
+  expect lot.order(:testing, 20) and lot.order(:shipping(:savers), 60)
+  _ = lot.carry_out(2020, 100, seeds => seeds / 4)
+  lot.thaw(2020, 6)
+  lot.lose_crop(2020, :voles)
+  lot.restock(2021, 160, :grower(:savers))
+  _ = lot.carry_out(2022, 45, _ => 41)
+  lot.restock(2022, 512, :harvest)
+  tab = open_vault(books: Books { lots })
+  tab.click(seed_of(0))
+  expect tab.texts(css(".ledger tbody td")).chunks(4).map(cells => cells.join(" | ")).reversed()
+    == [
+      "1980 | Collected | +300 | 300",
+      "2020 | Tested, 5 sprouted | −20 | 280",
+      "2020 | Sent to a seed savers' club | −60 | 220",
+      "2020 | Sown, 25 came up | −100 | 120",
+      "2020 | Thawed, aged 6 years |  | 120",
+      "2020 | Eaten by voles |  | 120",
+      "2021 | Old seed retired | −120 | 0",
+      "2021 | Sent back by a seed savers' club | +160 | 160",
+      "2022 | Sown, 41 came up | −45 | 115",
+      "2022 | Old seed retired | −115 | 0",
+      "2022 | Harvested | +512 | 512",
+    ]
+}

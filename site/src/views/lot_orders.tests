@@ -1,6 +1,7 @@
 import test_tabs { css, role }
 import ../helpers { Books, open_vault, plant, sample_lots, seed_of, text_at }
 import ../rules/lot { Lot }
+import ../rules/requester { Request }
 
 with test_tabs
 
@@ -9,6 +10,16 @@ fn with_red_fife(seeds: Size) -> Books {
   var lots = sample_lots()
   lots[0] = Lot.collected(0, 1970, seeds)
   Books { lots }
+}
+
+test "each size of test takes the seeds that its button and its dish show" {
+  seeds = each(20, 50, 100)
+  tab = open_vault()
+  tab.click(seed_of(1))
+  tab.click("Test {seeds} seeds")
+  expect text_at(tab, ".dish").starts_with("Turkey Red wheat {seeds} seeds ·")
+  tab.click("Close the year")
+  expect text_at(tab, ".stock h3") == "{500 - seeds} seeds"
 }
 
 test "a test is set aside, resized, and subtracted when the year closes" {
@@ -42,6 +53,30 @@ test "a test that cuts into the reserve has to be confirmed" {
   expect text_at(tab, ".shares") == "80 of a 160 reserve 0 spare 100 to test or ship"
   tab.click("No test")
   expect tab.count(css(".dish")) == 0
+}
+
+test "the warning for an open-pollinated crop goes by its larger reserve and stand" {
+  (seeds, warning) = each(
+    (419, "319 seeds of Nero di Toscana kale, short of the 320 kept for regrowing. Its point"),
+    (140, "40 seeds of Nero di Toscana kale, short of the 320 kept for regrowing. That's too few"),
+  )
+  var lots = sample_lots()
+  lots[90] = Lot.collected(90, 2005, seeds)
+  tab = open_vault(books: Books { lots })
+  tab.click(seed_of(90))
+  tab.click("Test 100 seeds")
+  expect tab.has_text(role(:dialog), warning)
+}
+
+test "the console withdraws its shipment when the curator tests the seeds that were spare" {
+  var books = Books { requests: [Request { lot: 0, from: :chef }] }
+  expect books.lots[0].propose(:shipping(:chef), 50)
+  tab = open_vault(books: books)
+  tab.click("Test 100 seeds")
+  expect text_at(tab, ".shares") == "160 in reserve 40 spare 100 to test or ship"
+  expect tab.is_visible(
+    "The console has withdrawn its shipment of Red Fife wheat, to spare the reserve."
+  )
 }
 
 test "a test can't have more seeds than there are" {

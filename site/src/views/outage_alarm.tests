@@ -54,3 +54,14 @@ test "only the failed freezer's lots are offered, and the cabinet takes ten" {
   tab.click("Keep in the spare cabinet")
   expect tab.is_checked("Keep in the spare cabinet")
 }
+
+test "a lot's own switch takes it out of the cabinet, and leaves the others there" {
+  tab = open_outage(7)
+  for id in [75, 90] {
+    tab.click(seed_of(id))
+    tab.click("Keep in the spare cabinet")
+  }
+
+  tab.click("Keep in the spare cabinet")
+  expect tab.texts(css(".cabinet .lot-label b")) == ["January King cabbage"]
+}

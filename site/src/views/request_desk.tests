@@ -90,3 +90,18 @@ test "whoever asks, the seeds in the letter are the seeds in the ledger" {
   tab.click("Yearbook")
   expect tab.texts(css(".shipments li")) == ["Turkey Red wheat {seeds} seeds to {who}"]
 }
+
+test "a request for an open-pollinated crop is measured against its larger reserve" {
+  tab = open_vault(books: Books { requests: [Request { lot: 90, from: :university }] })
+  expect text_at(tab, ".letter footer") == "40 from reserve Ship +5"
+}
+
+test "an answer about the reserve doesn't count once another tab has taken more of the lot" {
+  tab = open_vault()
+  tab.click("Ship Red Fife wheat")
+  other = open_tab("/")
+  other.click("Test 100 seeds")
+  tab.click("Use the reserve")
+  expect tab.is_visible("The vault changed while you were deciding, so nothing was done.")
+  expect text_at(other, ".shares") == "160 in reserve 40 spare 100 to test or ship"
+}
