@@ -208,6 +208,9 @@ pub fn Lot.carry_out(edit self, year: Int, wanted: Size, sprout: fn(Size) -> Siz
   sown = @sowing(wanted)
   var entries = List<Entry>()
   for at, order in @orders {
+    // The lines so far stand for the orders so far, one by one and in total.
+    invariant entries.sum(Entry.used) == @orders[..at].sum(seeds_of)
+    invariant entries.sum(Entry.change) == -@orders[..at].sum(seeds_of)
     invariant entries.flat_map(Entry.withdrawals)
       == @orders[..at].map(it => withdrawal_for(it, year))
 
