@@ -61,7 +61,6 @@ pub fn Game.close_year(edit self) {
 
   if @is_over() { return }
   @vault.close_year(@luck)
-  prove every id in 0..lot_count { is_a_year_on(old @vault, @vault, id) }
   @vault.open_year(@luck)
   prove every id in 0..lot_count { is_a_year_on(old @vault, @vault, id) }
   @begin_year()

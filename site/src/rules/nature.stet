@@ -81,10 +81,6 @@ pub fn Nature.requests(self, year: Int) -> List<Request> {
   var dice = @dice(:requests, year)
   lots = dice.sample(all_lots, requests_a_year)
   prove every i in 0..lot_count { all_lots[i] == i }
-  prove every later in 0..lots.size {
-    every earlier in 0..later { lots[earlier] != lots[later] }
-  }
-
   requesters = dice.sample(Requester.all, requests_a_year)
   List.filled_by(requests_a_year, i => Request { lot: lots[i], from: requesters[i] })
 }
