@@ -152,6 +152,16 @@ fn Lot.curators_other_orders(self, purpose: Purpose) -> List<Order> {
   @orders.filter(order => order.purpose != purpose and order.author == :curator)
 }
 
+// Whether the orders for other purposes are as they were, now that this one has this many seeds.
+// The curator's all stay, and the console's stay if the reserve has room for them.
+pub spec fn Lot.keeps_other_orders(self, before: Lot, purpose: Purpose, seeds: Int) -> Bool {
+  others = before.orders.filter(order => order.purpose != purpose)
+  has_room = before.seeds - seeds - others.sum(seeds_of) >= before.crop().reserve()
+  (every order in others {
+    @orders.has(order) or (order.author == :console and not has_room)
+  }) and every order in @orders { order.purpose == purpose or others.has(order) }
+}
+
 // The curator's way to set seeds aside, in place of any order for the same purpose. It may cut into
 // the reserve, and then the console's orders are withdrawn. Returns false if there aren't enough.
 pub fn Lot.order(edit self, purpose: Purpose, seeds: Size) -> Bool {
@@ -161,14 +171,7 @@ pub fn Lot.order(edit self, purpose: Purpose, seeds: Size) -> Bool {
     @order_for(purpose) == Order { purpose, seeds, author: :curator }
   }
 
-  // The curator's other orders all stay, and the console's stay if the reserve has room for them.
-  spec others = (old @orders).filter(order => order.purpose != purpose)
-  spec has_room = old @seeds - seeds - others.sum(seeds_of) >= old @crop().reserve()
-  claim every order in others {
-    @orders.has(order) or (order.author == :console and not has_room)
-  }
-
-  claim every order in @orders { order.purpose == purpose or others.has(order) }
+  claim @keeps_other_orders(old self, purpose, seeds)
 
   // The reserve is cut into just when `left_after` warned that it would be, and by that much.
   claim if result {

@@ -111,6 +111,7 @@ pub fn Vault.plan_test(edit self, id: LotId, sample: Sample, author: Author) {
     @lots[id].order_for(:testing) == Order { purpose: :testing, seeds: sample.seeds, author }
   }
 
+  claim @lots[id].keeps_other_orders(old @lots[id], :testing, sample.seeds)
   claim if succeeds { differ_only_in_lot(old self, self, id) } else { identical(self, old self) }
 
   if not @has_dish_for(id) { fail Refusal.no_dish_free }
@@ -123,6 +124,7 @@ pub fn Vault.plan_shipment(edit self, request: Request, author: Author) {
     == (old @requests.has(request)
       and can_give(old @lots[request.lot], asked.purpose, asked.seeds, author))
   claim if succeeds { @shipment_for(request) == asked }
+  claim @lots[request.lot].keeps_other_orders(old @lots[request.lot], asked.purpose, asked.seeds)
   claim if succeeds {
     differ_only_in_lot(old self, self, request.lot)
   } else {
@@ -159,10 +161,16 @@ fn Vault.set_aside(edit self, id: LotId, purpose: Purpose, seeds: Size, author: 
     :console => if not @lots[id].propose(purpose, seeds) { fail Refusal.needs_reserve }
     :curator => if not @lots[id].order(purpose, seeds) { fail Refusal.too_few_seeds }
   }
+
+  // Only a new test takes another dish.
+  prove purpose == :testing
+    or @lots[id].order_for(:testing) is none
+    or old @lots[id].order_for(:testing) is not none
 }
 
 pub fn Vault.cancel(edit self, id: LotId, purpose: Purpose) {
   claim @lots[id].order_for(purpose) is none and differ_only_in_lot(old self, self, id)
+  claim @lots[id].orders == (old @lots[id].orders).filter(order => order.purpose != purpose)
 
   @lots[id].cancel(purpose)
 }
