@@ -138,9 +138,8 @@ fn meddle(edit plan: Vault, edit rng: Rng) {
   }
 }
 
-test "a meddling curator's term agrees with the model, line by line" {
-  set_time_limit(2m)
-  number = each(1, 2, 3)
+// Returns every event in the ledgers at the end of the term.
+fn play_beside_model(number: Int) -> List<Event> {
   var played = Game(number), rng = random.new(number)
   while not played.is_over() {
     meddle(edit played.vault, edit rng)
@@ -160,8 +159,15 @@ test "a meddling curator's term agrees with the model, line by line" {
     expect played.vault.goodwill == goodwill
   }
 
+  played.vault.lots.flat_map(lot => lot.ledger.map(line => line.event))
+}
+
+test "a meddling curator's terms agree with the model, line by line" {
+  set_time_limit(2m)
+  var events = List<Event>()
+  for number in 1..=5 { events.append(play_beside_model(number)) }
+
   // The comparison is only worth much if the rarer things happened.
-  events = played.vault.lots.flat_map(lot => lot.ledger.map(line => line.event))
   expect events.any(it => it is :stored(160, :grower(_)))
     and events.any(it => it is :stored(320, :grower(_)))
   expect events.any(it => it is :ruined(_)) and events.any(it => it is :thawed(_))
