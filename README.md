@@ -28,29 +28,60 @@ and the keys.
 
 ## The rules that it keeps
 
-**Seeds used in tests, plantings and shipments are subtracted exactly.** It's proved that a lot's
-count always equals the sum of its ledger, and that no seed is promised twice. It's also proved that
-closing a year takes from each lot just the seeds in the plan. The count falls by that many, unless
-a harvest then replaces the lot, which the ledger shows as old seed retired and new seed stored.
-Seed that a grower sends back replaces a lot in the same way.
+**Seeds used in tests, plantings and shipments are subtracted exactly.** This much is proved:
+
+- A lot's count always equals the sum of its ledger, and a line is never changed once it's written.
+- A test sets aside the size of sample that was chosen, and a shipment the number in its request. No
+  seed is promised twice, and none leaves or arrives while the plan is being revised.
+- Closing a year gives each test, shipment and sowing a line of its own, with the true year, number
+  of seeds and destination, and records no other use. A sowing gets the seeds that its plot asks
+  for, or else all that the lot's orders leave.
+- The count falls by just those seeds, unless fresh seed replaces the lot, which the ledger shows as
+  old seed retired and new seed stored. That's so for the whole turn that the page makes, from one
+  year's plan to the next year's proposal, and the page has no other way to turn a year.
+- Fresh seed comes in just two ways. A harvest needs 20 plants, or 40 of an open-pollinated crop,
+  and gives from one to four times the reserve. A grower sends back exactly the reserve, just when
+  the console has given a lot up within 20 years of its last shipment to a grower.
+
+How many seeds sprout, whether a crop fails, who counts as a grower and when a lot is given up are
+only tested. So is that the page shows these numbers, and passes on the one that you pressed.
 
 **Automatic tests and shipments never touch the reserve needed for regrowing.** The reserve is a
-full plot's sowing: 160 seeds, or 320 for an open-pollinated crop. It doesn't depend on the console's
-estimate. It's proved that no sowing asks for more than that, that a proposal leaves the reserve
-whole in every lot that it orders from, and that this stays true for as long as any of the console's
-orders stands, whatever the curator adds. The curator may cut into a reserve. The page asks first,
-which is only tested, and the console then withdraws its own orders for that lot.
+full plot's sowing, and doesn't depend on the console's estimate. This much is proved:
+
+- The reserve is 160 seeds, or 320 for an open-pollinated crop, and no sowing asks for more.
+- A proposal leaves the reserve whole in every lot that it orders from. That stays true for as long
+  as any of the console's orders stands, whatever the curator adds.
+- A proposal takes nothing out of the plan, and each order that it adds is marked as the console's.
+- The curator may cut into a reserve, and the console then withdraws its own orders for that lot. No
+  order is withdrawn unless the reserve needs it, and never one of the curator's.
+- Before any order of the curator's that would cut into a reserve, the page asks and gets a yes.
+
+That last proof goes by the lot as the tab showed it. It's checked on every order that the lot is
+still the same when the order is placed. Those checks, and the warning's words, are only tested.
 
 **Lots that can cross-pollinate are never proposed for neighboring plots in the same season.** It's
 proved that no field has such neighbors, whether the console or the curator planted it. Plots that
-touch at a corner are neighbors. Which plots touch, and which crops cross, are only tested, against
-lists written by hand.
+touch at a corner are neighbors. Which plots touch, and which crops cross, are proved to match lists
+written by hand. Each variety's crop, and that the screen draws the plots in that layout, are only
+tested.
 
-The proofs are about calls that return, and don't rule out a panic. Everything else is only tested:
+It's also proved that a plan has at most 18 tests and 10 rescues, and uses only funded plots, and
+that changing one lot's orders, one plot or one rescue leaves the rest of the plan alone, apart from
+the plot that a lot moves out of.
 
-- that the console proposes anything useful, which is tried by playing whole terms
+**A saved game is checked as it loads.** It's refused if a count doesn't match its ledger, or its
+plan breaks the rules on reserves, neighbors, shipments or those limits. If a tab has missed another
+tab's change, it drops your next change, says so and catches up. Browsers can't lock their storage,
+so one of two changes that are made within milliseconds of each other can still be lost.
+
+The proofs are about calls that return, and don't rule out a panic. Those about the page rely on
+Stet's experimental model of one. Everything else is only tested:
+
+- that the console proposes anything useful, and puts the most urgent lots first
 - the estimates, whose range holds the truth about eight times in ten
-- the limits on dishes, and the growers, goodwill and freezer failures
+- goodwill, thaws and the sprouts in each line, for which whole terms are compared with a plain model
+- when freezers fail, and what's requested
 - saving, and what the page draws and says, which tests read back from a hand-made vault
 
 ## The model
@@ -67,7 +98,8 @@ The varieties' names are real. The lives are made up, and are much shorter than 
 
 - site/src/rules/ has the rules and their claims, with no vars or views. Start with lot.stet,
   field.stet and vault.stet. The console is planner.stet, and the hidden truth is nature.stet.
-- site/src/session.stet has the saved game, and revisions.stet has what the curator can do to it.
+- site/src/session.stet has the saved game, and revisions.stet has what the curator can do to it. The
+  claims about every handler are at the top of app.stet.
 - site/src/views/ has each part of the screen, beside its styles and its tests.
 
 The page uses Stet's look, icons, data tables, tabs, dialogs, toasts, tooltips, combobox and
