@@ -70,6 +70,32 @@ test "a tab that has fallen behind doesn't revise a year that it hasn't shown" {
   expect text_at(tab, ".calendar .year") == "2031" and tab.count(css(".planted")) == 7
 }
 
+// The tab shows 2030, and has missed the years that another tab has played since.
+fn open_behind_by(years: Int) -> BrowserTab {
+  tab = open_game(Game(1))
+  var ahead = Game(1)
+  for _ in 0..years { ahead.close_year() }
+  tab.store(:local, "vault", json.encode(ahead), is_heard: false)
+  tab
+}
+
+test "a tab that has fallen behind doesn't erase years that it hasn't warned of" {
+  tab = open_behind_by(30)
+  tab.click("New vault")
+  tab.click("Open the vault")
+  expect text_at(tab, ".calendar .year") == "2060"
+  expect tab.is_visible("You'll lose your 30 years of work in this one.")
+  tab.click("Open the vault")
+  expect text_at(tab, ".calendar .year") == "2030"
+}
+
+test "a tab that has fallen behind doesn't let the years run" {
+  tab = open_behind_by(1)
+  tab.click("Let it run")
+  wait(20s)
+  expect text_at(tab, ".calendar .year") == "2031" and tab.is_visible("Let it run")
+}
+
 // Red Fife has 300 seeds and a reserve of 160. Another tab has shipped 50, and this one missed it.
 fn open_behind_on_the_plan() -> BrowserTab {
   request = Request { lot: 0, from: :chef }
