@@ -21,6 +21,9 @@ import ./views/workbench { Workbench }
 claim never uses Vault.close_year except [Game.close_year, game.kept_by_nobody]
 claim never uses Vault.open_year except [Game.close_year, Game.new, game.kept_by_nobody]
 
+// The save is only written by the function that first compares it with the game on the screen.
+claim never uses Storage.set except [session.change_shown_game]
+
 // No order is placed in the curator's name unless they've agreed to any cut that it makes.
 claim never uses Lot.order except [Vault.set_aside]
 

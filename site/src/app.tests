@@ -2,6 +2,7 @@ import json
 import test_tabs { BrowserTab, css, open_blank_tab, open_tab, role, wait }
 import ./helpers { Books, game_of, open_game, open_vault, seed_of, text_at }
 import ./rules/game { Game }
+import ./rules/outage { Outage }
 import ./rules/requester { Request }
 
 with test_tabs
@@ -94,6 +95,40 @@ test "a tab that has fallen behind doesn't let the years run" {
   tab.click("Let it run")
   wait(20s)
   expect text_at(tab, ".calendar .year") == "2031" and tab.is_visible("Let it run")
+}
+
+// Each of these is the clicks that make one change to the vault in the next test.
+const changes: List<List<Text>> = [
+  ["Close the year"],
+  ["Let it run"],
+  ["New vault", "Open the vault"],
+  ["Plot A1"],
+  ["Don't regrow Nero di Toscana kale"],
+  ["Test 20 seeds"],
+  ["No test"],
+  ["Ship Turkey Red wheat"],
+  ["Ship Red Fife wheat", "Use the reserve"],
+  ["Keep in the spare cabinet"],
+  ["Don't rescue Sonora wheat"],
+  ["Let the console fill the gaps"],
+  ["Go back to its proposal"],
+  ["Clear the plan"],
+]
+
+test "whatever is pressed in a tab that has fallen behind, it says so and leaves the save alone" {
+  set_time_limit(2m)
+  var shown = game_of(Books { outage: Outage(0, 7) })
+  shown.vault.plant(5, 90, 50)
+  shown.vault.rescue(2)
+  tab = open_game(shown)
+  shown.close_year()
+  missed = json.encode(shown)
+  tab.store(:local, "vault", copy missed, is_heard: false)
+
+  for control in each(changes) { tab.click(control) }
+  expect tab.is_visible("The vault had changed in another tab, so nothing was done.")
+  wait(20s)
+  expect tab.stored(:local, "vault") == missed and text_at(tab, ".calendar .year") == "2031"
 }
 
 // Red Fife has 300 seeds and a reserve of 160. Another tab has shipped 50, and this one missed it.
