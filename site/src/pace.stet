@@ -11,8 +11,7 @@ task run_years {
   run while @is_running
 
   loop {
-    close_year()
-    if needs_curator() { break }
+    if not close_year() or needs_curator() { break }
     await sleep(time_per_year)
 
     // Nobody would want to come back to a hidden tab and find that decades had gone.
@@ -24,12 +23,15 @@ task run_years {
 
 fn needs_curator() -> Bool { session.is_over or session.vault.outage is not none }
 
-fn close_year() {
-  session.close_year()
+// Returns false if the tab had fallen behind, and has only caught up.
+fn close_year() -> ignorable Bool {
+  is_closed = session.close_year()
   if needs_curator() {
     desk.show(:plan)
     Window.scroll_into_view("horizon")
   }
+
+  is_closed
 }
 
 pub fn step() {

@@ -19,18 +19,21 @@ pub live census = Census.of(@forecasts)
 // Every lot, with the lost ones last.
 pub live by_urgency = planner.by_urgency(@forecasts) + @census.lost
 
-pub fn close_year() { change_shown_game(saved => saved.close_year()) }
+// Each of the next three returns false if the change was dropped.
+pub fn close_year() -> Bool { change_shown_game(saved => saved.close_year()) }
 
-// Returns false if the change was dropped.
 pub fn revise<E>(change: pure fn(edit Vault) fails E) -> ignorable Bool fails E {
-  change_shown_game(saved => change(edit saved.vault))
+  not @is_over and change_shown_game(saved => change(edit saved.vault))
+}
+
+pub fn start_over(number: Int) -> Bool {
+  change_shown_game(saved => { saved = Game(number) })
 }
 
 // Another tab may have changed the plan, or moved on, without this one hearing of it. A change that
 // was meant for the vault on the screen is then dropped, and the screen catches up. Otherwise it
-// could cut into a reserve that looked whole, or carry out orders that weren't shown.
-fn change_shown_game<E>(change: pure fn(edit Game) fails E) -> ignorable Bool fails E {
-  if @is_over { return false }
+// could cut into a reserve that looked whole, carry out orders that weren't shown, or erase years.
+fn change_shown_game<E>(change: pure fn(edit Game) fails E) -> Bool fails E {
   shown = copy @current
   was_shown = @store.change(saved => {
     if saved != shown { return false }
@@ -44,5 +47,3 @@ fn change_shown_game<E>(change: pure fn(edit Game) fails E) -> ignorable Bool fa
 
   was_shown
 }
-
-pub fn start_over(number: Int) { @store.set(Game(number)) }

@@ -42,8 +42,7 @@ view NewVault() {
   var number: VaultNumber? = 1 + Random.below(most_vaults)
 
   fn begin() {
-    session.start_over(@number else return)
-    desk.tidy()
+    if session.start_over(@number else return) { desk.tidy() }
   }
 
   <dialog.Dialog class="new-vault" aria-label="A new vault" on.close={desk.close_popup()}>

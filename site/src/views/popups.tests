@@ -19,6 +19,16 @@ test "a new vault warns of what will be lost, and follows its number" {
   expect shown == open_game(Game(77)).texts(css("main"))
 }
 
+test "a new vault takes the place of a finished one, or of a save that can't be read" {
+  tab = open_vault(books: Books { year: 2080 })
+  if each(false, true) { tab.store(:local, "vault", "[]") }
+  tab.click("New vault")
+  tab.type(css(".new-vault input"), each("1", "2"))
+  tab.click("Open the vault")
+  tab.reload()
+  expect text_at(tab, ".calendar .year") == "2030" and not tab.is_visible(css(".alert"))
+}
+
 test "a vault's number has to be in range" {
   tab = open_vault(books: Books { year: 2042 })
   tab.click("New vault")
