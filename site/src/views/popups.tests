@@ -19,6 +19,12 @@ test "a new vault warns of what will be lost, and follows its number" {
   expect shown == open_game(Game(77)).texts(css("main"))
 }
 
+test "a new vault warns that a finished term will be lost" {
+  tab = open_vault(books: Books { year: 2080 })
+  tab.click("Try another vault")
+  expect tab.is_visible("You'll lose your 50 years of work in this one.")
+}
+
 test "a new vault takes the place of a finished one, or of a save that can't be read" {
   tab = open_vault(books: Books { year: 2080 })
   if each(false, true) { tab.store(:local, "vault", "[]") }
