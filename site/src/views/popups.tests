@@ -25,6 +25,16 @@ test "a new vault warns that a finished term will be lost" {
   expect tab.is_visible("You'll lose your 50 years of work in this one.")
 }
 
+test "a new vault warns just when the curator has done something in this one" {
+  (years, is_revised) = (each(0, 1, 49, 50), each(false, true))
+  var played = Game(2)
+  for _ in 0..years { played.close_year() }
+  if is_revised { played.vault.clear_plot(0) }
+  tab = open_game(played)
+  tab.click("New vault")
+  expect tab.is_visible(css(".new-vault .warning")) == (years > 0 or is_revised)
+}
+
 test "a new vault takes the place of a finished one, or of a save that can't be read" {
   tab = open_vault(books: Books { year: 2080 })
   if each(false, true) { tab.store(:local, "vault", "[]") }
