@@ -5,7 +5,7 @@ import widgets/shortcuts
 import ../commands
 import ../desk
 import ../rules/catalog { lot_count }
-import ../rules/game { years_in_post }
+import ../rules/game { Game, years_in_post }
 import ../rules/requester { goodwill_per_plot, years_grown_on }
 import ../rules/vault { first_year }
 import ../session
@@ -55,10 +55,8 @@ view NewVault() {
           "The same number always gives the same seeds and the same luck, so a friend can try to beat you. You're in vault {session.current.luck.number}."
         </small>
       </label>
-      if not session.is_over and session.year > first_year {
-        <p class="alert warning">
-          "You'll lose your {(session.year - first_year).with_noun("year", "years")} of work in this one."
-        </p>
+      if work_done(session.current) is some(work) {
+        <p class="alert warning">"You'll lose your {work} in this one."</p>
       }
       <footer>
         <button type="button" on.click={desk.close_popup()}>"Stay here"</button>
@@ -66,6 +64,13 @@ view NewVault() {
       </footer>
     </form>
   </dialog.Dialog>
+}
+
+// What the curator has put into a game, unless it's still as it began.
+fn work_done(played: Game) -> Text? {
+  years = played.vault.year - first_year
+  if years > 0 { return "{years.with_noun("year", "years")} of work" }
+  if played == Game(played.luck.number) { none } else { "changes to the plan" }
 }
 
 view Guide() {
