@@ -1,5 +1,7 @@
 import test_tabs { css }
 import ../helpers { Books, open_vault, percents_now, sample_lots, seed_of, text_at }
+import ../rules/lot { Lot }
+import ../rules/requester { Requester }
 
 with test_tabs
 
@@ -86,4 +88,21 @@ test "the ledger says what each kind of line was, and what it left" {
       "2022 | Old seed retired | −115 | 0",
       "2022 | Harvested | +512 | 512",
     ]
+}
+
+// Red Fife was sent to a grower in 2030, which left it too few seeds to regrow.
+fn after_last_shipment(to: Requester, year: Int) -> Books {
+  var lots = sample_lots()
+  lots[0] = Lot.collected(0, 2029, to.seeds + 10)
+  expect lots[0].order(:shipping(to), to.seeds)
+  _ = lots[0].carry_out(2030, 0, _ => 0)
+  Books { year, lots, requests: [] }
+}
+
+test "a grower isn't said to keep a variety alive once it's too late to send any back" {
+  tab = open_vault(books: after_last_shipment(:farmers, 2050))
+  tab.click(seed_of(0))
+  expect not tab.is_visible(css(".lot-sheet .grower"))
+  tab.click("Close the year")
+  expect text_at(tab, ".stock h3") == "10 seeds"
 }
