@@ -106,3 +106,18 @@ test "a grower isn't said to keep a variety alive once it's too late to send any
   tab.click("Close the year")
   expect text_at(tab, ".stock h3") == "10 seeds"
 }
+
+test "a lost lot comes back in just the years for which its sheet promises that" {
+  (to, year) = (each(Requester.all), each(2031, 2048, 2049, 2050, 2051))
+  tab = open_vault(books: after_last_shipment(to, year))
+  tab.click(seed_of(0))
+  promises = tab.texts(css(".lot-sheet .grower"))
+  tab.click("Close the year")
+  has_come_back = text_at(tab, ".stock h3") == "160 seeds"
+  expect has_come_back == not promises.is_empty()
+
+  // The promise names its last year, and is gone just when that year has been closed.
+  if promises is [promise] {
+    expect promise.ends_with(" {year}.") == not tab.is_visible(css(".lot-sheet .grower"))
+  }
+}
