@@ -112,16 +112,17 @@ pub fn Lot.order_for(self, purpose: Purpose) -> Order? {
   @orders.first_where(order => order.purpose == purpose)
 }
 
-// The grower who was last sent this variety, and the last year in which they'll still have it.
+// The grower who was last sent this variety, and the last year at whose end they'll still have it.
+// The year of the shipment is the first of their 20.
 pub fn Lot.last_grower(self) -> (Requester, Int)? {
   spec last = @ledger.last_where(entry => entry.event is :shipped(_, to) and to.is_grower)
   claim (result is none) == (last is none)
   claim if result is some((grower, until)) and last is some(entry) {
-    entry.event is :shipped(_, to) and to == grower and until == entry.year + 20
+    entry.event is :shipped(_, to) and to == grower and until == entry.year + 19
   }
 
   for entry in reverse @ledger {
-    if entry.event is :shipped(_, to) and to.is_grower { return (to, entry.year + years_grown_on) }
+    if entry.event is :shipped(_, to) and to.is_grower { return (to, entry.year + years_grown_on - 1) }
   }
 
   none

@@ -317,7 +317,7 @@ pub fn Vault.open_year(edit self, nature: Nature) {
 // place of its seed. Any other lot is left as it was.
 spec fn is_opened(before: Lot, after: Lot, year: Int) -> Bool {
   if before.last_grower() is some((grower, until))
-      and year <= until
+      and year - 1 <= until
       and Forecast.of(before, year).status() == :lost {
     after.was_just_sent_back(year - 1)
       and after.ledger.last()?.event == :stored(after.seeds, :grower(grower))
@@ -328,12 +328,13 @@ spec fn is_opened(before: Lot, after: Lot, year: Int) -> Bool {
   }
 }
 
-// If a lot is lost, a grower who still has the variety sends back enough to regrow it.
+// If a lot is lost as `year` opens, a grower who had the variety at the end of the year before
+// sends back enough to regrow it.
 fn ask_grower(edit lot: Lot, year: Int) {
   claim is_opened(old lot, lot, year)
 
   (grower, last_year) = lot.last_grower() else return
-  if year <= last_year and Forecast.of(lot, year).status() == :lost {
+  if year - 1 <= last_year and Forecast.of(lot, year).status() == :lost {
     lot.restock(year - 1, lot.crop().reserve(), :grower(grower))
   }
 }

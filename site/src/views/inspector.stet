@@ -81,7 +81,9 @@ view Outlook(forecast: Forecast) {
 view Grower(id: LotId) {
   if session.vault.lots[id].last_grower() is some((grower, last_year))
       and session.year <= last_year {
-    <p class="grower">"{capitalized(grower.noun)} is keeping it alive until {last_year}."</p>
+    <p class="grower">
+      "{capitalized(grower.noun)} is keeping it alive to the end of {last_year}."
+    </p>
   }
 }
 

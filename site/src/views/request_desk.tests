@@ -29,7 +29,7 @@ test "shipments raise next year's goodwill and plots by just what was promised" 
   tab.click(seed_of(0))
   expect tab.texts(css(".ledger tbody td"))[..4]
     == ["2030", "Sent to a farmers' co-op", "−150", "150"]
-  expect tab.is_visible("A farmers' co-op is keeping it alive until 2050.")
+  expect tab.is_visible("A farmers' co-op is keeping it alive to the end of 2049.")
 }
 
 test "a second press takes a shipment back" {
