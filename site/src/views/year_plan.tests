@@ -1,6 +1,8 @@
 import test_tabs { BrowserTab, css }
-import ../helpers { open_game, open_vault, plant }
+import ../helpers { Books, open_game, open_vault, plant, sample_lots }
 import ../rules/game { Game }
+import ../rules/lot { Lot }
+import ../rules/outage { Outage }
 
 with test_tabs
 
@@ -12,6 +14,18 @@ test "the console fills the gaps round the curator's choices, and spares the res
   tab.click("Let the console fill the gaps")
   expect tab.texts(css(".planted b"))[..3] == ["Brandywine", "Red Fife", "Nero di Toscana"]
   expect tab.texts(css(".letter.shipping .lot-label b")) == ["Turkey Red wheat"]
+}
+
+test "the console gives no plot or rescue to a lot whose seeds have all been promised" {
+  var lots = sample_lots()
+  lots[0] = Lot.collected(0, 1980, 150)
+  tab = open_vault(books: Books { lots, outage: Outage(0, 7) })
+  tab.click("Ship Red Fife wheat")
+  tab.click("Use the reserve")
+  tab.click("Let the console fill the gaps")
+  expect tab.texts(css(".planted b"))[0] == "Nero di Toscana"
+  expect counts(tab)[..2] == ["10 of 10 places", "7 of 7 plots"]
+  expect not tab.has_text(css(".cabinet"), "Red Fife")
 }
 
 test "a plan is cleared, and the proposal is brought back" {
