@@ -189,6 +189,9 @@ pub fn Vault.plant(edit self, plot: Plot, id: LotId, percent: Int) {
       and old @lots[id].seeds >= crop_of(id).least_stand()
       and old @field.clash(plot, id) is none)
   claim if succeeds { @field.lot_in(plot) == id }
+
+  // A plot never goes to a lot that would sow too few seeds for a harvest.
+  claim if succeeds { @sowing(id) >= crop_of(id).least_stand() }
   claim if succeeds {
     @field.seeds_wanted(id) == crop_of(id).sowing(percent)
   } else {
