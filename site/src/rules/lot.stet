@@ -51,6 +51,9 @@ pub fn Lot.set_aside(self) -> Int { @orders.sum(seeds_of) }
 // The seeds that neither an order nor the reserve has a claim on.
 pub fn Lot.spare(self) -> Int { max(0, @seeds - @set_aside() - @crop().reserve()) }
 
+// Whether its tests and shipments leave enough seed for a harvest, if all of it came up.
+pub fn Lot.has_seeds_to_sow(self) -> Bool { @seeds - @set_aside() >= @crop().least_stand() }
+
 // The seeds that a planting will get, since it's served after the tests and shipments.
 pub fn Lot.sowing(self, wanted: Size) -> Size {
   // It gets all that it wants, or else all that's left.

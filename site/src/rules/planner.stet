@@ -54,7 +54,7 @@ pub fn propose(edit vault: Vault) {
   claim spares_reserves(old vault, vault) and only_adds(old vault, vault)
 
   forecasts = forecast_all(vault)
-  urgent = by_urgency(forecasts)
+  urgent = by_urgency(forecasts).filter(id => vault.lots[id].has_seeds_to_sow())
   propose_plantings(edit vault, urgent, forecasts)
   waiting = urgent.filter(id => vault.field.plot_of(id) is none)
   propose_rescues(edit vault, waiting)

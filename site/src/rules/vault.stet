@@ -178,7 +178,7 @@ pub fn Vault.cancel(edit self, id: LotId, purpose: Purpose) {
 // Fails with the reason, if a lot can't go in a plot.
 pub fn Vault.check_planting(self, plot: Plot, id: LotId) {
   if plot >= @plots() { fail Refusal.not_funded }
-  if @lots[id].seeds < crop_of(id).least_stand() { fail Refusal.too_few_seeds }
+  if not @lots[id].has_seeds_to_sow() { fail Refusal.too_few_seeds }
   if @field.clash(plot, id) is some(neighbor) { fail Refusal.would_cross(neighbor) }
 }
 
@@ -186,7 +186,7 @@ pub fn Vault.check_planting(self, plot: Plot, id: LotId) {
 pub fn Vault.plant(edit self, plot: Plot, id: LotId, percent: Int) {
   claim succeeds
     == (plot < old @plots()
-      and old @lots[id].seeds >= crop_of(id).least_stand()
+      and old @lots[id].seeds - old @lots[id].set_aside() >= crop_of(id).least_stand()
       and old @field.clash(plot, id) is none)
   claim if succeeds { @field.lot_in(plot) == id }
 

@@ -33,6 +33,14 @@ test "a planting is refused beside a relative, or with too few seeds for a stand
   expect bare.plant(0, 75, 90) fails :too_few_seeds
 }
 
+test "seeds that are set aside don't count toward a stand" {
+  var vault = fresh_vault(70)
+  vault.plan_test(0, :standard, :curator)
+  vault.plant(0, 0, 90)
+  vault.plan_test(75, :standard, :curator)
+  expect vault.plant(1, 75, 90) fails :too_few_seeds
+}
+
 test "closing a year takes out what was planned, and stores the harvest" {
   var vault = fresh_vault(200)
   vault.plan_test(1, :small, :console)
