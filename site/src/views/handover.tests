@@ -41,6 +41,13 @@ test "the audit counts what's really left, and says when each loss was known" {
   expect text_at(tab, ".audit") == "The audit found that 96% would sprout, so it can be regrown."
 }
 
+test "a lot that was given up before the term began didn't slip away unnoticed" {
+  var played = Game(415)
+  expect played.censuses[0].lost == [58]
+  for _ in 0..50 { played.close_year() }
+  expect open_game(played).texts(css(".gone li")).has("Cracoviensis lettuce Given up in 2029")
+}
+
 test "the chart's dotted line is the truth, and not the estimate" {
   played = game_of(Books { year: 2080, lots: all_lots.map(id => Lot.collected(id, 2050, 500)) })
   tab = open_game(played)
