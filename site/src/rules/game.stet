@@ -100,6 +100,8 @@ pub fn Game.truly_lost(self) -> List<LotId> {
 
 // The year in which the console last gave a lot up, unless it still has hope for it.
 pub fn Game.year_given_up(self, id: LotId) -> Int? {
+  claim (result is not none) == (@censuses.last() is some(latest) and latest.lost.has(id))
+
   last_hope = try @censuses.find_last_where(census => not census.lost.has(id))
   if last_hope == @censuses.size - 1 { none } else { first_year + last_hope }
 }
