@@ -102,7 +102,8 @@ pub fn Game.truly_lost(self) -> List<LotId> {
 pub fn Game.year_given_up(self, id: LotId) -> Int? {
   claim (result is not none) == (@censuses.last() is some(latest) and latest.lost.has(id))
 
-  last_hope = try @censuses.find_last_where(census => not census.lost.has(id))
+  // A lot that was lost from the start was given up in the year before the first.
+  last_hope = @censuses.find_last_where(census => not census.lost.has(id)) else -1
   if last_hope == @censuses.size - 1 { none } else { first_year + last_hope }
 }
 
