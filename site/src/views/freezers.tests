@@ -21,5 +21,12 @@ test "only the freezer that has failed is marked" {
   tab = open_vault(books: Books { outage: Outage(2, 7) })
   tab.click("Freezers")
   expect tab.texts(css(".freezer header span")) == ["−18 °C", "−18 °C", "Failed", "−18 °C"]
+  expect tab.has_text(css(".note"), "spare cabinet")
   expect tab.texts(css(".failed .tag")) == ["Pea", "Beet", "Chard", "Onion"]
+}
+
+test "no freezer is marked once the term is over" {
+  tab = open_vault(books: Books { year: 2080, outage: Outage(2, 7) })
+  tab.click("Freezers")
+  expect tab.count(css(".failed")) == 0 and not tab.has_text(css(".note"), "spare cabinet")
 }
