@@ -1,9 +1,11 @@
 import test_tabs { css }
-import ../helpers { Books, game_of, open_game, percents_now, seed_of, text_at }
+import ../desk { Tab }
+import ../helpers { Books, game_of, open_game, open_vault, percents_now, seed_of, text_at }
 import ../rules/aging { to_percent }
 import ../rules/catalog { all_lots }
 import ../rules/game { Census, Game, kept_by_console, kept_by_nobody }
 import ../rules/lot { Lot }
+import ../rules/outage { Outage }
 
 with test_tabs
 
@@ -54,4 +56,21 @@ test "the chart's dotted line is the truth, and not the estimate" {
   tab.click(seed_of(2))
   truth = to_percent(played.luck.germination_of(played.vault.lots[2], 2080))
   expect percents_now(tab, ".truth") == [truth] and percents_now(tab, ".likely") != [truth]
+}
+
+fn screens_of(books: Books) -> List<Text> {
+  tab = open_vault(books: books)
+  var screens = List<Text>()
+  for name in Tab.all {
+    tab.click(name.label)
+    screens.push(tab.screen())
+  }
+
+  screens
+}
+
+test "nothing on the page tells of the requests or the failure that 2080 would have brought" {
+  set_time_limit(2m)
+  expect screens_of(Books { year: 2080, outage: Outage(0, 7) })
+    == screens_of(Books { year: 2080, requests: [] })
 }
