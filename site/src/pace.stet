@@ -21,7 +21,7 @@ task run_years {
   @is_running = false
 }
 
-fn needs_curator() -> Bool { session.is_over or session.vault.outage is not none }
+fn needs_curator() -> Bool { session.is_over or session.outage is not none }
 
 // Returns false if the tab had fallen behind, and has only caught up.
 fn close_year() -> ignorable Bool {

@@ -3,6 +3,7 @@
 import storage
 import widgets/toasts
 import ./rules/game { Census, Game }
+import ./rules/outage { Outage }
 import ./rules/planner
 import ./rules/vault { Vault }
 
@@ -13,6 +14,10 @@ pub live is_unreadable = @store.is_unreadable
 pub live vault = @current.vault
 pub live year = @vault.year
 pub live is_over = @current.is_over()
+
+// A failure that falls after the term is the next curator's.
+pub live outage: Outage? = if @is_over { none } else { @vault.outage }
+
 pub live forecasts = planner.forecast_all(@vault)
 pub live census = Census.of(@forecasts)
 

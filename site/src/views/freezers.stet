@@ -15,7 +15,7 @@ const reserves_per_jar = 4
 pub view Freezers() {
   <p class="note">
     "A jar's color is its condition, and its level is how much seed is left. The line marks the reserve."
-    if session.vault.outage is not none { " Those ringed in blue are going to the spare cabinet." }
+    if session.outage is not none { " Those ringed in blue are going to the spare cabinet." }
   </p>
   <div class="freezers">
     for freezer in 0..freezer_count { <Cabinet freezer={freezer}/> }
@@ -23,7 +23,7 @@ pub view Freezers() {
 }
 
 view Cabinet(freezer: Freezer) {
-  live has_failed = session.vault.outage?.freezer == freezer
+  live has_failed = session.outage?.freezer == freezer
 
   <section class="freezer" class.failed={@has_failed}>
     <header>
@@ -54,7 +54,7 @@ view Jar(id: LotId) {
 
   <button
     class="plain jar"
-    class.rescued={session.vault.outage?.rescued.has(id) else false}
+    class.rescued={session.outage?.rescued.has(id) else false}
     data-status={@forecast.status().name}
     data-tip={@summary}
     aria-label={@summary}

@@ -12,7 +12,7 @@ pub view LotOrders(id: LotId) {
   <div class="orders" role="presentation" on.click={pace.pause()}>
     <TestChoice id={id}/>
     <PlotChoice id={id}/>
-    if session.vault.outage is some(failure) and failure.affects(id) {
+    if session.outage is some(failure) and failure.affects(id) {
       <label class="rescue">
         <input
           type="checkbox"

@@ -13,7 +13,7 @@ import ./request_desk { RequestDesk }
 pub view YearPlan() {
   <div class="year-plan" key={session.year} on.click={pace.pause()}>
     <Briefing/>
-    if session.vault.outage is some(failure) { <OutageAlarm failure={failure}/> }
+    if session.outage is some(failure) { <OutageAlarm failure={failure}/> }
     <FieldPlan/>
     <RequestDesk/>
     <LabPlan/>
