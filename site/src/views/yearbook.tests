@@ -86,3 +86,9 @@ test "the census has a bar for each year so far" {
   )
   expect tab.count(css(".census .to-come")) == 49
 }
+
+test "a year's census can be read without a pointer" {
+  tab = open_after_a_year()
+  tab.click("Yearbook")
+  expect tab.is_visible("It began with 236 secure, 2 fading, 1 critical, 1 lost.")
+}
