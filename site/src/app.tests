@@ -185,6 +185,29 @@ test "every tab fits a phone" {
   }
 }
 
+// A seed's tooltip is also a jar's, a dot's is a line in the ledger, and a grower's is in the
+// guide.
+const repeated_tips = ".seed, .decline circle, .wish .grower"
+
+test "whatever a tooltip tells the pointer, the keyboard can find out" {
+  set_time_limit(2m)
+  var played = Game(1)
+  for _ in 0..7 { played.close_year() }
+  tab = open_game(played)
+  for name in ["This year", "Freezers", "Register", "Yearbook"] {
+    tab.click(name)
+    expect tab.count(css("[data-tip]:not(button, {repeated_tips}, .census .year)")) == 0
+  }
+
+  // The last bar is this year's, which the tally gives. The yearbook has each of the others.
+  for bar in reverse 1..=7 {
+    tip = tab.attribute(css(".census .year:nth-child({bar})"), "data-tip") else ""
+    counts = tip.strip_prefix("{text_at(tab, ".yearbook h2")}: ") else panic("it's another year's")
+    expect tab.has_text(css(".yearbook"), counts)
+    if bar > 1 { tab.press_in("Earlier year", "enter") }
+  }
+}
+
 test "a freezer failure is scrolled into view" {
   var played = Game(1)
   for _ in 0..6 { played.close_year() }
