@@ -1,7 +1,8 @@
 // Phrases that several parts of the page share.
 import ./rules/catalog { LotId, full_name_of }
 import ./rules/field { Plot }
-import ./rules/forecast { Forecast }
+import ./rules/forecast { Forecast, Status }
+import ./rules/game { Census }
 import ./rules/ledger { Mishap }
 import ./rules/vault { Vault }
 
@@ -27,6 +28,10 @@ pub fn years_range(forecast: Forecast) -> Text {
   }
 
   if low == high { "with little doubt" } else { "could be {max(low, 0)} to {high}" }
+}
+
+pub fn census_text(counted: Census) -> Text {
+  Status.all.map(status => "{counted.count(status)} {status.name}").join(", ")
 }
 
 pub table mishap_text(mishap: Mishap) -> Str {

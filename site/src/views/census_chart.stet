@@ -1,9 +1,10 @@
 // The collection's condition in each year so far, as the console saw it then.
 import ../rules/catalog { lot_count }
 import ../rules/forecast { Status }
-import ../rules/game { Census, years_in_post }
+import ../rules/game { years_in_post }
 import ../rules/vault { first_year }
 import ../session
+import ../wording { census_text }
 
 pub view CensusChart() {
   <figure class="census">
@@ -14,7 +15,7 @@ pub view CensusChart() {
     >
       for i in 0..=years_in_post {
         if session.current.censuses.get(i) is some(counted) {
-          <div class="year" data-tip="{first_year + i}: {summary(counted)}">
+          <div class="year" data-tip="{first_year + i}: {census_text(counted)}">
             for status in Status.all {
               <i
                 data-status={status.name}
@@ -31,8 +32,4 @@ pub view CensusChart() {
       for i in 0..=years_in_post by 10 { <span>{first_year + i}</span> }
     </figcaption>
   </figure>
-}
-
-fn summary(counted: Census) -> Text {
-  Status.all.map(status => "{counted.count(status)} {status.name}").join(", ")
 }

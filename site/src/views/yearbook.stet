@@ -5,7 +5,7 @@ import ../rules/catalog { crop_of, freezer_name, freezer_of, full_name_of }
 import ../rules/report { Report, Sowing, TestResult }
 import ../rules/vault { first_year }
 import ../session
-import ../wording { mishap_text }
+import ../wording { census_text, mishap_text }
 import ./census_chart { CensusChart }
 import ./lot_label { LotButton }
 import ./petri_dish { PetriDish }
@@ -39,6 +39,9 @@ view Pages() {
       >
         <Icon name={icons.chevron_right}/>
       </button>
+      <span class="muted">
+        "It began with {census_text(session.current.censuses[found.year - first_year])}."
+      </span>
       if found.thawed.first() is some(id) {
         <span class="badge danger">
           "{freezer_name(freezer_of(id))} failed, and {found.thawed.size} lots thawed"
