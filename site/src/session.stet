@@ -28,7 +28,7 @@ pub live by_urgency = planner.by_urgency(@forecasts) + @census.lost
 pub fn close_year() -> Bool { change_shown_game(saved => saved.close_year()) }
 
 pub fn revise<E>(change: pure fn(edit Vault) fails E) -> ignorable Bool fails E {
-  not @is_over and change_shown_game(saved => change(edit saved.vault))
+  not @is_over and change_shown_game(saved => saved.revise(change))
 }
 
 pub fn start_over(number: Int) -> Bool {

@@ -47,6 +47,13 @@ pub fn Game.new(number: Int) -> Game {
 
 pub fn Game.is_over(self) -> Bool { @vault.year >= last_year }
 
+// The page makes every revision through this, so none can move a seed or a year, however it's done.
+pub fn Game.revise<E>(edit self, change: pure fn(edit Vault) fails E) fails E {
+  claim @vault.has_books_of(old @vault) and @luck == old @luck and @censuses == old @censuses
+
+  change(edit @vault)
+}
+
 // This is what the page calls. It carries out the plan, brings the new year's news, and has the
 // console propose the next plan.
 pub fn Game.close_year(edit self) {

@@ -125,7 +125,9 @@ pub fn Lot.last_grower(self) -> (Requester, Int)? {
   }
 
   for entry in reverse @ledger {
-    if entry.event is :shipped(_, to) and to.is_grower { return (to, entry.year + years_grown_on - 1) }
+    if entry.event is :shipped(_, to) and to.is_grower {
+      return (to, entry.year + years_grown_on - 1)
+    }
   }
 
   none
