@@ -188,3 +188,11 @@ test "a saved game whose plan breaks a rule isn't loaded" {
   expect saved.contains(fair)
   expect json.try_decode<Vault>(saved.replace(fair, unfair)) is none
 }
+
+test "a saved game with a shipment that nobody asked for isn't loaded" {
+  var plan = Vault.inherited(Nature { number: 1 })
+  plan.plan_shipment(plan.requests[0], :curator)
+  (saved, letter) = (json.encode(plan), "\"requests\":[\{\"lot\":{plan.requests[0].lot},")
+  expect json.try_decode<Vault>(saved) == plan and saved.contains(letter)
+  expect json.try_decode<Vault>(saved.replace(letter, "\"requests\":[\{\"lot\":0,")) is none
+}
