@@ -41,10 +41,13 @@ pub type Vault {
 } where lots.size == lot_count
   claim every id, lot in @lots { lot.id == id }
   claim every plot in plots_funded(@goodwill)..plot_count { @field.plots[plot] is none }
-  // A shipment is always of the number of seeds that its requester asks for.
+  // A shipment always answers one of this year's requests, with the number of seeds that it asks
+  // for.
   claim every lot in @lots {
     every order in lot.orders {
-      if order.purpose is :shipping(to) { order.seeds == to.seeds }
+      if order.purpose is :shipping(to) {
+        order.seeds == to.seeds and @requests.has(Request { lot: lot.id, from: to })
+      }
     }
   }
 
@@ -154,7 +157,7 @@ spec fn differ_only_in_lot(before: Vault, after: Vault, id: LotId) -> Bool {
 fn Vault.set_aside(edit self, id: LotId, purpose: Purpose, seeds: Size, author: Author) {
   proved require match purpose {
     :testing => @has_dish_for(id)
-    :shipping(to) => seeds == to.seeds
+    :shipping(to) => seeds == to.seeds and @requests.has(Request { lot: id, from: to })
   }
 
   match author {
@@ -307,6 +310,7 @@ spec fn has_outcome(sown: Lot, year: Int, left: Int, nature: Nature) -> Bool {
 
 // Brings the new year's news. Nobody asks for a variety that has been given up.
 pub fn Vault.open_year(edit self, nature: Nature) {
+  proved require every lot in @lots { lot.orders.is_empty() }
   claim every id in 0..lot_count { @lots[id].used() == old @lots[id].used() }
   claim every id in 0..lot_count { is_opened(old @lots[id], @lots[id], @year) }
   claim (@year, @goodwill, @field) == old (@year, @goodwill, @field)
