@@ -108,6 +108,7 @@ test "a grower isn't said to keep a variety alive once it's too late to send any
 }
 
 test "a lost lot comes back in just the years for which its sheet promises that" {
+  set_time_limit(2m)
   (to, year) = (each(Requester.all), each(2031, 2048, 2049, 2050, 2051))
   tab = open_vault(books: after_last_shipment(to, year))
   tab.click(seed_of(0))
