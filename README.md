@@ -10,6 +10,19 @@ and uses up the seeds that it sprouts.
 It's written in Stet, whose pages are experimental, and it has been tried only in Chromium. There's
 no server, and the game is saved in the browser.
 
+## Open questions
+
+The spec doesn't settle these. Each says what the game does today.
+
+- **Should the console ship from a lot that it's also sowing?** It does, from the seeds above the
+  reserve. The sowing then uses the reserve, so if the crop fails there may be too few seeds for a
+  second try. That lost 4 varieties in 100 terms. It could hold those shipments back, and earn less
+  goodwill.
+- **Should the audit count a dead lot that a grower still has?** It counts it as lost, since seed is
+  sent back only once the console has given a lot up. That was 5 varieties in 30 terms.
+- **Can two varieties of a crop that pollinates itself be neighbors?** They can. Wheat, barley, rice,
+  lettuce, beans, peas and tomatoes are taken never to cross, though real ones now and then do.
+
 ## How to play
 
 Each year the console proposes what to regrow, ship and test. Change what you like, and press
@@ -19,7 +32,7 @@ Each year the console proposes what to regrow, ship and test. Change what you li
   one, or a lot in any list, for its chart, its ledger and its orders.
 - **Regrowing** replaces a lot with fresh seed, if enough plants come up and the crop doesn't fail.
 - **Shipping** earns goodwill, which funds from 4 to 10 plots. A grower keeps what you send for 20
-  years, and sends seed back if you lose the variety.
+  years, counting the one in which it's sent, and sends seed back if the lot is given up.
 - **A freezer fails** once in every eight years, and ages all but the ten lots that you rescue.
 - **In 2080** an audit shows how every lot really aged, and compares you with the console alone.
 
@@ -31,8 +44,9 @@ and the keys.
 **Seeds used in tests, plantings and shipments are subtracted exactly.** This much is proved:
 
 - A lot's count always equals the sum of its ledger, and a line is never changed once it's written.
-- A test sets aside the size of sample that was chosen, and a shipment the number in its request. No
-  seed is promised twice, and none leaves or arrives while the plan is being revised.
+- A test sets aside the size of sample that was chosen, and a shipment the number in one of this
+  year's requests. No seed is promised twice, and none leaves or arrives in any revision of the plan
+  that the page makes.
 - Closing a year gives each test, shipment and sowing a line of its own, with the true year, number
   of seeds and destination, and records no other use. A sowing gets the seeds that its plot asks
   for, or else all that the lot's orders leave.
@@ -41,7 +55,7 @@ and the keys.
   year's plan to the next year's proposal, and the page has no other way to turn a year.
 - Fresh seed comes in just two ways. A harvest needs 20 plants, or 40 of an open-pollinated crop,
   and gives from one to four times the reserve. A grower sends back exactly the reserve, just when
-  the console has given a lot up within 20 years of its last shipment to a grower.
+  the console has given a lot up by the end of the 19th year after its last shipment to a grower.
 
 How many seeds sprout, whether a crop fails, who counts as a grower and when a lot is given up are
 only tested. So is that the page shows these numbers, and passes on the one that you pressed.
@@ -51,7 +65,7 @@ full plot's sowing, and doesn't depend on the console's estimate. This much is p
 
 - The reserve is 160 seeds, or 320 for an open-pollinated crop, and no sowing asks for more.
 - A proposal leaves the reserve whole in every lot that it orders from. That stays true for as long
-  as any of the console's orders stands, whatever the curator adds.
+  as any of the console's orders stands, whatever the curator adds. A sowing may use the reserve.
 - A proposal takes nothing out of the plan, and each order that it adds is marked as the console's.
 - The curator may cut into a reserve, and the console then withdraws its own orders for that lot. No
   order is withdrawn unless the reserve needs it, and never one of the curator's.
@@ -68,12 +82,18 @@ tested.
 
 It's also proved that a plan has at most 18 tests and 10 rescues, and uses only funded plots, and
 that changing one lot's orders, one plot or one rescue leaves the rest of the plan alone, apart from
-the plot that a lot moves out of.
+the plot that a lot moves out of. A lot gets a plot only if its orders leave enough seeds for a
+harvest. If the curator then orders those seeds, after the warning, it keeps the plot.
 
 **A saved game is checked as it loads.** It's refused if a count doesn't match its ledger, or its
-plan breaks the rules on reserves, neighbors, shipments or those limits. If a tab has missed another
-tab's change, it drops your next change, says so and catches up. Browsers can't lock their storage,
-so one of two changes that are made within milliseconds of each other can still be lost.
+plan breaks the rules on reserves, neighbors, shipments or those limits. Its dates aren't checked, so
+a save whose year has been edited by hand loads, and may blank a lot's chart.
+
+If a tab has missed another tab's change, it drops your next change, says so and catches up. The
+compiler checks that nothing writes the save without going through that comparison, which is itself
+only tested. A browser has no lock on this storage, so one of two changes that are made within
+milliseconds of each other can still be lost. A browser that's killed can lose its last minute of
+saves.
 
 The proofs are about calls that return, and don't rule out a panic. Those about the page rely on
 Stet's experimental model of one. Everything else is only tested:
