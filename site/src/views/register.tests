@@ -1,5 +1,6 @@
-import test_tabs { css, role }
-import ../helpers { open_vault, plant, text_at }
+import test_tabs { css, role, wait }
+import ../helpers { open_game, open_vault, plant, text_at }
+import ../rules/game { Game }
 
 with test_tabs
 
@@ -22,4 +23,24 @@ test "a lot is found by searching, and opened" {
   expect tab.texts(css(".register tbody tr")) == ["Bere Barley Lost given up 96% 10"]
   tab.click(role(:button, "Bere"))
   expect text_at(tab, ".lot-sheet h2") == "Bere"
+}
+
+test "typing a crop's name in one of the register's lists spends no years" {
+  tab = open_game(Game(1))
+  saved = tab.stored(:local, "vault")
+  tab.click("Register")
+  tab.click(each("Filter by Crop", "Filter by Status", "Columns"))
+  for letter in "riceonion".chars { tab.press("{letter}") }
+  wait(30s)
+  expect text_at(tab, ".calendar .year") == "2030" and tab.is_visible("Let it run")
+  expect tab.stored(:local, "vault") == saved
+}
+
+test "the keys work again once a list is shut" {
+  tab = open_game(Game(1))
+  tab.click("Register")
+  tab.click("Filter by Crop")
+  tab.press("escape")
+  tab.press(each("n", "r"))
+  expect text_at(tab, ".calendar .year") == "2031"
 }
