@@ -1,6 +1,7 @@
 import test_tabs { BrowserTab, css, wait }
-import ./helpers { Books, open_game, open_vault, text_at }
+import ./helpers { Books, open_game, open_vault, seed_of, text_at }
 import ./rules/game { Game }
+import ./rules/outage { Outage }
 
 with test_tabs
 
@@ -46,4 +47,55 @@ test "the run stops at the end of the term" {
   tab.click("Let it run")
   wait(10s)
   expect year(tab) == "2080" and not tab.is_visible("Pause")
+}
+
+// Each of these is the clicks that open something over the page, in the next tests' vault.
+const lists: List<List<Text>> = [
+  ["Register", "Filter by Crop"],
+  ["Register", "Filter by Status"],
+  ["Register", "Columns"],
+]
+
+const dialogs: List<List<Text>> = [
+  ["Find a variety"],
+  ["How it works"],
+  ["New vault"],
+  ["Plant in A1"],
+  ["Add a test"],
+  ["Rescue a lot"],
+  ["Ship Red Fife wheat"],
+  [seed_of(0)],
+]
+
+// The window is narrow enough that a lot opens in a sheet.
+fn open_under(clicks: [Text]) -> BrowserTab {
+  tab = open_vault(books: Books { outage: Outage(0, 7) }, width: 1000)
+  for control in clicks { tab.click(control) }
+  tab
+}
+
+test "no letter spends a year under any list or dialog, wherever the focus has been moved" {
+  set_time_limit(2m)
+  tab = open_under(each(lists + dialogs))
+  move = each("tab", "shift+tab")
+  for _ in 0..10 {
+    for letter in "abcdefghijklmnopqrstuvwxyz".chars { tab.press("{letter}") }
+    expect year(tab) == "2030"
+    tab.press(move)
+  }
+
+  wait(10s)
+  expect year(tab) == "2030"
+}
+
+test "no key works the masthead's buttons under a list, though each does once it's shut" {
+  set_time_limit(2m)
+  tab = open_under(each(lists))
+  (button, key) = (each("Close the year", "Let it run"), each("enter", "space", "n", "r"))
+  tab.press_in(button, key)
+  wait(10s)
+  expect year(tab) == "2030"
+  tab.press("escape")
+  tab.press_in(button, key)
+  expect year(tab) == "2031"
 }
