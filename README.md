@@ -37,7 +37,8 @@ Each year the console proposes what to regrow, ship and test. Change what you li
 - **In 2080** an audit shows how every lot really aged, and compares you with the console alone.
 
 A vault's number decides all of its luck, so a friend can play the same one. Press `?` for the guide
-and the keys.
+and the keys. While a list or a dialog is open, no key closes a year or starts a run, wherever the
+focus is.
 
 ## The rules that it keeps
 
@@ -102,6 +103,7 @@ Stet's experimental model of one. Everything else is only tested:
 - the estimates, whose range holds the truth about eight times in ten
 - goodwill, thaws and the sprouts in each line, for which whole terms are compared with a plain model
 - when freezers fail, and what's requested
+- that no key spends a year under a list or a dialog
 - saving, and what the page draws and says, which tests read back from a hand-made vault
 
 ## The model

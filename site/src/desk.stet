@@ -30,6 +30,12 @@ task follow_window {
   }
 }
 
+// Whether a list or a dialog is open over the page. The browser is asked, since the register's
+// lists keep that to themselves. Toasts and tooltips are manual popovers, and don't count.
+pub fn is_covered() -> Bool {
+  not Window.find("dialog[open], :popover-open:not([popover=manual])", "id").is_empty()
+}
+
 pub fn show(next: Tab) { @tab = next }
 
 pub fn inspect(id: LotId) { @chosen = id }

@@ -34,11 +34,14 @@ fn close_year() -> ignorable Bool {
   is_closed
 }
 
+// A key that's pressed under a list or a dialog is meant for that, even if the focus has strayed to
+// a button. So these two spend nothing there. A click shuts a list before it arrives.
 pub fn step() {
+  if desk.is_covered() { return }
   pause()
   close_year()
 }
 
-pub fn toggle() { @is_running = not @is_running }
+pub fn toggle() { @is_running = not @is_running and not desk.is_covered() }
 
 pub fn pause() { @is_running = false }

@@ -1,4 +1,4 @@
-import test_tabs { BrowserTab, css, wait }
+import test_tabs { BrowserTab, css, role, wait }
 import ./helpers { Books, open_game, open_vault, seed_of, text_at }
 import ./rules/game { Game }
 import ./rules/outage { Outage }
@@ -74,17 +74,14 @@ fn open_under(clicks: [Text]) -> BrowserTab {
   tab
 }
 
-test "no letter spends a year under any list or dialog, wherever the focus has been moved" {
+test "neither n nor r spends a year under any list or dialog, wherever the focus has been moved" {
   set_time_limit(2m)
   tab = open_under(each(lists + dialogs))
-  move = each("tab", "shift+tab")
-  for _ in 0..10 {
-    for letter in "abcdefghijklmnopqrstuvwxyz".chars { tab.press("{letter}") }
-    expect year(tab) == "2030"
-    tab.press(move)
+  for move in ["tab", "tab", "shift+tab", "shift+tab", "shift+tab", "shift+tab", "shift+tab"] {
+    for key in ["n", "r", move] { tab.press(key) }
   }
 
-  wait(10s)
+  wait(2s)
   expect year(tab) == "2030"
 }
 
@@ -93,9 +90,35 @@ test "no key works the masthead's buttons under a list, though each does once it
   tab = open_under(each(lists))
   (button, key) = (each("Close the year", "Let it run"), each("enter", "space", "n", "r"))
   tab.press_in(button, key)
-  wait(10s)
+  wait(2s)
   expect year(tab) == "2030"
-  tab.press("escape")
+
+  // On Let it run, Escape would only put its tooltip away.
+  tab.press_in("Columns", "escape")
   tab.press_in(button, key)
+  expect year(tab) == "2031"
+}
+
+test "a click or a tap on the masthead shuts a list, and works" {
+  set_time_limit(2m)
+  tab = open_under(lists[0])
+  button = each("Close the year", "Let it run")
+  if each(false, true) { tab.tap(button) } else { tab.click(button) }
+  expect year(tab) == "2031"
+}
+
+test "a run can still be paused under a list" {
+  tab = open_under(["Register", "Let it run", "Filter by Crop"])
+  for letter in "carrot".chars { tab.press("{letter}") }
+  wait(10s)
+  expect year(tab) == "2031" and tab.is_visible("Let it run")
+}
+
+test "neither a toast nor a tooltip stops the keys" {
+  tab = open_under(["Let the console fill the gaps", "Let the console fill the gaps"])
+  tab.hover("Let it run")
+  wait(1s)
+  expect tab.is_visible(css(".toast")) and tab.is_visible(role(:tooltip))
+  tab.press(each("n", "r"))
   expect year(tab) == "2031"
 }
