@@ -1,4 +1,4 @@
-import test_tabs { css }
+import test_tabs { BrowserTab, css }
 import ../desk { Tab }
 import ../helpers { Books, game_of, open_game, open_vault, percents_now, seed_of, text_at }
 import ../rules/aging { to_percent }
@@ -73,4 +73,43 @@ test "nothing on the page tells of the requests or the failure that 2080 would h
   set_time_limit(2m)
   expect screens_of(Books { year: 2080, outage: Outage(0, 7) })
     == screens_of(Books { year: 2080, requests: [] })
+}
+
+fn open_after_every_proposal(number: Int) -> BrowserTab {
+  var played = Game(number)
+  while not played.is_over() { played.close_year() }
+  open_game(played)
+}
+
+test "a variety that's alive only with a grower is handed on, and listed apart" {
+  set_time_limit(2m)
+  tab = open_after_every_proposal(6)
+  expect text_at(tab, ".handover h2") == "You hand on 167 of 240 varieties"
+  expect tab.texts(css(".scores dd")) == ["167", "167", "20"]
+  expect tab.texts(css(".handover h3")) == ["Alive only with a grower", "Past recovery"]
+  expect tab.texts(css(".handover .count")) == ["1", "73"]
+  expect tab.count(css(".gone li")) == 73 and not tab.has_text(css(".gone"), "Tarbais bean")
+  expect tab.texts(css(".with-grower li"))
+    == ["Tarbais bean A seed savers' club, to the end of 2083"]
+
+  tab.click(css(".with-grower button"))
+  expect text_at(tab, ".stock h3") == "170 seeds"
+  expect text_at(tab, ".audit")
+    == "The audit found that 10% would sprout, and the vault's own seed is past recovery."
+}
+
+test "a grower's promise counts if it runs to the end of 2080" {
+  set_time_limit(2m)
+  tab = open_after_every_proposal(40)
+  expect text_at(tab, ".handover h2") == "You hand on 161 of 240 varieties"
+  expect tab.texts(css(".with-grower li"))
+    .any(line => line.starts_with("Zolfino bean") and line.ends_with("to the end of 2080"))
+}
+
+test "a grower's promise doesn't count if it ended with 2079" {
+  set_time_limit(2m)
+  tab = open_after_every_proposal(81)
+  expect text_at(tab, ".handover h2") == "You hand on 148 of 240 varieties"
+  expect tab.texts(css(".handover h3")) == ["Past recovery"]
+  expect tab.has_text(css(".gone"), "Omaha pumpkin")
 }
