@@ -102,7 +102,14 @@ fn Game.begin_year(edit self) {
 
 // The lots that really are past recovery, whatever the console believes.
 pub fn Game.truly_lost(self) -> List<LotId> {
+  claim every id in 0..lot_count { result.has(id) == not is_handed_on(self, id) }
+
   all_lots.filter(id => not @luck.is_recoverable(@vault.lots[id], @vault.year))
+}
+
+spec fn is_handed_on(game: Game, id: LotId) -> Bool {
+  (lot, year) = (game.vault.lots[id], game.vault.year)
+  game.luck.is_recoverable(lot, year) or (lot.last_grower() is some((_, until)) and until >= year)
 }
 
 // The year in which the console last gave a lot up, unless it still has hope for it.

@@ -2,10 +2,11 @@ import test_tabs { BrowserTab, css }
 import ../desk { Tab }
 import ../helpers { Books, game_of, open_game, open_vault, percents_now, seed_of, text_at }
 import ../rules/aging { to_percent }
-import ../rules/catalog { all_lots }
+import ../rules/catalog { all_lots, full_name_of }
 import ../rules/game { Census, Game, kept_by_console, kept_by_nobody }
 import ../rules/lot { Lot }
 import ../rules/outage { Outage }
+import ../rules/requester { Requester }
 
 with test_tabs
 
@@ -112,4 +113,28 @@ test "a grower's promise doesn't count if it ended with 2079" {
   expect text_at(tab, ".handover h2") == "You hand on 148 of 240 varieties"
   expect tab.texts(css(".handover h3")) == ["Past recovery"]
   expect tab.has_text(css(".gone"), "Omaha pumpkin")
+}
+
+test "whoever was sent a variety, and whenever, the audit agrees with the lot's panel" {
+  set_time_limit(2m)
+  (to, left) = (each(Requester.all), each(5, 500))
+  years = [2060, 2061, 2062, 2079]
+  var lots = all_lots.map(id => Lot.collected(id, 2079, 500))
+  for id, year in years {
+    lots[id] = Lot.collected(id, year, to.seeds + left)
+    expect lots[id].order(:shipping(to), to.seeds)
+    _ = lots[id].carry_out(year, 0, _ => 0)
+  }
+
+  tab = open_vault(books: Books { year: 2080, lots, requests: [] })
+  (gone, with_grower) = (tab.texts(css(".gone b")), tab.texts(css(".with-grower b")))
+  expect text_at(tab, ".handover h2") == "You hand on {240 - gone.size} of 240 varieties"
+  for id, year in years {
+    tab.click(seed_of(id))
+    is_kept = tab.is_visible(css(".lot-sheet .grower"))
+    is_past_recovery = tab.has_text(css(".audit"), "past recovery")
+    expect (is_kept, is_past_recovery) == (to.is_grower and year > 2060, left == 5)
+    expect gone.has(full_name_of(id)) == (is_past_recovery and not is_kept)
+    expect with_grower.has(full_name_of(id)) == (is_past_recovery and is_kept)
+  }
 }
