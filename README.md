@@ -18,8 +18,6 @@ The spec doesn't settle these. Each says what the game does today.
   reserve. The sowing then uses the reserve, so if the crop fails there may be too few seeds for a
   second try. That lost 4 varieties in 100 terms. It could hold those shipments back, and earn less
   goodwill.
-- **Should the audit count a dead lot that a grower still has?** It counts it as lost, since seed is
-  sent back only once the console has given a lot up. That was 5 varieties in 30 terms.
 - **Can two varieties of a crop that pollinates itself be neighbors?** They can. Wheat, barley, rice,
   lettuce, beans, peas and tomatoes are taken never to cross, though real ones now and then do.
 
@@ -34,7 +32,9 @@ Each year the console proposes what to regrow, ship and test. Change what you li
 - **Shipping** earns goodwill, which funds from 4 to 10 plots. A grower keeps what you send for 20
   years, counting the one in which it's sent, and sends seed back if the lot is given up.
 - **A freezer fails** once in every eight years, and ages all but the ten lots that you rescue.
-- **In 2080** an audit shows how every lot really aged, and compares you with the console alone.
+- **In 2080** an audit shows how every lot really aged, and compares you with the console alone and
+  a locked door. In all three scores, a variety is handed on if its lot is recoverable, or if a grower
+  is keeping it to the end of 2080 or later. Those that are alive only with a grower are listed apart.
 
 A vault's number decides all of its luck, so a friend can play the same one. Press `?` for the guide
 and the keys. While a list or a dialog is open, no key closes a year or starts a run, wherever the
@@ -85,6 +85,12 @@ It's also proved that a plan has at most 18 tests and 10 rescues, and uses only 
 that changing one lot's orders, one plot or one rescue leaves the rest of the plan alone, apart from
 the plot that a lot moves out of. A lot gets a plot only if its orders leave enough seeds for a
 harvest. If the curator then orders those seeds, after the warning, it keeps the plot.
+
+**The audit never calls a variety lost while a grower has it.** It's proved that the audit finds lost
+just the varieties whose lot isn't recoverable and whose last grower's 20 years, if there were any,
+ended before 2080. The other lots that aren't recoverable are proved to be the ones alive only with a
+grower. Whether a lot is recoverable is only tested. So is that the page shows those lists, agrees
+with each lot's panel, and gives as a score the rest of the 240.
 
 **A saved game is checked as it loads.** It's refused if a count doesn't match its ledger, or its
 plan breaks the rules on reserves, neighbors, shipments or those limits. Its dates aren't checked, so

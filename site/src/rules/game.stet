@@ -100,11 +100,26 @@ fn Game.begin_year(edit self) {
   if not @is_over() { planner.propose(edit @vault) }
 }
 
-// The lots that really are past recovery, whatever the console believes.
+// The varieties that aren't handed on, whatever the console believes. Every score goes by this.
 pub fn Game.truly_lost(self) -> List<LotId> {
   claim every id in 0..lot_count { result.has(id) == not is_handed_on(self, id) }
 
-  all_lots.filter(id => not @luck.is_recoverable(@vault.lots[id], @vault.year))
+  prove every id in 0..lot_count { all_lots[id] == id }
+  all_lots.filter(id => not @is_recoverable(id) and @vault.grower_of(id) is none)
+}
+
+// The varieties that are handed on, though the vault's own seed is past recovery.
+pub fn Game.only_with_growers(self) -> List<LotId> {
+  claim every id in 0..lot_count {
+    result.has(id) == (is_handed_on(self, id) and not @is_recoverable(id))
+  }
+
+  prove every id in 0..lot_count { all_lots[id] == id }
+  all_lots.filter(id => not @is_recoverable(id) and @vault.grower_of(id) is not none)
+}
+
+fn Game.is_recoverable(self, id: LotId) -> Bool {
+  @luck.is_recoverable(@vault.lots[id], @vault.year)
 }
 
 spec fn is_handed_on(game: Game, id: LotId) -> Bool {

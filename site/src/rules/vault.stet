@@ -8,7 +8,7 @@ import ./ledger { Withdrawal }
 import ./lot { Author, Lot, Order, Purpose }
 import ./nature { Nature }
 import ./outage { Outage }
-import ./requester { Request, next_goodwill, plots_funded }
+import ./requester { Request, Requester, next_goodwill, plots_funded }
 
 pub const first_year = 2030
 const first_goodwill = 45
@@ -78,6 +78,12 @@ pub fn Vault.inherited(nature: Nature) -> Vault {
 }
 
 pub fn Vault.forecast(self, id: LotId) -> Forecast { Forecast.of(@lots[id], @year) }
+
+// The grower who's keeping a variety to the end of this year or later, and the last such year.
+pub fn Vault.grower_of(self, id: LotId) -> (Requester, Int)? {
+  (grower, until) = try @lots[id].last_grower()
+  if @year <= until { (grower, until) } else { none }
+}
 
 pub fn Vault.plots(self) -> Size { plots_funded(@goodwill) }
 

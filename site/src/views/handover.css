@@ -11,5 +11,7 @@ dd i { height: 16px; border-radius: 4px; background: var(--input); opacity: 0.55
 .yours dt, .yours dd { font-weight: 600; }
 .yours i { background: var(--primary); opacity: 1; }
 
+.with-grower { --item-width: 280px; }
+
 .gone { --item-width: 198px; }
 .gone :global(.crop-art) { filter: grayscale(1); opacity: 0.7; }

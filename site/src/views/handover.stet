@@ -2,6 +2,7 @@
 import ../rules/catalog { LotId, lot_count }
 import ../rules/game { kept_by_console, kept_by_nobody }
 import ../session
+import ../wording { capitalized }
 import ./census_chart { CensusChart }
 import ./lot_label { LotButton }
 
@@ -12,6 +13,7 @@ live by_nobody = @finished_vault.map(kept_by_nobody) else 0
 
 pub view Handover() {
   live gone = session.current.truly_lost()
+  live with_growers = session.current.only_with_growers()
   live kept = lot_count - @gone.size
 
   <div class="handover">
@@ -27,6 +29,16 @@ pub view Handover() {
       <Score label="A locked door" kept={@by_nobody}/>
     </dl>
     <CensusChart/>
+    if not @with_growers.is_empty() {
+      <section>
+        <header class="heading">
+          <h3>"Alive only with a grower"</h3><span class="count">{@with_growers.size}</span>
+        </header>
+        <ul class="tray with-grower">
+          for id in @with_growers { <li><LotButton id={id}>{promise(id)}</LotButton></li> }
+        </ul>
+      </section>
+    }
     if not @gone.is_empty() {
       <section>
         <header class="heading">
@@ -58,6 +70,11 @@ fn verdict(lead: Int) -> Text {
   }
 
   "That's just what the console would have kept without you."
+}
+
+fn promise(id: LotId) -> Text {
+  (grower, last_year) = session.vault.grower_of(id) else panic("it's listed as having a grower")
+  "{capitalized(grower.noun)}, to the end of {last_year}"
 }
 
 fn epitaph(id: LotId) -> Text {

@@ -79,8 +79,7 @@ view Outlook(forecast: Forecast) {
 }
 
 view Grower(id: LotId) {
-  if session.vault.lots[id].last_grower() is some((grower, last_year))
-      and session.year <= last_year {
+  if session.vault.grower_of(id) is some((grower, last_year)) {
     <p class="grower">
       "{capitalized(grower.noun)} is keeping it alive to the end of {last_year}."
     </p>
@@ -94,6 +93,8 @@ view Audit(id: LotId) {
     "The audit found that {to_percent(luck.germination_of(lot, session.year))}% would sprout, "
     if luck.is_recoverable(lot, session.year) {
       "so it can be regrown."
+    } else if session.vault.grower_of(id) is not none {
+      "and the vault's own seed is past recovery."
     } else {
       "and it's past recovery."
     }
