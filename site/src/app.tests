@@ -45,6 +45,32 @@ test "a saved vault that can't be read is reported, and the page still works" {
   expect text_at(tab, ".calendar .year") == "2031" and not tab.is_visible(css(".alert"))
 }
 
+test "a save with an impossible date is refused, and the page still works" {
+  (written, edited) = each(
+    (`"vault":{"year":2030,`, `"vault":{"year":1900,`),
+    (`"vault":{"year":2030,`, `"vault":{"year":2029,`),
+    (`"vault":{"year":2030,`, `"vault":{"year":2081,`),
+    (`"id":0,"seeds":409,"ledger":[{"year":1996,`, `"id":0,"seeds":409,"ledger":[{"year":2031,`),
+  )
+  tab = open_blank_tab()
+  tab.store(:local, "vault", json.encode(Game(1)).replace(written, edited))
+  tab.visit("/")
+  expect tab.is_visible("Your saved vault couldn't be read, so this is a new one.")
+  tab.click("Close the year")
+  expect text_at(tab, ".calendar .year") == "2031" and tab.is_visible(css(".decline"))
+}
+
+test "a save from the start, the middle or the end of a term loads, and plays out the same" {
+  set_time_limit(2m)
+  year = each(2030, 2055, 2080)
+  var played = Game(1)
+  while played.vault.year < year { played.close_year() }
+  tab = open_game(played)
+  expect text_at(tab, ".calendar .year") == "{year}" and not tab.is_visible(css(".alert"))
+  for _ in year..2080 { tab.press("n") }
+  expect text_at(tab, ".handover h2") == "You hand on 169 of 240 varieties"
+}
+
 test "two tabs share one vault, and neither loses the other's change" {
   first = open_vault()
   second = open_tab("/")
