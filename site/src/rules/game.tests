@@ -196,3 +196,48 @@ test "a saved game with a shipment that nobody asked for isn't loaded" {
   expect json.try_decode<Vault>(saved) == plan and saved.contains(letter)
   expect json.try_decode<Vault>(saved.replace(letter, "\"requests\":[\{\"lot\":0,")) is none
 }
+
+// A save's first date is its year, and the rest are its ledgers' lines, lot by lot.
+fn with_date(saved: Str, position: Size, year: Int) -> Text {
+  var parts: List<Text> = saved.split_text(`"year":`).list().map(part => "{part}")
+  parts[position + 1] = "{year}{parts[position + 1][4..]}"
+  parts.join(`"year":`)
+}
+
+test "a save with any one date changed loads just if its dates are still possible" {
+  set_time_limit(2m)
+  var played = Game(1)
+  for _ in 0..each(0, 50) { played.close_year() }
+  (saved, ledgers) = (json.encode(played), played.vault.lots.map(lot => lot.ledger))
+  now = played.vault.year
+  latest = ledgers.flat_map(lines => lines.map(line => line.year)).max() else panic("there's one")
+  for year in [-2030, 0, 2029, 2030, latest - 1, latest, 2080, 2081, Int.max_value()] {
+    loads = json.try_decode<Game>(with_date(saved, 0, year)) is not none
+    expect loads == (2030 <= year <= 2080 and latest <= year)
+  }
+
+  for id in [0, 120, 239] {
+    dates = ledgers[id].map(line => line.year)
+    for at in 0..dates.size {
+      (above, below) = (dates.get(at - 1) else 1900, dates.get(at + 1) else now)
+      position = 1 + ledgers[..id].sum(lines => lines.size) + at
+      for year in [above, above - 1, below, below + 1] {
+        var edited = copy dates
+        edited[at] = year
+        loads = json.try_decode<Game>(with_date(saved, position, year)) is not none
+        expect loads == (edited == edited.sorted() and edited.all(date => date <= now))
+      }
+    }
+  }
+}
+
+test "every year of a meddling curator's term can be saved and loaded" {
+  set_time_limit(2m)
+  number = each(1, 415)
+  var played = Game(number), rng = random.new(number)
+  while not played.is_over() {
+    meddle(edit played.vault, edit rng)
+    played.close_year()
+    expect json.try_decode<Game>(json.encode(played)) == played
+  }
+}
