@@ -93,8 +93,10 @@ grower. Whether a lot is recoverable is only tested. So is that the page shows t
 with each lot's panel, and gives as a score the rest of the 240.
 
 **A saved game is checked as it loads.** It's refused if a count doesn't match its ledger, or its
-plan breaks the rules on reserves, neighbors, shipments or those limits. Its dates aren't checked, so
-a save whose year has been edited by hand loads, and may blank a lot's chart.
+plan breaks the rules on reserves, neighbors, shipments or those limits. It's also refused if its year
+is before 2030 or after 2080, or if a ledger has a line that's dated after that year, or before the
+line above it. It's proved that the game never writes such dates. No other date is checked, so a
+ledger that's been edited to begin absurdly long ago loads, and can break its lot's chart.
 
 If a tab has missed another tab's change, it drops your next change, says so and catches up. The
 compiler checks that nothing writes the save without going through that comparison, which is itself

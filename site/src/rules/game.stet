@@ -33,6 +33,7 @@ pub fn Census.count(self, status: Status) -> Size {
 
 // There's a census for each year so far, including this one.
 pub data Game { luck: Nature, vault: Vault, censuses: List<Census> }
+  where first_year <= vault.year <= last_year
 
 pub Game is Json
 

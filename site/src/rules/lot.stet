@@ -19,6 +19,8 @@ pub type Lot {
 }
   // The count is always just what the ledger adds up to.
   claim @seeds == @ledger.sum(Entry.change)
+  // No line is dated before the one above it.
+  claim every line in 1..@ledger.size { @ledger[line - 1].year <= @ledger[line].year }
   // No seed is promised twice.
   claim @orders.sum(seeds_of) <= @seeds
   // The page shows one order for each purpose, so no second one can hide behind it.
@@ -44,6 +46,8 @@ pub fn Lot.collected(id: LotId, year: Int, seeds: Size) -> Lot {
 }
 
 pub fn Lot.crop(self) -> Crop { crop_of(@id) }
+
+pub fn Lot.has_no_line_after(self, year: Int) -> Bool { @ledger.all(line => line.year <= year) }
 
 // The seeds that this year's tests and shipments will take.
 pub fn Lot.set_aside(self) -> Int { @orders.sum(seeds_of) }
@@ -207,6 +211,8 @@ pub fn Lot.cancel_all(edit self) { @orders = [] }
 // Takes out the seeds for this year's orders, and then those for its planting, if any are wanted.
 // `sprout` says how many of a number of seeds come up. Returns how many plants the plot has.
 pub fn Lot.carry_out(edit self, year: Int, wanted: Size, sprout: fn(Size) -> Size) -> Size {
+  proved require @has_no_line_after(year)
+  claim @has_no_line_after(year)
   spec taken = old @set_aside() + old @sowing(wanted)
   claim @seeds == old @seeds - taken
   claim @used() == old @used() + taken
@@ -222,6 +228,7 @@ pub fn Lot.carry_out(edit self, year: Int, wanted: Size, sprout: fn(Size) -> Siz
     invariant entries.sum(Entry.change) == -@orders[..at].sum(seeds_of)
     invariant entries.flat_map(Entry.withdrawals)
       == @orders[..at].map(it => withdrawal_for(it, year))
+    invariant every entry in entries { entry.year == year }
 
     event: Event = match order.purpose {
       :testing => :tested(Trial { seeds: order.seeds, sprouted: sprout(order.seeds) })
@@ -244,6 +251,8 @@ pub fn Lot.carry_out(edit self, year: Int, wanted: Size, sprout: fn(Size) -> Siz
 
 // Fresh seed takes the place of the old, so that a lot is always of one age.
 pub fn Lot.restock(edit self, year: Int, seeds: Size, source: Source) {
+  proved require @has_no_line_after(year)
+  claim @has_no_line_after(year)
   claim @seeds == seeds and @orders.is_empty() and @has_same_uses(old self)
   spec retired = if old @seeds > 0 { [Entry { year, event: :retired(old @seeds) }] } else { [] }
   claim @ledger == old @ledger + retired + [Entry { year, event: :stored(seeds, source) }]
@@ -255,12 +264,16 @@ pub fn Lot.restock(edit self, year: Int, seeds: Size, source: Source) {
 }
 
 pub fn Lot.thaw(edit self, year: Int, years: Size) {
+  proved require @has_no_line_after(year)
+  claim @has_no_line_after(year)
   claim @seeds == old @seeds and @orders == old @orders and @has_same_uses(old self)
 
   @ledger.push(Entry { year, event: :thawed(years) })
 }
 
 pub fn Lot.lose_crop(edit self, year: Int, mishap: Mishap) {
+  proved require @has_no_line_after(year)
+  claim @has_no_line_after(year)
   claim @seeds == old @seeds and @orders == old @orders and @has_same_uses(old self)
 
   @ledger.push(Entry { year, event: :ruined(mishap) })

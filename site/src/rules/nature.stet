@@ -95,7 +95,7 @@ pub fn Nature.outage(self, years_in: Int) -> Outage? {
 // A lot as the last curator left it. It's still alive, though it may be old or small, and it may
 // never have been tested.
 pub fn Nature.inherited_lot(self, id: LotId, year: Int) -> Lot {
-  claim result.id == id and result.orders.is_empty()
+  claim result.id == id and result.orders.is_empty() and result.has_no_line_after(year - 1)
 
   var dice = @dice(:founding, 0, id)
   crop = crop_of(id)

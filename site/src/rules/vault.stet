@@ -40,6 +40,7 @@ pub type Vault {
   pub readonly outage: Outage? = none,
 } where lots.size == lot_count
   claim every id, lot in @lots { lot.id == id }
+  claim every lot in @lots { lot.has_no_line_after(@year) }
   claim every plot in plots_funded(@goodwill)..plot_count { @field.plots[plot] is none }
   // A shipment always answers one of this year's requests, with the number of seeds that it asks
   // for.
@@ -291,7 +292,7 @@ pub fn Vault.close_year(edit self, nature: Nature) {
   }
 
   claim @year == old @year + 1 and @goodwill == old @goodwill_to_come()
-  claim every lot in @lots { lot.orders.is_empty() }
+  claim every lot in @lots { lot.orders.is_empty() and lot.has_no_line_after(old @year) }
 
   goodwill = @goodwill_to_come()
   for edit lot in @lots {
@@ -316,7 +317,8 @@ spec fn has_outcome(sown: Lot, year: Int, left: Int, nature: Nature) -> Bool {
 
 // Brings the new year's news. Nobody asks for a variety that has been given up.
 pub fn Vault.open_year(edit self, nature: Nature) {
-  proved require every lot in @lots { lot.orders.is_empty() }
+  proved require first_year <= @year
+  proved require every lot in @lots { lot.orders.is_empty() and lot.has_no_line_after(@year - 1) }
   claim every id in 0..lot_count { @lots[id].used() == old @lots[id].used() }
   claim every id in 0..lot_count { is_opened(old @lots[id], @lots[id], @year) }
   claim (@year, @goodwill, @field) == old (@year, @goodwill, @field)
@@ -344,7 +346,8 @@ spec fn is_opened(before: Lot, after: Lot, year: Int) -> Bool {
 // If a lot is lost as `year` opens, a grower who had the variety at the end of the year before
 // sends back enough to regrow it.
 fn ask_grower(edit lot: Lot, year: Int) {
-  claim is_opened(old lot, lot, year)
+  proved require first_year <= year and lot.has_no_line_after(year - 1)
+  claim is_opened(old lot, lot, year) and lot.has_no_line_after(year - 1)
 
   (grower, last_year) = lot.last_grower() else return
   if year - 1 <= last_year and Forecast.of(lot, year).status() == :lost {
@@ -353,6 +356,8 @@ fn ask_grower(edit lot: Lot, year: Int) {
 }
 
 fn pass_year(edit lot: Lot, year: Int, wanted: Size, thaw: Size, nature: Nature) {
+  proved require lot.has_no_line_after(year)
+  claim lot.has_no_line_after(year)
   spec taken = old lot.set_aside() + old lot.sowing(wanted)
   claim lot.id == old lot.id and lot.used() == old lot.used() + taken
   claim lot.orders.is_empty()
