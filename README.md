@@ -10,17 +10,6 @@ and uses up the seeds that it sprouts.
 It's written in Stet, whose pages are experimental, and it has been tried only in Chromium. There's
 no server, and the game is saved in the browser.
 
-## Open questions
-
-The spec doesn't settle these. Each says what the game does today.
-
-- **Should the console ship from a lot that it's also sowing?** It does, from the seeds above the
-  reserve. The sowing then uses the reserve, so if the crop fails there may be too few seeds for a
-  second try. That lost 4 varieties in 100 terms. It could hold those shipments back, and earn less
-  goodwill.
-- **Can two varieties of a crop that pollinates itself be neighbors?** They can. Wheat, barley, rice,
-  lettuce, beans, peas and tomatoes are taken never to cross, though real ones now and then do.
-
 ## How to play
 
 Each year the console proposes what to regrow, ship and test. Change what you like, and press
@@ -33,8 +22,9 @@ Each year the console proposes what to regrow, ship and test. Change what you li
   years, counting the one in which it's sent, and sends seed back if the lot is given up.
 - **A freezer fails** once in every eight years, and ages all but the ten lots that you rescue.
 - **In 2080** an audit shows how every lot really aged, and compares you with the console alone and
-  a locked door. In all three scores, a variety is handed on if its lot is recoverable, or if a grower
-  is keeping it to the end of 2080 or later. Those that are alive only with a grower are listed apart.
+  a locked door. In all three scores, a variety is handed on if its lot is recoverable, or if a
+  grower is keeping it to the end of 2080 or later. Those that are alive only with a grower are
+  listed apart.
 
 A vault's number decides all of its luck, so a friend can play the same one. Press `?` for the guide
 and the keys. While a list or a dialog is open, no key closes a year or starts a run, wherever the
@@ -75,34 +65,43 @@ full plot's sowing, and doesn't depend on the console's estimate. This much is p
 That last proof goes by the lot as the tab showed it. It's checked on every order that the lot is
 still the same when the order is placed. Those checks, and the warning's words, are only tested.
 
+The console ships from a lot that it's also sowing, from the seeds above the reserve, since the
+sowing is what the reserve is for. If that crop fails, there may be too few seeds for a second try.
+But holding a shipment back unless a second reserve would outlast the sowing kept about two
+varieties fewer a term, over 150 vaults.
+
 **Lots that can cross-pollinate are never proposed for neighboring plots in the same season.** It's
 proved that no field has such neighbors, whether the console or the curator planted it. Plots that
 touch at a corner are neighbors. Which plots touch, and which crops cross, are proved to match lists
 written by hand. Each variety's crop, and that the screen draws the plots in that layout, are only
 tested.
 
+Two varieties of a crop that pollinates itself may be neighbors. Wheat, barley, rice, lettuce,
+beans, peas and tomatoes are taken never to cross, though real ones now and then do.
+
 It's also proved that a plan has at most 18 tests and 10 rescues, and uses only funded plots, and
 that changing one lot's orders, one plot or one rescue leaves the rest of the plan alone, apart from
 the plot that a lot moves out of. A lot gets a plot only if its orders leave enough seeds for a
 harvest. If the curator then orders those seeds, after the warning, it keeps the plot.
 
-**The audit never calls a variety lost while a grower has it.** It's proved that the audit finds lost
-just the varieties whose lot isn't recoverable and whose last grower's 20 years, if there were any,
-ended before 2080. The other lots that aren't recoverable are proved to be the ones alive only with a
-grower. Whether a lot is recoverable is only tested. So is that the page shows those lists, agrees
-with each lot's panel, and gives as a score the rest of the 240.
-
 **A saved game is checked as it loads.** It's refused if a count doesn't match its ledger, or its
-plan breaks the rules on reserves, neighbors, shipments or those limits. It's also refused if its year
-is before 2030 or after 2080, or if a ledger has a line that's dated after that year, or before the
-line above it. It's proved that the game never writes such dates. No other date is checked, so a
-ledger that's been edited to begin absurdly long ago loads, and can break its lot's chart.
+plan breaks the rules on reserves, neighbors, shipments or those limits. It's also refused if its
+year is before 2030 or after 2080, or if a ledger has a line that's dated after that year, or before
+the line above it. It's proved that the game never writes such dates. No other date is checked, so a
+ledger that's been edited to begin absurdly long ago loads, and can hang the page when that lot is
+opened.
 
 If a tab has missed another tab's change, it drops your next change, says so and catches up. The
 compiler checks that nothing writes the save without going through that comparison, which is itself
 only tested. A browser has no lock on this storage, so one of two changes that are made within
 milliseconds of each other can still be lost. A browser that's killed can lose its last minute of
 saves.
+
+**The audit never calls a variety lost while a grower has it.** It's proved that the audit finds
+lost just the varieties whose lot isn't recoverable and whose last grower's 20 years, if there were
+any, ended before 2080. The other lots that aren't recoverable are proved to be the ones alive only
+with a grower. Whether a lot is recoverable is only tested. So is that the page shows those lists,
+agrees with each lot's panel, and gives as a score the rest of the 240.
 
 The proofs are about calls that return, and don't rule out a panic. Those about the page rely on
 Stet's experimental model of one. Everything else is only tested:

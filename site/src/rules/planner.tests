@@ -1,6 +1,6 @@
-import ./catalog { crop_of }
+import ./catalog { crop_of, full_name_of }
 import ./game { Game }
-import ./lot { Purpose }
+import ./lot { Order, Purpose }
 import ./nature { Nature }
 
 // These are things that a curator might do to a plan.
@@ -147,4 +147,12 @@ test "the console sows enough for a full stand at the cautious end of its estima
 
     played.close_year()
   }
+}
+
+test "the console ships from a lot that it's also sowing, from the seeds above the reserve" {
+  (plan, maize) = (Game(42).vault, 41)
+  expect full_name_of(maize) == "Stowell’s Evergreen maize"
+  expect (plan.lots[maize].seeds, plan.sowing(maize)) == (467, 320)
+  expect plan.lots[maize].orders
+    == [Order { purpose: :shipping(:school), seeds: 30, author: :console }]
 }
