@@ -12,8 +12,8 @@ no server, and the game is saved in the browser.
 
 ## How to play
 
-Each year the console proposes what to regrow, ship and test. Change what you like, and press
-**Close the year**. **Let it run** accepts the proposals until a freezer fails.
+Each year the console proposes what to regrow, ship, test, deposit and recall. Change what you like,
+and press **Close the year**. **Let it run** accepts the proposals until a freezer fails.
 
 - **The picture at the top** has a seed for each variety, placed by the years that it has left. Click
   one, or a lot in any list, for its chart, its ledger and its orders.
@@ -21,14 +21,42 @@ Each year the console proposes what to regrow, ship and test. Change what you li
 - **Shipping** earns goodwill, which funds from 4 to 10 plots. A grower keeps what you send for 20
   years, counting the one in which it's sent, and sends seed back if the lot is given up.
 - **A freezer fails** once in every eight years, and ages all but the ten lots that you rescue.
+- **The Arctic** keeps a second copy of a variety, which you can recall. Its rules are below.
 - **In 2080** an audit shows how every lot really aged, and compares you with the console alone and
-  a locked door. In all three scores, a variety is handed on if its lot is recoverable, or if a
-  grower is keeping it to the end of 2080 or later. Those that are alive only with a grower are
-  listed apart.
+  a locked door. In all three scores, a variety is handed on if its lot or its box in the Arctic is
+  recoverable, or if a grower is keeping it to the end of 2080 or later. If its lot is past
+  recovery, it's listed under "Safe in the Arctic" when its box is recoverable, and otherwise under
+  "Alive only with a grower" or "Past recovery".
 
 A vault's number decides all of its luck, so a friend can play the same one. Press `?` for the guide
 and the keys. While a list or a dialog is open, no key closes a year or starts a run, wherever the
 focus is.
+
+## The Arctic
+
+- **A deposit** sends a box of exactly one reserve, 160 or 320 of a lot's seeds, and a plan has five
+  at most. The rules on counts and reserves treat it as a shipment, but it needs no request and
+  earns no goodwill. A variety has one box at most, so a new one replaces the old.
+- **A box** has the same hidden life as the batch that it came from. Its age is that at which it
+  left, before that year's thaw, plus a quarter of the years since, rounded up. No freezer failure
+  touches it, and it can't be tested, sown or shipped. Its estimate goes by every test and sowing of
+  that batch, before or after it left, and by no other batch's. A lot's status still goes by the
+  seed at home.
+- **A recall** brings a box back at the year's end, after the lot's orders, sowing and thaw. You may
+  recall any number, even for lots that are given up. What's left of the lot is retired, and the box
+  becomes the lot. It keeps its life, its estimate and the age that it had in the year of the
+  recall, so it's one year older in the next. If the lot gave a harvest that year, the recall lapses
+  and the box stays. A grower sends seed back only if the lot is still given up after any recall.
+- **A lot can't have both planned,** so choosing one drops the other. The page asks first if your
+  choice would throw away seed that likely has more years left today than what replaces it.
+- **The console** turns to the Arctic last, and only for lots with no plot. It recalls each Critical
+  or Lost lot whose box would be Secure or Fading at home today, unless you're depositing it. Then
+  it deposits, most urgent first, lots that have no box, would likely sprout 75% or more, and would
+  still have at least 200 spare seeds.
+
+Add and drop deposits and recalls under **This year**, or in a lot's panel, which also shows its
+box. The Register has the year in which each box was sent, Freezers marks the jars that have one,
+and the yearbook lists each year's deposits and returns.
 
 ## The rules that it keeps
 
