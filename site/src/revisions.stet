@@ -7,7 +7,7 @@ import ./rules/field { Plot }
 import ./rules/lot { Lot, Purpose }
 import ./rules/planner
 import ./rules/requester { Request }
-import ./rules/vault { Refusal, Sample, Vault, dish_count }
+import ./rules/vault { Refusal, Sample, Vault, dish_count, most_deposits }
 import ./session
 
 pub fn plant(plot: Plot, id: LotId) {
@@ -120,6 +120,8 @@ fn explain(id: LotId, refusal: Refusal) -> Text {
     :too_few_seeds => "There aren't enough seeds of {full_name_of(id)} for that."
     :needs_reserve => "That would cut into the reserve of {full_name_of(id)}."
     :no_dish_free => "All {dish_count} dishes are in use. Drop another test first."
+    :too_many_deposits =>
+      "Only {most_deposits} boxes can go to the Arctic in a year. Drop another deposit first."
     :not_requested => "Nobody is asking for {full_name_of(id)} this year."
     :not_funded => "That plot isn't funded this year."
     :cabinet_full => "The spare cabinet is full. Take another lot out first."

@@ -56,7 +56,7 @@ pub fn Batch.of(ledger: [Entry]) -> Batch {
       :tested(trial) => batch.observations.push(Observation { year, trial, is_sowing: false })
       :sown(trial) => batch.observations.push(Observation { year, trial, is_sowing: true })
       :thawed(years) => batch.thaws.push(Thaw { year, years })
-      :shipped(_, _) | :retired(_) | :ruined(_) => {}
+      :shipped(_, _) | :retired(_) | :ruined(_) | :deposited(_) | :discarded(_) => {}
     }
   }
 

@@ -20,15 +20,19 @@ pub type Event =
   // A freezer failure aged the seed by this many years.
   | thawed(years: Size)
   | ruined(Mishap)
+  // A box was sent to the Arctic.
+  | deposited(seeds: Size)
+  // The box that was there was thrown away, to make room for a new one.
+  | discarded(seeds: Size)
 
 pub data Entry { year: Int, event: Event }
 
-// The seeds that went into a test, a planting or a shipment.
+// The seeds that went into a test, a planting, a shipment or a deposit.
 pub fn Entry.used(self) -> Size {
   match @event {
     :tested(trial) | :sown(trial) => trial.seeds
-    :shipped(seeds, _) => seeds
-    :stored(_, _) | :retired(_) | :thawed(_) | :ruined(_) => 0
+    :shipped(seeds, _) | :deposited(seeds) => seeds
+    :stored(_, _) | :retired(_) | :thawed(_) | :ruined(_) | :discarded(_) => 0
   }
 }
 
@@ -37,10 +41,10 @@ pub fn Entry.change(self) -> Int {
   // The lots' claims add up lines by this and by `used`, so both are pinned down here.
   claim (result, @used()) == match @event {
     :tested(trial) | :sown(trial) => (-trial.seeds, trial.seeds)
-    :shipped(seeds, _) => (-seeds, seeds)
+    :shipped(seeds, _) | :deposited(seeds) => (-seeds, seeds)
     :stored(seeds, _) => (seeds, 0)
     :retired(seeds) => (-seeds, 0)
-    :thawed(_) | :ruined(_) => (0, 0)
+    :thawed(_) | :ruined(_) | :discarded(_) => (0, 0)
   }
 
   match @event {
@@ -50,7 +54,26 @@ pub fn Entry.change(self) -> Int {
   }
 }
 
-pub type Destination = dish | plot | requester(Requester)
+// What this line adds to the seeds that are in the Arctic.
+pub fn Entry.arctic_change(self) -> Int {
+  match @event {
+    :deposited(seeds) => seeds
+    :discarded(seeds) => -seeds
+    else => 0
+  }
+}
+
+// Whether this line can be written while so many seeds are in the Arctic. A box has one reserve,
+// it's only sent to an empty place, and it leaves that place whole.
+pub fn Entry.fits_box(self, boxed: Int, reserve: Int) -> Bool {
+  match @event {
+    :deposited(seeds) => seeds == reserve and boxed == 0
+    :discarded(seeds) => seeds == reserve and boxed == reserve
+    else => true
+  }
+}
+
+pub type Destination = dish | plot | requester(Requester) | arctic
 
 // What claims read in a line: when seeds were used, how many, and where they went.
 pub spec data Withdrawal { year: Int, seeds: Int, to: Destination }
@@ -61,7 +84,8 @@ pub spec fn Entry.withdrawals(self) -> [Withdrawal] {
     :tested(trial) => [Withdrawal { year: @year, seeds: trial.seeds, to: :dish }]
     :sown(trial) => [Withdrawal { year: @year, seeds: trial.seeds, to: :plot }]
     :shipped(seeds, to) => [Withdrawal { year: @year, seeds, to: :requester(to) }]
-    :stored(_, _) | :retired(_) | :thawed(_) | :ruined(_) => []
+    :deposited(seeds) => [Withdrawal { year: @year, seeds, to: :arctic }]
+    :stored(_, _) | :retired(_) | :thawed(_) | :ruined(_) | :discarded(_) => []
   }
 }
 

@@ -5,7 +5,7 @@ import ./crop { Crop }
 import ./ledger { Entry, Event, Mishap, Source, Trial, Withdrawal }
 import ./requester { Requester, years_grown_on }
 
-pub type Purpose = testing | shipping(Requester)
+pub type Purpose = testing | shipping(Requester) | depositing
 pub type Author = console | curator
 
 // Seeds that are set aside, and leave the lot when the year is closed.
@@ -21,10 +21,20 @@ pub type Lot {
   claim @seeds == @ledger.sum(Entry.change)
   // No line is dated before the one above it.
   claim every line in 1..@ledger.size { @ledger[line - 1].year <= @ledger[line].year }
+  // The Arctic has one box of it at most, and no box leaves there that wasn't sent.
+  // allow(slow-guard): a ledger gains only a few lines a year.
+  claim every at, line in @ledger {
+    line.fits_box(@ledger[..at].sum(Entry.arctic_change), crop_of(@id).reserve())
+  }
+
+  claim every order in @orders {
+    if order.purpose == :depositing { order.seeds == crop_of(@id).reserve() }
+  }
+
   // No seed is promised twice.
   claim @orders.sum(seeds_of) <= @seeds
   // The page shows one order for each purpose, so no second one can hide behind it.
-  // allow(slow-guard): there are only seven purposes, and the test stops at the first repeat.
+  // allow(slow-guard): there are only eight purposes, and the test stops at the first repeat.
   claim every later, order in @orders {
     every earlier in 0..later { @orders[earlier].purpose != order.purpose }
   }
@@ -49,16 +59,21 @@ pub fn Lot.crop(self) -> Crop { crop_of(@id) }
 
 pub fn Lot.has_no_line_after(self, year: Int) -> Bool { @ledger.all(line => line.year <= year) }
 
-// The seeds that this year's tests and shipments will take.
+// The seeds that are in the Arctic. The ledger is the only record of them.
+pub fn Lot.boxed(self) -> Int { @ledger.sum(Entry.arctic_change) }
+
+pub fn Lot.has_box(self) -> Bool { @boxed() > 0 }
+
+// The seeds that this year's tests, shipments and deposit will take.
 pub fn Lot.set_aside(self) -> Int { @orders.sum(seeds_of) }
 
 // The seeds that neither an order nor the reserve has a claim on.
 pub fn Lot.spare(self) -> Int { max(0, @seeds - @set_aside() - @crop().reserve()) }
 
-// Whether its tests and shipments leave enough seed for a harvest, if all of it came up.
+// Whether its orders leave enough seed for a harvest, if all of it came up.
 pub fn Lot.has_seeds_to_sow(self) -> Bool { @seeds - @set_aside() >= @crop().least_stand() }
 
-// The seeds that a planting will get, since it's served after the tests and shipments.
+// The seeds that a planting will get, since it's served after the orders.
 pub fn Lot.sowing(self, wanted: Size) -> Size {
   // It gets all that it wants, or else all that's left.
   claim result <= wanted and result + @set_aside() <= @seeds
@@ -72,7 +87,7 @@ pub fn Lot.sowing(self, wanted: Size) -> Size {
   min(wanted, @seeds - @set_aside())
 }
 
-// All the seeds that have ever gone into tests, plantings and shipments.
+// All the seeds that have ever gone into tests, plantings, shipments and deposits.
 pub spec fn Lot.used(self) -> Int { @ledger.sum(Entry.used) }
 
 // Whether the last thing that happened to the lot was that this year's harvest was stored, with
@@ -92,7 +107,7 @@ pub spec fn Lot.was_just_sent_back(self, year: Int) -> Bool {
 // The plants that came up when the lot was last sown, going by its ledger.
 pub spec fn Lot.last_stand(self) -> Size { @ledger.flat_map(Entry.stands).last() else 0 }
 
-// Each test, planting and shipment that the ledger records, in order.
+// Each test, planting, shipment and deposit that the ledger records, in order.
 pub spec fn Lot.withdrawals(self) -> [Withdrawal] { @ledger.flat_map(Entry.withdrawals) }
 
 // Those that a plan calls for: one for each order, and then the sowing, if there is one.
@@ -105,10 +120,11 @@ spec fn withdrawal_for(order: Order, year: Int) -> Withdrawal {
   match order.purpose {
     :testing => Withdrawal { year, seeds: order.seeds, to: :dish }
     :shipping(to) => Withdrawal { year, seeds: order.seeds, to: :requester(to) }
+    :depositing => Withdrawal { year, seeds: order.seeds, to: :arctic }
   }
 }
 
-// Whether two ledgers record the same tests, plantings and shipments.
+// Whether two ledgers record the same tests, plantings, shipments and deposits.
 pub spec fn Lot.has_same_uses(self, other: Lot) -> Bool {
   @used() == other.used()
     and @withdrawals() == other.withdrawals()
@@ -118,6 +134,8 @@ pub spec fn Lot.has_same_uses(self, other: Lot) -> Bool {
 pub fn Lot.order_for(self, purpose: Purpose) -> Order? {
   @orders.first_where(order => order.purpose == purpose)
 }
+
+pub fn Lot.is_being_deposited(self) -> Bool { @order_for(:depositing) is not none }
 
 // The grower who was last sent this variety, and the last year at whose end they'll still have it.
 // The year of the shipment is the first of their 20.
@@ -139,7 +157,7 @@ pub fn Lot.last_grower(self) -> (Requester, Int)? {
 
 // The console's way to set seeds aside. It can only have spare ones.
 pub fn Lot.propose(edit self, purpose: Purpose, seeds: Size) -> Bool {
-  require seeds >= 1
+  require seeds >= 1 and (purpose != :depositing or seeds == @crop().reserve())
   claim result == (old @order_for(purpose) is none and seeds <= old @spare())
   claim if result {
     @orders == old @orders + [Order { purpose, seeds, author: :console }]
@@ -175,7 +193,7 @@ pub spec fn Lot.keeps_other_orders(self, before: Lot, purpose: Purpose, seeds: I
 // The curator's way to set seeds aside, in place of any order for the same purpose. It may cut into
 // the reserve, and then the console's orders are withdrawn. Returns false if there aren't enough.
 pub fn Lot.order(edit self, purpose: Purpose, seeds: Size) -> Bool {
-  require seeds >= 1
+  require seeds >= 1 and (purpose != :depositing or seeds == @crop().reserve())
   claim result == (old @left_after(purpose, seeds) >= 0)
   claim if result {
     @order_for(purpose) == Order { purpose, seeds, author: :curator }
@@ -219,6 +237,7 @@ pub fn Lot.carry_out(edit self, year: Int, wanted: Size, sprout: fn(Size) -> Siz
   claim @orders.is_empty() and @id == old @id
   claim @withdrawals() == old @withdrawals() + old @planned_withdrawals(year, @sowing(wanted))
   claim if old @sowing(wanted) > 0 { result == @last_stand() }
+  claim @boxed() == if old @is_being_deposited() { @crop().reserve() } else { old @boxed() }
 
   sown = @sowing(wanted)
   var entries = List<Entry>()
@@ -230,9 +249,14 @@ pub fn Lot.carry_out(edit self, year: Int, wanted: Size, sprout: fn(Size) -> Siz
       == @orders[..at].map(it => withdrawal_for(it, year))
     invariant every entry in entries { entry.year == year }
 
+    if order.purpose == :depositing and @has_box() {
+      entries.push(Entry { year, event: :discarded(@boxed()) })
+    }
+
     event: Event = match order.purpose {
       :testing => :tested(Trial { seeds: order.seeds, sprouted: sprout(order.seeds) })
       :shipping(to) => :shipped(order.seeds, to)
+      :depositing => :deposited(order.seeds)
     }
 
     entries.push(Entry { year, event })

@@ -53,3 +53,16 @@ test "a harvest retires the old seed" {
   expect lot.ledger.map(Entry.change) == [70, -70, 500]
   expect lot.seeds == 500
 }
+
+test "a deposit is subtracted and written down, and a new box replaces the old" {
+  var lot = wheat(400)
+  for year in [2030, 2031] {
+    expect lot.order(:depositing, 160)
+    _ = lot.carry_out(year, 0, _ => 0)
+    expect lot.boxed() == 160
+  }
+
+  expect lot.seeds == 80
+  expect lot.ledger[1..].map(entry => entry.event)
+    == [:deposited(160), :discarded(160), :deposited(160)]
+}

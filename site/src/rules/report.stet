@@ -51,7 +51,7 @@ fn Report.read_ledger(edit self, lot: Lot) {
       :shipped(_, to) => @shipments.push(Request { lot: lot.id, from: to })
       :stored(_, :grower(from)) => @sent_back.push(Request { lot: lot.id, from })
       :thawed(_) => @thawed.push(lot.id)
-      :stored(_, _) | :retired(_) | :ruined(_) => {}
+      :stored(_, _) | :retired(_) | :ruined(_) | :deposited(_) | :discarded(_) => {}
     }
   }
 }

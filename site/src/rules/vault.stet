@@ -16,6 +16,9 @@ const first_goodwill = 45
 // The tests that the lab can run in a year.
 pub const dish_count = 18
 
+// The boxes that can be sent to the Arctic in a year.
+pub const most_deposits = 5
+
 pub table Sample | seeds: Size {
   small          | 20
   standard       | 50
@@ -26,6 +29,7 @@ pub type Refusal =
   | too_few_seeds
   | needs_reserve
   | no_dish_free
+  | too_many_deposits
   | not_requested
   | not_funded
   | cabinet_full
@@ -53,6 +57,7 @@ pub type Vault {
   }
 
   claim @lots.count(lot => lot.order_for(:testing) is not none) <= dish_count
+  claim @lots.count(lot => lot.is_being_deposited()) <= most_deposits
   // Planning only promises seeds. None leaves or arrives, except at the turn of the year.
   claim every method except [close_year, open_year] { @has_books_of(old self) }
   claim every method {
@@ -98,6 +103,8 @@ pub fn Vault.goodwill_to_come(self) -> Size {
 }
 
 pub fn Vault.dishes_used(self) -> Size { @lots.count(lot => lot.order_for(:testing) is not none) }
+
+pub fn Vault.deposits_planned(self) -> Size { @lots.count(lot => lot.is_being_deposited()) }
 
 // The seeds that this year's planting will take from a lot.
 pub fn Vault.sowing(self, id: LotId) -> Size { @lots[id].sowing(@field.seeds_wanted(id)) }
@@ -145,6 +152,23 @@ pub fn Vault.plan_shipment(edit self, request: Request, author: Author) {
   @set_aside(request.lot, :shipping(request.from), request.from.seeds, author)
 }
 
+pub fn Vault.has_room_to_deposit(self, id: LotId) -> Bool {
+  @lots[id].is_being_deposited() or @deposits_planned() < most_deposits
+}
+
+pub fn Vault.plan_deposit(edit self, id: LotId, author: Author) {
+  spec box = Order { purpose: :depositing, seeds: crop_of(id).reserve(), author }
+  claim succeeds
+    == ((old self).has_room_to_deposit(id)
+      and can_give(old @lots[id], :depositing, box.seeds, author))
+  claim if succeeds { @lots[id].order_for(:depositing) == box }
+  claim @lots[id].keeps_other_orders(old @lots[id], :depositing, box.seeds)
+  claim if succeeds { differ_only_in_lot(old self, self, id) } else { identical(self, old self) }
+
+  if not @has_room_to_deposit(id) { fail Refusal.too_many_deposits }
+  @set_aside(id, :depositing, crop_of(id).reserve(), author)
+}
+
 // The console can have the seeds above the reserve. The curator can have any that they haven't
 // promised to something else.
 spec fn can_give(lot: Lot, purpose: Purpose, seeds: Size, author: Author) -> Bool {
@@ -165,6 +189,7 @@ fn Vault.set_aside(edit self, id: LotId, purpose: Purpose, seeds: Size, author: 
   proved require match purpose {
     :testing => @has_dish_for(id)
     :shipping(to) => seeds == to.seeds and @requests.has(Request { lot: id, from: to })
+    :depositing => seeds == crop_of(id).reserve() and @has_room_to_deposit(id)
   }
 
   match author {
@@ -266,7 +291,7 @@ pub fn Vault.close_year(edit self, nature: Nature) {
     @lots[id].used() == old @lots[id].used() + (old self).planned_use(id)
   }
 
-  // Each test, shipment and sowing gets a true line of its own.
+  // Each test, shipment, deposit and sowing gets a true line of its own.
   claim every id in 0..lot_count {
     @lots[id].withdrawals() == old @lots[id].withdrawals() + (old self).planned_withdrawals(id)
   }

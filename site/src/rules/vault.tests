@@ -137,6 +137,28 @@ test "clearing the plan empties the field, the lab and the cabinet" {
   vault.plant(0, 2, 90)
   vault.plan_test(3, :small, :curator)
   vault.plan_shipment(from_farmers, :console)
+  vault.plan_deposit(4, :curator)
   vault.clear_plan()
   expect vault == before
+}
+
+test "a plan has five deposits at most, each of one reserve, and they earn no goodwill" {
+  var vault = fresh_vault(700)
+  for id in [0, 1, 2, 3, 90] { vault.plan_deposit(id, :console) }
+  expect vault.plan_deposit(4, :curator) fails :too_many_deposits
+  vault.plan_deposit(3, :curator)
+  vault.cancel(0, :depositing)
+  vault.plan_deposit(4, :curator)
+  vault.close_year(luck)
+  expect [0, 4, 90].map(id => (vault.lots[id].seeds, vault.lots[id].boxed()))
+    == [(700, 0), (540, 160), (380, 320)]
+  expect vault.goodwill == 45 - 9
+}
+
+test "only the curator can deposit the reserve, and nobody can send a short box" {
+  var whole = fresh_vault(320), tight = fresh_vault(319), short = fresh_vault(159)
+  whole.plan_deposit(0, :console)
+  expect tight.plan_deposit(0, :console) fails :needs_reserve
+  tight.plan_deposit(0, :curator)
+  expect short.plan_deposit(0, :curator) fails :too_few_seeds
 }

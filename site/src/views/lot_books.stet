@@ -61,6 +61,8 @@ fn describe(event: Event) -> Text {
     :retired(_) => "Old seed retired"
     :thawed(years) => "Thawed, aged {years} years"
     :ruined(mishap) => mishap_text(mishap)
+    :deposited(_) => "Sent to the Arctic"
+    :discarded(_) => "Old box discarded"
   }
 }
 
