@@ -53,6 +53,29 @@ pub fn game_of(books: Books) -> Game {
   }
 }
 
+pub const red_fife = 0
+pub const turkey_red = 1
+
+// Carries out this year's plan, and then clears each one that the console proposes.
+pub fn idle_until(edit played: Game, year: Int) {
+  while played.vault.year < year {
+    played.close_year()
+    played.vault.clear_plan()
+  }
+}
+
+// Vault 1, where nothing has been done but to deposit these lots in 2030.
+pub fn after_depositing(lots: [LotId], year: Int = 2031) -> Game {
+  var played = Game(1)
+  played.vault.clear_plan()
+  for id in lots {
+    played.vault.plan_deposit(id, :curator) catch _ { panic("it can be deposited") }
+  }
+
+  idle_until(edit played, year)
+  played
+}
+
 pub fn open_game(saved: Game, width: Int = 1280) -> BrowserTab {
   tab = open_blank_tab()
   tab.resize(width, 800)

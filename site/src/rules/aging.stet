@@ -36,34 +36,91 @@ pub fn years_above(line: F64, life: F64, age: Int) -> Int {
   (age_at_line - F64(age)).floor().to_int_clamped(0, 999)
 }
 
-pub data Thaw { year: Int, years: Size }
-pub data Observation { year: Int, trial: Trial, is_sowing: Bool }
+// It takes this many years in the Arctic to age a seed by one.
+const arctic_slowness = 4
 
-// The seed that's in a lot now, and all that has been seen of it since it was stored.
+pub data Thaw { year: Int, years: Size }
+
+// `age` is how old the seeds in the trial were.
+pub data Observation { year: Int, age: Int, trial: Trial, is_sowing: Bool }
+
+// A time in the Arctic. `age` is how old the seed was when it was sent.
+pub data Stay { sent: Int, age: Int, back: Int }
+
+// Some seed of one harvest or collection, and all that has been seen of that since it was stored.
 pub data Batch {
   generation: Int,
   since: Int,
   thaws: List<Thaw> = [],
+  stays: List<Stay> = [],
   observations: List<Observation> = [],
 }
 
-pub fn Batch.of(ledger: [Entry]) -> Batch {
-  var batch = Batch { generation: 0, since: 0 }
-  for entry in ledger {
-    year = entry.year
-    match entry.event {
-      :stored(_, _) => batch = Batch { generation: batch.generation + 1, since: year }
-      :tested(trial) => batch.observations.push(Observation { year, trial, is_sowing: false })
-      :sown(trial) => batch.observations.push(Observation { year, trial, is_sowing: true })
-      :thawed(years) => batch.thaws.push(Thaw { year, years })
-      :shipped(_, _) | :retired(_) | :ruined(_) | :deposited(_) | :discarded(_) => {}
-    }
-  }
-
-  batch
-}
+// The seed that's in a lot now.
+pub fn Batch.of(ledger: [Entry]) -> Batch { Holdings.of(ledger).home }
 
 // Tests and sowings are done in spring, and freezers thaw in summer, so a thaw shows a year later.
 pub fn Batch.age_in(self, year: Int) -> Int {
-  year - @since + @thaws.filter(thaw => thaw.year < year).sum(thaw => thaw.years)
+  thaws = @thaws.filter(thaw => thaw.year < year)
+  stay = @stays.last_where(it => it.sent <= year)
+    else return year - @since + thaws.sum(thaw => thaw.years)
+
+  back = min(stay.back, year)
+  at_home = year - back + thaws.filter(thaw => thaw.year > back).sum(thaw => thaw.years)
+  stay.age + (back - stay.sent).ceil_div(arctic_slowness) + at_home
+}
+
+// `batch` is the seed as it left, along with all that has been seen of it at home since.
+pub data ArcticBox { sent: Int, seeds: Size, batch: Batch }
+
+pub fn ArcticBox.of(ledger: [Entry]) -> ArcticBox? { Holdings.of(ledger).box }
+
+// Its seed, if it were brought home in this year.
+pub fn ArcticBox.at_home(self, year: Int) -> Batch {
+  spec age_sent = @batch.age_in(@sent)
+  claim result.generation == @batch.generation and result.observations == @batch.observations
+  claim if @sent <= year { result.age_in(year) == age_sent + (year - @sent + 3) / 4 }
+
+  // It's never younger than it left, then or afterwards.
+  claim every later: Int {
+    if @sent <= year <= later { result.age_in(later) >= age_sent + later - year }
+  }
+
+  stay = Stay { sent: @sent, age: @batch.age_in(@sent), back: year }
+  Batch { ..@batch, stays: @batch.stays + [stay] }
+}
+
+// A variety's seed, at home and in the Arctic, as far as its ledger has been read. `generations`
+// counts the times that it has had fresh seed.
+data Holdings { home: Batch, box: ArcticBox? = none, generations: Int = 0 }
+
+fn Holdings.of(ledger: [Entry]) -> Holdings {
+  var holdings = Holdings { home: Batch { generation: 0, since: 0 } }
+  for entry in ledger { holdings.read(entry) }
+  holdings
+}
+
+fn Holdings.read(edit self, entry: Entry) {
+  year = entry.year
+  match entry.event {
+    :stored(_, _) => {
+      @generations += 1
+      @home = Batch { generation: @generations, since: year }
+    }
+    :tested(trial) => @observe(year, trial, is_sowing: false)
+    :sown(trial) => @observe(year, trial, is_sowing: true)
+    :thawed(years) => @home.thaws.push(Thaw { year, years })
+    :deposited(seeds) => @box = ArcticBox { sent: year, seeds, batch: @home }
+    :discarded(_) => @box = none
+    :shipped(_, _) | :retired(_) | :ruined(_) => {}
+  }
+}
+
+// A trial at home tells of the box too, for as long as they're of one batch.
+fn Holdings.observe(edit self, year: Int, trial: Trial, is_sowing: Bool) {
+  seen = Observation { year, age: @home.age_in(year), trial, is_sowing }
+  @home.observations.push(seen)
+  if edit @box is some(box) and box.batch.generation == @home.generation {
+    box.batch.observations.push(seen)
+  }
 }

@@ -30,3 +30,15 @@ test "a batch starts over at a harvest, and a thaw ages it from the next year" {
   expect (batch.generation, batch.observations.size) == (2, 0)
   expect [2011, 2014, 2015].map(year => batch.age_in(year)) == [1, 4, 11]
 }
+
+test "a box ages a year in four, rounded up, from its age before that year's thaw" {
+  box = ArcticBox.of([
+    Entry { year: 2000, event: :stored(500, :collection) },
+    Entry { year: 2005, event: :thawed(9) },
+    Entry { year: 2010, event: :deposited(160) },
+    Entry { year: 2010, event: :thawed(6) },
+    Entry { year: 2012, event: :thawed(7) },
+  ]) else panic("it was deposited")
+  expect [2010, 2011, 2014, 2015, 2050].map(year => box.at_home(year).age_in(year))
+    == [19, 20, 20, 21, 29]
+}

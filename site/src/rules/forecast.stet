@@ -1,6 +1,6 @@
 // What the console believes about a lot. It goes only by the lot's ledger, and what's usual for the
 // crop. It weighs a range of possible lives by how well each explains the sprouts that were seen.
-import ./aging { Batch, germination, life_at, recovery_line, to_percent, years_above }
+import ./aging { ArcticBox, Batch, germination, life_at, recovery_line, to_percent, years_above }
 import ./crop { Crop }
 import ./ledger { Entry, Trial }
 import ./lot { Lot }
@@ -29,10 +29,19 @@ pub data Forecast {
 }
 
 pub fn Forecast.of(lot: Lot, year: Int) -> Forecast {
-  batch = Batch.of(lot.ledger)
+  forecast_for(lot.crop(), Batch.of(lot.ledger), lot.seeds, year)
+}
+
+// How a lot's box would stand if it were home this year.
+pub fn Forecast.of_box(lot: Lot, year: Int) -> Forecast? {
+  box = try ArcticBox.of(lot.ledger)
+  forecast_for(lot.crop(), box.at_home(year), box.seeds, year)
+}
+
+fn forecast_for(crop: Crop, take batch: Batch, seeds: Size, year: Int) -> Forecast {
   age = batch.age_in(year)
-  line = recovery_line(lot.crop(), lot.seeds)
-  life = estimate_life(lot.crop(), batch)
+  line = recovery_line(crop, seeds)
+  life = estimate_life(crop, batch)
   percent = each_life(life, years => to_percent(germination(years, age)))
   years_left = each_life(life, years => years_above(line, years, age))
   Forecast { batch, age, line, life, percent, years_left }
@@ -70,7 +79,7 @@ fn estimate_life(crop: Crop, batch: Batch) -> Spread<F64> {
     return Spread { low, likely: life_at(crop, 0.0), high }
   }
 
-  seen = batch.observations.map(it => (batch.age_in(it.year), it.trial))
+  seen = batch.observations.map(it => (it.age, it.trial))
   scores = candidates.map(it => log_likelihood(life_at(crop, it), seen) - it * it / 2.0)
 
   // The best score is subtracted first, so that the weights can't all round to zero.

@@ -85,6 +85,8 @@ pub fn Vault.inherited(nature: Nature) -> Vault {
 
 pub fn Vault.forecast(self, id: LotId) -> Forecast { Forecast.of(@lots[id], @year) }
 
+pub fn Vault.box_forecast(self, id: LotId) -> Forecast? { Forecast.of_box(@lots[id], @year) }
+
 // The grower who's keeping a variety to the end of this year or later, and the last such year.
 pub fn Vault.grower_of(self, id: LotId) -> (Requester, Int)? {
   (grower, until) = try @lots[id].last_grower()
