@@ -122,6 +122,8 @@ fn explain(id: LotId, refusal: Refusal) -> Text {
     :no_dish_free => "All {dish_count} dishes are in use. Drop another test first."
     :too_many_deposits =>
       "Only {most_deposits} boxes can go to the Arctic in a year. Drop another deposit first."
+    :no_box => "There's no box of {full_name_of(id)} in the Arctic."
+    :being_deposited => "{full_name_of(id)} is being deposited this year."
     :not_requested => "Nobody is asking for {full_name_of(id)} this year."
     :not_funded => "That plot isn't funded this year."
     :cabinet_full => "The spare cabinet is full. Take another lot out first."

@@ -101,8 +101,21 @@ fn Holdings.of(ledger: [Entry]) -> Holdings {
 }
 
 fn Holdings.read(edit self, entry: Entry) {
+  // A box is sent as the lot stands, and comes back as that same seed, once.
+  claim match entry.event {
+    :deposited(seeds) => @box == ArcticBox { sent: entry.year, seeds, batch: old @home }
+    :stored(_, :arctic) =>
+      @box is none and old @box is some(box) and @home == box.at_home(entry.year)
+    :discarded(_) => @box is none
+    else => is_same_box(old @box, @box)
+  }
+
   year = entry.year
   match entry.event {
+    :stored(_, :arctic) => {
+      box = @box.take() else panic("a lot's ledger brings back only a box that it has sent")
+      @home = box.at_home(year)
+    }
     :stored(_, _) => {
       @generations += 1
       @home = Batch { generation: @generations, since: year }
@@ -113,6 +126,16 @@ fn Holdings.read(edit self, entry: Entry) {
     :deposited(seeds) => @box = ArcticBox { sent: year, seeds, batch: @home }
     :discarded(_) => @box = none
     :shipped(_, _) | :retired(_) | :ruined(_) => {}
+  }
+}
+
+// Whether nothing has changed but what has been seen of it.
+spec fn is_same_box(before: ArcticBox?, after: ArcticBox?) -> Bool {
+  match (before, after) {
+    (some(was), some(now)) => (now.sent, now.seeds, now.batch.generation)
+        == (was.sent, was.seeds, was.batch.generation)
+      and now.batch.age_in(now.sent) == was.batch.age_in(was.sent)
+    else => before == after
   }
 }
 

@@ -1,9 +1,11 @@
 // Terms in vault 1 in which each year's plan is cleared, and only what's said is ordered. Freezer 1
 // ages its lots by 5 years in 2037, 5 in 2048, 8 in 2056 and 6 in 2065.
-import ../helpers { after_depositing, idle_until, red_fife }
+import ../helpers { after_depositing, idle_until, red_fife, turkey_red }
+import ./aging { Batch }
 import ./forecast { Forecast }
 import ./game { Game }
 import ./ledger { Event, Trial }
+import ./lot { Lot }
 
 fn box_of(played: Game, id: Int) -> Forecast {
   played.vault.box_forecast(id) else panic("it has a box")
@@ -50,4 +52,66 @@ test "a box's estimate goes by the later tests and sowings of its batch, and of 
   idle_until(edit played, 2034)
   expect box_of(played, red_fife).percent.likely == 80
     and box_of(played, red_fife).life == before.life
+}
+
+test "a recalled box becomes the lot, and then ages at the usual rate" {
+  var played = after_depositing([red_fife], year: 2038)
+  played.vault.plan_recall(red_fife, :curator)
+  idle_until(edit played, 2039)
+  expect events_in(played, red_fife, 2038) == [:retired(249), :stored(160, :arctic)]
+  outlook = played.vault.forecast(red_fife)
+  expect figures(outlook) == (37, 43, 17) and outlook.last_seen() is none
+  expect played.vault.box_forecast(red_fife) is none
+  expect played.vault.plan_recall(red_fife, :curator) fails :no_box
+
+  idle_until(edit played, 2049)
+  expect played.vault.forecast(red_fife).age == 37 + 10 + 5
+}
+
+test "a box comes back with the age that it had in that year, and misses that year's thaw" {
+  (year, age) = each((2031, 35), (2033, 35), (2035, 36), (2037, 36))
+  var played = after_depositing([red_fife], year: year)
+  played.vault.plan_recall(red_fife, :curator)
+  idle_until(edit played, year + 1)
+  expect played.vault.forecast(red_fife).age == age + 1
+}
+
+test "a recall lapses if the lot gives a harvest, but not if the crop fails" {
+  year = each(2033, 2034)
+  var played = after_depositing([turkey_red], year: year)
+  played.vault.plant(0, turkey_red, played.vault.forecast(turkey_red).percent.low)
+  played.vault.plan_recall(turkey_red, :curator)
+  played.close_year()
+  (lot, events) = (played.vault.lots[turkey_red], events_in(played, turkey_red, year))
+  if year == 2033 {
+    expect events is [:sown(_), :retired(_), :stored(_, :harvest)]
+    expect lot.boxed() == 160 and not lot.is_recalled
+  } else {
+    expect events is [:sown(_), :ruined(:voles), :retired(_), :stored(160, :arctic)]
+    expect (lot.seeds, lot.boxed(), played.vault.forecast(turkey_red).age) == (160, 0, 11)
+  }
+}
+
+test "a box brings back its own life, and the next harvest has a life that no batch has had" {
+  var lot = Lot.collected(0, 2000, 500)
+  expect lot.order(:depositing, 160)
+  _ = lot.carry_out(2030, 0, _ => 0)
+  lot.restock(2031, 400, :harvest)
+  lot.restock(2032, 160, :arctic)
+  expect Batch.of(lot.ledger).generation == 1
+  lot.restock(2033, 400, :harvest)
+  expect Batch.of(lot.ledger).generation == 3
+}
+
+test "the curator's deposit and recall each drop the other, and the console's drop neither" {
+  var plan = after_depositing([turkey_red]).vault
+  plan.plan_recall(turkey_red, :curator)
+  expect plan.plan_deposit(turkey_red, :console) fails _
+  plan.plan_deposit(turkey_red, :curator)
+  expect plan.lots[turkey_red].is_being_deposited() and not plan.lots[turkey_red].is_recalled
+  expect plan.plan_recall(turkey_red, :console) fails :being_deposited
+  plan.plan_recall(turkey_red, :curator)
+  expect plan.lots[turkey_red].is_recalled and plan.deposits_planned() == 0
+  plan.clear_plan()
+  expect not plan.lots[turkey_red].is_recalled
 }

@@ -4,7 +4,7 @@ import ./catalog { LotId, all_lots, lot_count }
 import ./forecast { Forecast, Status }
 import ./nature { Nature }
 import ./planner
-import ./vault { Vault, first_year }
+import ./vault { Vault, first_year, has_come_back }
 
 pub const years_in_post = 50
 pub const last_year = first_year + years_in_post
@@ -75,13 +75,14 @@ pub fn Game.close_year(edit self) {
 }
 
 // A lot's ledger has gained just the withdrawals that were planned, and its count has fallen by
-// just that many, unless fresh seed has taken its place.
+// just that many, unless fresh seed or its recalled box has taken its place.
 spec fn is_a_year_on(before: Vault, after: Vault, id: LotId) -> Bool {
   (was, now) = (before.lots[id], after.lots[id])
   now.withdrawals() == was.withdrawals() + before.planned_withdrawals(id)
     and now.ledger.starts_with(was.ledger)
     and (now.seeds == was.seeds - before.planned_use(id)
       or (before.sowing(id) > 0 and now.was_just_harvested(before.year))
+      or has_come_back(was, now, before.year)
       or now.was_just_sent_back(before.year))
 }
 

@@ -6,7 +6,7 @@ pub data Trial { seeds: Size, sprouted: Size } where sprouted <= seeds and seeds
 
 pub fn Trial.percent(self) -> Int { (@sprouted * 100 + @seeds / 2) / @seeds }
 
-pub type Source = collection | harvest | grower(Requester)
+pub type Source = collection | harvest | grower(Requester) | arctic
 
 pub type Mishap = hail | blight | drought | voles
 
@@ -15,7 +15,7 @@ pub type Event =
   | tested(Trial)
   | sown(Trial)
   | shipped(seeds: Size, to: Requester)
-  // What was left of the old seed when fresh seed took its place.
+  // What was left of the old seed when fresh seed or a box took its place.
   | retired(seeds: Size)
   // A freezer failure aged the seed by this many years.
   | thawed(years: Size)
@@ -58,7 +58,7 @@ pub fn Entry.change(self) -> Int {
 pub fn Entry.arctic_change(self) -> Int {
   match @event {
     :deposited(seeds) => seeds
-    :discarded(seeds) => -seeds
+    :discarded(seeds) | :stored(seeds, :arctic) => -seeds
     else => 0
   }
 }
@@ -68,7 +68,7 @@ pub fn Entry.arctic_change(self) -> Int {
 pub fn Entry.fits_box(self, boxed: Int, reserve: Int) -> Bool {
   match @event {
     :deposited(seeds) => seeds == reserve and boxed == 0
-    :discarded(seeds) => seeds == reserve and boxed == reserve
+    :discarded(seeds) | :stored(seeds, :arctic) => seeds == reserve and boxed == reserve
     else => true
   }
 }

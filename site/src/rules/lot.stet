@@ -16,6 +16,8 @@ pub type Lot {
   pub readonly seeds: Size,
   pub readonly ledger: List<Entry>,
   pub readonly orders: List<Order>,
+  // Whether this year's plan is to bring its box back.
+  pub readonly is_recalled: Bool = false,
 }
   // The count is always just what the ledger adds up to.
   claim @seeds == @ledger.sum(Entry.change)
@@ -29,6 +31,11 @@ pub type Lot {
 
   claim every order in @orders {
     if order.purpose == :depositing { order.seeds == crop_of(@id).reserve() }
+  }
+
+  // A recall needs a box, and never goes with a deposit.
+  claim if @is_recalled {
+    @ledger.sum(Entry.arctic_change) > 0 and every order in @orders { order.purpose != :depositing }
   }
 
   // No seed is promised twice.
@@ -104,6 +111,11 @@ pub spec fn Lot.was_just_sent_back(self, year: Int) -> Bool {
     and line.event is :stored(_, :grower(_))
 }
 
+// Whether it was that its box came back at the end of this year, and left none behind.
+pub spec fn Lot.was_just_recalled(self, year: Int) -> Bool {
+  @boxed() == 0 and @ledger.last() == Entry { year, event: :stored(@seeds, :arctic) }
+}
+
 // The plants that came up when the lot was last sown, going by its ledger.
 pub spec fn Lot.last_stand(self) -> Size { @ledger.flat_map(Entry.stands).last() else 0 }
 
@@ -155,19 +167,25 @@ pub fn Lot.last_grower(self) -> (Requester, Int)? {
   none
 }
 
-// The console's way to set seeds aside. It can only have spare ones.
+// The console's way to set seeds aside. It can only have spare ones, and never drops a recall.
 pub fn Lot.propose(edit self, purpose: Purpose, seeds: Size) -> Bool {
   require seeds >= 1 and (purpose != :depositing or seeds == @crop().reserve())
-  claim result == (old @order_for(purpose) is none and seeds <= old @spare())
+  claim result == (old @is_open_to(purpose) and seeds <= old @spare())
+  claim @is_recalled == old @is_recalled
   claim if result {
     @orders == old @orders + [Order { purpose, seeds, author: :console }]
   }
 
   claim if not result { identical(self, old self) }
 
-  if @order_for(purpose) is not none or seeds > @spare() { return false }
+  if not @is_open_to(purpose) or seeds > @spare() { return false }
   @orders.push(Order { purpose, seeds, author: :console })
   true
+}
+
+// Whether an order for this purpose would take the place of nothing that's planned.
+pub fn Lot.is_open_to(self, purpose: Purpose) -> Bool {
+  @order_for(purpose) is none and not (purpose == :depositing and @is_recalled)
 }
 
 // What would be left if the curator ordered these seeds, which is negative if there aren't enough.
@@ -200,6 +218,7 @@ pub fn Lot.order(edit self, purpose: Purpose, seeds: Size) -> Bool {
   }
 
   claim @keeps_other_orders(old self, purpose, seeds)
+  claim @is_recalled == (old @is_recalled and not (result and purpose == :depositing))
 
   // The reserve is cut into just when `left_after` warned that it would be, and by that much.
   claim if result {
@@ -214,6 +233,7 @@ pub fn Lot.order(edit self, purpose: Purpose, seeds: Size) -> Bool {
   keeps_reserve = @seeds - seeds - rest.sum(seeds_of) >= @crop().reserve()
   kept = if keeps_reserve { rest } else { @curators_other_orders(purpose) }
   @orders = kept + [Order { purpose, seeds, author: :curator }]
+  if purpose == :depositing { @is_recalled = false }
   true
 }
 
@@ -224,7 +244,20 @@ pub fn Lot.cancel(edit self, purpose: Purpose) {
   @orders = @orders.filter(order => order.purpose != purpose)
 }
 
-pub fn Lot.cancel_all(edit self) { @orders = [] }
+// Plans to bring the box back, in place of any deposit.
+pub fn Lot.recall(edit self) {
+  require @has_box()
+
+  @cancel(:depositing)
+  @is_recalled = true
+}
+
+pub fn Lot.cancel_recall(edit self) { @is_recalled = false }
+
+pub fn Lot.cancel_all(edit self) {
+  @orders = []
+  @is_recalled = false
+}
 
 // Takes out the seeds for this year's orders, and then those for its planting, if any are wanted.
 // `sprout` says how many of a number of seeds come up. Returns how many plants the plot has.
@@ -273,9 +306,11 @@ pub fn Lot.carry_out(edit self, year: Int, wanted: Size, sprout: fn(Size) -> Siz
   plants
 }
 
-// Fresh seed takes the place of the old, so that a lot is always of one age.
+// New seed takes the place of the old, so that a lot is always of one age. Any recall lapses.
 pub fn Lot.restock(edit self, year: Int, seeds: Size, source: Source) {
   proved require @has_no_line_after(year)
+  proved require source != :arctic or (@has_box() and seeds == @boxed())
+  claim not @is_recalled and @boxed() == if source == :arctic { 0 } else { old @boxed() }
   claim @has_no_line_after(year)
   claim @seeds == seeds and @orders.is_empty() and @has_same_uses(old self)
   spec retired = if old @seeds > 0 { [Entry { year, event: :retired(old @seeds) }] } else { [] }
@@ -285,6 +320,7 @@ pub fn Lot.restock(edit self, year: Int, seeds: Size, source: Source) {
   @ledger.push(Entry { year, event: :stored(seeds, source) })
   @seeds = seeds
   @orders = []
+  @is_recalled = false
 }
 
 pub fn Lot.thaw(edit self, year: Int, years: Size) {

@@ -30,6 +30,8 @@ pub type Refusal =
   | needs_reserve
   | no_dish_free
   | too_many_deposits
+  | no_box
+  | being_deposited
   | not_requested
   | not_funded
   | cabinet_full
@@ -163,7 +165,10 @@ pub fn Vault.plan_deposit(edit self, id: LotId, author: Author) {
   claim succeeds
     == ((old self).has_room_to_deposit(id)
       and can_give(old @lots[id], :depositing, box.seeds, author))
-  claim if succeeds { @lots[id].order_for(:depositing) == box }
+  claim if succeeds {
+    @lots[id].order_for(:depositing) == box and not @lots[id].is_recalled
+  }
+
   claim @lots[id].keeps_other_orders(old @lots[id], :depositing, box.seeds)
   claim if succeeds { differ_only_in_lot(old self, self, id) } else { identical(self, old self) }
 
@@ -171,12 +176,35 @@ pub fn Vault.plan_deposit(edit self, id: LotId, author: Author) {
   @set_aside(id, :depositing, crop_of(id).reserve(), author)
 }
 
+// The curator's recall takes the place of a deposit, and the console's gives way to one.
+pub fn Vault.plan_recall(edit self, id: LotId, author: Author) {
+  claim succeeds
+    == (old @lots[id].has_box() and (author == :curator or not old @lots[id].is_being_deposited()))
+  claim if succeeds {
+    @lots[id].is_recalled
+      and @lots[id].orders == (old @lots[id].orders).filter(order => order.purpose != :depositing)
+  }
+
+  claim if succeeds { differ_only_in_lot(old self, self, id) } else { identical(self, old self) }
+
+  if not @lots[id].has_box() { fail Refusal.no_box }
+  if author == :console and @lots[id].is_being_deposited() { fail Refusal.being_deposited }
+  @lots[id].recall()
+}
+
+pub fn Vault.cancel_recall(edit self, id: LotId) {
+  claim not @lots[id].is_recalled and @lots[id].orders == old @lots[id].orders
+  claim differ_only_in_lot(old self, self, id)
+
+  @lots[id].cancel_recall()
+}
+
 // The console can have the seeds above the reserve. The curator can have any that they haven't
 // promised to something else.
 spec fn can_give(lot: Lot, purpose: Purpose, seeds: Size, author: Author) -> Bool {
   match author {
     :console =>
-      lot.order_for(purpose) is none and lot.seeds - lot.set_aside() - seeds >= lot.crop().reserve()
+      lot.is_open_to(purpose) and lot.seeds - lot.set_aside() - seeds >= lot.crop().reserve()
     :curator => lot.left_after(purpose, seeds) >= 0
   }
 }
@@ -279,7 +307,7 @@ spec fn differ_only_in_thaw(before: Vault, after: Vault, id: LotId) -> Bool {
 }
 
 pub fn Vault.clear_plan(edit self) {
-  claim every id in 0..lot_count { @planned_use(id) == 0 }
+  claim every id in 0..lot_count { @planned_use(id) == 0 and not @lots[id].is_recalled }
 
   @outage = @outage.map(failure => Outage(failure.freezer, failure.years))
   for edit lot in @lots { lot.cancel_all() }
@@ -298,17 +326,17 @@ pub fn Vault.close_year(edit self, nature: Nature) {
     @lots[id].withdrawals() == old @lots[id].withdrawals() + (old self).planned_withdrawals(id)
   }
 
-  // Its count falls by just that many, unless it was sown and a harvest has taken its place.
+  // Its count falls by just that many, unless a harvest or its recalled box has taken its place.
   claim every id in 0..lot_count {
     @lots[id].seeds == old @lots[id].seeds - (old self).planned_use(id)
       or ((old self).sowing(id) > 0 and @lots[id].was_just_harvested(old @year))
+      or has_come_back(old @lots[id], @lots[id], old @year)
   }
 
   // A harvest takes its place just when nature gives one, for the plants that the ledger records.
+  // A recalled box does just when there's no harvest.
   claim every id in 0..lot_count {
-    if (old self).sowing(id) > 0 {
-      has_outcome(@lots[id], old @year, old @lots[id].seeds - (old self).planned_use(id), nature)
-    }
+    has_outcome(old @lots[id], @lots[id], old @year, (old self).sowing(id), nature)
   }
 
   // If the console took anything from a lot that wasn't sown, that lot can still fill a plot.
@@ -319,7 +347,9 @@ pub fn Vault.close_year(edit self, nature: Nature) {
   }
 
   claim @year == old @year + 1 and @goodwill == old @goodwill_to_come()
-  claim every lot in @lots { lot.orders.is_empty() and lot.has_no_line_after(old @year) }
+  claim every lot in @lots {
+    lot.orders.is_empty() and not lot.is_recalled and lot.has_no_line_after(old @year)
+  }
 
   goodwill = @goodwill_to_come()
   for edit lot in @lots {
@@ -333,13 +363,23 @@ pub fn Vault.close_year(edit self, nature: Nature) {
   @year += 1
 }
 
-// Whether a lot that was sown has what nature gave for the plants that came up. `left` is the old
-// seed that wasn't used.
-spec fn has_outcome(sown: Lot, year: Int, left: Int, nature: Nature) -> Bool {
-  match nature.harvest(sown.id, year, sown.last_stand()) {
-    :gathered(seeds) => sown.seeds == seeds and sown.was_just_harvested(year)
-    :ruined(_) | :too_thin => sown.seeds == left
+// Whether a lot ends the year with what nature gave for the plants that came up, or else with its
+// recalled box, or else with the old seed that wasn't used. Only a deposit or a return changes what
+// the Arctic has.
+spec fn has_outcome(before: Lot, after: Lot, year: Int, sown: Int, nature: Nature) -> Bool {
+  boxed = if before.is_being_deposited() { before.crop().reserve() } else { before.boxed() }
+  if sown > 0 and nature.harvest(after.id, year, after.last_stand()) is :gathered(seeds) {
+    after.seeds == seeds and after.was_just_harvested(year) and after.boxed() == boxed
+  } else if before.is_recalled {
+    has_come_back(before, after, year)
+  } else {
+    after.seeds == before.seeds - before.set_aside() - sown and after.boxed() == boxed
   }
+}
+
+// Whether a lot was recalled, and now has just the seeds that were in its box.
+pub spec fn has_come_back(before: Lot, after: Lot, year: Int) -> Bool {
+  before.is_recalled and after.seeds == before.boxed() and after.was_just_recalled(year)
 }
 
 // Brings the new year's news. Nobody asks for a variety that has been given up.
@@ -364,6 +404,7 @@ spec fn is_opened(before: Lot, after: Lot, year: Int) -> Bool {
     after.was_just_sent_back(year - 1)
       and after.ledger.last()?.event == :stored(after.seeds, :grower(grower))
       and after.has_same_uses(before)
+      and after.boxed() == before.boxed()
       and after.orders.is_empty()
   } else {
     after == before
@@ -387,21 +428,25 @@ fn pass_year(edit lot: Lot, year: Int, wanted: Size, thaw: Size, nature: Nature)
   claim lot.has_no_line_after(year)
   spec taken = old lot.set_aside() + old lot.sowing(wanted)
   claim lot.id == old lot.id and lot.used() == old lot.used() + taken
-  claim lot.orders.is_empty()
+  claim lot.orders.is_empty() and not lot.is_recalled
   claim lot.withdrawals()
     == old lot.withdrawals() + old lot.planned_withdrawals(year, lot.sowing(wanted))
   claim lot.seeds == old lot.seeds - taken
     or (old lot.sowing(wanted) > 0 and lot.was_just_harvested(year))
-  claim if old lot.sowing(wanted) > 0 { has_outcome(lot, year, old lot.seeds - taken, nature) }
+    or has_come_back(old lot, lot, year)
+  claim has_outcome(old lot, lot, year, old lot.sowing(wanted), nature)
 
   is_sown = lot.sowing(wanted) > 0
   var seedbed = nature.seedbed(lot, year)
   plants = lot.carry_out(year, wanted, seeds => seedbed.sprout(seeds))
   if thaw > 0 { lot.thaw(year, thaw) }
-  if not is_sown { return }
-  match nature.harvest(lot.id, year, plants) {
-    :gathered(seeds) => lot.restock(year, seeds, :harvest)
-    :ruined(mishap) => lot.lose_crop(year, mishap)
-    :too_thin => {}
+  if is_sown {
+    match nature.harvest(lot.id, year, plants) {
+      :gathered(seeds) => lot.restock(year, seeds, :harvest)
+      :ruined(mishap) => lot.lose_crop(year, mishap)
+      :too_thin => {}
+    }
   }
+
+  if lot.is_recalled { lot.restock(year, lot.boxed(), :arctic) }
 }

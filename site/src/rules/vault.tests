@@ -162,3 +162,22 @@ test "only the curator can deposit the reserve, and nobody can send a short box"
   tight.plan_deposit(0, :curator)
   expect short.plan_deposit(0, :curator) fails :too_few_seeds
 }
+
+test "a grower sends seed back only if the lot is still given up after its recall" {
+  collected = each(2029, 1900)
+  var vault = Vault { ..fresh_vault(310), requests: [from_farmers] }
+  vault.lots[0] = Lot.collected(0, collected, 310)
+  expect vault.lots[0].order(:depositing, 160)
+  _ = vault.lots[0].carry_out(2029, 0, _ => 0)
+  vault.plan_shipment(from_farmers, :curator)
+  vault.plan_recall(0, :curator)
+  vault.close_year(luck)
+  vault.open_year(luck)
+  events = vault.lots[0].ledger[2..].map(line => line.event)
+  expect events[..2] == [:shipped(150, :farmers), :stored(160, :arctic)]
+  if collected == 2029 {
+    expect events.size == 2
+  } else {
+    expect events[2..] == [:retired(160), :stored(160, :grower(:farmers))]
+  }
+}

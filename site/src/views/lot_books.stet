@@ -55,6 +55,7 @@ fn describe(event: Event) -> Text {
     :stored(_, :collection) => "Collected"
     :stored(_, :harvest) => "Harvested"
     :stored(_, :grower(grower)) => "Sent back by {grower.noun}"
+    :stored(_, :arctic) => "Back from the Arctic"
     :tested(trial) => "Tested, {trial.sprouted} sprouted"
     :sown(trial) => "Sown, {trial.sprouted} came up"
     :shipped(_, to) => "Sent to {to.noun}"
