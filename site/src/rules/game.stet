@@ -107,26 +107,49 @@ pub fn Game.truly_lost(self) -> List<LotId> {
   claim every id in 0..lot_count { result.has(id) == not is_handed_on(self, id) }
 
   prove every id in 0..lot_count { all_lots[id] == id }
-  all_lots.filter(id => not @is_recoverable(id) and @vault.grower_of(id) is none)
+  all_lots.filter(
+    id => not @is_recoverable(id) and not @has_recoverable_box(id) and @vault.grower_of(id) is none
+  )
 }
 
-// The varieties that are handed on, though the vault's own seed is past recovery.
-pub fn Game.only_with_growers(self) -> List<LotId> {
+// The varieties whose lot is past recovery, but whose box isn't, whether or not a grower has them.
+pub fn Game.safe_in_arctic(self) -> List<LotId> {
   claim every id in 0..lot_count {
-    result.has(id) == (is_handed_on(self, id) and not @is_recoverable(id))
+    result.has(id) == (@has_recoverable_box(id) and not @is_recoverable(id))
   }
 
   prove every id in 0..lot_count { all_lots[id] == id }
-  all_lots.filter(id => not @is_recoverable(id) and @vault.grower_of(id) is not none)
+  all_lots.filter(id => not @is_recoverable(id) and @has_recoverable_box(id))
+}
+
+// The varieties that are handed on, though neither their lot nor a box is recoverable.
+pub fn Game.only_with_growers(self) -> List<LotId> {
+  claim every id in 0..lot_count {
+    result.has(id)
+      == (is_handed_on(self, id) and not @is_recoverable(id) and not @has_recoverable_box(id))
+  }
+
+  prove every id in 0..lot_count { all_lots[id] == id }
+  all_lots.filter(
+    id => not @is_recoverable(id)
+      and not @has_recoverable_box(id)
+      and @vault.grower_of(id) is not none
+  )
 }
 
 fn Game.is_recoverable(self, id: LotId) -> Bool {
   @luck.is_recoverable(@vault.lots[id], @vault.year)
 }
 
+fn Game.has_recoverable_box(self, id: LotId) -> Bool {
+  @luck.has_recoverable_box(@vault.lots[id], @vault.year)
+}
+
 spec fn is_handed_on(game: Game, id: LotId) -> Bool {
   (lot, year) = (game.vault.lots[id], game.vault.year)
-  game.luck.is_recoverable(lot, year) or (lot.last_grower() is some((_, until)) and until >= year)
+  game.luck.is_recoverable(lot, year)
+    or game.luck.has_recoverable_box(lot, year)
+    or (lot.last_grower() is some((_, until)) and until >= year)
 }
 
 // The year in which the console last gave a lot up, unless it still has hope for it.

@@ -2,7 +2,7 @@
 // answer follows from one number, so a reload changes nothing, and two curators of the same vault
 // meet the same luck.
 import random { Rng }
-import ./aging { Batch, germination, life_at, recovery_line }
+import ./aging { ArcticBox, Batch, germination, life_at, recovery_line }
 import ./catalog { LotId, all_lots, crop_of, freezer_count, lot_count }
 import ./ledger { Mishap }
 import ./lot { Lot }
@@ -37,6 +37,15 @@ pub fn Nature.germination_of(self, lot: Lot, year: Int) -> F64 {
 
 pub fn Nature.is_recoverable(self, lot: Lot, year: Int) -> Bool {
   @germination_of(lot, year) >= recovery_line(lot.crop(), lot.seeds)
+}
+
+pub fn Nature.box_germination(self, lot: Lot, year: Int) -> F64? {
+  batch = (try ArcticBox.of(lot.ledger)).at_home(year)
+  germination(@life_of(lot.id, batch.generation), batch.age_in(year))
+}
+
+pub fn Nature.has_recoverable_box(self, lot: Lot, year: Int) -> Bool {
+  @box_germination(lot, year) is some(share) and share >= recovery_line(lot.crop(), lot.boxed())
 }
 
 // A lot's seeds in one spring, each with the same chance of sprouting.

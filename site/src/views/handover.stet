@@ -1,4 +1,5 @@
 // The end of the curator's term, when an audit finds out how every lot really is.
+import ../rules/aging { ArcticBox }
 import ../rules/catalog { LotId, lot_count }
 import ../rules/game { kept_by_console, kept_by_nobody }
 import ../session
@@ -13,6 +14,7 @@ live by_nobody = @finished_vault.map(kept_by_nobody) else 0
 
 pub view Handover() {
   live gone = session.current.truly_lost()
+  live in_arctic = session.current.safe_in_arctic()
   live with_growers = session.current.only_with_growers()
   live kept = lot_count - @gone.size
 
@@ -29,6 +31,16 @@ pub view Handover() {
       <Score label="A locked door" kept={@by_nobody}/>
     </dl>
     <CensusChart/>
+    if not @in_arctic.is_empty() {
+      <section>
+        <header class="heading">
+          <h3>"Safe in the Arctic"</h3><span class="count">{@in_arctic.size}</span>
+        </header>
+        <ul class="tray in-arctic">
+          for id in @in_arctic { <li><LotButton id={id}>{box_note(id)}</LotButton></li> }
+        </ul>
+      </section>
+    }
     if not @with_growers.is_empty() {
       <section>
         <header class="heading">
@@ -70,6 +82,11 @@ fn verdict(lead: Int) -> Text {
   }
 
   "That's just what the console would have kept without you."
+}
+
+fn box_note(id: LotId) -> Text {
+  box = ArcticBox.of(session.vault.lots[id].ledger) else panic("it's listed as having a box")
+  "{box.seeds} seeds, sent in {box.sent}"
 }
 
 fn promise(id: LotId) -> Text {

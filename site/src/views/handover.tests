@@ -1,6 +1,9 @@
 import test_tabs { BrowserTab, css }
 import ../desk { Tab }
-import ../helpers { Books, game_of, open_game, open_vault, percents_now, seed_of, text_at }
+import ../helpers {
+  Books, after_depositing, game_of, idle_until, open_game, open_vault, percents_now, red_fife,
+  seed_of, text_at, turkey_red,
+}
 import ../rules/aging { to_percent }
 import ../rules/catalog { all_lots, full_name_of }
 import ../rules/game { Census, Game, kept_by_console, kept_by_nobody }
@@ -137,4 +140,54 @@ test "whoever was sent a variety, and whenever, the audit agrees with the lot's 
     expect gone.has(full_name_of(id)) == (is_past_recovery and not is_kept)
     expect with_grower.has(full_name_of(id)) == (is_past_recovery and is_kept)
   }
+}
+
+test "a recalled box is audited as the lot" {
+  set_time_limit(2m)
+  var played = after_depositing([red_fife], year: 2038)
+  played.vault.plan_recall(red_fife, :curator)
+  idle_until(edit played, 2080)
+  tab = open_game(played)
+  tab.click(seed_of(red_fife))
+  expect text_at(tab, ".audit") == "The audit found that 13% would sprout, so it can be regrown."
+  expect tab.texts(css(".scores dd")) is ["25", _, "24"]
+  expect tab.texts(css(".handover h3")) == ["Past recovery"]
+}
+
+test "a variety is handed on by its box, just if the box is recoverable" {
+  set_time_limit(2m)
+  lettuce =
+    all_lots.first_where(id => full_name_of(id) == "Deer Tongue lettuce") else panic("it's there")
+  tab = open_game(after_depositing([turkey_red, lettuce], year: 2080))
+  expect text_at(tab, ".handover h2") == "You hand on 25 of 240 varieties"
+  expect tab.texts(css(".handover .heading :is(h3, .count)"))
+    == ["Safe in the Arctic", "1", "Past recovery", "215"]
+  expect tab.texts(css(".in-arctic li")) == ["Turkey Red wheat 160 seeds, sent in 2030"]
+  expect tab.has_text(css(".gone"), "Deer Tongue") and not tab.has_text(css(".gone"), "Turkey Red")
+
+  tab.click(seed_of(turkey_red))
+  expect text_at(tab, ".audit").ends_with(
+    "own seed is past recovery. Of its box in the Arctic, 57% would sprout, so that can be regrown."
+  )
+  tab.click(seed_of(lettuce))
+  expect text_at(tab, ".audit").ends_with(
+    "it's past recovery. Of its box in the Arctic, 8% would sprout, and that's past recovery."
+  )
+}
+
+test "a variety with a box and a grower is listed once, and not at all if its lot is recoverable" {
+  set_time_limit(2m)
+  var lots = all_lots.map(id => Lot.collected(id, 2079, 500))
+
+  // Each sends 150 seeds to a grower and 160 to the Arctic. The last one's seed is long dead.
+  for id, (year, seeds) in [(2079, 500), (2079, 315), (1700, 500)] {
+    lots[id] = Lot.collected(id, year, seeds)
+    expect lots[id].order(:shipping(:farmers), 150) and lots[id].order(:depositing, 160)
+    _ = lots[id].carry_out(2079, 0, _ => 0)
+  }
+
+  tab = open_vault(books: Books { year: 2080, lots, requests: [] })
+  expect text_at(tab, ".handover h2") == "You hand on 240 of 240 varieties"
+  expect tab.texts(css(".in-arctic b")) == ["Turkey Red wheat"]
+  expect tab.texts(css(".with-grower b")) == ["Sonora wheat"]
 }

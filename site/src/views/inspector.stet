@@ -93,10 +93,19 @@ view Audit(id: LotId) {
     "The audit found that {to_percent(luck.germination_of(lot, session.year))}% would sprout, "
     if luck.is_recoverable(lot, session.year) {
       "so it can be regrown."
-    } else if session.vault.grower_of(id) is not none {
+    } else if luck.has_recoverable_box(lot, session.year)
+        or session.vault.grower_of(id) is not none {
       "and the vault's own seed is past recovery."
     } else {
       "and it's past recovery."
+    }
+    if luck.box_germination(lot, session.year) is some(share) {
+      " Of its box in the Arctic, {to_percent(share)}% would sprout, "
+      if luck.has_recoverable_box(lot, session.year) {
+        "so that can be regrown."
+      } else {
+        "and that's past recovery."
+      }
     }
   </p>
 }
