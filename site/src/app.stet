@@ -31,6 +31,17 @@ claim before Vault.set_aside(_, id, purpose, seeds, author) {
   author == :console or revisions.is_agreed(id, purpose, seeds) returned true
 }
 
+// Nor does a deposit or a recall of theirs throw away the better seed unless they've agreed to it.
+claim never uses Lot.recall except [Vault.plan_recall]
+
+claim before Vault.plan_recall(_, id, author) {
+  author == :console or revisions.is_swap_agreed(id, :recall) returned true
+}
+
+claim before Vault.plan_deposit(_, id, author) {
+  author == :console or revisions.is_swap_agreed(id, :deposit) returned true
+}
+
 view Page() {
   var listener = shortcuts.Listener()
 

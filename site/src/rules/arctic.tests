@@ -103,6 +103,13 @@ test "a box brings back its own life, and the next harvest has a life that no ba
   expect Batch.of(lot.ledger).generation == 3
 }
 
+test "a new box is as old as the lot that it's taken from" {
+  var played = after_depositing([turkey_red], year: 2038)
+  played.vault.plan_deposit(turkey_red, :curator)
+  idle_until(edit played, 2039)
+  expect box_of(played, turkey_red).age == 23
+}
+
 test "the curator's deposit and recall each drop the other, and the console's drop neither" {
   var plan = after_depositing([turkey_red]).vault
   plan.plan_recall(turkey_red, :curator)

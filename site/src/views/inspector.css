@@ -43,3 +43,14 @@ header p { margin: 2px 0 0; color: var(--muted-foreground); font-size: 0.82rem; 
 
 .audit, .grower { margin: 0; font-size: 0.85rem; }
 .grower { color: var(--primary-text); }
+
+.in-arctic {
+  display: grid;
+  gap: 6px;
+  padding: 10px 12px;
+  border: 1px solid var(--frost);
+  border-radius: 10px;
+}
+
+.in-arctic small { color: var(--muted-foreground); font: 0.82rem var(--font-sans); }
+.in-arctic .figure { font-size: 1.15rem; }

@@ -2,7 +2,7 @@
 import icons { Icon }
 import widgets/dialog
 import ../desk
-import ../rules/aging { to_percent }
+import ../rules/aging { ArcticBox, to_percent }
 import ../rules/catalog { LotId, crop_of, freezer_name, freezer_of, name_of }
 import ../rules/forecast { Forecast }
 import ../session
@@ -50,17 +50,19 @@ view LotSheet(id: LotId) {
         </p>
       </div>
     </header>
-    <Outlook forecast={@forecast}/>
+    <Outlook forecast={@forecast} title={@forecast.status().label}/>
     <DeclineChart forecast={@forecast} year={session.year} true_life={@true_life}/>
     if session.is_over { <Audit id={id}/> }
     <Stock id={id}/>
     <Grower id={id}/>
+    <InArctic id={id}/>
     if not session.is_over { <LotOrders id={id}/> }
     <Ledger id={id}/>
   </article>
 }
 
-view Outlook(forecast: Forecast) {
+// `title` goes above the time that's left.
+view Outlook(forecast: Forecast, title: Str) {
   <dl class="outlook">
     <div>
       <dt>"Would sprout"</dt>
@@ -71,7 +73,7 @@ view Outlook(forecast: Forecast) {
       </dd>
     </div>
     <div>
-      <dt>{forecast.status().label}</dt>
+      <dt>{title}</dt>
       <dd class="figure toned">{time_left(forecast)}</dd>
       <dd>{years_range(forecast)}</dd>
     </div>
@@ -84,6 +86,16 @@ view Grower(id: LotId) {
       "{capitalized(grower.noun)} is keeping it alive to the end of {last_year}."
     </p>
   }
+}
+
+view InArctic(id: LotId) {
+  box = ArcticBox.of(session.vault.lots[id].ledger) else return
+  forecast = session.vault.box_forecast(id) else return
+
+  <section class="in-arctic" data-status={forecast.status().name}>
+    <h3>"In the Arctic " <small>"{box.seeds} seeds, sent in {box.sent}"</small></h3>
+    <Outlook forecast={forecast} title="If it were home"/>
+  </section>
 }
 
 view Audit(id: LotId) {

@@ -11,6 +11,7 @@ import ./crop_art { CropArt }
 pub view LotOrders(id: LotId) {
   <div class="orders" role="presentation" on.click={pace.pause()}>
     <TestChoice id={id}/>
+    <ArcticChoice id={id}/>
     <PlotChoice id={id}/>
     if session.outage is some(failure) and failure.affects(id) {
       <label class="rescue">
@@ -48,6 +49,36 @@ view TestChoice(id: LotId) {
           {sample.seeds}
         </button>
       }
+    </div>
+  </div>
+}
+
+view ArcticChoice(id: LotId) {
+  live lot = session.vault.lots[id]
+
+  <div class="order">
+    <span>"Arctic"<small>"a box of {@lot.crop().reserve()}"</small></span>
+    <div class="segmented" role="group" aria-label="The Arctic">
+      <button
+        aria-label="No deposit or recall"
+        aria-pressed={not @lot.is_being_deposited() and not @lot.is_recalled}
+        on.click={revisions.cancel_transfer(id)}
+      >
+        "None"
+      </button>
+      <button
+        aria-pressed={@lot.is_being_deposited()}
+        on.click={if not @lot.is_being_deposited() { revisions.deposit(id) }}
+      >
+        "Deposit"
+      </button>
+      <button
+        aria-pressed={@lot.is_recalled}
+        disabled={not @lot.has_box()}
+        on.click={if not @lot.is_recalled { revisions.recall(id) }}
+      >
+        "Recall"
+      </button>
     </div>
   </div>
 }

@@ -1,5 +1,8 @@
-import test_tabs { css, role }
-import ../helpers { Books, open_vault, plant, sample_lots, seed_of, text_at }
+import test_tabs { css, open_tab, role }
+import ../helpers {
+  Books, after_depositing, open_game, open_vault, plant, red_fife, sample_lots, seed_of, text_at,
+  turkey_red,
+}
 import ../rules/lot { Lot }
 import ../rules/requester { Request }
 
@@ -121,4 +124,106 @@ test "a plot shows the seeds that are left for it, and that's what is sown" {
   tab.click("Close the year")
   tab.click("Yearbook")
   expect tab.has_text(css(".sowings"), " of 80 came up.")
+}
+
+test "a deposit is set aside, and the next year's panel has the box" {
+  tab = open_vault()
+  tab.click(seed_of(1))
+  expect tab.is_disabled("Recall") and not tab.is_visible(css(".in-arctic"))
+  tab.click("Deposit")
+  expect text_at(tab, ".shares") == "160 in reserve 180 spare 160 to test or ship"
+  tab.click("No deposit or recall")
+  expect text_at(tab, ".shares") == "160 in reserve 340 spare 0 to test or ship"
+  tab.click("Deposit")
+  tab.click("Close the year")
+  expect text_at(tab, ".in-arctic h3") == "In the Arctic 160 seeds, sent in 2030"
+  expect tab.texts(css(".ledger tbody td"))[..4] == ["2030", "Sent to the Arctic", "−160", "340"]
+}
+
+test "a box that's better than the lot is recalled with no question" {
+  tab = open_game(after_depositing([red_fife], year: 2038))
+  tab.click(seed_of(red_fife))
+  expect tab.texts(css(".lot-sheet .figure")) == ["23%", "7 years left", "45%", "18 years left"]
+  tab.click("Recall")
+  expect not tab.is_visible(role(:dialog))
+  tab.click("Close the year")
+  expect tab.texts(css(".lot-sheet .figure")) == ["43%", "17 years left"]
+  expect tab.has_text(css(".outlook"), "untested")
+  expect tab.texts(css(".ledger tbody td"))[..8]
+    == ["2038", "Back from the Arctic", "+160", "160", "2038", "Old seed retired", "−249", "0"]
+}
+
+test "a deposit that would discard a better box has to be confirmed, and drops the recall" {
+  tab = open_game(after_depositing([turkey_red], year: 2038))
+  tab.click(seed_of(turkey_red))
+  tab.click("Recall")
+  tab.click("Deposit")
+  expect tab.has_text(role(:dialog), "The old box of Turkey Red wheat likely has 43 years left")
+  expect tab.has_text(role(:dialog), "would replace it likely has 32 years left")
+  tab.click("Keep the box")
+  expect tab.attribute("Recall", "aria-pressed") == "true"
+
+  tab.click("Deposit")
+  tab.click("Replace the box")
+  expect tab.attribute("Recall", "aria-pressed") == "false"
+  expect tab.is_visible("The recall of Turkey Red wheat has been dropped.")
+  tab.click("Close the year")
+  expect tab.texts(css(".ledger tbody td"))[..8]
+    == ["2038", "Sent to the Arctic", "−160", "233", "2038", "Old box discarded", "", "393"]
+  expect text_at(tab, ".in-arctic h3") == "In the Arctic 160 seeds, sent in 2038"
+}
+
+// Red Fife's box is of 1970, and the lot has been regrown since.
+fn with_old_box() -> Books {
+  var books = with_red_fife(500)
+  expect books.lots[0].order(:depositing, 160)
+  _ = books.lots[0].carry_out(2029, 0, _ => 0)
+  books.lots[0].restock(2029, 500, :harvest)
+  books
+}
+
+test "a recall that would retire better seed has to be confirmed, and drops the deposit" {
+  tab = open_vault(books: with_old_box())
+  tab.click(seed_of(0))
+  tab.click("Deposit")
+  tab.click("Recall")
+  expect tab.has_text(role(:dialog), "The lot of Red Fife wheat likely has 53 years left")
+  expect tab.has_text(role(:dialog), "would replace it is likely past recovery")
+  tab.click("Keep the lot")
+  expect tab.attribute("Deposit", "aria-pressed") == "true"
+
+  tab.click("Recall")
+  tab.click("Replace the lot")
+  expect tab.attribute("Deposit", "aria-pressed") == "false"
+  expect tab.is_visible("The deposit of Red Fife wheat has been dropped.")
+}
+
+test "neither choice is questioned while the box and the lot have the same years left" {
+  tab = open_game(after_depositing([turkey_red]))
+  tab.click(seed_of(turkey_red))
+  for choice in ["Recall", "Deposit"] {
+    tab.click(choice)
+    expect tab.attribute(choice, "aria-pressed") == "true"
+  }
+}
+
+test "a deposit that costs both a better box and the reserve needs a yes to each" {
+  tab = open_game(after_depositing([red_fife], year: 2038))
+  tab.click(seed_of(red_fife))
+  tab.click("Deposit")
+  tab.click("Replace the box")
+  expect tab.has_text(role(:dialog), "That leaves 89 seeds of Red Fife wheat")
+  is_accepted = each(false, true)
+  tab.click(if is_accepted { "Use the reserve" } else { "Keep the reserve" })
+  expect tab.attribute("Deposit", "aria-pressed") == "{is_accepted}"
+}
+
+test "a yes doesn't count if another tab has changed the lot meanwhile" {
+  first = open_vault(books: with_old_box())
+  first.click(seed_of(0))
+  first.click("Recall")
+  open_tab("/").click("Close the year")
+  first.click("Replace the lot")
+  expect first.is_visible("The vault changed while you were deciding, so nothing was done.")
+  expect first.attribute("Recall", "aria-pressed") == "false"
 }
