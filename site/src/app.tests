@@ -2,6 +2,7 @@ import json
 import test_tabs { BrowserTab, css, open_blank_tab, open_tab, role, wait }
 import ./helpers { Books, game_of, open_game, open_vault, seed_of, text_at }
 import ./rules/game { Game }
+import ./rules/lot { Lot }
 import ./rules/outage { Outage }
 import ./rules/requester { Request }
 
@@ -134,6 +135,9 @@ const changes: List<List<Text>> = [
   ["No test"],
   ["Ship Turkey Red wheat"],
   ["Ship Red Fife wheat", "Use the reserve"],
+  ["Deposit", "Use the reserve"],
+  ["Recall"],
+  ["No deposit or recall"],
   ["Keep in the spare cabinet"],
   ["Don't rescue Sonora wheat"],
   ["Let the console fill the gaps"],
@@ -143,7 +147,11 @@ const changes: List<List<Text>> = [
 
 test "whatever is pressed in a tab that has fallen behind, it says so and leaves the save alone" {
   set_time_limit(2m)
-  var shown = game_of(Books { outage: Outage(0, 7) })
+  var books = Books { outage: Outage(0, 7) }
+  books.lots[0] = Lot.collected(0, 1980, 460)
+  expect books.lots[0].order(:depositing, 160)
+  _ = books.lots[0].carry_out(2029, 0, _ => 0)
+  var shown = game_of(books)
   shown.vault.plant(5, 90, 50)
   shown.vault.rescue(2)
   tab = open_game(shown)

@@ -62,6 +62,7 @@ const dialogs: List<List<Text>> = [
   ["New vault"],
   ["Plant in A1"],
   ["Add a test"],
+  ["Add a deposit"],
   ["Rescue a lot"],
   ["Ship Red Fife wheat"],
   [seed_of(0)],

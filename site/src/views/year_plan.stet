@@ -2,6 +2,7 @@
 import ../pace
 import ../revisions
 import ../session
+import ./arctic_plan { ArcticPlan }
 import ./briefing { Briefing }
 import ./field_plan { FieldPlan }
 import ./lab_plan { LabPlan }
@@ -17,6 +18,7 @@ pub view YearPlan() {
     <FieldPlan/>
     <RequestDesk/>
     <LabPlan/>
+    <ArcticPlan/>
     <footer class="row">
       <button on.click={revisions.fill_gaps()}>"Let the console fill the gaps"</button>
       <button class="ghost" on.click={revisions.restore_proposal()}>

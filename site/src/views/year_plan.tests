@@ -1,5 +1,5 @@
 import test_tabs { BrowserTab, css }
-import ../helpers { Books, open_game, open_vault, plant, sample_lots }
+import ../helpers { Books, open_game, open_vault, plant, sample_lots, seed_of }
 import ../rules/game { Game }
 import ../rules/lot { Lot }
 import ../rules/outage { Outage }
@@ -32,7 +32,8 @@ test "a plan is cleared, and the proposal is brought back" {
   tab = open_game(Game(1))
   proposal = tab.texts(css(".year-plan"))
   tab.click("Clear the plan")
-  expect counts(tab) == ["0 of 7 plots", "0 of 4 requests", "0 of 18 dishes"]
+  expect counts(tab)
+    == ["0 of 7 plots", "0 of 4 requests", "0 of 18 dishes", "0 of 5 deposits, 0 recalls"]
   plant(tab, "A1", "brandywine")
   tab.click("Go back to its proposal")
   expect tab.texts(css(".year-plan")) == proposal
@@ -42,6 +43,9 @@ test "a revised plan is still there after a reload" {
   tab = open_vault()
   plant(tab, "B1", "brandywine")
   tab.click("Ship Turkey Red wheat")
+  tab.click(seed_of(2))
+  tab.click("Deposit")
   tab.reload()
-  expect counts(tab) == ["1 of 7 plots", "1 of 2 requests", "0 of 18 dishes"]
+  expect counts(tab)
+    == ["1 of 7 plots", "1 of 2 requests", "0 of 18 dishes", "1 of 5 deposits, 0 recalls"]
 }

@@ -1,0 +1,1 @@
+.recalls { margin-top: 6px; }
