@@ -22,6 +22,9 @@ pub data Report {
   tests: List<TestResult> = [],
   shipments: List<Request> = [],
   sent_back: List<Request> = [],
+  deposits: List<LotId> = [],
+  // The lots whose boxes came back from the Arctic.
+  returns: List<LotId> = [],
   thawed: List<LotId> = [],
   given_up: List<LotId> = [],
 }
@@ -50,8 +53,10 @@ fn Report.read_ledger(edit self, lot: Lot) {
         @sowings.push(Sowing { lot: lot.id, trial, harvest: harvest_in(lot.ledger, @year) })
       :shipped(_, to) => @shipments.push(Request { lot: lot.id, from: to })
       :stored(_, :grower(from)) => @sent_back.push(Request { lot: lot.id, from })
+      :deposited(_) => @deposits.push(lot.id)
+      :stored(_, :arctic) => @returns.push(lot.id)
       :thawed(_) => @thawed.push(lot.id)
-      :stored(_, _) | :retired(_) | :ruined(_) | :deposited(_) | :discarded(_) => {}
+      :stored(_, _) | :retired(_) | :ruined(_) | :discarded(_) => {}
     }
   }
 }

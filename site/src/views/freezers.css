@@ -67,6 +67,17 @@ header span {
   border-top: 1px solid light-dark(#0000007a, #ffffff90);
 }
 
+.boxed { position: absolute; inset: 1px 0 auto; display: flex; justify-content: center; }
+
+.boxed :global(svg) {
+  width: min(13px, 100%);
+  height: auto;
+  padding: 1px;
+  border-radius: 50%;
+  color: #fff;
+  background: #2a6b99;
+}
+
 .jar:hover { translate: 0 -2px; }
 .jar[data-status="lost"] { opacity: 0.45; }
 .jar[aria-pressed="true"] { outline: 2px solid var(--foreground); outline-offset: 1px; }

@@ -14,7 +14,7 @@ const reserves_per_jar = 4
 
 pub view Freezers() {
   <p class="note">
-    "A jar's color is its condition, and its level is how much seed is left. The line marks the reserve."
+    "A jar's color is its condition, and its level is how much seed is left. The line marks the reserve, and a snowflake means a box in the Arctic."
     if session.outage is not none { " Those ringed in blue are going to the spare cabinet." }
   </p>
   <div class="freezers">
@@ -50,7 +50,10 @@ view Jar(id: LotId) {
   live seeds = session.vault.lots[id].seeds
   live forecast = session.forecasts[id]
   live level = min(100, (@seeds * 100).ceil_div(crop_of(id).reserve() * reserves_per_jar))
-  live summary = "{full_name_of(id)}: {@seeds.with_noun("seed", "seeds")}, {time_left(@forecast)}"
+  live has_box = session.vault.lots[id].has_box()
+  live box_note = if @has_box { ", with a box in the Arctic" } else { "" }
+  live summary =
+    "{full_name_of(id)}: {@seeds.with_noun("seed", "seeds")}, {time_left(@forecast)}{@box_note}"
 
   <button
     class="plain jar"
@@ -62,5 +65,6 @@ view Jar(id: LotId) {
     on.click={desk.inspect(id)}
   >
     <i style.height="{@level}%"></i>
+    if @has_box { <span class="boxed"><Icon name={icons.snowflake}/></span> }
   </button>
 }

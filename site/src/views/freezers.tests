@@ -1,5 +1,5 @@
 import test_tabs { css }
-import ../helpers { Books, open_vault, text_at }
+import ../helpers { Books, after_depositing, open_game, open_vault, red_fife, text_at }
 import ../rules/outage { Outage }
 
 with test_tabs
@@ -29,4 +29,12 @@ test "no freezer is marked once the term is over" {
   tab = open_vault(books: Books { year: 2080, outage: Outage(2, 7) })
   tab.click("Freezers")
   expect tab.count(css(".failed")) == 0 and not tab.has_text(css(".note"), "spare cabinet")
+}
+
+test "just the jars that have a box are marked, and say so" {
+  tab = open_game(after_depositing([red_fife], year: 2038))
+  tab.click("Freezers")
+  expect tab.count(css(".jar .boxed")) == 1
+  expect tab.attribute(css(".jar:has(.boxed)"), "aria-label")
+    == "Red Fife wheat: 249 seeds, 7 years left, with a box in the Arctic"
 }

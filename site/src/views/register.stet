@@ -2,6 +2,7 @@
 import fields
 import extra/data_table { DataTable }
 import ../desk
+import ../rules/aging { ArcticBox }
 import ../rules/catalog { LotId, all_lots, crop_of, name_of }
 import ../rules/crop { Crop }
 import ../rules/forecast { Status }
@@ -20,6 +21,8 @@ data Row {
   percent: Int,
   seeds: Int,
   seen: Text,
+  // The year in which its box was sent.
+  arctic: Int?,
   plan: Text,
 }
 
@@ -36,6 +39,7 @@ fn row_of(id: LotId) -> Row {
     percent: outlook.percent.likely,
     seeds: session.vault.lots[id].seeds,
     seen: outlook.last_seen().map(year => "{year}") else "",
+    arctic: ArcticBox.of(session.vault.lots[id].ledger)?.sent,
     plan: plan_of(id),
   }
 }
@@ -43,10 +47,15 @@ fn row_of(id: LotId) -> Row {
 fn plan_of(id: LotId) -> Text {
   var parts = List<Text>()
   for order in session.vault.lots[id].orders {
-    parts.push(if order.purpose == :testing { "Test" } else { "Ship" })
+    parts.push(match order.purpose {
+      :testing => "Test"
+      :shipping(_) => "Ship"
+      :depositing => "Deposit"
+    })
   }
 
   if session.vault.field.plot_of(id) is some(plot) { parts.push("Plot {plot_name(plot)}") }
+  if session.vault.lots[id].is_recalled { parts.push("Recall") }
   parts.join(", ")
 }
 
@@ -64,6 +73,7 @@ pub view Register() {
     data_table.column("percent", "Would sprout"),
     data_table.column("seeds", "Seeds"),
     data_table.column("seen", "Last seen", cell_class: "wide-only"),
+    data_table.column("arctic", "Arctic"),
     data_table.column("plan", "Plan"),
   ]
   live rows = all_lots.map(id => row_of(id))
@@ -78,6 +88,7 @@ pub view Register() {
           </button>
           "years" => <TimeLeft id={row.id}/>
           "percent" => "{row.percent}%"
+          "arctic" => if row.arctic is some(year) { "{year}" }
           else => "{@table.cell_text(row, column)}"
         }
       }

@@ -1,5 +1,7 @@
 import test_tabs { css, role, wait }
-import ../helpers { open_game, open_vault, plant, text_at }
+import ../helpers {
+  after_depositing, idle_until, open_game, open_vault, plant, red_fife, text_at, turkey_red,
+}
 import ../rules/game { Game }
 
 with test_tabs
@@ -43,4 +45,20 @@ test "the keys work again once a list is shut" {
   tab.press("escape")
   tab.press(each("n", "r"))
   expect text_at(tab, ".calendar .year") == "2031"
+}
+
+test "the register sorts by the year in which a box was sent, and shows deposits and recalls" {
+  var played = after_depositing([turkey_red])
+  played.vault.plan_deposit(red_fife, :curator)
+  idle_until(edit played, 2032)
+  played.vault.plan_recall(red_fife, :curator)
+  played.vault.plan_deposit(turkey_red, :curator)
+  tab = open_game(played)
+  tab.click("Register")
+  tab.click(css(".register th button", text: "Arctic"))
+  expect tab.texts(css(".register .variety"))[..2] == ["Turkey Red", "Red Fife"]
+  expect tab.texts(css(".register tbody td:nth-last-child(-n+2)"))[..6]
+    == ["2030", "Deposit", "2031", "Recall", "", ""]
+  tab.click(css(".register th button", text: "Arctic"))
+  expect tab.texts(css(".register .variety"))[..2] == ["Red Fife", "Turkey Red"]
 }

@@ -1,7 +1,7 @@
 // What came of each year's plan.
 import icons { Icon }
 import ../desk
-import ../rules/catalog { crop_of, freezer_name, freezer_of, full_name_of }
+import ../rules/catalog { LotId, crop_of, freezer_name, freezer_of, full_name_of }
 import ../rules/report { Report, Sowing, TestResult }
 import ../rules/vault { first_year }
 import ../session
@@ -71,6 +71,11 @@ view Outcomes(found: Report) {
       }
     </ul>
   </Chapter>
+  <Chapter title="Back from the Arctic" count={found.returns.size}>
+    <ul class="tray returns">
+      for id in found.returns { <li><BoxLine id={id}/></li> }
+    </ul>
+  </Chapter>
   <Chapter title="Sown" count={found.sowings.size}>
     <ul class="tray sowings">
       for sowing in found.sowings key sowing.lot { <li><SowingLine sowing={sowing}/></li> }
@@ -88,6 +93,11 @@ view Outcomes(found: Report) {
       }
     </ul>
   </Chapter>
+  <Chapter title="Sent to the Arctic" count={found.deposits.size}>
+    <ul class="tray deposits">
+      for id in found.deposits { <li><BoxLine id={id}/></li> }
+    </ul>
+  </Chapter>
   if found == Report { year: found.year } {
     <p class="empty">"Nothing was sown, tested or shipped."</p>
   }
@@ -100,6 +110,10 @@ view Chapter(title: Str, count: Int, children: view()) {
       children()
     </section>
   }
+}
+
+view BoxLine(id: LotId) {
+  <LotButton id={id}>"A box of {crop_of(id).reserve()} seeds"</LotButton>
 }
 
 view SowingLine(sowing: Sowing) {

@@ -1,5 +1,7 @@
 import test_tabs { BrowserTab, css }
-import ../helpers { Books, game_of, open_game, open_vault, text_at }
+import ../helpers {
+  Books, after_depositing, game_of, open_game, open_vault, seed_of, text_at, turkey_red,
+}
 import ../rules/catalog
 import ../rules/game { Census }
 import ../rules/lot { Lot }
@@ -91,4 +93,17 @@ test "a year's census can be read without a pointer" {
   tab = open_after_a_year()
   tab.click("Yearbook")
   expect tab.is_visible("It began with 236 secure, 2 fading, 1 critical, 1 lost.")
+}
+
+test "the yearbook lists deposits and returns, but not a recall that lapsed" {
+  set_time_limit(2m)
+  (year, returns) = each((2033, 0), (2034, 1))
+  tab = open_game(after_depositing([turkey_red], year: year))
+  tab.click(seed_of(turkey_red))
+  for control in ["Plot A1", "Recall", "Close the year", "Yearbook"] { tab.click(control) }
+  line = "Turkey Red wheat A box of 160 seeds"
+  expect tab.texts(css(".returns li")) == List<Text>.filled(returns, line)
+  expect not tab.is_visible(css(".deposits"))
+  for _ in 2030..year { tab.click("Earlier year") }
+  expect tab.texts(css(".deposits li")) == [line] and not tab.is_visible(css(".returns"))
 }
