@@ -69,7 +69,7 @@ test "a save from the start, the middle or the end of a term loads, and plays ou
   tab = open_game(played)
   expect text_at(tab, ".calendar .year") == "{year}" and not tab.is_visible(css(".alert"))
   for _ in year..2080 { tab.press("n") }
-  expect text_at(tab, ".handover h2") == "You hand on 169 of 240 varieties"
+  expect text_at(tab, ".handover h2") == "You hand on 205 of 240 varieties"
 }
 
 test "two tabs share one vault, and neither loses the other's change" {

@@ -76,6 +76,21 @@ pub fn after_depositing(lots: [LotId], year: Int = 2031) -> Game {
   played
 }
 
+// Every proposal is accepted but for its deposits, which is how the console played before it had
+// any.
+pub fn without_the_arctic(number: Int, year: Int) -> Game {
+  var played = Game(number)
+  loop {
+    for id in all_lots { played.vault.cancel(id, :depositing) }
+    if played.vault.year == year { return played }
+    played.close_year()
+  }
+}
+
+pub fn lot_named(name: Str) -> LotId {
+  all_lots.first_where(id => full_name_of(id) == name) else panic("there's no {name}")
+}
+
 pub fn open_game(saved: Game, width: Int = 1280) -> BrowserTab {
   tab = open_blank_tab()
   tab.resize(width, 800)

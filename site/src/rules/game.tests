@@ -48,13 +48,18 @@ table model_terms(from: Requester) -> (Size, Int) {
 }
 
 // What a lot's ledger gains in a year, and the seeds that are then left.
-fn model_year(played: Game, id: LotId) -> (List<Event>, Int) {
+fn model_year(played: Game, id: LotId, has_box: Bool) -> (List<Event>, Int) {
   (plan, lot) = (played.vault, played.vault.lots[id])
+  reserve = model_reserve(lot.crop())
   var events = List<Event>(), left: Int = lot.seeds, seedbed = played.luck.seedbed(lot, plan.year)
   for order in lot.orders {
     if order.purpose is :shipping(to) {
       events.push(:shipped(model_terms(to).0, to))
       left -= model_terms(to).0
+    } else if order.purpose == :depositing {
+      if has_box { events.push(:discarded(reserve)) }
+      events.push(:deposited(reserve))
+      left -= reserve
     } else {
       events.push(:tested(Trial { seeds: order.seeds, sprouted: seedbed.sprout(order.seeds) }))
       left -= order.seeds
@@ -76,9 +81,13 @@ fn model_year(played: Game, id: LotId) -> (List<Event>, Int) {
     :too_thin => {}
   }
 
+  if lot.is_recalled and not events.any(event => event is :stored(_, :harvest)) {
+    model_replace(edit events, edit left, reserve, :arctic)
+  }
+
   if model_grower(lot, events, plan.year) is some(grower)
       and is_lost_after(lot, events, left, plan.year) {
-    model_replace(edit events, edit left, model_reserve(lot.crop()), :grower(grower))
+    model_replace(edit events, edit left, reserve, :grower(grower))
   }
 
   (events, left)
@@ -117,8 +126,71 @@ fn is_lost_after(lot: Lot, events: [Event], left: Int, year: Int) -> Bool {
   Forecast.of(after, year + 1).status() == :lost
 }
 
-// This curator spends reserves freely, and piles tests and sowings on the lots that are shipped.
+// The model keeps each variety's ages by counting the years as they pass. A batch is a number, and
+// `trials` has the batch and the age of every test and sowing.
+data ModelBox { batch: Int, age: Int, sent: Int }
+
+data ModelSeed {
+  batch: Int = 1,
+  batches: Int = 1,
+  age: Int,
+  box: ModelBox? = none,
+  trials: List<(Int, Int, Trial)> = [],
+}
+
+fn ModelSeed.inherited(lot: Lot) -> ModelSeed {
+  since = lot.ledger[0].year
+  var seed = ModelSeed { age: 2030 - since }
+  for line in lot.ledger {
+    if line.event is :tested(trial) { seed.trials.push((1, line.year - since, trial)) }
+  }
+
+  seed
+}
+
+fn ModelSeed.pass_year(edit self, year: Int, events: [Event]) {
+  for event in events {
+    match event {
+      :tested(trial) | :sown(trial) => @trials.push((@batch, @age, trial))
+      :deposited(_) => @box = ModelBox { batch: @batch, age: @age, sent: year }
+      :thawed(years) => @age += years
+      :stored(_, :arctic) => {
+        box = @box.take() else panic("only a box can come back")
+        (@batch, @age) = (box.batch, box.age)
+      }
+      :stored(_, _) => {
+        @batches += 1
+        (@batch, @age) = (@batches, 0)
+      }
+      else => {}
+    }
+  }
+
+  @age += 1
+  if edit @box is some(box) and (year - box.sent) % 4 == 0 { box.age += 1 }
+}
+
+fn ModelSeed.agrees_with(self, outlook: Forecast, batch: Int, age: Int) -> Bool {
+  (outlook.batch.generation, outlook.age) == (batch, age)
+    and outlook.batch.observations.map(it => (batch, it.age, it.trial))
+      == @trials.filter(it => it.0 == batch)
+}
+
+// This curator spends reserves freely, and piles tests, sowings, deposits and recalls on the lots
+// that are shipped. A few other lots are sent back and forth all term.
 fn meddle(edit plan: Vault, edit rng: Rng) {
+  for id in plan.requests.map(request => request.lot) + [1, 2, 70, 130, 200] {
+    if rng.chance(0.3) {
+      plan.plan_recall(id, :curator) catch _ {}
+    } else if rng.chance(0.3) {
+      if plan.lots.first_where(lot => lot.is_being_deposited())?.id is some(deposited) {
+        plan.cancel(deposited, :depositing)
+      }
+
+      plan.plan_deposit(id, :curator) catch _ {}
+    }
+  }
+
   for request in copy plan.requests {
     if rng.chance(0.7) {
       plan.plan_shipment(request, :curator) catch _ {}
@@ -141,6 +213,7 @@ fn meddle(edit plan: Vault, edit rng: Rng) {
 // Returns every event in the ledgers at the end of the term.
 fn play_beside_model(number: Int) -> List<Event> {
   var played = Game(number), rng = random.new(number)
+  var seeds = played.vault.lots.map(ModelSeed.inherited)
   while not played.is_over() {
     meddle(edit played.vault, edit rng)
     before = copy played
@@ -148,9 +221,17 @@ fn play_beside_model(number: Int) -> List<Event> {
 
     var goodwill = before.vault.goodwill * 4 / 5
     for id, lot in played.vault.lots {
-      (events, left) = model_year(before, id)
+      edit seed = seeds[id]
+      (events, left) = model_year(before, id, seed.box is not none)
       lines = events.map(event => Entry { year: before.vault.year, event })
       expect (lot.ledger, lot.seeds) == (before.vault.lots[id].ledger + lines, left)
+      seed.pass_year(before.vault.year, events)
+      expect seed.agrees_with(played.vault.forecast(id), seed.batch, seed.age)
+      match (seed.box, played.vault.box_forecast(id)) {
+        (some(box), some(outlook)) => expect seed.agrees_with(outlook, box.batch, box.age)
+        (box, outlook) => expect box is none and outlook is none
+      }
+
       for event in events {
         if event is :shipped(_, to) { goodwill += model_terms(to).1 }
       }
@@ -171,6 +252,9 @@ test "a meddling curator's terms agree with the model, line by line" {
   expect events.any(it => it is :stored(160, :grower(_)))
     and events.any(it => it is :stored(320, :grower(_)))
   expect events.any(it => it is :ruined(_)) and events.any(it => it is :thawed(_))
+  expect events.any(it => it is :stored(160, :arctic))
+    and events.any(it => it is :stored(320, :arctic))
+  expect events.any(it => it is :discarded(_))
 }
 
 test "a saved game whose plan breaks a rule isn't loaded" {
@@ -240,4 +324,9 @@ test "every year of a meddling curator's term can be saved and loaded" {
     played.close_year()
     expect json.try_decode<Game>(json.encode(played)) == played
   }
+}
+
+test "the console alone hands on more with the Arctic than the 3,654 that it did without" {
+  set_time_limit(2m)
+  expect List.filled_by(20, i => kept_by_console(i + 1)).sum() > 3654
 }

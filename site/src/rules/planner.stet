@@ -9,6 +9,10 @@ import ./vault { Sample, Vault }
 // A test is worth its seeds when the estimate spans this many percentage points.
 const least_doubt = 25
 
+// A box is worth its seeds when this percentage would likely sprout, and this many stay spare.
+const least_percent_to_deposit = 75
+const least_spare_after_deposit = 200
+
 pub fn forecast_all(vault: Vault) -> List<Forecast> { all_lots.map(id => vault.forecast(id)) }
 
 // The lots that aren't lost, with those that can least afford to wait first. A lot that's more
@@ -46,6 +50,7 @@ pub spec fn only_adds(before: Vault, after: Vault) -> Bool {
 
 spec fn only_adds_orders(before: Lot, after: Lot) -> Bool {
   after.orders.starts_with(before.orders)
+    and (after.is_recalled or not before.is_recalled)
     and every i in before.orders.size..after.orders.size { after.orders[i].author == :console }
 }
 
@@ -60,6 +65,8 @@ pub fn propose(edit vault: Vault) {
   propose_rescues(edit vault, waiting)
   propose_shipments(edit vault)
   propose_tests(edit vault, waiting, forecasts)
+  propose_recalls(edit vault, forecasts)
+  propose_deposits(edit vault, waiting, forecasts)
 }
 
 fn propose_plantings(edit vault: Vault, urgent: [LotId], forecasts: [Forecast]) {
@@ -107,6 +114,31 @@ fn propose_tests(edit vault: Vault, waiting: [LotId], forecasts: [Forecast]) {
     percent = forecasts[id].percent
     if percent.high - percent.low < least_doubt { continue }
     vault.plan_test(id, sample_for(vault.lots[id]), :console) catch _ { continue }
+  }
+}
+
+fn propose_recalls(edit vault: Vault, forecasts: [Forecast]) {
+  claim spares_reserves(old vault, vault) and only_adds(old vault, vault)
+
+  for id in all_lots {
+    if forecasts[id].status() is :critical | :lost
+        and vault.field.plot_of(id) is none
+        and vault.box_forecast(id)?.status() is some(:secure | :fading) {
+      vault.plan_recall(id, :console) catch _ { continue }
+    }
+  }
+}
+
+fn propose_deposits(edit vault: Vault, waiting: [LotId], forecasts: [Forecast]) {
+  claim spares_reserves(old vault, vault) and only_adds(old vault, vault)
+
+  for id in waiting {
+    lot = vault.lots[id]
+    if forecasts[id].percent.likely >= least_percent_to_deposit
+        and lot.spare() - lot.crop().reserve() >= least_spare_after_deposit
+        and not lot.has_box() {
+      vault.plan_deposit(id, :console) catch _ { continue }
+    }
   }
 }
 

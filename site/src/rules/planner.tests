@@ -1,4 +1,6 @@
+import ../helpers { Books, after_depositing, game_of, red_fife }
 import ./catalog { crop_of, full_name_of }
+import ./forecast { Status }
 import ./game { Game }
 import ./lot { Order, Purpose }
 import ./nature { Nature }
@@ -11,6 +13,9 @@ type Step =
   | plan_test(LotId, Sample)
   | test_requested(Sample)
   | ship_all
+  | deposit(LotId)
+  | deposit_requested
+  | recall_all
   | plant(u8, LotId)
   | clear_plot(u8)
 
@@ -27,6 +32,13 @@ fn take_step(edit vault: Vault, step: Step, luck: Nature) {
       vault.plan_test(request.lot, sample, :curator)
     }
     :ship_all => for request in copy vault.requests { vault.plan_shipment(request, :curator) }
+    :deposit(id) => vault.plan_deposit(id, :curator)
+    :deposit_requested => for request in copy vault.requests {
+      vault.plan_deposit(request.lot, :curator)
+    }
+    :recall_all => for id in all_lots {
+      vault.plan_recall(id, :curator) catch _ { continue }
+    }
     :plant(plot, id) => vault.plant(plot % plot_count, id, 50)
     :clear_plot(plot) => vault.clear_plot(plot % plot_count)
   }
@@ -34,6 +46,7 @@ fn take_step(edit vault: Vault, step: Step, luck: Nature) {
 
 // The brief's rules, worked out again from the plan and from nothing else.
 fn expect_rules_kept(vault: Vault) {
+  expect vault.lots.count(lot => lot.orders.any(order => order.purpose == :depositing)) <= 5
   for lot in vault.lots {
     if lot.orders.any(order => order.author == :console) {
       expect lot.seeds - lot.orders.sum(order => order.seeds) >= lot.crop().sowing(0)
@@ -155,4 +168,71 @@ test "the console ships from a lot that it's also sowing, from the seeds above t
   expect (plan.lots[maize].seeds, plan.sowing(maize)) == (467, 320)
   expect plan.lots[maize].orders
     == [Order { purpose: :shipping(:school), seeds: 30, author: :console }]
+}
+
+test "the console recalls a lot once it's critical, unless it gives the lot a plot" {
+  (year, status, has_plot, is_recalled) = each(
+    (2040, Status.fading, false, false),
+    (2041, Status.critical, false, true),
+    (2044, Status.critical, true, false),
+  )
+  var vault = after_depositing([red_fife], year: year).vault
+  propose(edit vault)
+  expect vault.forecast(red_fife).status() == status
+  expect (vault.sowing(red_fife) > 0, vault.lots[red_fife].is_recalled) == (has_plot, is_recalled)
+}
+
+test "the console's recall gives way to the curator's deposit" {
+  var vault = after_depositing([red_fife], year: 2041).vault
+  vault.plan_deposit(red_fife, :curator)
+  propose(edit vault)
+  expect vault.lots[red_fife].is_being_deposited() and not vault.lots[red_fife].is_recalled
+}
+
+test "a deposit needs 75% to sprout, and 200 seeds to spare afterwards" {
+  var lots = all_lots.map(id => Lot.collected(id, 2029, 300))
+  for (id, year, seeds) in [
+    (0, 2029, 519), (1, 2029, 520), (2, 2007, 900), (3, 2008, 900), (90, 2029, 839),
+    (91, 2029, 840),
+  ] {
+    lots[id] = Lot.collected(id, year, seeds)
+  }
+
+  var vault = game_of(Books { lots, requests: [] }).vault
+  propose(edit vault)
+  expect [2, 3].map(id => vault.forecast(id).percent.likely) == [74, 76]
+  expect all_lots.filter(id => vault.lots[id].is_being_deposited()) == [1, 3, 91]
+}
+
+test "all term, the console proposes just the deposits and recalls that its rules call for" {
+  set_time_limit(2m)
+  var played = Game(each(1, 2)), recalls = 0
+  while not played.is_over() {
+    (plan, forecasts) = (played.vault, forecast_all(played.vault))
+    var wanted = List<LotId>()
+    for id in by_urgency(forecasts) {
+      lot = plan.lots[id]
+      left = lot.seeds - lot.orders.filter(it => it.purpose != :depositing).sum(it => it.seeds)
+      if plan.sowing(id) == 0
+          and plan.box_forecast(id) is none
+          and forecasts[id].percent.likely >= 75
+          and left - 2 * lot.crop().reserve() >= 200 {
+        wanted.push(id)
+      }
+    }
+
+    wanted.truncate(5)
+    for id, lot in plan.lots {
+      expect lot.is_being_deposited() == wanted.has(id)
+      is_box_better = plan.box_forecast(id) is some(box)
+        and box.years_left.likely >= 5
+        and forecasts[id].years_left.likely < 5
+      expect lot.is_recalled == (is_box_better and plan.sowing(id) == 0)
+    }
+
+    recalls += plan.lots.count(lot => lot.is_recalled)
+    played.close_year()
+  }
+
+  expect recalls > 10
 }

@@ -1,7 +1,8 @@
 import test_tabs { css, role }
 import ../helpers {
-  Books, after_depositing, open_game, open_vault, pick, red_fife, seed_of, text_at,
+  Books, after_depositing, lot_named, open_game, open_vault, pick, red_fife, seed_of, text_at,
 }
+import ../rules/game { Game }
 import ../rules/lot { Lot }
 
 with test_tabs
@@ -51,4 +52,74 @@ test "a lot that's given up can be recalled" {
   expect not tab.is_visible(role(:dialog))
   tab.click("Close the year")
   expect tab.attribute(seed_of(2), "data-status") == "secure"
+}
+
+test "a new vault has five deposits beside its other plans, and refuses a sixth" {
+  set_time_limit(2m)
+  tab = open_game(Game(1))
+  expect tab.texts(css(".year-plan .count"))[2..]
+    == ["18 of 18 dishes", "5 of 5 deposits, 0 recalls"]
+  tab.click(seed_of(lot_named("Sonora wheat")))
+  tab.click("Deposit")
+  expect tab.is_visible("Only 5 boxes can go to the Arctic in a year. Drop another deposit first.")
+  tab.click("Add a deposit")
+  pick(tab, "sonora")
+  expect tab.is_visible("Only 5 boxes can go in a year")
+  tab.click("Close")
+
+  tab.click("Close the year")
+  expect tab.has_text(css(".request-desk"), "Goodwill goes from 51 to")
+  tab.click("Yearbook")
+  sent = [
+    ("Forellenschluss lettuce", 396),
+    ("Red Wethersfield onion", 704),
+    ("Paille des Vertus onion", 908),
+    ("Connecticut Field pumpkin", 906),
+    ("Jaune du Doubs carrot", 785),
+  ]
+  expect tab.texts(css(".deposits b")) == sent.map(it => "{it.0}")
+  for (name, seeds) in sent {
+    tab.click(seed_of(lot_named(name)))
+    expect text_at(tab, ".stock h3") == "{seeds} seeds"
+    expect text_at(tab, ".in-arctic h3").ends_with("sent in 2030")
+  }
+}
+
+test "a deposit is warned of, withdraws the console's orders and is refused as a shipment is" {
+  set_time_limit(2m)
+  tab = open_game(Game(1))
+  tab.click("Don't deposit Forellenschluss lettuce")
+  tab.click("Add a deposit")
+  pick(tab, "bere")
+  expect tab.has_text(role(:dialog), "That leaves 67 seeds of Bere barley")
+  tab.click("Use the reserve")
+  expect tab.is_visible("The console has withdrawn its test of Bere barley, to spare the reserve.")
+  expect not tab.has_text(css(".lab-plan"), "Bere") and tab.has_text(css(".deposits"), "Bere")
+
+  tab.click("Clear the plan")
+  tab.click("Add a deposit")
+  pick(tab, "sonora")
+  tab.click(seed_of(lot_named("Blue Cone wheat")))
+  for control in ["Test 20 seeds", "Use the reserve", "Deposit"] { tab.click(control) }
+  expect tab.is_visible("There aren't enough seeds of Blue Cone wheat for that.")
+  expect tab.texts(css(".deposits b")) == ["Sonora wheat"]
+}
+
+test "the console withdraws its deposit when the curator needs the seeds, and says so" {
+  var books = Books {}
+  books.lots[0] = Lot.collected(0, 1980, 320)
+  expect books.lots[0].propose(:depositing, 160)
+  tab = open_vault(books: books)
+  tab.click("Test 20 seeds")
+  expect tab.is_visible(
+    "The console has withdrawn its deposit of Red Fife wheat, to spare the reserve."
+  )
+}
+
+test "filling the gaps and going back to the proposal bring both deposits and recalls" {
+  tab = open_game(after_depositing([red_fife], year: 2041))
+  tab.click(each("Let the console fill the gaps", "Go back to its proposal"))
+  expect text_at(tab, ".arctic-plan .count") == "5 of 5 deposits, 1 recall"
+  tab.click("Clear the plan")
+  expect text_at(tab, ".arctic-plan .count") == "0 of 5 deposits, 0 recalls"
 }

@@ -1,8 +1,8 @@
 import test_tabs { BrowserTab, css }
 import ../desk { Tab }
 import ../helpers {
-  Books, after_depositing, game_of, idle_until, open_game, open_vault, percents_now, red_fife,
-  seed_of, text_at, turkey_red,
+  Books, after_depositing, game_of, idle_until, lot_named, open_game, open_vault, percents_now,
+  red_fife, seed_of, text_at, turkey_red, without_the_arctic,
 }
 import ../rules/aging { to_percent }
 import ../rules/catalog { all_lots, full_name_of }
@@ -79,16 +79,12 @@ test "nothing on the page tells of the requests or the failure that 2080 would h
     == screens_of(Books { year: 2080, requests: [] })
 }
 
-fn open_after_every_proposal(number: Int) -> BrowserTab {
-  var played = Game(number)
-  while not played.is_over() { played.close_year() }
-  open_game(played)
-}
-
 test "a variety that's alive only with a grower is handed on, and listed apart" {
   set_time_limit(2m)
-  tab = open_after_every_proposal(6)
+  tab = open_game(without_the_arctic(6, 2080))
   expect text_at(tab, ".handover h2") == "You hand on 167 of 240 varieties"
+
+  // In this vault, the console happens to hand on as many with the Arctic as without it.
   expect tab.texts(css(".scores dd")) == ["167", "167", "20"]
   expect tab.texts(css(".handover h3")) == ["Alive only with a grower", "Past recovery"]
   expect tab.texts(css(".handover .count")) == ["1", "73"]
@@ -104,7 +100,7 @@ test "a variety that's alive only with a grower is handed on, and listed apart" 
 
 test "a grower's promise counts if it runs to the end of 2080" {
   set_time_limit(2m)
-  tab = open_after_every_proposal(40)
+  tab = open_game(without_the_arctic(40, 2080))
   expect text_at(tab, ".handover h2") == "You hand on 161 of 240 varieties"
   expect tab.texts(css(".with-grower li"))
     .any(line => line.starts_with("Zolfino bean") and line.ends_with("to the end of 2080"))
@@ -112,7 +108,7 @@ test "a grower's promise counts if it runs to the end of 2080" {
 
 test "a grower's promise doesn't count if it ended with 2079" {
   set_time_limit(2m)
-  tab = open_after_every_proposal(81)
+  tab = open_game(without_the_arctic(81, 2080))
   expect text_at(tab, ".handover h2") == "You hand on 148 of 240 varieties"
   expect tab.texts(css(".handover h3")) == ["Past recovery"]
   expect tab.has_text(css(".gone"), "Omaha pumpkin")
@@ -156,8 +152,7 @@ test "a recalled box is audited as the lot" {
 
 test "a variety is handed on by its box, just if the box is recoverable" {
   set_time_limit(2m)
-  lettuce =
-    all_lots.first_where(id => full_name_of(id) == "Deer Tongue lettuce") else panic("it's there")
+  lettuce = lot_named("Deer Tongue lettuce")
   tab = open_game(after_depositing([turkey_red, lettuce], year: 2080))
   expect text_at(tab, ".handover h2") == "You hand on 25 of 240 varieties"
   expect tab.texts(css(".handover .heading :is(h3, .count)"))
