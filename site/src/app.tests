@@ -1,6 +1,11 @@
+import codec
 import json
+import sha256
 import test_tabs { BrowserTab, css, open_blank_tab, open_tab, role, wait }
-import ./helpers { Books, game_of, open_game, open_vault, seed_of, text_at }
+import ./helpers {
+  Books, after_depositing, game_of, open_game, open_vault, red_fife, seed_of, text_at,
+  without_the_arctic,
+}
 import ./rules/game { Game }
 import ./rules/lot { Lot }
 import ./rules/outage { Outage }
@@ -70,6 +75,41 @@ test "a save from the start, the middle or the end of a term loads, and plays ou
   expect text_at(tab, ".calendar .year") == "{year}" and not tab.is_visible(css(".alert"))
   for _ in year..2080 { tab.press("n") }
   expect text_at(tab, ".handover h2") == "You hand on 205 of 240 varieties"
+}
+
+test "a save from before the Arctic loads with its plan and no boxes, and plays to the end" {
+  set_time_limit(2m)
+  played = without_the_arctic(1, 2055)
+  saved = json.encode(played).replace(`,"is_recalled":false`, "")
+
+  // This is the digest of what the last build without the Arctic saved in 2055.
+  expect codec.hex(sha256.sha256(saved))
+    == "2d5bf249656fe86e76a3363a071cf41066f27fbca9b8389bd53ac65422912e8d"
+  expect json.try_decode<Game>(saved) == played
+
+  tab = open_blank_tab()
+  tab.store(:local, "vault", saved)
+  tab.visit("/")
+  expect text_at(tab, ".calendar .year") == "2055" and not tab.is_visible(css(".alert"))
+  expect tab.count(css(".dish")) == played.vault.dishes_used()
+  expect tab.count(css(".planted")) == played.vault.field.plots.count(plot => plot is not none)
+  expect text_at(tab, ".arctic-plan .count") == "0 of 5 deposits, 0 recalls"
+  expect not tab.is_visible("Add a recall")
+  for _ in 2055..2080 { tab.press("n") }
+  expect text_at(tab, ".calendar") == "2080 Your term is over"
+}
+
+test "a save whose deposit has been edited is refused, even if its count matches" {
+  saved = json.encode(after_depositing([red_fife]))
+  edited = saved
+    .replace(`"deposited":160`, `"deposited":150`)
+    .replace(`"id":0,"seeds":249,`, `"id":0,"seeds":259,`)
+  expect edited.contains(`"deposited":150`) and edited.contains(`"id":0,"seeds":259,`)
+  is_edited = each(false, true)
+  tab = open_blank_tab()
+  tab.store(:local, "vault", if is_edited { edited } else { saved })
+  tab.visit("/")
+  expect tab.is_visible("Your saved vault couldn't be read, so this is a new one.") == is_edited
 }
 
 test "two tabs share one vault, and neither loses the other's change" {

@@ -21,7 +21,7 @@ pub data Books {
   outage: Outage? = none,
 }
 
-Books is Json
+pub Books is Json
 
 // Each lot has 500 seeds that were stored last year, apart from these four.
 pub fn sample_lots() -> List<Lot> {

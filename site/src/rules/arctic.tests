@@ -1,11 +1,13 @@
 // Terms in vault 1 in which each year's plan is cleared, and only what's said is ordered. Freezer 1
 // ages its lots by 5 years in 2037, 5 in 2048, 8 in 2056 and 6 in 2065.
-import ../helpers { after_depositing, idle_until, red_fife, turkey_red }
+import json
+import ../helpers { Books, after_depositing, idle_until, red_fife, turkey_red }
 import ./aging { Batch }
 import ./forecast { Forecast }
 import ./game { Game }
 import ./ledger { Event, Trial }
 import ./lot { Lot }
+import ./vault { Vault }
 
 fn box_of(played: Game, id: Int) -> Forecast {
   played.vault.box_forecast(id) else panic("it has a box")
@@ -121,4 +123,11 @@ test "the curator's deposit and recall each drop the other, and the console's dr
   expect plan.lots[turkey_red].is_recalled and plan.deposits_planned() == 0
   plan.clear_plan()
   expect not plan.lots[turkey_red].is_recalled
+}
+
+test "a saved plan loads with five deposits, but not with six" {
+  var books = Books {}
+  count = each(5, 6)
+  for id in 1..=count { expect books.lots[id].order(:depositing, 160) }
+  expect (json.try_decode<Vault>(json.encode(books)) is not none) == (count == 5)
 }

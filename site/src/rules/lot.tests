@@ -66,3 +66,46 @@ test "a deposit is subtracted and written down, and a new box replaces the old" 
   expect lot.ledger[1..].map(entry => entry.event)
     == [:deposited(160), :discarded(160), :deposited(160)]
 }
+
+// A lot of wheat as a save might have it, with a count that matches its ledger.
+data Saved { id: Int = 0, seeds: Int, ledger: List<Entry>, orders: List<Order>, is_recalled: Bool }
+
+Saved is Json
+
+fn loads(events: [Event], orders: [Order] = [], is_recalled: Bool = false) -> Bool {
+  ledger = wheat(2000).ledger + events.map(event => Entry { year: 2030, event })
+  saved = Saved { seeds: ledger.sum(Entry.change), ledger, orders, is_recalled }
+  json.try_decode<Lot>(json.encode(saved)) is not none
+}
+
+test "a saved lot loads just if each box is one reserve, and leaves the Arctic once at most" {
+  lines: List<Event> = [
+    :deposited(160), :deposited(150), :deposited(320),
+    :discarded(160), :discarded(150),
+    :stored(160, :arctic), :stored(170, :arctic),
+    :stored(400, :harvest),
+  ]
+  events = [each(lines), each(lines), each(lines)]
+  var has_box = false, is_fair = true
+  for event in events {
+    if event is :stored(_, :harvest) { continue }
+    is_fair = is_fair
+      and if has_box {
+        event is :discarded(160) | :stored(160, :arctic)
+      } else {
+        event == :deposited(160)
+      }
+
+    has_box = not has_box
+  }
+
+  expect loads(events) == is_fair
+  expect loads(events, is_recalled: true) == (is_fair and has_box)
+}
+
+test "a saved lot isn't loaded with a deposit of the wrong size, or with a recall too" {
+  (seeds, is_recalled) = (each(150, 160, 320), each(false, true))
+  deposit = Order { purpose: :depositing, seeds, author: :curator }
+  expect loads([:deposited(160)], orders: [deposit], is_recalled: is_recalled)
+    == (seeds == 160 and not is_recalled)
+}
