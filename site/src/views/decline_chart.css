@@ -20,6 +20,7 @@ text { fill: var(--muted-foreground); font-size: 10.5px; text-anchor: middle; }
 .today { stroke: var(--foreground); opacity: 0.45; }
 .today-label { fill: var(--foreground); }
 circle { fill: var(--foreground); stroke: var(--card); stroke-width: 1.4; }
+.stayed-home { fill: var(--card); stroke: var(--foreground); }
 
 figcaption {
   display: flex;

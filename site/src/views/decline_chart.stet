@@ -54,11 +54,14 @@ pub view DeclineChart(forecast: Forecast, year: Int, true_life: F64?) {
       <line class="today" x1={span.x(year)} x2={span.x(year)} y1={top - 3.0} y2={bottom}/>
       <text class="today-label" x={span.x(year)} y={top - 6.0}>"now"</text>
       for i, seen in batch.observations key i {
+        // What was seen at home while this seed was in the Arctic needn't lie on its curve.
+        was_away = batch.stays.any(stay => stay.sent < seen.year <= stay.back)
         <circle
+          class.stayed-home={was_away}
           cx={span.x(seen.year)}
           cy={y_of(F64(seen.trial.sprouted) / F64(seen.trial.seeds))}
           r="3.6"
-          data-tip="{seen.year}: {seen.trial.sprouted} of {seen.trial.seeds} sprouted"
+          data-tip="{seen.year}: {seen.trial.sprouted} of {seen.trial.seeds} sprouted{if was_away { ", of the seed that stayed home" } else { "" }}"
         />
       }
     </svg>

@@ -1,5 +1,8 @@
 import test_tabs { css }
-import ../helpers { Books, open_vault, percents_now, sample_lots, seed_of, text_at }
+import ../helpers {
+  Books, after_depositing, idle_until, open_game, open_vault, percents_now, red_fife, sample_lots,
+  seed_of, text_at,
+}
 import ../rules/lot { Lot }
 import ../rules/requester { Requester }
 
@@ -121,4 +124,19 @@ test "a lost lot comes back in just the years for which its sheet promises that"
   if promises is [promise] {
     expect promise.ends_with(" {year}.") == not tab.is_visible(css(".lot-sheet .grower"))
   }
+}
+
+test "a recalled lot's chart follows the box, and marks the tests of the seed that stayed home" {
+  var played = after_depositing([red_fife], year: 2038)
+  played.vault.plan_test(red_fife, :standard, :curator)
+  played.vault.plan_recall(red_fife, :curator)
+  idle_until(edit played, 2039)
+  played.vault.plan_test(red_fife, :small, :curator)
+  idle_until(edit played, 2040)
+  tab = open_game(played)
+  tab.click(seed_of(red_fife))
+  expect percents_now(tab, ".likely") == [played.vault.forecast(red_fife).percent.likely]
+  expect tab.count(css(".decline circle")) == 2
+  tip = tab.attribute(css(".decline .stayed-home"), "data-tip") else ""
+  expect tip.starts_with("2038: ") and tip.ends_with("of the seed that stayed home")
 }

@@ -64,8 +64,10 @@ pub view OutageAlarm(failure: Outage) {
   </section>
 }
 
-// Whether the thaw would use up the years that a lot has left, with no harvest to replace it.
+// Whether the thaw would use up the years that a lot has left, with no harvest or box to replace
+// it.
 fn is_doomed(id: LotId) -> Bool {
   (forecast, thaw) = (session.forecasts[id], session.vault.thaw_of(id))
-  thaw > 0 and session.vault.sowing(id) == 0 and 0 <= forecast.years_left.likely <= thaw
+  is_replaced = session.vault.sowing(id) > 0 or session.vault.lots[id].is_recalled
+  thaw > 0 and not is_replaced and 0 <= forecast.years_left.likely <= thaw
 }

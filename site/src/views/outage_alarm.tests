@@ -1,5 +1,6 @@
 import test_tabs { BrowserTab, css }
 import ../helpers { Books, open_vault, pick, plant, seed_of, text_at }
+import ../rules/lot { Lot }
 import ../rules/outage { Outage }
 
 with test_tabs
@@ -64,4 +65,16 @@ test "a lot's own switch takes it out of the cabinet, and leaves the others ther
 
   tab.click("Keep in the spare cabinet")
   expect tab.texts(css(".cabinet .lot-label b")) == ["January King cabbage"]
+}
+
+test "the alarm doesn't name a lot that its box is going to replace" {
+  var books = Books { outage: Outage(1, 10) }
+  books.lots[90] = Lot.collected(90, 2005, 720)
+  expect books.lots[90].order(:depositing, 320)
+  _ = books.lots[90].carry_out(2029, 0, _ => 0)
+  tab = open_vault(books: books)
+  expect tab.has_text(css(".doomed"), "Nero di Toscana kale")
+  tab.click(seed_of(90))
+  tab.click("Recall")
+  expect not tab.is_visible(css(".doomed"))
 }
