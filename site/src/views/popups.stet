@@ -7,7 +7,7 @@ import ../desk
 import ../rules/catalog { lot_count }
 import ../rules/game { Game, years_in_post }
 import ../rules/requester { goodwill_per_plot, years_grown_on }
-import ../rules/vault { first_year }
+import ../rules/vault { first_year, most_deposits }
 import ../session
 import ./crop_art { CropArt }
 import ./lot_picker { LotPicker }
@@ -110,7 +110,21 @@ view Guide() {
         <CropArt crop={:bean}/>
         <p>
           <b>"Mind the reserve. "</b>
-          "Each lot keeps back enough seed to fill a plot. The console never tests or ships those. You may, and it's sometimes worth it."
+          "Each lot keeps back enough seed to fill a plot. The console never tests, ships or deposits those. You may, and it's sometimes worth it."
+        </p>
+      </li>
+      <li>
+        <CropArt crop={:barley}/>
+        <p>
+          <b>"Keep a copy in the Arctic. "</b>
+          "Up to {most_deposits} lots a year can each deposit a box of one reserve, in place of any old box. It ages a year in four, and no freezer failure touches it, but it can't be tested, sown or shipped. Its estimate goes by the tests and sowings of the batch that it came from. The console deposits strong lots that have plenty to spare, and the audit counts a box that can be regrown."
+        </p>
+      </li>
+      <li>
+        <CropArt crop={:carrot}/>
+        <p>
+          <b>"Recall it when the lot fails. "</b>
+          "The box comes back at the year's end, no younger than it left, and replaces what's left of the lot. If the lot gives a harvest that year, the box stays. You can recall any number, even for lots that are given up. A lot's recall and its deposit each drop the other, and you're asked before either throws away the better seed. The console recalls a critical or lost lot with no plot, if its box would be secure or fading."
         </p>
       </li>
       <li>

@@ -80,3 +80,10 @@ test "the years stand still while the guide is open" {
   wait(10s)
   expect tab.is_visible(role(:dialog)) and text_at(tab, ".calendar .year") == "2031"
 }
+
+test "the guide explains deposits and recalls" {
+  tab = open_vault()
+  tab.click("How it works")
+  expect tab.has_text(css(".guide"), "Up to 5 lots a year can each deposit a box of one reserve")
+  expect tab.has_text(css(".guide"), "If the lot gives a harvest that year, the box stays.")
+}
