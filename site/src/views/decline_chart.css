@@ -34,6 +34,7 @@ figcaption {
 
 figcaption span { display: inline-flex; align-items: center; gap: 0.3rem; }
 .key-seen { width: 7px; height: 7px; border-radius: 50%; background: var(--foreground); }
+.key-stayed { border: 1px solid var(--foreground); background: none; }
 .key-likely { width: 14px; height: 2px; background: var(--status); }
 .key-band { width: 14px; height: 9px; background: var(--status); opacity: 0.3; }
 .key-truth { width: 14px; border-top: 2px dotted var(--foreground); }

@@ -33,6 +33,11 @@ fn curve(span: Span, batch: Batch, life: F64) -> List<Text> {
   })
 }
 
+// What was seen at home while this seed was in the Arctic needn't lie on its curve.
+fn was_away_in(batch: Batch, year: Int) -> Bool {
+  batch.stays.any(stay => stay.sent < year <= stay.back)
+}
+
 // `true_life` is only known once the curator's term is over.
 pub view DeclineChart(forecast: Forecast, year: Int, true_life: F64?) {
   span = span_of(forecast, year)
@@ -54,8 +59,7 @@ pub view DeclineChart(forecast: Forecast, year: Int, true_life: F64?) {
       <line class="today" x1={span.x(year)} x2={span.x(year)} y1={top - 3.0} y2={bottom}/>
       <text class="today-label" x={span.x(year)} y={top - 6.0}>"now"</text>
       for i, seen in batch.observations key i {
-        // What was seen at home while this seed was in the Arctic needn't lie on its curve.
-        was_away = batch.stays.any(stay => stay.sent < seen.year <= stay.back)
+        was_away = was_away_in(batch, seen.year)
         <circle
           class.stayed-home={was_away}
           cx={span.x(seen.year)}
@@ -67,6 +71,9 @@ pub view DeclineChart(forecast: Forecast, year: Int, true_life: F64?) {
     </svg>
     <figcaption>
       <span><i class="key-seen"></i>"seen"</span>
+      if batch.observations.any(seen => was_away_in(batch, seen.year)) {
+        <span><i class="key-seen key-stayed"></i>"stayed home"</span>
+      }
       <span><i class="key-likely"></i>"estimate"</span>
       <span><i class="key-band"></i>"right 8 times in 10"</span>
       if true_life is not none { <span><i class="key-truth"></i>"truth"</span> }
