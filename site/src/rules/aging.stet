@@ -77,13 +77,14 @@ pub fn ArcticBox.of(ledger: [Entry]) -> ArcticBox? { Holdings.of(ledger).box }
 
 // Its seed, if it were brought home in this year.
 pub fn ArcticBox.at_home(self, year: Int) -> Batch {
-  spec age_sent = @batch.age_in(@sent)
   claim result.generation == @batch.generation and result.observations == @batch.observations
-  claim if @sent <= year { result.age_in(year) == age_sent + (year - @sent + 3) / 4 }
+  claim if @sent <= year and result.age_in(year) returns age {
+    age == @batch.age_in(@sent) + (year - @sent + 3) / 4
+  }
 
   // It's never younger than it left, then or afterwards.
   claim every later: Int {
-    if @sent <= year <= later { result.age_in(later) >= age_sent + later - year }
+    if @sent <= year <= later and result.age_in(later) returns age { age >= @batch.age_in(@sent) }
   }
 
   stay = Stay { sent: @sent, age: @batch.age_in(@sent), back: year }

@@ -63,12 +63,10 @@ pub fn Entry.arctic_change(self) -> Int {
   }
 }
 
-// Whether this line can be written while so many seeds are in the Arctic. A box has one reserve,
-// it's only sent to an empty place, and it leaves that place whole.
-pub fn Entry.fits_box(self, boxed: Int, reserve: Int) -> Bool {
+// Whether any box that this line moves has just this many seeds.
+pub fn Entry.fits_box(self, reserve: Int) -> Bool {
   match @event {
-    :deposited(seeds) => seeds == reserve and boxed == 0
-    :discarded(seeds) | :stored(seeds, :arctic) => seeds == reserve and boxed == reserve
+    :deposited(seeds) | :discarded(seeds) | :stored(seeds, :arctic) => seeds == reserve
     else => true
   }
 }

@@ -23,10 +23,13 @@ pub type Lot {
   claim @seeds == @ledger.sum(Entry.change)
   // No line is dated before the one above it.
   claim every line in 1..@ledger.size { @ledger[line - 1].year <= @ledger[line].year }
-  // The Arctic has one box of it at most, and no box leaves there that wasn't sent.
+  // A box has exactly one reserve, whether it's sent, discarded or brought back.
+  claim every line in @ledger { line.fits_box(crop_of(@id).reserve()) }
+  // After every line the Arctic has one box or none, so each box that's sent leaves once at most.
   // allow(slow-guard): a ledger gains only a few lines a year.
-  claim every at, line in @ledger {
-    line.fits_box(@ledger[..at].sum(Entry.arctic_change), crop_of(@id).reserve())
+  claim every lines in 0..=@ledger.size {
+    boxed = @ledger[..lines].sum(Entry.arctic_change)
+    boxed == 0 or boxed == crop_of(@id).reserve()
   }
 
   claim every order in @orders {
@@ -67,7 +70,14 @@ pub fn Lot.crop(self) -> Crop { crop_of(@id) }
 pub fn Lot.has_no_line_after(self, year: Int) -> Bool { @ledger.all(line => line.year <= year) }
 
 // The seeds that are in the Arctic. The ledger is the only record of them.
-pub fn Lot.boxed(self) -> Int { @ledger.sum(Entry.arctic_change) }
+pub fn Lot.boxed(self) -> Int {
+  claim result == @in_arctic()
+
+  @ledger.sum(Entry.arctic_change)
+}
+
+// The same for claims, where a sum can't overflow.
+pub spec fn Lot.in_arctic(self) -> Int { @ledger.sum(Entry.arctic_change) }
 
 pub fn Lot.has_box(self) -> Bool { @boxed() > 0 }
 
@@ -113,7 +123,7 @@ pub spec fn Lot.was_just_sent_back(self, year: Int) -> Bool {
 
 // Whether it was that its box came back at the end of this year, and left none behind.
 pub spec fn Lot.was_just_recalled(self, year: Int) -> Bool {
-  @boxed() == 0 and @ledger.last() == Entry { year, event: :stored(@seeds, :arctic) }
+  @in_arctic() == 0 and @ledger.last() == Entry { year, event: :stored(@seeds, :arctic) }
 }
 
 // The plants that came up when the lot was last sown, going by its ledger.
@@ -267,10 +277,10 @@ pub fn Lot.carry_out(edit self, year: Int, wanted: Size, sprout: fn(Size) -> Siz
   spec taken = old @set_aside() + old @sowing(wanted)
   claim @seeds == old @seeds - taken
   claim @used() == old @used() + taken
-  claim @orders.is_empty() and @id == old @id
+  claim @orders.is_empty() and @id == old @id and @is_recalled == old @is_recalled
   claim @withdrawals() == old @withdrawals() + old @planned_withdrawals(year, @sowing(wanted))
   claim if old @sowing(wanted) > 0 { result == @last_stand() }
-  claim @boxed() == if old @is_being_deposited() { @crop().reserve() } else { old @boxed() }
+  claim @in_arctic() == if old @is_being_deposited() { @crop().reserve() } else { old @in_arctic() }
 
   sown = @sowing(wanted)
   var entries = List<Entry>()
@@ -280,7 +290,18 @@ pub fn Lot.carry_out(edit self, year: Int, wanted: Size, sprout: fn(Size) -> Siz
     invariant entries.sum(Entry.change) == -@orders[..at].sum(seeds_of)
     invariant entries.flat_map(Entry.withdrawals)
       == @orders[..at].map(it => withdrawal_for(it, year))
-    invariant every entry in entries { entry.year == year }
+    invariant every entry in entries { entry.year == year and entry.fits_box(@crop().reserve()) }
+    invariant @in_arctic() + entries.sum(Entry.arctic_change)
+      == if @orders[..at].any(it => it.purpose == :depositing) {
+        @crop().reserve()
+      } else {
+        @in_arctic()
+      }
+
+    invariant every lines in 0..=entries.size {
+      boxed = @in_arctic() + entries[..lines].sum(Entry.arctic_change)
+      boxed == 0 or boxed == @crop().reserve()
+    }
 
     if order.purpose == :depositing and @has_box() {
       entries.push(Entry { year, event: :discarded(@boxed()) })
@@ -309,8 +330,8 @@ pub fn Lot.carry_out(edit self, year: Int, wanted: Size, sprout: fn(Size) -> Siz
 // New seed takes the place of the old, so that a lot is always of one age. Any recall lapses.
 pub fn Lot.restock(edit self, year: Int, seeds: Size, source: Source) {
   proved require @has_no_line_after(year)
-  proved require source != :arctic or (@has_box() and seeds == @boxed())
-  claim not @is_recalled and @boxed() == if source == :arctic { 0 } else { old @boxed() }
+  proved require source != :arctic or 0 < seeds == @in_arctic()
+  claim not @is_recalled and @in_arctic() == if source == :arctic { 0 } else { old @in_arctic() }
   claim @has_no_line_after(year)
   claim @seeds == seeds and @orders.is_empty() and @has_same_uses(old self)
   spec retired = if old @seeds > 0 { [Entry { year, event: :retired(old @seeds) }] } else { [] }
@@ -327,6 +348,7 @@ pub fn Lot.thaw(edit self, year: Int, years: Size) {
   proved require @has_no_line_after(year)
   claim @has_no_line_after(year)
   claim @seeds == old @seeds and @orders == old @orders and @has_same_uses(old self)
+  claim @in_arctic() == old @in_arctic() and @is_recalled == old @is_recalled
 
   @ledger.push(Entry { year, event: :thawed(years) })
 }
@@ -335,6 +357,7 @@ pub fn Lot.lose_crop(edit self, year: Int, mishap: Mishap) {
   proved require @has_no_line_after(year)
   claim @has_no_line_after(year)
   claim @seeds == old @seeds and @orders == old @orders and @has_same_uses(old self)
+  claim @in_arctic() == old @in_arctic() and @is_recalled == old @is_recalled
 
   @ledger.push(Entry { year, event: :ruined(mishap) })
 }

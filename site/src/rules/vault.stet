@@ -185,6 +185,7 @@ pub fn Vault.plan_recall(edit self, id: LotId, author: Author) {
       and @lots[id].orders == (old @lots[id].orders).filter(order => order.purpose != :depositing)
   }
 
+  claim if author == :console { @lots[id].orders == old @lots[id].orders }
   claim if succeeds { differ_only_in_lot(old self, self, id) } else { identical(self, old self) }
 
   if not @lots[id].has_box() { fail Refusal.no_box }
@@ -231,6 +232,11 @@ fn Vault.set_aside(edit self, id: LotId, purpose: Purpose, seeds: Size, author: 
   prove purpose == :testing
     or @lots[id].order_for(:testing) is none
     or old @lots[id].order_for(:testing) is not none
+
+  // And only a new deposit takes another of the year's boxes.
+  prove purpose == :depositing
+    or not @lots[id].is_being_deposited()
+    or old @lots[id].is_being_deposited()
 }
 
 pub fn Vault.cancel(edit self, id: LotId, purpose: Purpose) {
@@ -367,19 +373,19 @@ pub fn Vault.close_year(edit self, nature: Nature) {
 // recalled box, or else with the old seed that wasn't used. Only a deposit or a return changes what
 // the Arctic has.
 spec fn has_outcome(before: Lot, after: Lot, year: Int, sown: Int, nature: Nature) -> Bool {
-  boxed = if before.is_being_deposited() { before.crop().reserve() } else { before.boxed() }
+  boxed = if before.is_being_deposited() { before.crop().reserve() } else { before.in_arctic() }
   if sown > 0 and nature.harvest(after.id, year, after.last_stand()) is :gathered(seeds) {
-    after.seeds == seeds and after.was_just_harvested(year) and after.boxed() == boxed
+    after.seeds == seeds and after.was_just_harvested(year) and after.in_arctic() == boxed
   } else if before.is_recalled {
     has_come_back(before, after, year)
   } else {
-    after.seeds == before.seeds - before.set_aside() - sown and after.boxed() == boxed
+    after.seeds == before.seeds - before.set_aside() - sown and after.in_arctic() == boxed
   }
 }
 
 // Whether a lot was recalled, and now has just the seeds that were in its box.
 pub spec fn has_come_back(before: Lot, after: Lot, year: Int) -> Bool {
-  before.is_recalled and after.seeds == before.boxed() and after.was_just_recalled(year)
+  before.is_recalled and after.seeds == before.in_arctic() and after.was_just_recalled(year)
 }
 
 // Brings the new year's news. Nobody asks for a variety that has been given up.
@@ -404,7 +410,7 @@ spec fn is_opened(before: Lot, after: Lot, year: Int) -> Bool {
     after.was_just_sent_back(year - 1)
       and after.ledger.last()?.event == :stored(after.seeds, :grower(grower))
       and after.has_same_uses(before)
-      and after.boxed() == before.boxed()
+      and after.in_arctic() == before.in_arctic()
       and after.orders.is_empty()
   } else {
     after == before
