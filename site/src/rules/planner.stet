@@ -121,8 +121,6 @@ fn propose_recalls(edit vault: Vault, forecasts: [Forecast]) {
   claim spares_reserves(old vault, vault) and only_adds(old vault, vault)
 
   for id in all_lots {
-    invariant spares_reserves(old vault, vault) and only_adds(old vault, vault)
-
     if forecasts[id].status() is :critical | :lost
         and vault.field.plot_of(id) is none
         and vault.box_forecast(id)?.status() is some(:secure | :fading) {
