@@ -2,6 +2,7 @@ import test_tabs { css, role }
 import ../helpers {
   Books, after_depositing, lot_named, open_game, open_vault, pick, red_fife, seed_of, text_at,
 }
+import ../rules/catalog { all_lots }
 import ../rules/game { Game }
 import ../rules/lot { Lot }
 
@@ -122,4 +123,21 @@ test "filling the gaps and going back to the proposal bring both deposits and re
   expect text_at(tab, ".arctic-plan .count") == "5 of 5 deposits, 1 recall"
   tab.click("Clear the plan")
   expect text_at(tab, ".arctic-plan .count") == "0 of 5 deposits, 0 recalls"
+}
+
+test "every box in the vault can be recalled in one year" {
+  set_time_limit(2m)
+  var lots = all_lots.map(id => Lot.collected(id, 2029, 320))
+  for edit lot in lots {
+    expect lot.order(:depositing, lot.crop().reserve())
+    _ = lot.carry_out(2029, 0, _ => 0)
+    lot.recall()
+  }
+
+  tab = open_vault(books: Books { lots })
+  expect text_at(tab, ".arctic-plan .count") == "0 of 5 deposits, 240 recalls"
+  tab.click("Close the year")
+  expect not tab.is_visible("Add a recall")
+  tab.click("Yearbook")
+  expect tab.count(css(".returns li")) == 240
 }
