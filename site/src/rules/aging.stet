@@ -111,6 +111,15 @@ fn Holdings.read(edit self, entry: Entry) {
     else => is_same_box(old @box, @box)
   }
 
+  // No line makes the seed at home younger, unless it puts other seed in its place.
+  claim every later: Int {
+    if entry.event is not :stored(_, _)
+        and (old @home).age_in(later) returns was
+        and @home.age_in(later) returns now {
+      now >= was and @home.generation == old @home.generation
+    }
+  }
+
   year = entry.year
   match entry.event {
     :stored(_, :arctic) => {
