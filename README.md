@@ -60,18 +60,19 @@ and the yearbook lists each year's deposits and returns.
 
 ## The rules that it keeps
 
-**Seeds used in tests, plantings and shipments are subtracted exactly.** This much is proved:
+**Seeds used in tests, plantings, shipments and deposits are subtracted exactly.** This is proved:
 
 - A lot's count always equals the sum of its ledger, and a line is never changed once it's written.
-- A test sets aside the size of sample that was chosen, and a shipment the number in one of this
-  year's requests. No seed is promised twice, and none leaves or arrives in any revision of the plan
-  that the page makes.
-- Closing a year gives each test, shipment and sowing a line of its own, with the true year, number
-  of seeds and destination, and records no other use. A sowing gets the seeds that its plot asks
-  for, or else all that the lot's orders leave.
-- The count falls by just those seeds, unless fresh seed replaces the lot, which the ledger shows as
-  old seed retired and new seed stored. That's so for the whole turn that the page makes, from one
-  year's plan to the next year's proposal, and the page has no other way to turn a year.
+- A test sets aside the size of sample that was chosen, a shipment the number in one of this year's
+  requests, and a deposit one reserve. No seed is promised twice, and none leaves or arrives in any
+  revision of the plan that the page makes.
+- Closing a year gives each test, shipment, deposit and sowing a line of its own, with the true
+  year, number of seeds and destination, and records no other use. A sowing gets the seeds that its
+  plot asks for, or else all that the lot's orders leave.
+- The count falls by just those seeds, unless fresh seed or its recalled box replaces the lot, which
+  the ledger shows as old seed retired and new seed stored. That's so for the whole turn that the
+  page makes, from one year's plan to the next year's proposal, and the page has no other way to
+  turn a year.
 - Fresh seed comes in just two ways. A harvest needs 20 plants, or 40 of an open-pollinated crop,
   and gives from one to four times the reserve. A grower sends back exactly the reserve, just when
   the console has given a lot up by the end of the 19th year after its last shipment to a grower.
@@ -79,8 +80,26 @@ and the yearbook lists each year's deposits and returns.
 How many seeds sprout, whether a crop fails, who counts as a grower and when a lot is given up are
 only tested. So is that the page shows these numbers, and passes on the one that you pressed.
 
-**Automatic tests and shipments never touch the reserve needed for regrowing.** The reserve is a
-full plot's sowing, and doesn't depend on the console's estimate. This much is proved:
+**The Arctic never makes seed, or makes it younger.** This much is proved:
+
+- A box has exactly one reserve, and a variety has one box at most. Each box that's sent leaves the
+  Arctic once at most, and whole, whether it's recalled or discarded.
+- A box comes back just when it's recalled and its lot gives no harvest, and the lot then has just
+  the seeds that were sent. Only a deposit or a return changes how many seeds the Arctic has.
+- A deposit's line in the ledger boxes the batch that's at home, no later line changes the box's
+  life or the age at which it left, and a return's line makes that same seed the lot.
+- Seed that comes back has the age at which it left, plus a quarter of the years since, rounded up,
+  and from then on is never younger than it left.
+- No lot has both a deposit and a recall planned. Before a deposit or a recall of the curator's that
+  would throw away seed with more years left, by the console's estimates, the page asks and gets a
+  yes.
+
+The proofs about ages take one line of the ledger at a time. That whole ledgers give the right ages,
+and that each estimate goes by the right tests and sowings, are only tested, against a model that
+counts the years as they pass. Which deposits and recalls the console chooses is only tested too.
+
+**Automatic tests, shipments and deposits never touch the reserve needed for regrowing.** The
+reserve is a full plot's sowing, and doesn't depend on the console's estimate. This much is proved:
 
 - The reserve is 160 seeds, or 320 for an open-pollinated crop, and no sowing asks for more.
 - A proposal leaves the reserve whole in every lot that it orders from. That stays true for as long
@@ -90,8 +109,9 @@ full plot's sowing, and doesn't depend on the console's estimate. This much is p
   order is withdrawn unless the reserve needs it, and never one of the curator's.
 - Before any order of the curator's that would cut into a reserve, the page asks and gets a yes.
 
-That last proof goes by the lot as the tab showed it. It's checked on every order that the lot is
-still the same when the order is placed. Those checks, and the warning's words, are only tested.
+The proofs that the page asks go by the lot as the tab showed it. It's checked on every order and
+recall that the lot is still the same when it's placed. Those checks, and the warnings' words, are
+only tested.
 
 The console ships from a lot that it's also sowing, from the seeds above the reserve, since the
 sowing is what the reserve is for. If that crop fails, there may be too few seeds for a second try.
@@ -107,17 +127,22 @@ tested.
 Two varieties of a crop that pollinates itself may be neighbors. Wheat, barley, rice, lettuce,
 beans, peas and tomatoes are taken never to cross, though real ones now and then do.
 
-It's also proved that a plan has at most 18 tests and 10 rescues, and uses only funded plots, and
-that changing one lot's orders, one plot or one rescue leaves the rest of the plan alone, apart from
-the plot that a lot moves out of. A lot gets a plot only if its orders leave enough seeds for a
-harvest. If the curator then orders those seeds, after the warning, it keeps the plot.
+It's also proved that a plan has at most 18 tests, 10 rescues and 5 deposits, and uses only funded
+plots, and that changing one lot's orders or recall, one plot or one rescue leaves the rest of the
+plan alone, apart from the plot that a lot moves out of. A lot gets a plot only if its orders leave
+enough seeds for a harvest. If the curator then orders those seeds, after the warning, it keeps the
+plot.
 
 **A saved game is checked as it loads.** It's refused if a count doesn't match its ledger, or its
-plan breaks the rules on reserves, neighbors, shipments or those limits. It's also refused if its
-year is before 2030 or after 2080, or if a ledger has a line that's dated after that year, or before
-the line above it. It's proved that the game never writes such dates. No other date is checked, so a
-ledger that's been edited to begin absurdly long ago loads, and can hang the page when that lot is
-opened.
+plan breaks the rules on reserves, neighbors, shipments, deposits, recalls or those limits. A box is
+recorded only in the ledger, and a save is refused if one there isn't a reserve, is sent on top of
+another, or leaves without having been sent. A save from before the Arctic loads with its plan
+unchanged, and no boxes.
+
+A save is also refused if its year is before 2030 or after 2080, or if a ledger has a line that's
+dated after that year, or before the line above it. It's proved that the game never writes such
+dates. No other date is checked, so a ledger that's been edited to begin absurdly long ago loads,
+and can hang the page when that lot is opened.
 
 If a tab has missed another tab's change, it drops your next change, says so and catches up. The
 compiler checks that nothing writes the save without going through that comparison, which is itself
@@ -125,11 +150,12 @@ only tested. A browser has no lock on this storage, so one of two changes that a
 milliseconds of each other can still be lost. A browser that's killed can lose its last minute of
 saves.
 
-**The audit never calls a variety lost while a grower has it.** It's proved that the audit finds
-lost just the varieties whose lot isn't recoverable and whose last grower's 20 years, if there were
-any, ended before 2080. The other lots that aren't recoverable are proved to be the ones alive only
-with a grower. Whether a lot is recoverable is only tested. So is that the page shows those lists,
-agrees with each lot's panel, and gives as a score the rest of the 240.
+**The audit never calls a variety lost while a grower has it, or its box is recoverable.** It's
+proved that the audit finds lost just the varieties that have no recoverable lot or box, and whose
+last grower's 20 years, if there were any, ended before 2080. Of the other lots that aren't
+recoverable, those with a recoverable box are proved to be the ones safe in the Arctic, and the rest
+the ones alive only with a grower. Whether a lot or a box is recoverable is only tested. So is that
+the page shows those lists, agrees with each lot's panel, and gives as a score the rest of the 240.
 
 The proofs are about calls that return, and don't rule out a panic. Those about the page rely on
 Stet's experimental model of one. Everything else is only tested:
@@ -149,12 +175,16 @@ plot's sowing would raise, on average, under half a stand. That's 12.5% germinat
 reserve has been cut into. A lot counts as lost when the console is nine-tenths sure that it's past
 that point. You may still sow it, if it has the seeds, and be lucky.
 
+A lot that has come back from the Arctic is charted as its box aged. Tests and sowings of the seed
+that stayed home are hollow dots there, since that seed was older.
+
 The varieties' names are real. The lives are made up, and are much shorter than in a real seed bank.
 
 ## The code
 
 - site/src/rules/ has the rules and their claims, with no vars or views. Start with lot.stet,
   field.stet and vault.stet. The console is planner.stet, and the hidden truth is nature.stet.
+  aging.stet reads each lot's and box's age out of the ledger.
 - site/src/session.stet has the saved game, and revisions.stet has what the curator can do to it. The
   claims about every handler are at the top of app.stet.
 - site/src/views/ has each part of the screen, beside its styles and its tests.
