@@ -19,7 +19,8 @@ and press **Close the year**. **Let it run** accepts the proposals until a freez
   one, or a lot in any list, for its chart, its ledger and its orders.
 - **Regrowing** replaces a lot with fresh seed, if enough plants come up and the crop doesn't fail.
 - **Shipping** earns goodwill, which funds from 4 to 10 plots. A grower keeps what you send for 20
-  years, counting the one in which it's sent, and sends seed back if the lot is given up.
+  years, counting the one in which it's sent, and sends seed back if the lot is given up. Weak seed
+  is sent double, by the rules below.
 - **A freezer fails** once in every eight years, and ages all but the ten lots that you rescue.
 - **The Arctic** keeps a second copy of a variety, which you can recall. Its rules are below.
 - **In 2080** an audit shows how every lot really aged, and compares you with the console alone and
@@ -31,6 +32,24 @@ and press **Close the year**. **Let it run** accepts the proposals until a freez
 A vault's number decides all of its luck, so a friend can play the same one. Press `?` for the guide
 and the keys. While a list or a dialog is open, no key closes a year or starts a run, wherever the
 focus is.
+
+## Weak seed
+
+- **A shipment has twice the seeds that were asked for** when its lot's "Would sprout" figure is 49%
+  or less. At 50% or more, it has what was asked. That goes for the console's shipments and yours.
+- **A lot that hasn't the seeds for double,** after your other orders, sends just what was asked, and
+  one that hasn't even that is refused. You're asked first if the seeds that would go cut into the
+  reserve.
+- **The console** answers each request that it can fill as asked from spare seeds. It never touches
+  a reserve, so where the extra seeds would, it sends just what was asked. To send double from that
+  lot, take the shipment back and ship it yourself.
+- **A planned shipment keeps its size,** whatever else you plan or drop, and whatever that year's
+  test or sowing shows.
+- **Extra seed earns no extra goodwill,** and changes nothing that a grower keeps or sends back.
+
+The letter says what was asked. For a double shipment it adds how many go and why, and until one is
+planned it goes by what you'd send. The lot's panel, its ledger and the yearbook give the seeds that
+really go, and a double shipment is one line.
 
 ## The Arctic
 
@@ -138,6 +157,9 @@ plan breaks the rules on reserves, neighbors, shipments, deposits, recalls or th
 recorded only in the ledger, and a save is refused if one there isn't a reserve, is sent on top of
 another, or leaves without having been sent. A save from before the Arctic loads with its plan
 unchanged, and no boxes.
+
+A save is refused if a planned shipment is neither what was asked nor twice that. One from before
+weak seed was sent double loads with its plan unchanged, and its past years read as they did.
 
 A save is also refused if its year is before 2030 or after 2080, or if a ledger has a line that's
 dated after that year, or before the line above it. It's proved that the game never writes such
