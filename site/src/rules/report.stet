@@ -5,10 +5,12 @@ import ./game { Game }
 import ./ledger { Entry, Trial }
 import ./lot { Lot }
 import ./nature { Harvest }
-import ./requester { Request }
+import ./requester { Request, Requester }
 import ./vault { first_year }
 
 pub data Sowing { lot: LotId, trial: Trial, harvest: Harvest }
+
+pub data Shipment { lot: LotId, seeds: Size, to: Requester }
 
 // `expected` is the percentage that the console thought most likely, before it saw the dish.
 pub data TestResult { lot: LotId, trial: Trial, expected: Int }
@@ -20,7 +22,7 @@ pub data Report {
   sowings: List<Sowing> = [],
   // The worst surprises come first.
   tests: List<TestResult> = [],
-  shipments: List<Request> = [],
+  shipments: List<Shipment> = [],
   sent_back: List<Request> = [],
   deposits: List<LotId> = [],
   // The lots whose boxes came back from the Arctic.
@@ -51,7 +53,7 @@ fn Report.read_ledger(edit self, lot: Lot) {
       }
       :sown(trial) =>
         @sowings.push(Sowing { lot: lot.id, trial, harvest: harvest_in(lot.ledger, @year) })
-      :shipped(_, to) => @shipments.push(Request { lot: lot.id, from: to })
+      :shipped(seeds, to) => @shipments.push(Shipment { lot: lot.id, seeds, to })
       :stored(_, :grower(from)) => @sent_back.push(Request { lot: lot.id, from })
       :deposited(_) => @deposits.push(lot.id)
       :stored(_, :arctic) => @returns.push(lot.id)

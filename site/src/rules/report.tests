@@ -18,6 +18,10 @@ test "each year's report has just what was planned, and what the console expecte
     expect report.sowings.map(it => (it.lot, it.trial.seeds))
       == all_lots.filter(id => plan.sowing(id) > 0).map(id => (id, plan.sowing(id)))
     expect report.shipments.size == plan.requests.count(it => plan.shipment_for(it) is not none)
+    for it in report.shipments {
+      expect plan.shipment_for(Request { lot: it.lot, from: it.to })?.seeds == it.seeds
+    }
+
     expect report.thawed == all_lots.filter(id => plan.thaw_of(id) > 0)
     expect report.tests.size == plan.dishes_used()
     for it in report.tests { expect it.expected == plan.forecast(it.lot).percent.likely }

@@ -89,7 +89,7 @@ view Outcomes(found: Report) {
   <Chapter title="Shipped" count={found.shipments.size}>
     <ul class="tray shipments">
       for sent in found.shipments key sent.lot {
-        <li><LotButton id={sent.lot}>"{sent.from.seeds} seeds to {sent.from.noun}"</LotButton></li>
+        <li><LotButton id={sent.lot}>"{sent.seeds} seeds to {sent.to.noun}"</LotButton></li>
       }
     </ul>
   </Chapter>

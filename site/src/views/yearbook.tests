@@ -53,6 +53,17 @@ test "the yearbook has each sowing, shipment and loss" {
   expect tab.is_visible("Freezer 4 failed, and 2 lots thawed")
 }
 
+test "a shipment is written up with the seeds that went, whatever was asked" {
+  var books = Books { year: 2031 }
+  expect books.lots[2].order(:shipping(:school), 60)
+  _ = books.lots[2].carry_out(2030, 0, _ => 0)
+  var played = game_of(books)
+  played.censuses.push(played.censuses[0])
+  tab = open_game(played)
+  tab.click("Yearbook")
+  expect tab.texts(css(".shipments li")) == ["Sonora wheat 60 seeds to a school"]
+}
+
 test "the dishes show every seed, with the worst surprise first" {
   tab = open_after_a_year()
   tab.click("Yearbook")
