@@ -74,7 +74,7 @@ test "a save from the start, the middle or the end of a term loads, and plays ou
   tab = open_game(played)
   expect text_at(tab, ".calendar .year") == "{year}" and not tab.is_visible(css(".alert"))
   for _ in year..2080 { tab.press("n") }
-  expect text_at(tab, ".handover h2") == "You hand on 205 of 240 varieties"
+  expect text_at(tab, ".handover h2") == "You hand on 203 of 240 varieties"
 }
 
 test "a save from before the Arctic loads with its plan and no boxes, and plays to the end" {
@@ -205,7 +205,7 @@ test "whatever is pressed in a tab that has fallen behind, it says so and leaves
   expect tab.stored(:local, "vault") == missed and text_at(tab, ".calendar .year") == "2031"
 }
 
-// Red Fife has 300 seeds and a reserve of 160. Another tab has shipped 50, and this one missed it.
+// Red Fife has 300 seeds and a reserve of 160. Another tab has shipped 100, and this one missed it.
 fn open_behind_on_the_plan() -> BrowserTab {
   request = Request { lot: 0, from: :chef }
   var ahead = game_of(Books { requests: [request] })
@@ -219,10 +219,10 @@ fn open_behind_on_the_plan() -> BrowserTab {
 test "a tab that has missed an order doesn't cut into the reserve without asking" {
   tab = open_behind_on_the_plan()
   tab.click("Test 100 seeds")
-  expect text_at(tab, ".shares") == "160 in reserve 90 spare 50 to test or ship"
+  expect text_at(tab, ".shares") == "160 in reserve 40 spare 100 to test or ship"
   expect tab.is_visible("The vault had changed in another tab, so nothing was done.")
   tab.click("Test 100 seeds")
-  expect tab.has_text(role(:dialog), "That leaves 150 seeds of Red Fife wheat")
+  expect tab.has_text(role(:dialog), "That leaves 100 seeds of Red Fife wheat")
 }
 
 test "a tab that has missed an order doesn't carry out a plan that it hasn't shown" {
@@ -230,7 +230,7 @@ test "a tab that has missed an order doesn't carry out a plan that it hasn't sho
   tab.click("Close the year")
   expect text_at(tab, ".calendar .year") == "2030" and tab.count(css(".letter.shipping")) == 1
   tab.click("Close the year")
-  expect text_at(tab, ".calendar .year") == "2031" and text_at(tab, ".stock h3") == "250 seeds"
+  expect text_at(tab, ".calendar .year") == "2031" and text_at(tab, ".stock h3") == "200 seeds"
 }
 
 test "the game goes on while the browser can't save it" {

@@ -36,9 +36,15 @@ pub action plan_test(id: LotId, sample: Sample) {
 pub action ship(request: Request) {
   skip if running
 
-  if await is_agreed(request.lot, :shipping(request.from), request.from.seeds) {
-    place_order(request.lot, books => books.plan_shipment(request, :curator))
-  }
+  seeds = session.vault.shipment_size(request, :curator)
+  if not await is_agreed(request.lot, :shipping(request.from), seeds) { return }
+  place_order(request.lot, books => {
+    if books.shipment_size(request, :curator) != seeds {
+      panic("an order is placed only on the lot as it was agreed to")
+    }
+
+    books.plan_shipment(request, :curator)
+  })
 }
 
 pub action deposit(id: LotId) {

@@ -1,7 +1,7 @@
 import random { Rng }
 import ./crop { Crop }
 import ./ledger { Entry, Event, Source, Trial }
-import ./lot { Lot, Order }
+import ./lot { Author, Lot, Order }
 import ./requester { Requester }
 import ./vault { Sample }
 
@@ -37,7 +37,7 @@ fn model_reserve(crop: Crop) -> Size {
   if crop is :wheat | :barley | :lettuce | :bean | :rice | :pea | :tomato { 160 } else { 320 }
 }
 
-// The seeds that each requester takes, and the goodwill that they earn.
+// The seeds that each requester asks for, and the goodwill that they earn.
 table model_terms(from: Requester) -> (Size, Int) {
   :school     => (30, 2)
   :chef       => (50, 3)
@@ -47,6 +47,21 @@ table model_terms(from: Requester) -> (Size, Int) {
   :farmers    => (150, 5)
 }
 
+// Weak seed goes double if the lot had enough when the shipment was planned. The console has to
+// leave the reserve, and only the curator's earlier orders stand in the way.
+fn model_shipment(plan: Vault, id: LotId, to: Requester, author: Author) -> Size {
+  asked = model_terms(to).0
+  if plan.forecast(id).percent.likely >= 50 { return asked }
+  var left: Int = plan.lots[id].seeds
+  for order in plan.lots[id].orders {
+    if order.purpose == :shipping(to) { break }
+    if order.author == :curator { left -= order.seeds }
+  }
+
+  if author == :console { left -= model_reserve(plan.lots[id].crop()) }
+  if left >= asked + asked { asked + asked } else { asked }
+}
+
 // What a lot's ledger gains in a year, and the seeds that are then left.
 fn model_year(played: Game, id: LotId, has_box: Bool) -> (List<Event>, Int) {
   (plan, lot) = (played.vault, played.vault.lots[id])
@@ -54,8 +69,9 @@ fn model_year(played: Game, id: LotId, has_box: Bool) -> (List<Event>, Int) {
   var events = List<Event>(), left: Int = lot.seeds, seedbed = played.luck.seedbed(lot, plan.year)
   for order in lot.orders {
     if order.purpose is :shipping(to) {
-      events.push(:shipped(model_terms(to).0, to))
-      left -= model_terms(to).0
+      seeds = model_shipment(plan, id, to, order.author)
+      events.push(:shipped(seeds, to))
+      left -= seeds
     } else if order.purpose == :depositing {
       if has_box { events.push(:discarded(reserve)) }
       events.push(:deposited(reserve))
@@ -255,6 +271,7 @@ test "a meddling curator's terms agree with the model, line by line" {
   expect events.any(it => it is :stored(160, :arctic))
     and events.any(it => it is :stored(320, :arctic))
   expect events.any(it => it is :discarded(_))
+  expect events.has(:shipped(200, :breeder)) and events.has(:shipped(400, :breeder))
 }
 
 test "a saved game whose plan breaks a rule isn't loaded" {

@@ -1,9 +1,10 @@
-import ../helpers { Books, after_depositing, game_of, red_fife }
+import ../helpers { Books, after_depositing, game_of, idle_until, lot_named, red_fife }
 import ./catalog { crop_of, full_name_of }
 import ./forecast { Status }
 import ./game { Game }
 import ./lot { Order, Purpose }
 import ./nature { Nature }
+import ./requester { Request, Requester }
 
 // These are things that a curator might do to a plan.
 type Step =
@@ -117,6 +118,36 @@ test "every request that the reserve allows is proposed, and no other" {
   }
 }
 
+// Each plan has been cleared until this year, whose proposal stands.
+fn first_proposal_in(number: Int, year: Int) -> Game {
+  var played = Game(number)
+  played.vault.clear_plan()
+  idle_until(edit played, year - 1)
+  played.close_year()
+  played
+}
+
+test "the console ships what was asked at 50%, and double at 49%" {
+  (number, year, from, name, seeds, percent, shipped) = each(
+    (1, 2033, Requester.chef, "Shetland cabbage", 1043, 50, 50),
+    (8, 2038, Requester.school, "Westland Winter kale", 1050, 49, 60),
+  )
+  (plan, id) = (first_proposal_in(number, year).vault, lot_named(name))
+  expect (plan.lots[id].seeds, plan.forecast(id).percent.likely) == (seeds, percent)
+  expect plan.shipment_for(Request { lot: id, from })?.seeds == shipped
+}
+
+test "the console ships double from a lot that it also tests" {
+  var played = first_proposal_in(1, 2034)
+  lettuce = lot_named("Cracoviensis lettuce")
+  expect played.vault.lots[lettuce].seeds == 556
+  expect played.vault.forecast(lettuce).percent.likely == 39
+  expect played.vault.lots[lettuce].orders.map(order => (order.purpose, order.seeds))
+    == [(Purpose.shipping(:school), 60), (Purpose.testing, 50)]
+  played.close_year()
+  expect played.vault.lots[lettuce].seeds == 446
+}
+
 test "when a freezer fails, the cabinet is filled with lots that aren't being regrown" {
   luck = Nature { number: 1 }
   var vault = Vault.inherited(luck)
@@ -167,7 +198,7 @@ test "the console ships from a lot that it's also sowing, from the seeds above t
   expect full_name_of(maize) == "Stowell’s Evergreen maize"
   expect (plan.lots[maize].seeds, plan.sowing(maize)) == (467, 320)
   expect plan.lots[maize].orders
-    == [Order { purpose: :shipping(:school), seeds: 30, author: :console }]
+    == [Order { purpose: :shipping(:school), seeds: 60, author: :console }]
 }
 
 test "the console recalls a lot once it's critical, unless it gives the lot a plot" {

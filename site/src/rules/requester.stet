@@ -5,7 +5,10 @@ import ./field { Plot, plot_count }
 // A grower keeps what it's sent going for this many years.
 pub const years_grown_on = 20
 
-// `goodwill` is what a shipment earns.
+// A lot is weak, and is shipped double, if this percentage or less would likely sprout.
+pub const weak_percent = 49
+
+// `seeds` is what they ask for, and `goodwill` is what a shipment of any size earns.
 pub table Requester | noun: Str             | reason: Str                      | seeds: Size | goodwill: Int | is_grower: Bool {
   school            | "a school"            | "for the children's garden"      | 30          | 2             | false
   chef              | "a chef"              | "to revive a forgotten flavor"   | 50          | 3             | false

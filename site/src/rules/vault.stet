@@ -8,7 +8,7 @@ import ./ledger { Withdrawal }
 import ./lot { Author, Lot, Order, Purpose }
 import ./nature { Nature }
 import ./outage { Outage }
-import ./requester { Request, Requester, next_goodwill, plots_funded }
+import ./requester { Request, Requester, next_goodwill, plots_funded, weak_percent }
 
 pub const first_year = 2030
 const first_goodwill = 45
@@ -49,11 +49,12 @@ pub type Vault {
   claim every lot in @lots { lot.has_no_line_after(@year) }
   claim every plot in plots_funded(@goodwill)..plot_count { @field.plots[plot] is none }
   // A shipment always answers one of this year's requests, with the number of seeds that it asks
-  // for.
+  // for, or twice that.
   claim every lot in @lots {
     every order in lot.orders {
       if order.purpose is :shipping(to) {
-        order.seeds == to.seeds and @requests.has(Request { lot: lot.id, from: to })
+        (order.seeds == to.seeds or order.seeds == 2 * to.seeds)
+          and @requests.has(Request { lot: lot.id, from: to })
       }
     }
   }
@@ -139,13 +140,32 @@ pub fn Vault.plan_test(edit self, id: LotId, sample: Sample, author: Author) {
   @set_aside(id, :testing, sample.seeds, author)
 }
 
+// The seeds that a shipment would have if it were planned now. Weak seed is sent double, if the
+// author can have that many.
+pub fn Vault.shipment_size(self, request: Request, author: Author) -> Size {
+  (lot, double) = (@lots[request.lot], 2 * request.from.seeds)
+  has_enough = match author {
+    :console => lot.spare() >= double
+    :curator => lot.left_after(:shipping(request.from), double) >= 0
+  }
+
+  if has_enough and @forecast(request.lot).percent.likely <= weak_percent {
+    double
+  } else {
+    request.from.seeds
+  }
+}
+
 pub fn Vault.plan_shipment(edit self, request: Request, author: Author) {
-  spec asked = Order { purpose: :shipping(request.from), seeds: request.from.seeds, author }
+  spec purpose = Purpose.shipping(request.from)
+  spec seeds = (old self).shipment_size(request, author)
+
+  // Whether a request can be answered goes by what was asked, however weak the seed is.
   claim succeeds
     == (old @requests.has(request)
-      and can_give(old @lots[request.lot], asked.purpose, asked.seeds, author))
-  claim if succeeds { @shipment_for(request) == asked }
-  claim @lots[request.lot].keeps_other_orders(old @lots[request.lot], asked.purpose, asked.seeds)
+      and can_give(old @lots[request.lot], purpose, request.from.seeds, author))
+  claim if succeeds { @shipment_for(request) == Order { purpose, seeds, author } }
+  claim @lots[request.lot].keeps_other_orders(old @lots[request.lot], purpose, seeds)
   claim if succeeds {
     differ_only_in_lot(old self, self, request.lot)
   } else {
@@ -153,7 +173,7 @@ pub fn Vault.plan_shipment(edit self, request: Request, author: Author) {
   }
 
   if not @requests.has(request) { fail Refusal.not_requested }
-  @set_aside(request.lot, :shipping(request.from), request.from.seeds, author)
+  @set_aside(request.lot, :shipping(request.from), @shipment_size(request, author), author)
 }
 
 pub fn Vault.has_room_to_deposit(self, id: LotId) -> Bool {
@@ -219,7 +239,8 @@ spec fn differ_only_in_lot(before: Vault, after: Vault, id: LotId) -> Bool {
 fn Vault.set_aside(edit self, id: LotId, purpose: Purpose, seeds: Size, author: Author) {
   proved require match purpose {
     :testing => @has_dish_for(id)
-    :shipping(to) => seeds == to.seeds and @requests.has(Request { lot: id, from: to })
+    :shipping(to) =>
+      (seeds == to.seeds or seeds == 2 * to.seeds) and @requests.has(Request { lot: id, from: to })
     :depositing => seeds == crop_of(id).reserve() and @has_room_to_deposit(id)
   }
 

@@ -74,6 +74,83 @@ test "a shipment is subtracted, and earns goodwill" {
   expect (vault.lots[0].seeds, vault.lots[1].seeds, vault.goodwill) == (200, 350, 45 - 9 + 5)
 }
 
+// A plant breeder wants 200 seeds of an untested wheat, whose reserve is 160.
+fn with_wheat_of(year: Int, seeds: Size) -> Vault {
+  var vault = Vault { ..fresh_vault(500), requests: [from_breeder] }
+  vault.lots[1] = Lot.collected(1, year, seeds)
+  vault
+}
+
+test "weak seed is shipped double if its author can have that many, and else as it was asked" {
+  (author, seeds, shipped) = each(
+    (Author.curator, 199, 0),
+    (Author.curator, 200, 200),
+    (Author.curator, 399, 200),
+    (Author.curator, 400, 400),
+    (Author.console, 359, 0),
+    (Author.console, 360, 200),
+    (Author.console, 559, 200),
+    (Author.console, 560, 400),
+  )
+  var vault = with_wheat_of(1980, seeds)
+  vault.plan_shipment(from_breeder, author) catch _ {}
+  vault.close_year(luck)
+  expect vault.lots[1].seeds == seeds - shipped
+  expect vault.goodwill == if shipped > 0 { 36 + 8 } else { 36 }
+}
+
+test "the curator's other orders come before the extra seed, and the console's give way to it" {
+  (author, shipped, is_tested) = each((Author.curator, 200, true), (Author.console, 400, false))
+  var vault = with_wheat_of(1980, 449)
+  vault.plan_test(1, :standard, author)
+  vault.plan_shipment(from_breeder, :curator)
+  expect vault.shipment_for(from_breeder)?.seeds == shipped
+  expect (vault.dishes_used() == 1) == is_tested
+}
+
+test "a planned shipment keeps its size when another order is dropped" {
+  var vault = with_wheat_of(1980, 449)
+  vault.plan_test(1, :standard, :curator)
+  vault.plan_shipment(from_breeder, :curator)
+  vault.cancel(1, :testing)
+  vault.close_year(luck)
+  expect vault.lots[1].seeds == 249
+}
+
+test "a planned shipment keeps its size, whatever that year's test and sowing show" {
+  var surprises = Set<Bool>()
+  for number in 1..=20 {
+    for (year, is_weak) in [(1994, true), (1998, false)] {
+      var vault = with_wheat_of(year, 900)
+      expect (vault.forecast(1).percent.likely < 50) == is_weak
+      vault.plan_test(1, :large, :curator)
+      vault.plan_shipment(from_breeder, :curator)
+      vault.plant(0, 1, 50)
+      vault.close_year(Nature { number })
+      [_, tested, shipped, ..] = vault.lots[1].ledger else panic("it was tested and shipped")
+      expect shipped.event == :shipped(if is_weak { 400 } else { 200 }, :breeder)
+      if tested.event is :tested(trial) and (trial.percent() < 50) != is_weak {
+        surprises.add(is_weak)
+      }
+    }
+  }
+
+  expect surprises.size == 2
+}
+
+test "a grower who's sent double keeps it as long, and sends back just a reserve" {
+  var vault = Vault { ..fresh_vault(200), requests: [from_farmers] }
+  vault.lots[0] = Lot.collected(0, 1980, 300)
+  vault.plan_shipment(from_farmers, :curator)
+  vault.close_year(luck)
+  expect vault.lots[0].seeds == 0 and vault.grower_of(0) == (Requester.farmers, 2049)
+
+  (year, returned) = each((2031, 160), (2050, 160), (2051, 0))
+  var later = Vault { ..vault, year }
+  later.open_year(luck)
+  expect later.lots[0].seeds == returned
+}
+
 test "only the funded plots can be planted" {
   var vault = Vault { ..fresh_vault(200), goodwill: 42 }
   vault.plant(6, 0, 90)

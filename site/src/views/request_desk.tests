@@ -27,9 +27,21 @@ test "shipments raise next year's goodwill and plots by just what was promised" 
   expect tab.has_text(css(".request-desk .heading"), "Goodwill goes from 44 to")
   expect tab.count(css(".unfunded")) == 3
   tab.click(seed_of(0))
-  expect tab.texts(css(".ledger tbody td"))[..4]
-    == ["2030", "Sent to a farmers' co-op", "−150", "150"]
+  expect tab.texts(css(".ledger tbody tr"))[..2]
+    == ["2030 Sent back by a farmers' co-op +160 160", "2030 Sent to a farmers' co-op −300 0"]
   expect tab.is_visible("A farmers' co-op is keeping it alive to the end of 2049.")
+}
+
+test "the curator is asked when it's only the extra seed that cuts into the reserve" {
+  tab = open_vault(books: Books { requests: [Request { lot: 0, from: :university }] })
+  tab.click("Ship Red Fife wheat")
+  expect tab.has_text(role(:dialog), "That leaves 60 seeds of Red Fife wheat")
+  (answer, shares) = each(
+    ("Keep the reserve", "160 in reserve 140 spare 0 to test or ship"),
+    ("Use the reserve", "60 of a 160 reserve 0 spare 240 to test or ship"),
+  )
+  tab.click(answer)
+  expect text_at(tab, ".shares") == shares
 }
 
 test "a second press takes a shipment back" {
