@@ -32,9 +32,11 @@ pub view RequestDesk() {
 
 view Letter(request: Request) {
   live from = request.from
-  live is_shipping = session.vault.shipment_for(request) is not none
+  live planned = session.vault.shipment_for(request)?.seeds
+  live is_shipping = @planned is not none
+  live seeds = @planned else session.vault.shipment_size(request, :curator)
   live lot = session.vault.lots[request.lot]
-  live left = @lot.left_after(:shipping(@from), @from.seeds)
+  live left = @lot.left_after(:shipping(@from), @seeds)
   live shortfall = @lot.crop().reserve() - @left
 
   <li class="letter" class.shipping={@is_shipping}>
@@ -51,6 +53,10 @@ view Letter(request: Request) {
         >
           "They'll keep it alive."
         </span>
+      }
+      if @seeds > @from.seeds {
+        " We send " <b>{@seeds}</b>
+        ", as only {session.forecasts[request.lot].percent.likely}% would sprout."
       }
     </p>
     <footer>

@@ -1,5 +1,6 @@
-import test_tabs { css, open_tab, role }
-import ../helpers { Books, open_vault, seed_of, text_at }
+import test_tabs { BrowserTab, css, open_tab, role }
+import ../helpers { Books, lot_named, open_vault, sample_lots, seed_of, text_at }
+import ../rules/lot { Lot }
 import ../rules/requester { Request, Requester }
 
 with test_tabs
@@ -7,10 +8,10 @@ with test_tabs
 test "each request says what it would cost, and what it would earn" {
   tab = open_vault()
   expect tab.texts(css(".letter .wish")) == [
-    "A farmers' co-op wants 150 seeds to bring it back to the fields. They'll keep it alive.",
+    "A farmers' co-op wants 150 seeds to bring it back to the fields. They'll keep it alive. We send 300, as only 18% would sprout.",
     "A chef wants 50 seeds to revive a forgotten flavor.",
   ]
-  expect tab.texts(css(".letter footer")) == ["10 from reserve Ship +5", "Seeds to spare Ship +3"]
+  expect tab.texts(css(".letter footer")) == ["160 from reserve Ship +5", "Seeds to spare Ship +3"]
 }
 
 test "shipments raise next year's goodwill and plots by just what was promised" {
@@ -105,7 +106,7 @@ test "whoever asks, the seeds in the letter are the seeds in the ledger" {
 
 test "a request for an open-pollinated crop is measured against its larger reserve" {
   tab = open_vault(books: Books { requests: [Request { lot: 90, from: :university }] })
-  expect text_at(tab, ".letter footer") == "40 from reserve Ship +5"
+  expect text_at(tab, ".letter footer") == "160 from reserve Ship +5"
 }
 
 test "an answer about the reserve doesn't count once another tab has taken more of the lot" {
@@ -116,4 +117,99 @@ test "an answer about the reserve doesn't count once another tab has taken more 
   tab.click("Use the reserve")
   expect tab.is_visible("The vault changed while you were deciding, so nothing was done.")
   expect text_at(other, ".shares") == "160 in reserve 40 spare 100 to test or ship"
+}
+
+const club_wants =
+  "A seed savers' club wants 60 seeds to share among its members. They'll keep it alive."
+
+test "the console ships double of the weak onion, in one line, and still sows it" {
+  (tab, onion) = (open_tab("/"), lot_named("Walla Walla onion"))
+  expect tab.texts(css(".letter.shipping .wish")).filter(it => it.contains("We send"))
+    == ["{club_wants} We send 120, as only 23% would sprout."]
+  tab.click(seed_of(onion))
+  expect text_at(tab, ".shares") == "320 in reserve 545 spare 120 to test or ship"
+  expect tab.is_visible("320 seeds in A2")
+
+  tab.click("Close the year")
+  lines = tab.texts(css(".ledger tbody tr"))
+  expect lines.size == 5 and lines[2].ends_with("came up −320 545")
+  expect [lines[0], lines[1], lines[3]] == [
+    "2030 Harvested +724 724",
+    "2030 Old seed retired −545 0",
+    "2030 Sent to a seed savers' club −120 865",
+  ]
+  expect tab.has_text(css(".request-desk .heading"), "Goodwill goes from 51 to")
+  expect tab.is_visible("A seed savers' club is keeping it alive to the end of 2049.")
+  tab.click("Yearbook")
+  expect tab.texts(css(".shipments li")) == [
+    "Oaxacan Green maize 120 seeds to a university",
+    "Walla Walla onion 120 seeds to a seed savers' club",
+    "Small Sugar pumpkin 200 seeds to a plant breeder",
+  ]
+}
+
+test "a letter tells of the extra seed before the curator ships it, and that many go" {
+  tab = open_tab("/")
+  tab.click("Clear the plan")
+  expect tab.texts(css(".wish"))[2] == "{club_wants} We send 120, as only 23% would sprout."
+  tab.click("Ship Walla Walla onion")
+  expect not tab.is_visible(role(:dialog))
+  tab.click(seed_of(lot_named("Walla Walla onion")))
+  expect text_at(tab, ".shares") == "320 in reserve 545 spare 120 to test or ship"
+
+  tab.click("Close the year")
+  expect text_at(tab, ".stock h3") == "865 seeds"
+  expect tab.has_text(css(".request-desk .heading"), "Goodwill goes from 38 to")
+  tab.click("Yearbook")
+  expect tab.texts(css(".shipments li")) == ["Walla Walla onion 120 seeds to a seed savers' club"]
+}
+
+const breeder_wants = "A plant breeder wants 200 seeds to breed for drier summers."
+const breeder_gets_double = "{breeder_wants} We send 400, as only 18% would sprout."
+
+fn open_weak_wheat(seeds: Size) -> BrowserTab {
+  var lots = sample_lots()
+  lots[0] = Lot.collected(0, 1980, seeds)
+  tab = open_vault(books: Books { lots, requests: [Request { lot: 0, from: :breeder }] })
+  tab.click(seed_of(0))
+  tab
+}
+
+test "a lot that's short of double sends what was asked, for the same goodwill" {
+  (seeds, letter, left) = each((600, breeder_gets_double, 200), (380, breeder_wants, 180))
+  tab = open_weak_wheat(seeds)
+  expect text_at(tab, ".wish") == letter
+  tab.click("Ship Red Fife wheat")
+  expect text_at(tab, ".wish") == letter
+  tab.click("Close the year")
+  expect text_at(tab, ".stock h3") == "{left} seeds"
+  expect tab.has_text(css(".request-desk .heading"), "Goodwill goes from {36 + 8} to")
+}
+
+test "a weak lot that's short of what was asked can't be shipped" {
+  tab = open_weak_wheat(190)
+  expect tab.is_disabled("Ship Red Fife wheat") and text_at(tab, ".wish") == breeder_wants
+}
+
+test "a letter follows the curator's other orders until its shipment is planned" {
+  tab = open_weak_wheat(410)
+  expect text_at(tab, ".wish") == breeder_gets_double
+  tab.click("Test 20 seeds")
+  expect text_at(tab, ".wish") == breeder_wants
+  tab.click("Ship Red Fife wheat")
+  tab.click("No test")
+  expect text_at(tab, ".wish") == breeder_wants
+  expect text_at(tab, ".shares") == "160 in reserve 50 spare 200 to test or ship"
+}
+
+test "where the console holds back the extra seed to spare a reserve, the curator can send it" {
+  tab = open_weak_wheat(500)
+  tab.click("Let the console fill the gaps")
+  expect text_at(tab, ".shipping .wish") == breeder_wants
+  expect text_at(tab, ".letter footer") == "Seeds to spare Ship +8"
+  tab.click("Ship Red Fife wheat")
+  expect text_at(tab, ".letter footer") == "60 from reserve Ship +8"
+  tab.click("Ship Red Fife wheat")
+  tab.click("Use the reserve")
+  expect text_at(tab, ".shipping .wish") == breeder_gets_double
 }
