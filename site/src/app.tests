@@ -3,8 +3,8 @@ import json
 import sha256
 import test_tabs { BrowserTab, css, open_blank_tab, open_tab, role, wait }
 import ./helpers {
-  Books, after_depositing, game_of, open_game, open_vault, red_fife, seed_of, text_at,
-  without_the_arctic,
+  Books, after_depositing, game_of, lot_named, open_game, open_vault, red_fife, seed_of,
+  shipping_as_asked, text_at, without_the_arctic,
 }
 import ./rules/game { Game }
 import ./rules/lot { Lot }
@@ -97,6 +97,51 @@ test "a save from before the Arctic loads with its plan and no boxes, and plays 
   expect not tab.is_visible("Add a recall")
   for _ in 2055..2080 { tab.press("n") }
   expect text_at(tab, ".calendar") == "2080 Your term is over"
+}
+
+// What the last build that didn't send weak seed double saved of a new vault 1.
+fn save_from_before_doubling() -> Text {
+  played = Game(1)
+  saved = json.encode(Game { ..played, vault: shipping_as_asked(played.vault) })
+  expect codec.hex(sha256.sha256(saved))
+    == "dad39e399272bb564221323eec3741fd634b4b9279382d33348babba4c8e2b9a"
+  saved
+}
+
+fn open_save(saved: Str) -> BrowserTab {
+  tab = open_blank_tab()
+  tab.store(:local, "vault", "{saved}")
+  tab.visit("/")
+  tab
+}
+
+test "a save from before weak seed went double ships as it planned, unless it's proposed afresh" {
+  (is_proposed_afresh, shipped) = each((false, 60), (true, 120))
+  tab = open_save(save_from_before_doubling())
+  if is_proposed_afresh {
+    tab.click("Go back to its proposal")
+  } else {
+    tab.click("Let the console fill the gaps")
+  }
+
+  tab.click(seed_of(lot_named("Walla Walla onion")))
+  expect text_at(tab, ".shares") == "320 in reserve {665 - shipped} spare {shipped} to test or ship"
+  expect tab.has_text(css(".letters"), "We send") == is_proposed_afresh
+
+  tab.click("Close the year")
+  expect tab.texts(css(".ledger tbody tr"))
+    .has("2030 Sent to a seed savers' club −{shipped} {985 - shipped}")
+  tab.click("Yearbook")
+  expect tab.texts(css(".shipments li"))[1]
+    == "Walla Walla onion {shipped} seeds to a seed savers' club"
+}
+
+test "a save is refused if a planned shipment is neither what was asked nor twice that" {
+  (saved, seeds) = (save_from_before_doubling(), each(30, 59, 60, 61, 90, 120, 121, 180, 240))
+  expect saved.split_text(`"seeds":60,"author"`).list().size == 2
+  tab = open_save(saved.replace(`"seeds":60,"author"`, "\"seeds\":{seeds},\"author\""))
+  expect tab.is_visible("Your saved vault couldn't be read, so this is a new one.")
+    == (seeds != 60 and seeds != 120)
 }
 
 test "a save whose deposit has been edited is refused, even if its count matches" {
