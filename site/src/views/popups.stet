@@ -6,7 +6,7 @@ import ../commands
 import ../desk
 import ../rules/catalog { lot_count }
 import ../rules/game { Game, years_in_post }
-import ../rules/requester { goodwill_per_plot, years_grown_on }
+import ../rules/requester { goodwill_per_plot, weak_percent, years_grown_on }
 import ../rules/vault { first_year, most_deposits }
 import ../session
 import ./crop_art { CropArt }
@@ -104,6 +104,13 @@ view Guide() {
         <p>
           <b>"Ship to earn plots. "</b>
           "Every {goodwill_per_plot} points of goodwill fund one more, and a fifth of it fades each year. Growers keep what you send for {years_grown_on} years, and send some back if you lose it."
+        </p>
+      </li>
+      <li>
+        <CropArt crop={:lettuce}/>
+        <p>
+          <b>"Weak seed goes double. "</b>
+          "If {weak_percent}% or less of a lot would sprout, its shipment has twice what was asked, for no extra goodwill. A lot that hasn't that many after your other orders sends just what was asked, and so does the console where the extra would touch the reserve. Once planned, a shipment keeps its size."
         </p>
       </li>
       <li>

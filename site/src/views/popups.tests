@@ -87,3 +87,12 @@ test "the guide explains deposits and recalls" {
   expect tab.has_text(css(".guide"), "Up to 5 lots a year can each deposit a box of one reserve")
   expect tab.has_text(css(".guide"), "If the lot gives a harvest that year, the box stays.")
 }
+
+test "the guide explains double shipments" {
+  tab = open_vault()
+  tab.click("How it works")
+  expect tab.has_text(
+    css(".guide"),
+    "If 49% or less of a lot would sprout, its shipment has twice what was asked",
+  )
+}
