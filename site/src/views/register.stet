@@ -74,7 +74,7 @@ pub view Register() {
     data_table.column("seeds", "Seeds"),
     data_table.column("seen", "Last seen", cell_class: "wide-only"),
     data_table.column("arctic", "Arctic"),
-    data_table.column("plan", "Plan"),
+    data_table.column("plan", "Plan", cell_class: "plan"),
   ]
   live rows = all_lots.map(id => row_of(id))
   live table = data_table.table(@rows, row => "{row.id}", @columns, default_sort: "years")
