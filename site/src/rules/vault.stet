@@ -104,6 +104,10 @@ pub fn Vault.shipment_for(self, request: Request) -> Order? {
 
 // The goodwill that next year will begin with, if this plan is carried out.
 pub fn Vault.goodwill_to_come(self) -> Size {
+  // It goes by who is answered, and never by how many seeds they get.
+  spec answered = @requests.filter(request => @shipment_for(request) is not none)
+  claim result == @goodwill * 4 / 5 + answered.sum(request => request.from.goodwill)
+
   next_goodwill(@goodwill, @requests.filter(request => @shipment_for(request) is not none))
 }
 
@@ -158,13 +162,18 @@ pub fn Vault.shipment_size(self, request: Request, author: Author) -> Size {
 
 pub fn Vault.plan_shipment(edit self, request: Request, author: Author) {
   spec purpose = Purpose.shipping(request.from)
-  spec seeds = (old self).shipment_size(request, author)
+  spec asked = request.from.seeds
+  spec is_double = (old self).forecast(request.lot).percent.likely < 50
+    and can_give(old @lots[request.lot], purpose, 2 * asked, author)
+  spec seeds = if is_double { 2 * asked } else { asked }
 
   // Whether a request can be answered goes by what was asked, however weak the seed is.
   claim succeeds
-    == (old @requests.has(request)
-      and can_give(old @lots[request.lot], purpose, request.from.seeds, author))
+    == (old @requests.has(request) and can_give(old @lots[request.lot], purpose, asked, author))
   claim if succeeds { @shipment_for(request) == Order { purpose, seeds, author } }
+
+  // It has the seeds that its author could have been told of beforehand.
+  claim if succeeds { seeds == (old self).shipment_size(request, author) }
   claim @lots[request.lot].keeps_other_orders(old @lots[request.lot], purpose, seeds)
   claim if succeeds {
     differ_only_in_lot(old self, self, request.lot)
