@@ -83,8 +83,8 @@ and the yearbook lists each year's deposits and returns.
 
 - A lot's count always equals the sum of its ledger, and a line is never changed once it's written.
 - A test sets aside the size of sample that was chosen, a shipment the number in one of this year's
-  requests, and a deposit one reserve. No seed is promised twice, and none leaves or arrives in any
-  revision of the plan that the page makes.
+  requests or twice that, and a deposit one reserve. No seed is promised twice, and none leaves or
+  arrives in any revision of the plan that the page makes.
 - Closing a year gives each test, shipment, deposit and sowing a line of its own, with the true
   year, number of seeds and destination, and records no other use. A sowing gets the seeds that its
   plot asks for, or else all that the lot's orders leave.
@@ -98,6 +98,19 @@ and the yearbook lists each year's deposits and returns.
 
 How many seeds sprout, whether a crop fails, who counts as a grower and when a lot is given up are
 only tested. So is that the page shows these numbers, and passes on the one that you pressed.
+
+**Weak seed is sent double, and earns nothing more for it.** This much is proved:
+
+- When a shipment is planned, it's double just if the console's estimate is under 50% and the lot has
+  that many: above the reserve for the console, or after the curator's other orders for the curator.
+- Whether a request can be answered goes by what was asked, however weak the seed is.
+- Closing the year sends just the seeds that were planned, in one line.
+- Next year's goodwill goes by who is answered, and not by how many seeds they get. Nor does the
+  number change how long a grower keeps a variety, or that they send back one reserve.
+
+The estimate is only tested. So is that the console tries every request, and that the letter, the
+panel and the yearbook give the right numbers. It's checked on each of the curator's shipments that
+its size is still the one by which the page decided whether to ask about the reserve.
 
 **The Arctic never makes seed, or makes it younger.** This much is proved:
 
@@ -184,7 +197,8 @@ Stet's experimental model of one. Everything else is only tested:
 
 - that the console proposes anything useful, and puts the most urgent lots first
 - the estimates, whose range holds the truth about eight times in ten
-- goodwill, thaws and the sprouts in each line, for which whole terms are compared with a plain model
+- what each shipment earns, thaws and the sprouts in each line, for which whole terms are compared
+  with a plain model
 - when freezers fail, and what's requested
 - that no key spends a year under a list or a dialog
 - saving, and what the page draws and says, which tests read back from a hand-made vault
