@@ -79,38 +79,42 @@ and the yearbook lists each year's deposits and returns.
 
 ## The rules that it keeps
 
+An *order* is a test, a shipment or a deposit in this year's plan. A lot's *reserve* is the seed
+that's kept back to sow a full plot, and what's left beyond that and its orders is *spare*.
+
+The proofs share these limits. They don't cover what the page draws or says, or that it passes on
+the choice that you pressed. They take the console's estimates as given, and don't rule out a crash.
+Those about the page rely on Stet's experimental model of one.
+
 **Seeds used in tests, plantings, shipments and deposits are subtracted exactly.** This is proved:
 
 - A lot's count always equals the sum of its ledger, and a line is never changed once it's written.
-- A test sets aside the size of sample that was chosen, a shipment the number in one of this year's
-  requests or twice that, and a deposit one reserve. No seed is promised twice, and none leaves or
-  arrives in any revision of the plan that the page makes.
-- Closing a year gives each test, shipment, deposit and sowing a line of its own, with the true
-  year, number of seeds and destination, and records no other use. A sowing gets the seeds that its
-  plot asks for, or else all that the lot's orders leave.
-- The count falls by just those seeds, unless fresh seed or its recalled box replaces the lot, which
-  the ledger shows as old seed retired and new seed stored. That's so for the whole turn that the
-  page makes, from one year's plan to the next year's proposal, and the page has no other way to
-  turn a year.
+- A test sets aside the size of sample that was chosen, a shipment what one of this year's requests
+  asks for or twice that, and a deposit one reserve. No seed is promised twice, and none leaves or
+  arrives until the year is closed.
+- Closing a year gives each order and sowing a line of its own, with the true year, number of seeds
+  and destination, and records no other use. A sowing gets the seeds that its plot asks for, or else
+  all that the lot's orders leave.
+- From one year to the next, the count falls by just those seeds, unless fresh seed or a recalled
+  box replaces the lot. The ledger shows that as old seed retired and new seed stored.
 - Fresh seed comes in just two ways. A harvest needs 20 plants, or 40 of an open-pollinated crop,
-  and gives from one to four times the reserve. A grower sends back exactly the reserve, just when
-  the console has given a lot up by the end of the 19th year after its last shipment to a grower.
+  and gives from one to four times the reserve. A grower sends back exactly one reserve, just when
+  the lot is given up during the 20 years for which they keep it.
 
 How many seeds sprout, whether a crop fails, who counts as a grower and when a lot is given up are
-only tested. So is that the page shows these numbers, and passes on the one that you pressed.
+only tested.
 
 **Weak seed is sent double, and earns nothing more for it.** This much is proved:
 
-- When a shipment is planned, it's double just if the console's estimate is under 50% and the lot has
-  that many: above the reserve for the console, or after the curator's other orders for the curator.
-- Whether a request can be answered goes by what was asked, however weak the seed is.
+- When a shipment is planned, it's double just if the estimate is under 50% and there are enough
+  seeds. The console needs that many spare, and you need that many after your other orders.
+- Weak seed never makes a request harder to answer, since what was asked is always enough.
 - Closing the year sends just the seeds that were planned, in one line.
 - Next year's goodwill goes by who is answered, and not by how many seeds they get. Nor does the
   number change how long a grower keeps a variety, or that they send back one reserve.
 
-The estimate is only tested. So is that the console tries every request, and that the letter, the
-panel and the yearbook give the right numbers. It's checked on each of the curator's shipments that
-its size is still the one by which the page decided whether to ask about the reserve.
+It's only tested that the console tries every request, and that you can have every seed that your
+other orders leave, for a shipment or any other order.
 
 **The Arctic never makes seed, or makes it younger.** This much is proved:
 
@@ -118,32 +122,34 @@ its size is still the one by which the page decided whether to ask about the res
   Arctic once at most, and whole, whether it's recalled or discarded.
 - A box comes back just when it's recalled and its lot gives no harvest, and the lot then has just
   the seeds that were sent. Only a deposit or a return changes how many seeds the Arctic has.
-- A deposit's line in the ledger boxes the batch that's at home, no later line changes the box's
-  life or the age at which it left, and a return's line makes that same seed the lot.
+- A box is of the batch that was at home when it left, and that same seed comes back. Nothing that
+  happens meanwhile changes its hidden life, or the age at which it left.
 - Seed that comes back has the age at which it left, plus a quarter of the years since, rounded up,
   and from then on is never younger than it left.
-- No lot has both a deposit and a recall planned. Before a deposit or a recall of the curator's that
-  would throw away seed with more years left, by the console's estimates, the page asks and gets a
-  yes.
+- No lot has both a deposit and a recall planned. If yours would throw away seed that likely has
+  more years left than what replaces it, the page asks and gets a yes first.
 
-The proofs about ages take one line of the ledger at a time. That whole ledgers give the right ages,
-and that each estimate goes by the right tests and sowings, are only tested, against a model that
-counts the years as they pass. Which deposits and recalls the console chooses is only tested too.
+Ages are proved for one line of a ledger at a time. That a whole ledger gives the right ages, and
+that each estimate goes by the right tests and sowings, are only tested.
 
-**Automatic tests, shipments and deposits never touch the reserve needed for regrowing.** The
-reserve is a full plot's sowing, and doesn't depend on the console's estimate. This much is proved:
+**Automatic tests, shipments and deposits never touch the reserve needed for regrowing.** This much
+is proved:
 
-- The reserve is 160 seeds, or 320 for an open-pollinated crop, and no sowing asks for more.
-- A proposal leaves the reserve whole in every lot that it orders from. That stays true for as long
-  as any of the console's orders stands, whatever the curator adds. A sowing may use the reserve.
+- The reserve is 160 seeds, or 320 for an open-pollinated crop, whatever the estimate. A sowing may
+  use it, and never asks for more.
+- While the console has any order on a lot, all the lot's orders together leave its reserve whole,
+  whatever you add.
 - A proposal takes nothing out of the plan, and each order that it adds is marked as the console's.
-- The curator may cut into a reserve, and the console then withdraws its own orders for that lot. No
-  order is withdrawn unless the reserve needs it, and never one of the curator's.
-- Before any order of the curator's that would cut into a reserve, the page asks and gets a yes.
+- You may cut into a reserve, but the page asks and gets a yes first.
+- The console withdraws its orders from a lot only when, with yours, they would cut into the
+  reserve. It never withdraws one of yours.
 
-The proofs that the page asks go by the lot as the tab showed it. It's checked on every order and
-recall that the lot is still the same when it's placed. Those checks, and the warnings' words, are
-only tested.
+The rule is that no order is withdrawn unless the reserve needs it. That's proved of a lot's orders
+taken together, and not of each one. Today the console withdraws all of its orders from the lot,
+even where dropping one would do, which is bug 1 in REVIEWS.md.
+
+When you say yes to one of the page's questions, it checks that the lot is still as it described,
+and that a shipment is still the same size. Those checks are only tested.
 
 The console ships from a lot that it's also sowing, from the seeds above the reserve, since the
 sowing is what the reserve is for. If that crop fails, there may be too few seeds for a second try.
@@ -151,19 +157,20 @@ But holding a shipment back unless a second reserve would outlast the sowing kep
 varieties fewer a term, over 150 vaults.
 
 **Lots that can cross-pollinate are never proposed for neighboring plots in the same season.** It's
-proved that no field has such neighbors, whether the console or the curator planted it. Plots that
-touch at a corner are neighbors. Which plots touch, and which crops cross, are proved to match lists
-written by hand. Each variety's crop, and that the screen draws the plots in that layout, are only
-tested.
+proved that no field has such neighbors, whether you or the console planted it. Plots that touch at
+a corner are neighbors. Which plots touch, and which crops cross, are proved to match lists written
+by hand. Each variety's crop is only tested.
 
 Two varieties of a crop that pollinates itself may be neighbors. Wheat, barley, rice, lettuce,
 beans, peas and tomatoes are taken never to cross, though real ones now and then do.
 
-It's also proved that a plan has at most 18 tests, 10 rescues and 5 deposits, and uses only funded
-plots, and that changing one lot's orders or recall, one plot or one rescue leaves the rest of the
-plan alone, apart from the plot that a lot moves out of. A lot gets a plot only if its orders leave
-enough seeds for a harvest. If the curator then orders those seeds, after the warning, it keeps the
-plot.
+**A plan keeps to its limits.** This is proved:
+
+- It has at most 18 tests, 10 rescues and 5 deposits, and uses only funded plots.
+- Changing one lot's orders, recall or rescue leaves the other lots and the field alone. Changing a
+  plot changes no other, apart from one that its lot moves out of.
+- A lot gets a plot only if its orders leave enough seeds for a harvest. If you then order those
+  seeds, after the warning, it keeps the plot.
 
 **A saved game is checked as it loads.** It's refused if a count doesn't match its ledger, or its
 plan breaks the rules on reserves, neighbors, shipments, deposits, recalls or those limits. A box is
@@ -185,23 +192,26 @@ only tested. A browser has no lock on this storage, so one of two changes that a
 milliseconds of each other can still be lost. A browser that's killed can lose its last minute of
 saves.
 
-**The audit never calls a variety lost while a grower has it, or its box is recoverable.** It's
-proved that the audit finds lost just the varieties that have no recoverable lot or box, and whose
-last grower's 20 years, if there were any, ended before 2080. Of the other lots that aren't
-recoverable, those with a recoverable box are proved to be the ones safe in the Arctic, and the rest
-the ones alive only with a grower. Whether a lot or a box is recoverable is only tested. So is that
-the page shows those lists, agrees with each lot's panel, and gives as a score the rest of the 240.
+**The audit never calls a variety lost while a grower has it, or its box is recoverable.** This much
+is proved:
 
-The proofs are about calls that return, and don't rule out a panic. Those about the page rely on
-Stet's experimental model of one. Everything else is only tested:
+- It finds a variety lost just if neither its lot nor its box is recoverable, and no grower is
+  keeping it to the end of 2080 or later.
+- If only its box is recoverable, it's safe in the Arctic. If neither is, but a grower has it, it's
+  alive only with a grower.
 
-- that the console proposes anything useful, and puts the most urgent lots first
+Whether a lot or a box is recoverable is only tested. So is that the score is the rest of the 240.
+
+**Everything else is only tested:**
+
+- that the console proposes anything useful, puts the most urgent lots first, and chooses the right
+  deposits and recalls
 - the estimates, whose range holds the truth about eight times in ten
 - what each shipment earns, thaws and the sprouts in each line, for which whole terms are compared
   with a plain model
 - when freezers fail, and what's requested
 - that no key spends a year under a list or a dialog
-- saving, and what the page draws and says, which tests read back from a hand-made vault
+- saving, and what the page draws and says, such as the letters, the field's layout and the audit
 
 ## The model
 
