@@ -57,3 +57,53 @@ I also tried two limits that README.md gives, and you've accepted the first. Whe
 dropped a different test at the same instant, one change was lost without a message, five times in
 five. A ledger that's edited to begin a million years ago loads, and its lot takes a few
 seconds to open.
+
+## 2027-01-09, of commit a557730
+
+A second review of the same code, which looked where the one above didn't. I played the released page
+in Chromium, and tried:
+
+- typing and clicking during a run, double clicks, and keys in the Register's drop-downs
+- games from four earlier versions of the page, at five points of a term. Each loaded, and played on
+  to the audit.
+- all 50 pages of a yearbook against the save, and all 240 panels at the end of two terms
+- the Register's sorting and search, a phone 320 wide and on its side, and blocked or cleared storage
+- the console's rescues and estimates over 40 terms, in a test that I didn't commit. The range held
+  the truth about eight times in ten, for old seed, fresh seed and boxes alike.
+
+### Bugs
+
+**1. Typing in the Register during a run can spend years, starting with that of a freezer failure.**
+
+- Input: in a new vault 1, open the Register, press Let it run, and click in Search. When the year
+  shows 2036, type "barley" at an ordinary pace, so that 2037 arrives between the "a" and the "r".
+- Right answer: the run stops in 2037, when Freezer 1 fails, and that year waits for the curator.
+  README.md says that a run lasts until a freezer fails, and that a closed year is final. The letters
+  were meant for the search, and the owner has already called it a fault when a typed name spends
+  years (the ticket in d02d0f3).
+- What it did: in 2037 the page left the Register for This year, in the middle of the word. The "r"
+  then started a new run, which closed 2037 at once and went on to 2045. That's eight years, and the
+  choice of which ten lots to rescue.
+- Also with "brandywine" in Search, and with "onion" in the open Crop filter. Each "n" that came
+  after the failure closed a year, which left the vault in 2039, with no alarm on the page. A reload
+  brought nothing back.
+
+### For the owner to decide
+
+- **The console rescues seed that it's about to retire.** In vault 22 in 2041, with every proposal
+  accepted, Marrow Stem kale has a place in the full cabinet, and is also recalled, so the place
+  saves nothing. The alarm names Baltic Red kale as likely to be past recovery if left, and it's lost.
+  Giving it that place saves it, and Marrow Stem ends the year with the same box. In vaults 1 to 40,
+  a place went to a recalled lot in 29 of 240 failures, and in six of those the alarm named another
+  lot. This follows your rule that the Arctic comes last. Should a recall free its place?
+- **"Add a recall" stops at 60 lots without saying so, and given-up lots come last.** In vault 1 in
+  2076, with every proposal accepted, 82 lots have boxes. Danvers carrot is given up, its box has 3
+  years left, and the console doesn't recall it. The list says "Most urgent first", and ends with lots
+  that have about 30 years left, but the carrot appears only if you type its name. Should it come
+  first?
+- **A double click on Close the year closes two years.** In vault 1 in 2036 it goes to 2038, straight
+  past the freezer failure. A held key closes only one. Should the second click count?
+- **An older game is scored against today's console.** A term of vault 1 that was finished before the
+  Arctic, with every proposal accepted, said "just what the console would have kept". It now says
+  "34 fewer than the console would have kept without you", with 169 against 203. One from before weak
+  seed went double now says "2 more". Should the audit say that the rules have changed?
