@@ -1,5 +1,5 @@
-import test_tabs { BrowserTab, css, role, wait }
-import ./helpers { Books, open_game, open_vault, seed_of, text_at }
+import test_tabs { BrowserTab, becomes_true, css, role, wait }
+import ./helpers { Books, open_game, open_vault, red_fife, seed_of, text_at }
 import ./rules/game { Game }
 import ./rules/outage { Outage }
 
@@ -122,4 +122,49 @@ test "neither a toast nor a tooltip stops the keys" {
   expect tab.is_visible(css(".toast")) and tab.is_visible(role(:tooltip))
   tab.press(each("n", "r"))
   expect year(tab) == "2031"
+}
+
+const search = css(".register input[type=search]")
+
+fn press_keys(tab: BrowserTab, word: Str) {
+  for letter in word.chars { tab.press("{letter}") }
+}
+
+test "a run waits while a name is typed in the register, and goes on when it's started again" {
+  tab = open_game(Game(1))
+  tab.click("Register")
+  tab.click("Let it run")
+  expect becomes_true(10s, () => year(tab) == "2036")
+  tab.click(search)
+  press_keys(tab, "ba")
+  wait(2s)
+  press_keys(tab, "rley")
+  wait(30s)
+  expect year(tab) == "2036" and tab.is_visible("Let it run")
+  expect tab.value(search) == "barley"
+
+  tab.click("Let it run")
+  wait(30s)
+  expect year(tab) == "2037" and text_at(tab, ".alarm h3") == "Freezer 1 has failed"
+}
+
+test "the Crop filter pauses a run, and shutting it doesn't start the run again" {
+  tab = open_game(Game(1))
+  for control in ["Register", "Let it run", "Filter by Crop"] { tab.click(control) }
+  wait(30s)
+  press_keys(tab, "onion")
+  expect year(tab) == "2031"
+  tab.press("escape")
+  wait(30s)
+  expect year(tab) == "2031" and tab.is_visible("Let it run")
+}
+
+test "a lot pauses a run when it opens in a sheet, but not in the side panel" {
+  (width, has_sheet, stopped_in) = each((1000, true, "2031"), (1280, false, "2037"))
+  tab = open_game(Game(1), width: width)
+  tab.click("Let it run")
+  tab.click(seed_of(red_fife))
+  wait(30s)
+  expect text_at(tab, ".lot-sheet h2") == "Red Fife" and tab.is_visible(role(:dialog)) == has_sheet
+  expect year(tab) == stopped_in
 }
