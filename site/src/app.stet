@@ -5,6 +5,8 @@ import widgets/shortcuts
 import widgets/toasts
 import widgets/tooltips
 import ./commands
+import ./desk
+import ./pace
 import ./revisions
 import ./rules/game { Game }
 import ./rules/lot { Lot }
@@ -20,6 +22,10 @@ import ./views/workbench { Workbench }
 // whole turn. The audit's locked vault is played apart from the saved game.
 claim never uses Vault.close_year except [Game.close_year, game.kept_by_nobody]
 claim never uses Vault.open_year except [Game.close_year, Game.new, game.kept_by_nobody]
+
+// A year is closed in one place, and only once the page has been found clear.
+claim never uses session.close_year except [pace.close_year]
+claim before session.close_year() { desk.is_covered() returned false }
 
 // The save is only written by the function that first compares it with the game on the screen.
 claim never uses Storage.set except [session.change_shown_game]

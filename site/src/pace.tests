@@ -168,3 +168,61 @@ test "a lot pauses a run when it opens in a sheet, but not in the side panel" {
   expect text_at(tab, ".lot-sheet h2") == "Red Fife" and tab.is_visible(role(:dialog)) == has_sheet
   expect year(tab) == stopped_in
 }
+
+// The run has closed 2030, and is waiting to close 2031.
+fn open_running(width: Int) -> BrowserTab {
+  tab = open_vault(width: width)
+  tab.click("Let it run")
+  tab
+}
+
+fn stays_paused(tab: BrowserTab) -> Bool {
+  wait(5s)
+  year(tab) == "2031" and tab.is_visible("Let it run")
+}
+
+test "any list or dialog pauses a run at once, even if it's shut before the next year is due" {
+  set_time_limit(2m)
+  tab = open_running(1000)
+
+  // The other two dialogs were only there in 2030.
+  for control in each(
+    lists + dialogs.filter(it => it[0] is not "Rescue a lot" | "Ship Red Fife wheat")
+  ) {
+    tab.click(control)
+  }
+
+  wait(100ms)
+  expect tab.is_visible("Let it run")
+  tab.press("escape")
+  expect stays_paused(tab)
+}
+
+test "a field pauses a run however it's entered, even if it's left before the next year is due" {
+  set_time_limit(2m)
+  tab = open_running(1280)
+  tab.click("Register")
+  field = each(search, "Rows per page")
+  if each(false, true) { tab.click(field) } else { tab.focus(field) }
+  wait(100ms)
+  expect tab.is_visible("Let it run")
+  tab.focus("Find a variety")
+  expect stays_paused(tab)
+}
+
+test "a run pauses when a narrower window turns the side panel into a sheet" {
+  tab = open_running(1280)
+  tab.click(seed_of(red_fife))
+  tab.resize(1000, 800)
+  expect stays_paused(tab) and tab.is_visible(role(:dialog))
+}
+
+test "a run goes on through every tab, and beside a lot's panel" {
+  tab = open_running(1280)
+  for control in ["Yearbook", "Freezers", "Register", role(:button, "Red Fife"), "This year"] {
+    tab.click(control)
+  }
+
+  wait(2500ms)
+  expect year(tab) == "2033" and tab.is_visible("Pause")
+}
