@@ -30,8 +30,12 @@ and press **Close the year**. **Let it run** accepts the proposals until a freez
   "Alive only with a grower" or "Past recovery".
 
 A vault's number decides all of its luck, so a friend can play the same one. Press `?` for the guide
-and the keys. While a list or a dialog is open, no key closes a year or starts a run, wherever the
-focus is.
+and the keys.
+
+**No year closes while you're in a text field, or while a list, a dialog or a lot's sheet is open.**
+Any of those pauses a run at once, and it stays paused until you start it again. The Register's
+"Rows per page" counts for as long as it has the focus. Changing tabs, or looking at a lot in the
+side panel, leaves a run going.
 
 ## Weak seed
 
@@ -172,6 +176,11 @@ beans, peas and tomatoes are taken never to cross, though real ones now and then
 - A lot gets a plot only if its orders leave enough seeds for a harvest. If you then order those
   seeds, after the warning, it keeps the plot.
 
+**No year closes while you're busy.** It's proved that every click, key and run asks whether a text
+field, a list, a dialog or a sheet is in use, and is told no, before it closes a year. It's only
+tested that the answer is right, that a run asks again each year, and that it pauses at once. Each
+browser tab only knows about itself, so typing in one doesn't pause a run in another.
+
 **A saved game is checked as it loads.** It's refused if a count doesn't match its ledger, or its
 plan breaks the rules on reserves, neighbors, shipments, deposits, recalls or those limits. A box is
 recorded only in the ledger, and a save is refused if one there isn't a reserve, is sent on top of
@@ -210,7 +219,6 @@ Whether a lot or a box is recoverable is only tested. So is that the score is th
 - what each shipment earns, thaws and the sprouts in each line, for which whole terms are compared
   with a plain model
 - when freezers fail, and what's requested
-- that no key spends a year under a list or a dialog
 - saving, and what the page draws and says, such as the letters, the field's layout and the audit
 
 ## The model

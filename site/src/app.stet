@@ -23,9 +23,9 @@ import ./views/workbench { Workbench }
 claim never uses Vault.close_year except [Game.close_year, game.kept_by_nobody]
 claim never uses Vault.open_year except [Game.close_year, Game.new, game.kept_by_nobody]
 
-// A year is closed in one place, and only once the page has been found clear.
+// A year is closed in one place, and only once the curator has been found not to be busy.
 claim never uses session.close_year except [pace.close_year]
-claim before session.close_year() { desk.is_covered() returned false }
+claim before session.close_year() { desk.is_busy() returned false }
 
 // The save is only written by the function that first compares it with the game on the screen.
 claim never uses Storage.set except [session.change_shown_game]

@@ -22,13 +22,8 @@ pub fn run(chosen: Action) {
   match chosen {
     :close_year => pace.step()
     :run_or_pause => pace.toggle()
-    :find => open(:finder)
-    :new_vault => open(:new_vault)
-    :guide => open(:guide)
+    :find => desk.open(:finder)
+    :new_vault => desk.open(:new_vault)
+    :guide => desk.open(:guide)
   }
-}
-
-fn open(popup: desk.Popup) {
-  pace.pause()
-  desk.open(popup)
 }

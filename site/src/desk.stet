@@ -30,10 +30,16 @@ task follow_window {
   }
 }
 
-// Whether a list or a dialog is open over the page. The browser is asked, since the register's
-// lists keep that to themselves. Toasts and tooltips are manual popovers, and don't count.
-pub fn is_covered() -> Bool {
-  not Window.find("dialog[open], :popover-open:not([popover=manual])", "id").is_empty()
+// The curator is busy while a list, a dialog or a sheet is open, or a field that takes typing has
+// the focus. Toasts and tooltips are manual popovers, and don't count.
+const signs_of_work =
+  "dialog[open], :popover-open:not([popover=manual]), :is(input:not([type=checkbox]), select):focus"
+
+// The browser is asked, since the register keeps the state of its lists and fields to itself.
+pub fn is_busy() -> Bool { not Window.find(signs_of_work, "id").is_empty() }
+
+pub fn wait_until_busy() {
+  while not is_busy() { await Window.wait_for_match(signs_of_work) }
 }
 
 pub fn show(next: Tab) { @tab = next }

@@ -21,10 +21,21 @@ task run_years {
   @is_running = false
 }
 
+// Even a glance between two years pauses the run, and only the curator starts it again.
+task give_way {
+  run while @is_running
+
+  await desk.wait_until_busy()
+  pause()
+}
+
 fn needs_curator() -> Bool { session.is_over or session.outage is not none }
 
-// Returns false if the tab had fallen behind, and has only caught up.
+// Returns false if the curator is busy, or if the tab had fallen behind and has only caught up.
 fn close_year() -> ignorable Bool {
+  // A key that's pressed under a list or a dialog is meant for that, even if the focus has strayed
+  // to a button. A click shuts a list, or leaves a field, before it arrives.
+  if desk.is_busy() { return false }
   is_closed = session.close_year()
   if needs_curator() {
     desk.show(:plan)
@@ -34,14 +45,11 @@ fn close_year() -> ignorable Bool {
   is_closed
 }
 
-// A key that's pressed under a list or a dialog is meant for that, even if the focus has strayed to
-// a button. So these two spend nothing there. A click shuts a list before it arrives.
 pub fn step() {
-  if desk.is_covered() { return }
   pause()
   close_year()
 }
 
-pub fn toggle() { @is_running = not @is_running and not desk.is_covered() }
+pub fn toggle() { @is_running = not @is_running }
 
 pub fn pause() { @is_running = false }

@@ -56,17 +56,16 @@ const lists: List<List<Text>> = [
   ["Register", "Columns"],
 ]
 
-const dialogs: List<List<Text>> = [
+const dialogs_of_any_year: List<List<Text>> = [
   ["Find a variety"],
   ["How it works"],
   ["New vault"],
-  ["Plant in A1"],
-  ["Add a test"],
   ["Add a deposit"],
-  ["Rescue a lot"],
-  ["Ship Red Fife wheat"],
   [seed_of(0)],
 ]
+
+const dialogs: List<List<Text>> =
+  dialogs_of_any_year + [["Plant in A1"], ["Add a test"], ["Rescue a lot"], ["Ship Red Fife wheat"]]
 
 // The window is narrow enough that a lot opens in a sheet.
 fn open_under(clicks: [Text]) -> BrowserTab {
@@ -108,11 +107,17 @@ test "a click or a tap on the masthead shuts a list, and works" {
   expect year(tab) == "2031"
 }
 
-test "a run can still be paused under a list" {
+test "r doesn't start a run again under the list that paused it" {
   tab = open_under(["Register", "Let it run", "Filter by Crop"])
   for letter in "carrot".chars { tab.press("{letter}") }
   wait(10s)
   expect year(tab) == "2031" and tab.is_visible("Let it run")
+}
+
+test "the keys still work from a lot's switch, which takes no typing" {
+  tab = open_vault(books: Books { outage: Outage(0, 7) })
+  tab.press_in("Keep in the spare cabinet", each("n", "r"))
+  expect year(tab) == "2031"
 }
 
 test "neither a toast nor a tooltip stops the keys" {
@@ -184,14 +189,7 @@ fn stays_paused(tab: BrowserTab) -> Bool {
 test "any list or dialog pauses a run at once, even if it's shut before the next year is due" {
   set_time_limit(2m)
   tab = open_running(1000)
-
-  // The other two dialogs were only there in 2030.
-  for control in each(
-    lists + dialogs.filter(it => it[0] is not "Rescue a lot" | "Ship Red Fife wheat")
-  ) {
-    tab.click(control)
-  }
-
+  for control in each(lists + dialogs_of_any_year) { tab.click(control) }
   wait(100ms)
   expect tab.is_visible("Let it run")
   tab.press("escape")
