@@ -56,6 +56,13 @@ pub fn game_of(books: Books) -> Game {
 pub const red_fife = 0
 pub const turkey_red = 1
 
+// A vault in which every proposal has been accepted. This year's is still to be carried out.
+pub fn accepted_until(number: Int, year: Int) -> Game {
+  var played = Game(number)
+  while played.vault.year < year { played.close_year() }
+  played
+}
+
 // Carries out this year's plan, and then clears each one that the console proposes.
 pub fn idle_until(edit played: Game, year: Int) {
   while played.vault.year < year {

@@ -1,5 +1,5 @@
 import test_tabs { BrowserTab, becomes_true, css, role, wait }
-import ./helpers { Books, open_game, open_vault, red_fife, seed_of, text_at }
+import ./helpers { Books, accepted_until, open_game, open_vault, red_fife, seed_of, text_at }
 import ./rules/game { Game }
 import ./rules/outage { Outage }
 
@@ -223,4 +223,19 @@ test "a run goes on through every tab, and beside a lot's panel" {
 
   wait(2500ms)
   expect year(tab) == "2033" and tab.is_visible("Pause")
+}
+
+test "a double click closes one year, and a separate click the next" {
+  tab = open_game(accepted_until(1, 2036))
+  tab.double_click("Close the year")
+  expect year(tab) == "2037" and text_at(tab, ".alarm h3") == "Freezer 1 has failed"
+  tab.click("Close the year")
+  expect year(tab) == "2038"
+}
+
+test "two presses of a key close two years" {
+  tab = open_game(accepted_until(1, 2036))
+  key = each("n", "enter", "space")
+  for _ in 0..2 { tab.press_in("Close the year", key) }
+  expect year(tab) == "2038"
 }
