@@ -239,3 +239,15 @@ test "two presses of a key close two years" {
   for _ in 0..2 { tab.press_in("Close the year", key) }
   expect year(tab) == "2038"
 }
+
+// The first click can move another button under the pointer. A failure scrolls a phone's title row
+// back into view, and the end of the term brings "Try another vault".
+test "a double click does just what one click does, whatever that year brings" {
+  set_time_limit(2m)
+  (began_in, width) = each((2035, 1280), (2036, 360), (2037, 1280), (2079, 1280))
+  tab = open_game(accepted_until(1, began_in), width: width)
+  tab.scroll_by(css(".lab-plan"), 0.0, 2000.0)
+  tab.double_click("Close the year")
+  wait(500ms)
+  expect year(tab) == "{began_in + 1}" and not tab.is_visible(role(:dialog))
+}
