@@ -13,7 +13,8 @@ no server, and the game is saved in the browser.
 ## How to play
 
 Each year the console proposes what to regrow, ship, test, deposit and recall. Change what you like,
-and press **Close the year**. **Let it run** accepts the proposals until a freezer fails.
+and press **Close the year**. A double click closes only one, and so does any longer burst of clicks.
+**Let it run** accepts the proposals until a freezer fails.
 
 - **The picture at the top** has a seed for each variety, placed by the years that it has left. Click
   one, or a lot in any list, for its chart, its ledger and its orders.
@@ -219,6 +220,8 @@ Whether a lot or a box is recoverable is only tested. So is that the score is th
 - what each shipment earns, thaws and the sprouts in each line, for which whole terms are compared
   with a plain model
 - when freezers fail, and what's requested
+- that a double click closes one year. A page test can't click three times in a burst, so longer
+  ones have only been tried outside the tests, in Chromium
 - saving, and what the page draws and says, such as the letters, the field's layout and the audit
 
 ## The model

@@ -6,6 +6,17 @@ import ../rules/game { years_in_post }
 import ../rules/vault { first_year }
 import ../session
 
+// What the first click of the latest burst did.
+var burst: commands.Action? = none
+
+// Only the first click of a burst can close a year, and the rest then do nothing, even if the new
+// year has moved another button under the pointer. A key's press has a count of 0.
+fn click(chosen: commands.Action, count: Int) {
+  if count > 1 and (chosen == :close_year or @burst == :close_year) { return }
+  @burst = chosen
+  commands.run(chosen)
+}
+
 pub view Masthead() {
   live years_done = session.year - first_year
 
@@ -31,12 +42,14 @@ pub view Masthead() {
     </div>
     <div class="controls">
       if session.is_over {
-        <button class="primary" on.click={commands.run(:new_vault)}>"Try another vault"</button>
+        <button class="primary" on.click={click(:new_vault, event.click_count)}>
+          "Try another vault"
+        </button>
       } else {
         <button
           class="run"
           data-tip="The console accepts its own plans until a freezer fails"
-          on.click={commands.run(:run_or_pause)}
+          on.click={click(:run_or_pause, event.click_count)}
         >
           if pace.is_running {
             <Icon name={icons.pause}/>"Pause"
@@ -44,7 +57,7 @@ pub view Masthead() {
             <Icon name={icons.play}/>"Let it run"
           }
         </button>
-        <button class="primary" on.click={commands.run(:close_year)}>
+        <button class="primary" on.click={click(:close_year, event.click_count)}>
           "Close the year"<Icon name={icons.arrow_right}/>
         </button>
       }
@@ -53,7 +66,12 @@ pub view Masthead() {
 }
 
 view Tool(label: Str, icon: icons.Drawing, does: commands.Action) {
-  <button class="ghost icon" aria-label={label} data-tip={label} on.click={commands.run(does)}>
+  <button
+    class="ghost icon"
+    aria-label={label}
+    data-tip={label}
+    on.click={click(does, event.click_count)}
+  >
     <Icon name={icon}/>
   </button>
 }
