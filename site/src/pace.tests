@@ -251,3 +251,12 @@ test "a double click does just what one click does, whatever that year brings" {
   wait(500ms)
   expect year(tab) == "{began_in + 1}" and not tab.is_visible(role(:dialog))
 }
+
+test "the second click of a double click can pause a run, but never starts one" {
+  (began_in, was_running) = each((2030, false), (2036, false), (2030, true))
+  tab = open_game(accepted_until(1, began_in))
+  if was_running { tab.press("r") }
+  tab.double_click(css(".run"))
+  wait(10s)
+  expect year(tab) == "{began_in + 1}" and tab.is_visible("Let it run")
+}
