@@ -13,8 +13,8 @@ no server, and the game is saved in the browser.
 ## How to play
 
 Each year the console proposes what to regrow, ship, test, deposit and recall. Change what you like,
-and press **Close the year**. A double click closes only one, and so does any longer burst of clicks.
-**Let it run** accepts the proposals until a freezer fails.
+and press **Close the year**. **Let it run** accepts the proposals until a freezer fails. In a double
+click, or any longer burst, only the first click can close a year or start a run.
 
 - **The picture at the top** has a seed for each variety, placed by the years that it has left. Click
   one, or a lot in any list, for its chart, its ledger and its orders.

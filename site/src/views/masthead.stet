@@ -6,13 +6,14 @@ import ../rules/game { years_in_post }
 import ../rules/vault { first_year }
 import ../session
 
-// What the first click of the latest burst did.
+// What the latest burst of clicks did.
 var burst: commands.Action? = none
 
-// Only the first click of a burst can close a year, and the rest then do nothing, even if the new
-// year has moved another button under the pointer. A key's press has a count of 0.
+// Only the first click of a burst can spend a year. After Close the year the rest do nothing, even
+// if the new year has moved another button under the pointer. A key's press has a count of 0.
 fn click(chosen: commands.Action, count: Int) {
-  if count > 1 and (chosen == :close_year or @burst == :close_year) { return }
+  spends_a_year = chosen == :close_year or (chosen == :run_or_pause and not pace.is_running)
+  if count > 1 and (spends_a_year or @burst == :close_year) { return }
   @burst = chosen
   commands.run(chosen)
 }
