@@ -1,5 +1,7 @@
 import test_tabs { BrowserTab, css }
-import ../helpers { Books, open_vault, pick, plant, seed_of, text_at }
+import ../helpers {
+  Books, accepted_until, lot_named, open_game, open_vault, pick, plant, seed_of, text_at,
+}
 import ../rules/lot { Lot }
 import ../rules/outage { Outage }
 
@@ -77,4 +79,32 @@ test "the alarm doesn't name a lot that its box is going to replace" {
   tab.click(seed_of(90))
   tab.click("Recall")
   expect not tab.is_visible(css(".doomed"))
+}
+
+test "a recalled lot's place goes to the next most urgent, and both are saved" {
+  tab = open_game(accepted_until(22, 2041))
+  expect tab.texts(css(".recalls b")) == ["Marrow Stem kale"]
+  expect tab.texts(css(".cabinet .lot-label b")) == [
+    "Ostfriesische Palme kale", "Brunswick cabbage", "Pentland Brig kale", "Winnigstadt cabbage",
+    "Late Flat Dutch cabbage", "Cuor di Bue cabbage", "Westland Winter kale",
+    "Mammoth Red Rock cabbage", "Galega kale", "Baltic Red kale",
+  ]
+  expect not tab.is_visible(css(".doomed"))
+
+  tab.click("Close the year")
+  tab.click(seed_of(lot_named("Baltic Red kale")))
+  expect tab.texts(css(".outlook .toned"))[0] == "8 years left"
+  tab.click(seed_of(lot_named("Marrow Stem kale")))
+  expect text_at(tab, ".stock h3") == "320 seeds"
+  expect text_at(tab, ".outlook .toned") == "6 years left"
+}
+
+test "the curator can rescue a recalled lot, and the console leaves it its place and its recall" {
+  tab = open_game(accepted_until(22, 2041))
+  tab.click("Don't rescue Baltic Red kale")
+  tab.click("Rescue a lot")
+  pick(tab, "marrow stem")
+  tab.click("Let the console fill the gaps")
+  expect tab.texts(css(".cabinet .lot-label b"))[9] == "Marrow Stem kale"
+  expect tab.texts(css(".recalls b")) == ["Marrow Stem kale"]
 }
