@@ -58,6 +58,11 @@ spec fn only_adds_orders(before: Lot, after: Lot) -> Bool {
 pub fn propose(edit vault: Vault) {
   claim spares_reserves(old vault, vault) and only_adds(old vault, vault)
 
+  // No place in the cabinet goes to seed that a recall will retire, whoever planned the recall.
+  claim every id in 0..lot_count {
+    if vault.lots[id].is_recalled { vault.thaw_of(id) == (old vault).thaw_of(id) }
+  }
+
   forecasts = forecast_all(vault)
   urgent = by_urgency(forecasts).filter(id => vault.lots[id].has_seeds_to_sow())
   propose_plantings(edit vault, urgent, forecasts)

@@ -181,6 +181,32 @@ test "the cabinet and the lab go to the most urgent lots that can use them" {
   expect testable.count(id => is_tested[id]) == vault.dishes_used()
 }
 
+test "all term, the cabinet goes to the most urgent lots that have neither a plot nor a recall" {
+  set_time_limit(2m)
+  var played = Game(each(1, 22)), passed_over = 0
+  curator_recalls = each(false, true)
+  while not played.is_over() {
+    if played.vault.outage is some(failure) {
+      var plan = copy played.vault
+      if curator_recalls {
+        plan.clear_plan()
+        take_step(edit plan, :recall_all, played.luck)
+        propose(edit plan)
+      }
+
+      at_risk =
+        by_urgency(forecast_all(plan)).filter(id => failure.affects(id) and plan.sowing(id) == 0)
+      wanted = at_risk.filter(id => not plan.lots[id].is_recalled)
+      expect plan.outage?.rescued == wanted[..min(10, wanted.size)].list()
+      passed_over += at_risk[..10].count(id => plan.lots[id].is_recalled)
+    }
+
+    played.close_year()
+  }
+
+  expect passed_over > 0
+}
+
 test "the console sows enough for a full stand at the cautious end of its estimate" {
   var played = Game(1)
   for _ in 0..10 {
