@@ -73,10 +73,13 @@ really go, and a double shipment is one line.
   and the box stays. A grower sends seed back only if the lot is still given up after any recall.
 - **A lot can't have both planned,** so choosing one drops the other. The page asks first if your
   choice would throw away seed that likely has more years left today than what replaces it.
-- **The console** turns to the Arctic last, and only for lots with no plot. It recalls each Critical
-  or Lost lot whose box would be Secure or Fading at home today, unless you're depositing it. Then
-  it deposits, most urgent first, lots that have no box, would likely sprout 75% or more, and would
-  still have at least 200 spare seeds.
+- **The console** turns to the Arctic after its plots, shipments and tests, and only for lots with no
+  plot. It recalls each Critical or Lost lot whose box would be Secure or Fading at home today,
+  unless you're depositing it. Then it deposits, most urgent first, lots that have no box, would
+  likely sprout 75% or more, and would still have at least 200 spare seeds.
+- **When a freezer fails,** the console gives no place in the cabinet to a lot that's being recalled,
+  by it or by you. That place goes to the next most urgent lot. It takes out no rescue that's already
+  planned, and you may still rescue a recalled lot yourself.
 
 Add and drop deposits and recalls under **This year**, or in a lot's panel, which also shows its
 box. The Register has the year in which each box was sent, Freezers marks the jars that have one,
@@ -168,6 +171,10 @@ by hand. Each variety's crop is only tested.
 
 Two varieties of a crop that pollinates itself may be neighbors. Wheat, barley, rice, lettuce,
 beans, peas and tomatoes are taken never to cross, though real ones now and then do.
+
+**The console never proposes to rescue a lot that's being recalled.** That's proved of every proposal,
+whoever planned the recall, and so is that a proposal takes out no rescue. It's only tested that the
+places go to the most urgent of the other lots.
 
 **A plan keeps to its limits.** This is proved:
 

@@ -3,8 +3,8 @@ import json
 import sha256
 import test_tabs { BrowserTab, css, open_blank_tab, open_tab, role, wait }
 import ./helpers {
-  Books, after_depositing, game_of, lot_named, open_game, open_vault, red_fife, seed_of,
-  shipping_as_asked, text_at, without_the_arctic,
+  Books, accepted_until, after_depositing, game_of, lot_named, open_game, open_vault, red_fife,
+  seed_of, shipping_as_asked, text_at, without_the_arctic,
 }
 import ./rules/game { Game }
 import ./rules/lot { Lot }
@@ -142,6 +142,22 @@ test "a save is refused if a planned shipment is neither what was asked nor twic
   tab = open_save(saved.replace(`"seeds":60,"author"`, "\"seeds\":{seeds},\"author\""))
   expect tab.is_visible("Your saved vault couldn't be read, so this is a new one.")
     == (seeds != 60 and seeds != 120)
+}
+
+test "a save in which the console rescued a recalled lot keeps that plan" {
+  var played = accepted_until(22, 2041)
+  for id in played.vault.outage?.rescued else [] { played.vault.leave_to_thaw(id) }
+  for id in [100, 102, 77, 94, 78, 79, 82, 95, 80, 101] { played.vault.rescue(id) }
+  saved = json.encode(played)
+
+  // This is the digest of what the last build that did so saved in 2041.
+  expect codec.hex(sha256.sha256(saved))
+    == "03d9411051f1f7926e39c3ed8bda75c5ede005b26a0be632d6cd19db71221e3a"
+
+  tab = open_save(saved)
+  tab.click("Let the console fill the gaps")
+  expect tab.texts(css(".cabinet .lot-label b"))[1] == "Marrow Stem kale"
+  expect tab.is_visible("The console has nothing to add.") and tab.stored(:local, "vault") == saved
 }
 
 test "a save whose deposit has been edited is refused, even if its count matches" {

@@ -67,15 +67,16 @@ pub fn propose(edit vault: Vault) {
   urgent = by_urgency(forecasts).filter(id => vault.lots[id].has_seeds_to_sow())
   propose_plantings(edit vault, urgent, forecasts)
   waiting = urgent.filter(id => vault.field.plot_of(id) is none)
-  propose_rescues(edit vault, waiting)
   propose_shipments(edit vault)
   propose_tests(edit vault, waiting, forecasts)
   propose_recalls(edit vault, forecasts)
   propose_deposits(edit vault, waiting, forecasts)
+  propose_rescues(edit vault, waiting.filter(id => not vault.lots[id].is_recalled))
 }
 
 fn propose_plantings(edit vault: Vault, urgent: [LotId], forecasts: [Forecast]) {
   claim vault.lots == old vault.lots and only_adds(old vault, vault)
+  claim vault.outage == old vault.outage
 
   for id in urgent {
     if forecasts[id].years_left.low < fading_years and vault.field.plot_of(id) is none {
@@ -87,6 +88,7 @@ fn propose_plantings(edit vault: Vault, urgent: [LotId], forecasts: [Forecast]) 
 fn plant_anywhere(edit vault: Vault, id: LotId, percent: Int) {
   proved require vault.field.plot_of(id) is none
   claim vault.lots == old vault.lots and only_adds(old vault, vault)
+  claim vault.outage == old vault.outage
 
   for plot in 0..vault.plots() {
     if vault.field.lot_in(plot) is not none { continue }
@@ -95,16 +97,9 @@ fn plant_anywhere(edit vault: Vault, id: LotId, percent: Int) {
   }
 }
 
-fn propose_rescues(edit vault: Vault, waiting: [LotId]) {
-  claim vault.lots == old vault.lots and only_adds(old vault, vault)
-
-  for id in waiting {
-    vault.rescue(id) catch _ { return }
-  }
-}
-
 fn propose_shipments(edit vault: Vault) {
   claim spares_reserves(old vault, vault) and only_adds(old vault, vault)
+  claim vault.outage == old vault.outage
 
   for request in copy vault.requests {
     vault.plan_shipment(request, :console) catch _ { continue }
@@ -114,6 +109,7 @@ fn propose_shipments(edit vault: Vault) {
 // The most urgent lots are tested first, since those answers may change next year's plantings.
 fn propose_tests(edit vault: Vault, waiting: [LotId], forecasts: [Forecast]) {
   claim spares_reserves(old vault, vault) and only_adds(old vault, vault)
+  claim vault.outage == old vault.outage
 
   for id in waiting {
     percent = forecasts[id].percent
@@ -124,6 +120,7 @@ fn propose_tests(edit vault: Vault, waiting: [LotId], forecasts: [Forecast]) {
 
 fn propose_recalls(edit vault: Vault, forecasts: [Forecast]) {
   claim spares_reserves(old vault, vault) and only_adds(old vault, vault)
+  claim vault.outage == old vault.outage
 
   for id in all_lots {
     if forecasts[id].status() is :critical | :lost
@@ -136,6 +133,7 @@ fn propose_recalls(edit vault: Vault, forecasts: [Forecast]) {
 
 fn propose_deposits(edit vault: Vault, waiting: [LotId], forecasts: [Forecast]) {
   claim spares_reserves(old vault, vault) and only_adds(old vault, vault)
+  claim vault.outage == old vault.outage
 
   for id in waiting {
     lot = vault.lots[id]
@@ -144,6 +142,17 @@ fn propose_deposits(edit vault: Vault, waiting: [LotId], forecasts: [Forecast]) 
         and not lot.has_box() {
       vault.plan_deposit(id, :console) catch _ { continue }
     }
+  }
+}
+
+fn propose_rescues(edit vault: Vault, waiting: [LotId]) {
+  claim vault.lots == old vault.lots and only_adds(old vault, vault)
+  claim every id in 0..lot_count {
+    waiting.has(id) or vault.thaw_of(id) == (old vault).thaw_of(id)
+  }
+
+  for id in waiting {
+    vault.rescue(id) catch _ { return }
   }
 }
 
