@@ -1,6 +1,7 @@
-import test_tabs { css, role }
+import test_tabs { BrowserTab, css, role }
 import ../helpers {
-  Books, after_depositing, lot_named, open_game, open_vault, pick, red_fife, seed_of, text_at,
+  Books, accepted_until, after_depositing, lot_named, open_game, open_vault, pick, red_fife,
+  seed_of, text_at,
 }
 import ../rules/catalog { all_lots }
 import ../rules/game { Game }
@@ -115,6 +116,42 @@ test "the console withdraws its deposit when the curator needs the seeds, and sa
   expect tab.is_visible(
     "The console has withdrawn its deposit of Red Fife wheat, to spare the reserve."
   )
+}
+
+fn withdrawals(tab: BrowserTab, name: Str) -> Text {
+  ["shipment", "test", "deposit"]
+    .filter(
+      noun => tab.is_visible(
+        "The console has withdrawn its {noun} of {name}, to spare the reserve."
+      )
+    )
+    .join(" and ")
+}
+
+test "a deposit that leaves room for the console's shipment costs only its test" {
+  tab = open_game(accepted_until(1, 2035))
+  tab.click("Don't deposit Danvers carrot")
+  tab.click(seed_of(lot_named("Howden pumpkin")))
+  expect text_at(tab, ".stock") == "710 seeds 320 in reserve 290 spare 100 to test or ship"
+  tab.click("Deposit")
+  expect withdrawals(tab, "Howden pumpkin") == "test"
+  expect text_at(tab, ".shares") == "320 in reserve 20 spare 370 to test or ship"
+  expect tab.has_text(css(".request-desk .heading"), "to 70, which funds 9 plots next year.")
+}
+
+test "the console keeps its shipment if that fits, and then its test if that does" {
+  (number, name, seeds, withdrawn, spare) = each(
+    (37, "Turkey Red wheat", 488, "test", 48),
+    (138, "Jaune du Doubs carrot", 708, "shipment", 18),
+    (43, "Pentland Brig kale", 675, "shipment and test", 35),
+  )
+  tab = open_game(Game(number))
+  tab.click(css(".deposits li:first-child .icon"))
+  tab.click(seed_of(lot_named(name)))
+  tab.click("Deposit")
+  expect text_at(tab, ".stock h3") == "{seeds} seeds"
+  expect withdrawals(tab, name) == withdrawn
+  expect tab.texts(css(".shares li"))[1] == "{spare} spare"
 }
 
 test "filling the gaps and going back to the proposal bring both deposits and recalls" {
