@@ -208,13 +208,13 @@ fn Lot.curators_other_orders(self, purpose: Purpose) -> List<Order> {
   @orders.filter(order => order.purpose != purpose and order.author == :curator)
 }
 
-// Whether the orders for other purposes are as they were, now that this one has this many seeds.
-// The curator's all stay, and the console's stay if the reserve has room for them.
-pub spec fn Lot.keeps_other_orders(self, before: Lot, purpose: Purpose, seeds: Int) -> Bool {
+// Whether the orders for other purposes are as they were. The curator's all stay, and one of the
+// console's has gone only if it would cut into the reserve, beside the orders that there are now.
+pub spec fn Lot.keeps_other_orders(self, before: Lot, purpose: Purpose) -> Bool {
   others = before.orders.filter(order => order.purpose != purpose)
-  has_room = before.seeds - seeds - others.sum(seeds_of) >= before.crop().reserve()
+  room = @seeds - @orders.sum(seeds_of) - @crop().reserve()
   (every order in others {
-    @orders.has(order) or (order.author == :console and not has_room)
+    @orders.has(order) or (order.author == :console and order.seeds > room)
   }) and every order in @orders { order.purpose == purpose or others.has(order) }
 }
 
@@ -227,7 +227,7 @@ pub fn Lot.order(edit self, purpose: Purpose, seeds: Size) -> Bool {
     @order_for(purpose) == Order { purpose, seeds, author: :curator }
   }
 
-  claim @keeps_other_orders(old self, purpose, seeds)
+  claim @keeps_other_orders(old self, purpose)
   claim @is_recalled == (old @is_recalled and not (result and purpose == :depositing))
 
   // The reserve is cut into just when `left_after` warned that it would be, and by that much.

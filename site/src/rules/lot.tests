@@ -20,6 +20,31 @@ test "the console gives way when the curator cuts into the reserve" {
   expect (lot.set_aside(), lot.order_for(:testing)) == (31, none)
 }
 
+// The first of these that leaves the reserve whole is what the console should keep.
+const choices: List<List<Purpose>> = [
+  [to_school, :testing, :depositing], [to_school, :testing], [to_school, :depositing], [to_school],
+  [:testing, :depositing], [:testing], [:depositing], [],
+]
+
+test "the console keeps its shipment before its test, and its test before its deposit" {
+  shipment = Order { purpose: to_school, seeds: each(30, 60, 200), author: :console }
+  sample = Order { purpose: :testing, seeds: 50, author: each(Author.all) }
+  box = Order { purpose: :depositing, seeds: 160, author: :console }
+  planned = each([shipment, sample, box], [box, sample, shipment], [sample, box, shipment])
+  purpose = each(to_school, Purpose.testing, Purpose.shipping(:chef))
+  others = planned.filter(it => it.purpose != purpose)
+  for seeds in 1..=500 {
+    var lot = Lot { ..wheat(600), orders: planned.list() }
+    expect lot.order(purpose, seeds)
+
+    mine = Order { purpose, seeds, author: :curator }
+    plans = choices.map(
+      kept => others.filter(it => it.author == :curator or kept.has(it.purpose)) + [mine]
+    )
+    expect lot.orders == (plans.first_where(plan => 600 - plan.sum(seeds_of) >= 160) else plans[7])
+  }
+}
+
 test "the curator can have every seed, but not one more" {
   var lot = wheat(100)
   expect lot.order(:testing, 70)

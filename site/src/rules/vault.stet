@@ -137,7 +137,7 @@ pub fn Vault.plan_test(edit self, id: LotId, sample: Sample, author: Author) {
     @lots[id].order_for(:testing) == Order { purpose: :testing, seeds: sample.seeds, author }
   }
 
-  claim @lots[id].keeps_other_orders(old @lots[id], :testing, sample.seeds)
+  claim @lots[id].keeps_other_orders(old @lots[id], :testing)
   claim if succeeds { differ_only_in_lot(old self, self, id) } else { identical(self, old self) }
 
   if not @has_dish_for(id) { fail Refusal.no_dish_free }
@@ -174,7 +174,7 @@ pub fn Vault.plan_shipment(edit self, request: Request, author: Author) {
 
   // It has the seeds that its author could have been told of beforehand.
   claim if succeeds { seeds == (old self).shipment_size(request, author) }
-  claim @lots[request.lot].keeps_other_orders(old @lots[request.lot], purpose, seeds)
+  claim @lots[request.lot].keeps_other_orders(old @lots[request.lot], purpose)
   claim if succeeds {
     differ_only_in_lot(old self, self, request.lot)
   } else {
@@ -198,7 +198,7 @@ pub fn Vault.plan_deposit(edit self, id: LotId, author: Author) {
     @lots[id].order_for(:depositing) == box and not @lots[id].is_recalled
   }
 
-  claim @lots[id].keeps_other_orders(old @lots[id], :depositing, box.seeds)
+  claim @lots[id].keeps_other_orders(old @lots[id], :depositing)
   claim if succeeds { differ_only_in_lot(old self, self, id) } else { identical(self, old self) }
 
   if not @has_room_to_deposit(id) { fail Refusal.too_many_deposits }
