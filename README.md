@@ -149,12 +149,12 @@ is proved:
   whatever you add.
 - A proposal takes nothing out of the plan, and each order that it adds is marked as the console's.
 - You may cut into a reserve, but the page asks and gets a yes first.
-- The console withdraws its orders from a lot only when, with yours, they would cut into the
-  reserve. It never withdraws one of yours.
+- The console withdraws an order only if keeping it would cut into the reserve, beside all of yours
+  and those that it keeps. It never withdraws one of yours, and no order changes its size.
 
-The rule is that no order is withdrawn unless the reserve needs it. That's proved of a lot's orders
-taken together, and not of each one. Today the console withdraws all of its orders from the lot,
-even where dropping one would do, which is bug 1 in REVIEWS.md.
+When your order leaves too little for all of the console's on that lot, it takes them in turn:
+shipment, test, deposit. It keeps each one that still leaves the reserve whole, and tells you of just
+those that it withdraws. That order of turns, and the telling, are only tested.
 
 When you say yes to one of the page's questions, it checks that the lot is still as it described,
 and that a shipment is still the same size. Those checks are only tested.

@@ -219,7 +219,7 @@ pub spec fn Lot.keeps_other_orders(self, before: Lot, purpose: Purpose) -> Bool 
 }
 
 // The curator's way to set seeds aside, in place of any order for the same purpose. It may cut into
-// the reserve, and then the console's orders are withdrawn. Returns false if there aren't enough.
+// the reserve, and the console's orders give way to it. Returns false if there aren't enough.
 pub fn Lot.order(edit self, purpose: Purpose, seeds: Size) -> Bool {
   require seeds >= 1 and (purpose != :depositing or seeds == @crop().reserve())
   claim result == (old @left_after(purpose, seeds) >= 0)
@@ -239,12 +239,63 @@ pub fn Lot.order(edit self, purpose: Purpose, seeds: Size) -> Bool {
   claim if not result { identical(self, old self) }
 
   if @left_after(purpose, seeds) < 0 { return false }
-  rest = @orders.filter(order => order.purpose != purpose)
-  keeps_reserve = @seeds - seeds - rest.sum(seeds_of) >= @crop().reserve()
-  kept = if keeps_reserve { rest } else { @curators_other_orders(purpose) }
-  @orders = kept + [Order { purpose, seeds, author: :curator }]
+  @orders = @orders_kept_beside(purpose, seeds) + [Order { purpose, seeds, author: :curator }]
   if purpose == :depositing { @is_recalled = false }
   true
+}
+
+// The console's orders take turns at what the curator's leave above the reserve, and each stays if
+// it still fits.
+fn Lot.orders_kept_beside(self, purpose: Purpose, seeds: Size) -> List<Order> {
+  spec others = @orders.filter(order => order.purpose != purpose)
+  spec offered = @left_after(purpose, seeds) - @crop().reserve()
+  spec unused = @seeds - seeds - result.sum(seeds_of) - @crop().reserve()
+  claim is_selection(result, others, unused) and min(unused, 0) == min(offered, 0)
+  claim every order in result { order.author == :curator or unused >= 0 }
+
+  var kept = @orders.filter(order => order.purpose != purpose)
+  var room = @left_after(purpose, seeds) - @crop().reserve()
+  var queue = kept.filter(order => order.author == :console)
+  spec unsorted = queue
+  queue.sort_by(order => turn_of(order.purpose))
+  proof permutation_sum(queue, unsorted, seeds_of)
+  proof permutation_distinct(queue, unsorted, order => order.purpose)
+  proof filter_sum(kept, order => order.author == :console, seeds_of)
+  prove kept.filter(order => not (order.author == :console)) == @curators_other_orders(purpose)
+  prove @orders.all_distinct(order => order.purpose)
+  prove kept.all_distinct(order => order.purpose)
+  prove unsorted.all_distinct(order => order.purpose)
+
+  for at, order in queue {
+    invariant is_selection(kept, others, room) and min(room, 0) == min(offered, 0)
+    invariant room - queue[at..].sum(seeds_of)
+      == @seeds - seeds - kept.sum(seeds_of) - @crop().reserve()
+    invariant every later in at..queue.size { kept.has(queue[later]) }
+    invariant every it in kept { it.author == :curator or room >= 0 or queue[at..].has(it) }
+
+    if order.seeds <= room {
+      room -= order.seeds
+    } else {
+      _ = kept.remove(kept.find(order) else panic("each order has one turn"))
+    }
+  }
+
+  kept
+}
+
+// Whether `kept` has each of these orders once, apart from any of the console's that has no room.
+spec fn is_selection(kept: [Order], orders: [Order], room: Int) -> Bool {
+  (every order in orders {
+    kept.has(order) or (order.author == :console and order.seeds > room)
+  })
+    and (every order in kept { orders.has(order) })
+    and kept.all_distinct(order => order.purpose)
+}
+
+table turn_of(purpose: Purpose) -> Int {
+  :shipping(_) => 1
+  :testing     => 2
+  :depositing  => 3
 }
 
 pub fn Lot.cancel(edit self, purpose: Purpose) {
