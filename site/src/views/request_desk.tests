@@ -1,5 +1,7 @@
 import test_tabs { BrowserTab, css, open_tab, role }
-import ../helpers { Books, lot_named, open_vault, sample_lots, seed_of, text_at }
+import ../helpers {
+  Books, accepted_until, lot_named, open_game, open_vault, sample_lots, seed_of, text_at,
+}
 import ../rules/lot { Lot }
 import ../rules/requester { Request, Requester }
 
@@ -212,4 +214,19 @@ test "where the console holds back the extra seed to spare a reserve, the curato
   tab.click("Ship Red Fife wheat")
   tab.click("Use the reserve")
   expect text_at(tab, ".shipping .wish") == breeder_gets_double
+}
+
+test "a letter gives the part of its shipment that comes from the reserve, before and after it goes" {
+  (number, year, name, seeds, part) = each(
+    (5, 2035, "Tom Thumb lettuce", 65, 60),
+    (5, 2064, "Thousand Headed kale", 176, 60),
+    (1, 2030, "Chak-hao rice", 186, 124),
+  )
+  tab = open_game(accepted_until(number, year))
+  letter = ".letter:has([aria-label=\"Ship {name}\"])"
+  expect text_at(tab, letter).starts_with("{name} {seeds} seeds")
+  expect text_at(tab, "{letter} footer small") == "{part} from reserve"
+  tab.click("Ship {name}")
+  tab.click("Use the reserve")
+  expect text_at(tab, "{letter}.shipping footer small") == "{part} from reserve"
 }
