@@ -204,6 +204,17 @@ pub fn Lot.left_after(self, purpose: Purpose, seeds: Size) -> Int {
   @seeds - seeds - @curators_other_orders(purpose).sum(seeds_of)
 }
 
+// The part of an order of the curator's that the reserve would give, if the lot has the seeds.
+pub fn Lot.taken_from_reserve(self, purpose: Purpose, seeds: Size) -> Int {
+  // It's just what the reserve would lose, so it's never more than the order or the lot has.
+  spec without = @left_after(purpose, 0)
+  claim if seeds <= without {
+    result == min(without, @crop().reserve()) - min(without - seeds, @crop().reserve())
+  }
+
+  max(0, @crop().reserve() - @left_after(purpose, seeds))
+}
+
 fn Lot.curators_other_orders(self, purpose: Purpose) -> List<Order> {
   @orders.filter(order => order.purpose != purpose and order.author == :curator)
 }

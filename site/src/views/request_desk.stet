@@ -37,7 +37,7 @@ view Letter(request: Request) {
   live seeds = @planned else session.vault.shipment_size(request, :curator)
   live lot = session.vault.lots[request.lot]
   live left = @lot.left_after(:shipping(@from), @seeds)
-  live shortfall = @lot.crop().reserve() - @left
+  live from_reserve = @lot.taken_from_reserve(:shipping(@from), @seeds)
 
   <li class="letter" class.shipping={@is_shipping}>
     <div>
@@ -60,11 +60,11 @@ view Letter(request: Request) {
       }
     </p>
     <footer>
-      <small class.danger={@shortfall > 0}>
+      <small class.danger={@from_reserve > 0}>
         if @left < 0 {
           "Too few seeds"
-        } else if @shortfall > 0 {
-          "{@shortfall} from reserve"
+        } else if @from_reserve > 0 {
+          "{@from_reserve} from reserve"
         } else {
           "Seeds to spare"
         }
