@@ -53,7 +53,8 @@ side panel, leaves a run going.
 - **Extra seed earns no extra goodwill,** and changes nothing that a grower keeps or sends back.
 
 The letter says what was asked. For a double shipment it adds how many go and why, and until one is
-planned it goes by what you'd send. The lot's panel, its ledger and the yearbook give the seeds that
+planned it goes by what you'd send. Its "from reserve" is the part of this shipment that the reserve
+gives, after your other orders. The lot's panel, its ledger and the yearbook give the seeds that
 really go, and a double shipment is one line.
 
 ## The Arctic
@@ -149,6 +150,8 @@ is proved:
   whatever you add.
 - A proposal takes nothing out of the plan, and each order that it adds is marked as the console's.
 - You may cut into a reserve, but the page asks and gets a yes first.
+- The part of your order that's counted as from the reserve is just what the reserve would lose, so
+  it's never more than the order. That a letter shows this figure is only tested.
 - The console withdraws an order only if keeping it would cut into the reserve, beside all of yours
   and those that it keeps. It never withdraws one of yours, and no order changes its size.
 

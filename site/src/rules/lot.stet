@@ -212,7 +212,7 @@ pub fn Lot.taken_from_reserve(self, purpose: Purpose, seeds: Size) -> Int {
     result == min(without, @crop().reserve()) - min(without - seeds, @crop().reserve())
   }
 
-  max(0, @crop().reserve() - @left_after(purpose, seeds))
+  (@crop().reserve() - @left_after(purpose, seeds)).clamp(0, seeds)
 }
 
 fn Lot.curators_other_orders(self, purpose: Purpose) -> List<Order> {
