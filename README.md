@@ -18,6 +18,7 @@ click, or any longer burst, only the first click can close a year or start a run
 
 - **The picture at the top** has a seed for each variety, placed by the years that it has left. Click
   one, or a lot in any list, for its chart, its ledger and its orders.
+- **A list for choosing a lot** offers only its first 60. Typing a name finds the rest.
 - **Regrowing** replaces a lot with fresh seed, if enough plants come up and the crop doesn't fail.
 - **Shipping** earns goodwill, which funds from 4 to 10 plots. A grower keeps what you send for 20
   years, counting the one in which it's sent, and sends seed back if the lot is given up. Weak seed
@@ -28,7 +29,8 @@ click, or any longer burst, only the first click can close a year or start a run
   a locked door. In all three scores, a variety is handed on if its lot or its box in the Arctic is
   recoverable, or if a grower is keeping it to the end of 2080 or later. If its lot is past
   recovery, it's listed under "Safe in the Arctic" when its box is recoverable, and otherwise under
-  "Alive only with a grower" or "Past recovery".
+  "Alive only with a grower" or "Past recovery". Every game is compared with today's console, even
+  one that began under older rules.
 
 A vault's number decides all of its luck, so a friend can play the same one. Press `?` for the guide
 and the keys.
@@ -45,9 +47,12 @@ side panel, leaves a run going.
 - **A lot that hasn't the seeds for double,** after your other orders, sends just what was asked, and
   one that hasn't even that is refused. You're asked first if the seeds that would go cut into the
   reserve.
+- **Your shipment is double even if the lot's own sowing then goes short.** The page warns you first,
+  and you can send nothing.
 - **The console** answers each request that it can fill as asked from spare seeds. It never touches
   a reserve, so where the extra seeds would, it sends just what was asked. To send double from that
-  lot, take the shipment back and ship it yourself.
+  lot, take the shipment back and ship it yourself. It ships double even from a lot that it's sowing,
+  from the seeds above the reserve.
 - **A planned shipment keeps its size,** whatever else you plan or drop, and whatever that year's
   test or sowing shows.
 - **Extra seed earns no extra goodwill,** and changes nothing that a grower keeps or sends back.

@@ -1,5 +1,8 @@
 # Reviews
 
+The bugs in these two reviews have since been fixed, and the owner has answered their questions.
+README.md has the rules as they are now.
+
 ## 2027-01-09, of commit 7f78129
 
 I read the rules and views, and played the built page in Chromium. I tried:

@@ -64,6 +64,15 @@ test "the keys close a year and find a variety, but not while a name is being ty
   expect text_at(tab, ".calendar .year") == "2031"
 }
 
+test "a list of lots offers its first 60, and a name finds the rest" {
+  tab = open_vault()
+  tab.click("Find a variety")
+  offered = tab.texts(css("[role=option] b"))
+  expect offered.size == 60 and not offered.has("Bere barley")
+  pick(tab, "bere")
+  expect text_at(tab, ".lot-sheet h2") == "Bere"
+}
+
 test "holding a key down closes only one year" {
   tab = open_vault()
   tab.key_down("n")

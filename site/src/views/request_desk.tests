@@ -230,3 +230,14 @@ test "a letter gives the part of its shipment that comes from the reserve, befor
   tab.click("Use the reserve")
   expect text_at(tab, "{letter}.shipping footer small") == "{part} from reserve"
 }
+
+test "the curator's shipment is double though the lot's sowing goes short, after a warning" {
+  tab = open_game(accepted_until(5, 2035))
+  tab.click(seed_of(lot_named("Tom Thumb lettuce")))
+  tab.click("Ship Tom Thumb lettuce")
+  expect tab.has_text(role(:dialog), "That leaves 5 seeds of Tom Thumb lettuce")
+  expect tab.has_text(role(:dialog), "That's too few to regrow it.")
+  (answer, sown) = each(("Keep the reserve", 65), ("Use the reserve", 5))
+  tab.click(answer)
+  expect text_at(tab, ".regrow small").starts_with("{sown} seeds in")
+}
