@@ -196,6 +196,19 @@ test "any list or dialog pauses a run at once, even if it's shut before the next
   expect stays_paused(tab)
 }
 
+// The button takes the focus as it's pressed, so nothing else changes when it's let go.
+test "a list that's opened by a slow click pauses a run at once too" {
+  set_time_limit(2m)
+  tab = open_running(1280)
+  tab.click("Register")
+  tab.hover(each("Filter by Crop", "Columns"))
+  tab.pointer_down()
+  wait(100ms)
+  tab.pointer_up()
+  wait(100ms)
+  expect tab.is_visible(css(".table-choices")) and tab.is_visible("Let it run")
+}
+
 test "a field pauses a run however it's entered, even if it's left before the next year is due" {
   set_time_limit(2m)
   tab = open_running(1280)
