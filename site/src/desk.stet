@@ -38,8 +38,10 @@ const signs_of_work =
 // The browser is asked, since the register keeps the state of its lists and fields to itself.
 pub fn is_busy() -> Bool { not Window.find(signs_of_work, "id").is_empty() }
 
+// It looks at every frame, since a list can open with no event that reaches the window, and with no
+// change that `Window.wait_for_match` would notice.
 pub fn wait_until_busy() {
-  while not is_busy() { await Window.wait_for_match(signs_of_work) }
+  while not is_busy() { _ = await Window.next_frame() }
 }
 
 pub fn show(next: Tab) { @tab = next }
