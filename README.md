@@ -13,11 +13,11 @@ no server, and the game is saved in the browser.
 ## How to play
 
 Each year the console proposes what to regrow, ship, test, deposit and recall. Change what you like,
-and press **Close the year**. **Let it run** accepts the proposals until a freezer fails. In a double
-click, or any longer burst, only the first click can close a year or start a run.
+and press **Close the year**. **Let it run** accepts the proposals until a freezer fails. In a
+double click, or any longer burst, only the first click can close a year or start a run.
 
-- **The picture at the top** has a seed for each variety, placed by the years that it has left. Click
-  one, or a lot in any list, for its chart, its ledger and its orders.
+- **The picture at the top** has a seed for each variety, placed by the years that it has left.
+  Click one, or a lot in any list, for its chart, its ledger and its orders.
 - **A list for choosing a lot** offers only its first 60. Typing a name finds the rest.
 - **Regrowing** replaces a lot with fresh seed, if enough plants come up and the crop doesn't fail.
 - **Shipping** earns goodwill, which funds from 4 to 10 plots. A grower keeps what you send for 20
@@ -44,15 +44,15 @@ side panel, leaves a run going.
 
 - **A shipment has twice the seeds that were asked for** when its lot's "Would sprout" figure is 49%
   or less. At 50% or more, it has what was asked. That goes for the console's shipments and yours.
-- **A lot that hasn't the seeds for double,** after your other orders, sends just what was asked, and
-  one that hasn't even that is refused. You're asked first if the seeds that would go cut into the
-  reserve.
-- **Your shipment is double even if the lot's own sowing then goes short.** The page warns you first,
-  and you can send nothing.
+- **A lot that hasn't the seeds for double,** after your other orders, sends just what was asked,
+  and one that hasn't even that is refused. You're asked first if the seeds that would go cut into
+  the reserve.
+- **Your shipment is double even if the lot's own sowing then goes short.** The page warns you
+  first, and you can send nothing.
 - **The console** answers each request that it can fill as asked from spare seeds. It never touches
   a reserve, so where the extra seeds would, it sends just what was asked. To send double from that
-  lot, take the shipment back and ship it yourself. It ships double even from a lot that it's sowing,
-  from the seeds above the reserve.
+  lot, take the shipment back and ship it yourself. It ships double even from a lot that it's
+  sowing, from the seeds above the reserve.
 - **A planned shipment keeps its size,** whatever else you plan or drop, and whatever that year's
   test or sowing shows.
 - **Extra seed earns no extra goodwill,** and changes nothing that a grower keeps or sends back.
@@ -79,13 +79,13 @@ really go, and a double shipment is one line.
   and the box stays. A grower sends seed back only if the lot is still given up after any recall.
 - **A lot can't have both planned,** so choosing one drops the other. The page asks first if your
   choice would throw away seed that likely has more years left today than what replaces it.
-- **The console** turns to the Arctic after its plots, shipments and tests, and only for lots with no
-  plot. It recalls each Critical or Lost lot whose box would be Secure or Fading at home today,
+- **The console** turns to the Arctic after its plots, shipments and tests, and only for lots with
+  no plot. It recalls each Critical or Lost lot whose box would be Secure or Fading at home today,
   unless you're depositing it. Then it deposits, most urgent first, lots that have no box, would
   likely sprout 75% or more, and would still have at least 200 spare seeds.
-- **When a freezer fails,** the console gives no place in the cabinet to a lot that's being recalled,
-  by it or by you. That place goes to the next most urgent lot. It takes out no rescue that's already
-  planned, and you may still rescue a recalled lot yourself.
+- **When a freezer fails,** the console gives no place in the cabinet to a lot that's being
+  recalled, by it or by you. That place goes to the next most urgent lot. It takes out no rescue
+  that's already planned, and you may still rescue a recalled lot yourself.
 
 Add and drop deposits and recalls under **This year**, or in a lot's panel, which also shows its
 box. The Register has the year in which each box was sent, Freezers marks the jars that have one,
@@ -161,8 +161,8 @@ is proved:
   and those that it keeps. It never withdraws one of yours, and no order changes its size.
 
 When your order leaves too little for all of the console's on that lot, it takes them in turn:
-shipment, test, deposit. It keeps each one that still leaves the reserve whole, and tells you of just
-those that it withdraws. That order of turns, and the telling, are only tested.
+shipment, test, deposit. It keeps each one that still leaves the reserve whole, and tells you of
+just those that it withdraws. That order of turns, and the telling, are only tested.
 
 When you say yes to one of the page's questions, it checks that the lot is still as it described,
 and that a shipment is still the same size. Those checks are only tested.
@@ -180,9 +180,9 @@ by hand. Each variety's crop is only tested.
 Two varieties of a crop that pollinates itself may be neighbors. Wheat, barley, rice, lettuce,
 beans, peas and tomatoes are taken never to cross, though real ones now and then do.
 
-**The console never proposes to rescue a lot that's being recalled.** That's proved of every proposal,
-whoever planned the recall, and so is that a proposal takes out no rescue. It's only tested that the
-places go to the most urgent of the other lots.
+**The console never proposes to rescue a lot that's being recalled.** That's proved of every
+proposal, whoever planned the recall, and so is that a proposal takes out no rescue. It's only
+tested that the places go to the most urgent of the other lots.
 
 **A plan keeps to its limits.** This is proved:
 
@@ -193,9 +193,10 @@ places go to the most urgent of the other lots.
   seeds, after the warning, it keeps the plot.
 
 **No year closes while you're busy.** It's proved that every click, key and run asks whether a text
-field, a list, a dialog or a sheet is in use, and is told no, before it closes a year. It's only
-tested that the answer is right, that a run asks again each year, and that it pauses at once. Each
-browser tab only knows about itself, so typing in one doesn't pause a run in another.
+field, a list, a dialog or a sheet is in use, and is told no, before it closes a year. A run asks
+again each year, though the proof would accept an earlier answer. It's only tested that the answer
+is right, and that a run pauses at once. Each browser tab only knows about itself, so typing in one
+doesn't pause a run in another.
 
 **A saved game is checked as it loads.** It's refused if a count doesn't match its ledger, or its
 plan breaks the rules on reserves, neighbors, shipments, deposits, recalls or those limits. A box is
@@ -257,14 +258,15 @@ The varieties' names are real. The lives are made up, and are much shorter than 
 - site/src/rules/ has the rules and their claims, with no vars or views. Start with lot.stet,
   field.stet and vault.stet. The console is planner.stet, and the hidden truth is nature.stet.
   aging.stet reads each lot's and box's age out of the ledger.
-- site/src/session.stet has the saved game, and revisions.stet has what the curator can do to it. The
-  claims about every handler are at the top of app.stet.
+- site/src/session.stet has the saved game, and revisions.stet has what the curator can do to it.
+  The claims about every handler are at the top of app.stet.
 - site/src/views/ has each part of the screen, beside its styles and its tests.
 
 The page uses Stet's look, icons, data tables, tabs, dialogs, toasts, tooltips, combobox and
 shortcuts. It leaves these parts:
 
-- extra/sortable, since the field isn't a list to reorder. Its plots stay put, and some refuse a lot.
+- extra/sortable, since the field isn't a list to reorder. Its plots stay put, and some refuse a
+  lot.
 - extra/undo, since a closed year is meant to be final, and any plan can go back to the proposal.
 - extra/panes, since the lot's panel has one good width, and is a sheet in a narrow window.
 - widgets/menus, since the few commands fit in the top bar.

@@ -269,6 +269,8 @@ fn Lot.orders_kept_beside(self, purpose: Purpose, seeds: Size) -> List<Order> {
   var queue = kept.filter(order => order.author == :console)
   spec unsorted = queue
   queue.sort_by(order => turn_of(order.purpose))
+
+  // The queue has each of the console's orders once, and the rest of `kept` is the curator's.
   proof permutation_sum(queue, unsorted, seeds_of)
   proof permutation_distinct(queue, unsorted, order => order.purpose)
   proof filter_sum(kept, order => order.author == :console, seeds_of)
