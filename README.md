@@ -85,7 +85,8 @@ really go, and a double shipment is one line.
   likely sprout 75% or more, and would still have at least 200 spare seeds.
 - **When a freezer fails,** the console gives no place in the cabinet to a lot that's being
   recalled, by it or by you. That place goes to the next most urgent lot. It takes out no rescue
-  that's already planned, and you may still rescue a recalled lot yourself.
+  that's already planned, and you may still rescue a recalled lot yourself. A lot that you recall
+  when it already has a place in the cabinet keeps that place, with no notice.
 
 Add and drop deposits and recalls under **This year**, or in a lot's panel, which also shows its
 box. The Register has the year in which each box was sent, Freezers marks the jars that have one,
