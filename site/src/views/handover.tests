@@ -186,3 +186,23 @@ test "a variety with a box and a grower is listed once, and not at all if its lo
   expect tab.texts(css(".in-arctic b")) == ["Turkey Red wheat"]
   expect tab.texts(css(".with-grower b")) == ["Sonora wheat"]
 }
+
+test "a curator who clears every plan ties with a locked door, far behind the console" {
+  set_time_limit(2m)
+  tab = open_game(Game(1))
+  for year in 2030..2080 {
+    for control in ["Clear the plan", "Close the year"] { tab.click(control) }
+    if year == 2030 {
+      expect text_at(tab, ".briefing").starts_with("In 2030: nothing was sown.")
+    }
+  }
+
+  expect text_at(tab, ".handover h2") == "You hand on 24 of 240 varieties"
+  expect tab.has_text(
+    css(".handover"),
+    "That's 179 fewer than the console would have kept without you.",
+  )
+  expect tab.texts(css(".scores dd")) == ["24", "203", "24"]
+  expect text_at(tab, ".handover .heading:has(p)")
+    == "Past recovery 216 The console's own count was 130."
+}

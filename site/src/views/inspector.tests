@@ -1,7 +1,7 @@
 import test_tabs { css }
 import ../helpers {
-  Books, after_depositing, idle_until, open_game, open_vault, percents_now, red_fife, sample_lots,
-  seed_of, text_at,
+  Books, accepted_until, after_depositing, idle_until, lot_named, open_game, open_vault,
+  percents_now, red_fife, sample_lots, seed_of, text_at,
 }
 import ../rules/lot { Lot }
 import ../rules/requester { Requester }
@@ -18,6 +18,18 @@ test "the most urgent lot is shown until another is chosen" {
   expect text_at(tab, ".lot-sheet header") == "January King Cabbage · Freezer 2 · seed of 2010"
   expect tab.texts(css(".outlook > div"))
     == ["Would sprout 50% 44 to 57%, seen in 2030", "Fading 12 years left could be 9 to 15"]
+}
+
+test "the time that's left is put into words, from decades down to none" {
+  (number, year, name, time_left, range) = each(
+    (1, 2030, "Turkey Red wheat", "40+ years left", "could be as few as 21"),
+    (1, 2030, "Coco de Paimpol bean", "40+ years left", "safe for decades"),
+    (5, 2035, "Tom Thumb lettuce", "last chance", "could be 0 to 1"),
+    (1, 2045, "Marquis wheat", "given up", "almost surely past recovery"),
+  )
+  tab = open_game(accepted_until(number, year))
+  tab.click(seed_of(lot_named(name)))
+  expect tab.texts(css(".lot-sheet > .outlook > div:last-child dd")) == [time_left, range]
 }
 
 test "the chart draws the test, the estimate and the point of no recovery where they belong" {

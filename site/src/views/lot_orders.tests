@@ -1,7 +1,7 @@
 import test_tabs { css, open_tab, role }
 import ../helpers {
-  Books, after_depositing, open_game, open_vault, plant, red_fife, sample_lots, seed_of, text_at,
-  turkey_red,
+  Books, after_depositing, lot_named, open_game, open_vault, plant, red_fife, sample_lots, seed_of,
+  text_at, turkey_red,
 }
 import ../rules/lot { Lot }
 import ../rules/requester { Request }
@@ -226,4 +226,28 @@ test "a yes doesn't count if another tab has changed the lot meanwhile" {
   first.click("Replace the lot")
   expect first.is_visible("The vault changed while you were deciding, so nothing was done.")
   expect first.attribute("Recall", "aria-pressed") == "false"
+}
+
+test "a deposit that the lot hasn't the seeds for is refused before either question is asked" {
+  tab = open_game(after_depositing([red_fife], year: 2038))
+  tab.click(seed_of(red_fife))
+  expect text_at(tab, ".stock h3") == "249 seeds"
+  for control in ["Test 100 seeds", "Use the reserve", "Deposit"] { tab.click(control) }
+  expect tab.is_visible("There aren't enough seeds of Red Fife wheat for that.")
+  expect not tab.is_visible(role(:dialog))
+  expect tab.texts(css(".shares li"))[0] == "149 of a 160 reserve"
+}
+
+test "each plot's tip says what pressing it would do, or why the lot can't go there" {
+  tab = open_tab("/")
+  tab.click(seed_of(lot_named("Walla Walla onion")))
+  expect ["A1", "A2", "B1", "D2"].map(plot => tab.attribute("Plot {plot}", "data-tip") else "") == [
+    "Replace Tinawon rice",
+    "Take out of A2",
+    "Would cross with Ailsa Craig onion",
+    "Not funded this year",
+  ]
+  tab.click("Plot A2")
+  expect tab.attribute("Plot A2", "data-tip") == "Plant in A2"
+  expect text_at(tab, ".field-plan .count") == "6 of 7 plots"
 }

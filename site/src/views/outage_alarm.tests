@@ -1,4 +1,4 @@
-import test_tabs { BrowserTab, css }
+import test_tabs { BrowserTab, css, role }
 import ../helpers {
   Books, accepted_until, lot_named, open_game, open_vault, pick, plant, seed_of, text_at,
 }
@@ -107,4 +107,30 @@ test "the curator can rescue a recalled lot, and the console leaves it its place
   tab.click("Let the console fill the gaps")
   expect tab.texts(css(".cabinet .lot-label b"))[9] == "Marrow Stem kale"
   expect tab.texts(css(".recalls b")) == ["Marrow Stem kale"]
+}
+
+test "a lot that's recalled when it has a place in the cabinet keeps that place, with no notice" {
+  tab = open_game(accepted_until(1, 2037))
+  cabinet = tab.texts(css(".cabinet .lot-label b"))
+  expect cabinet.has("May Queen lettuce")
+  tab.click("Add a recall")
+  pick(tab, "may queen")
+  expect not tab.is_visible(role(:dialog)) and not tab.is_visible(css(".toast"))
+  expect text_at(tab, ".alarm .count") == "10 of 10 places"
+  tab.click("Let the console fill the gaps")
+  expect tab.is_visible("The console has nothing to add.")
+  expect tab.texts(css(".cabinet .lot-label b")) == cabinet
+
+  tab.click("Add a recall")
+  pick(tab, "may queen")
+  expect text_at(tab, "[role=option][aria-disabled=true] small") == "Already being recalled"
+  for control in ["Close", "Close the year", seed_of(lot_named("May Queen lettuce"))] {
+    tab.click(control)
+  }
+
+  expect text_at(tab, ".stock h3") == "160 seeds"
+  [back, retired, tested] = tab.texts(css(".ledger tbody tr")).filter(it => it.starts_with("2037"))
+    else panic("2037 should have three lines")
+  expect tested.starts_with("2037 Tested") and tested.ends_with("−50 329")
+  expect (retired, back) == ("2037 Old seed retired −329 0", "2037 Back from the Arctic +160 160")
 }

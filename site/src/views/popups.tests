@@ -35,6 +35,14 @@ test "a new vault warns just when the curator has done something in this one" {
   expect tab.is_visible(css(".new-vault .warning")) == (years > 0 or is_revised)
 }
 
+test "a new vault warns of changes to the first plan, until they're undone" {
+  tab = open_game(Game(1))
+  for control in ["Clear the plan", "New vault"] { tab.click(control) }
+  expect text_at(tab, ".new-vault .warning") == "You'll lose your changes to the plan in this one."
+  for control in ["Stay here", "Go back to its proposal", "New vault"] { tab.click(control) }
+  expect tab.is_visible(css(".new-vault")) and not tab.is_visible(css(".new-vault .warning"))
+}
+
 test "a new vault takes the place of a finished one, or of a save that can't be read" {
   tab = open_vault(books: Books { year: 2080 })
   if each(false, true) { tab.store(:local, "vault", "[]") }
