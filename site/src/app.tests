@@ -1,10 +1,7 @@
-import codec
 import json
-import sha256
 import test_tabs { BrowserTab, css, open_blank_tab, open_tab, role, wait }
 import ./helpers {
-  Books, accepted_until, after_depositing, game_of, lot_named, open_game, open_vault, red_fife,
-  seed_of, shipping_as_asked, text_at, without_the_arctic,
+  Books, after_depositing, game_of, open_game, open_vault, red_fife, seed_of, text_at,
 }
 import ./rules/game { Game }
 import ./rules/lot { Lot }
@@ -75,89 +72,6 @@ test "a save from the start, the middle or the end of a term loads, and plays ou
   expect text_at(tab, ".calendar .year") == "{year}" and not tab.is_visible(css(".alert"))
   for _ in year..2080 { tab.press("n") }
   expect text_at(tab, ".handover h2") == "You hand on 203 of 240 varieties"
-}
-
-test "a save from before the Arctic loads with its plan and no boxes, and plays to the end" {
-  set_time_limit(2m)
-  played = without_the_arctic(1, 2055)
-  saved = json.encode(played).replace(`,"is_recalled":false`, "")
-
-  // This is the digest of what the last build without the Arctic saved in 2055.
-  expect codec.hex(sha256.sha256(saved))
-    == "2d5bf249656fe86e76a3363a071cf41066f27fbca9b8389bd53ac65422912e8d"
-  expect json.try_decode<Game>(saved) == played
-
-  tab = open_blank_tab()
-  tab.store(:local, "vault", saved)
-  tab.visit("/")
-  expect text_at(tab, ".calendar .year") == "2055" and not tab.is_visible(css(".alert"))
-  expect tab.count(css(".dish")) == played.vault.dishes_used()
-  expect tab.count(css(".planted")) == played.vault.field.plots.count(plot => plot is not none)
-  expect text_at(tab, ".arctic-plan .count") == "0 of 5 deposits, 0 recalls"
-  expect not tab.is_visible("Add a recall")
-  for _ in 2055..2080 { tab.press("n") }
-  expect text_at(tab, ".calendar") == "2080 Your term is over"
-}
-
-// What the last build that didn't send weak seed double saved of a new vault 1.
-fn save_from_before_doubling() -> Text {
-  played = Game(1)
-  saved = json.encode(Game { ..played, vault: shipping_as_asked(played.vault) })
-  expect codec.hex(sha256.sha256(saved))
-    == "dad39e399272bb564221323eec3741fd634b4b9279382d33348babba4c8e2b9a"
-  saved
-}
-
-fn open_save(saved: Str) -> BrowserTab {
-  tab = open_blank_tab()
-  tab.store(:local, "vault", "{saved}")
-  tab.visit("/")
-  tab
-}
-
-test "a save from before weak seed went double ships as it planned, unless it's proposed afresh" {
-  (is_proposed_afresh, shipped) = each((false, 60), (true, 120))
-  tab = open_save(save_from_before_doubling())
-  if is_proposed_afresh {
-    tab.click("Go back to its proposal")
-  } else {
-    tab.click("Let the console fill the gaps")
-  }
-
-  tab.click(seed_of(lot_named("Walla Walla onion")))
-  expect text_at(tab, ".shares") == "320 in reserve {665 - shipped} spare {shipped} to test or ship"
-  expect tab.has_text(css(".letters"), "We send") == is_proposed_afresh
-
-  tab.click("Close the year")
-  expect tab.texts(css(".ledger tbody tr"))
-    .has("2030 Sent to a seed savers' club −{shipped} {985 - shipped}")
-  tab.click("Yearbook")
-  expect tab.texts(css(".shipments li"))[1]
-    == "Walla Walla onion {shipped} seeds to a seed savers' club"
-}
-
-test "a save is refused if a planned shipment is neither what was asked nor twice that" {
-  (saved, seeds) = (save_from_before_doubling(), each(30, 59, 60, 61, 90, 120, 121, 180, 240))
-  expect saved.split_text(`"seeds":60,"author"`).list().size == 2
-  tab = open_save(saved.replace(`"seeds":60,"author"`, "\"seeds\":{seeds},\"author\""))
-  expect tab.is_visible("Your saved vault couldn't be read, so this is a new one.")
-    == (seeds != 60 and seeds != 120)
-}
-
-test "a save in which the console rescued a recalled lot keeps that plan" {
-  var played = accepted_until(22, 2041)
-  for id in played.vault.outage?.rescued else [] { played.vault.leave_to_thaw(id) }
-  for id in [100, 102, 77, 94, 78, 79, 82, 95, 80, 101] { played.vault.rescue(id) }
-  saved = json.encode(played)
-
-  // This is the digest of what the last build that did so saved in 2041.
-  expect codec.hex(sha256.sha256(saved))
-    == "03d9411051f1f7926e39c3ed8bda75c5ede005b26a0be632d6cd19db71221e3a"
-
-  tab = open_save(saved)
-  tab.click("Let the console fill the gaps")
-  expect tab.texts(css(".cabinet .lot-label b"))[1] == "Marrow Stem kale"
-  expect tab.is_visible("The console has nothing to add.") and tab.stored(:local, "vault") == saved
 }
 
 test "a save whose deposit has been edited is refused, even if its count matches" {

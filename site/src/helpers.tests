@@ -83,45 +83,20 @@ pub fn after_depositing(lots: [LotId], year: Int = 2031) -> Game {
   played
 }
 
-// What the console proposed before it sent weak seed double. It fills the plan around shipments of
-// just what was asked.
-pub fn shipping_as_asked(plan: Vault) -> Vault {
-  if plan.requests.all(it => plan.shipment_for(it)?.seeds != 2 * it.from.seeds) { return plan }
-  var cleared = copy plan
-  cleared.clear_plan()
-  var lots = copy cleared.lots
-  for request in plan.requests {
-    _ = lots[request.lot].propose(:shipping(request.from), request.from.seeds)
-  }
-
-  (year, goodwill, requests, outage) = (plan.year, plan.goodwill, plan.requests, cleared.outage)
-  var proposal = game_of(Books { year, lots, goodwill, requests, outage }).vault
-  planner.propose(edit proposal)
-  proposal
-}
-
-// Every proposal is accepted but for its deposits and its extra seed, which is how the console
-// played before it had either.
-pub fn without_the_arctic(number: Int, year: Int) -> Game {
-  var played = Game(number)
-  loop {
-    played.vault = shipping_as_asked(played.vault)
-    for id in all_lots { played.vault.cancel(id, :depositing) }
-    if played.vault.year == year { return played }
-    played.close_year()
-  }
-}
-
 pub fn lot_named(name: Str) -> LotId {
   all_lots.first_where(id => full_name_of(id) == name) else panic("there's no {name}")
 }
 
-pub fn open_game(saved: Game, width: Int = 1280) -> BrowserTab {
+pub fn open_save(saved: Str, width: Int = 1280) -> BrowserTab {
   tab = open_blank_tab()
   tab.resize(width, 800)
-  tab.store(:local, "vault", json.encode(saved))
+  tab.store(:local, "vault", saved)
   tab.visit("/")
   tab
+}
+
+pub fn open_game(played: Game, width: Int = 1280) -> BrowserTab {
+  open_save(json.encode(played), width: width)
 }
 
 pub fn open_vault(books: Books = Books {}, width: Int = 1280) -> BrowserTab {

@@ -1,4 +1,9 @@
-import ../helpers { Books, after_depositing, game_of, idle_until, lot_named, red_fife }
+import codec
+import json
+import sha256
+import ../helpers {
+  Books, accepted_until, after_depositing, game_of, idle_until, lot_named, plant, red_fife,
+}
 import ./catalog { crop_of, full_name_of }
 import ./forecast { Status }
 import ./game { Game }
@@ -292,4 +297,14 @@ test "all term, the console proposes just the deposits and recalls that its rule
   }
 
   expect recalls > 10
+}
+
+// A vault's number decides its whole term, so that friends can compare scores. If the console, the
+// luck or the format of a save is meant to change, these digests change with it.
+test "the console plays each vault just as it has, down to the bytes of the save" {
+  (number, year, digest) = each(
+    (1, 2080, "2652ca0341b7596b72c3f8c6ec1ee38e3890d9bd80f4ad32e4a86ffcb1ff6b42"),
+    (22, 2041, "cc0a9a06f6ea97e5779bcb571de7c0031b5d95d9f6b608bfc5f2600fbeebc2c2"),
+  )
+  expect codec.hex(sha256.sha256(json.encode(accepted_until(number, year)))) == digest
 }

@@ -1,8 +1,8 @@
 import test_tabs { BrowserTab, css }
 import ../desk { Tab }
 import ../helpers {
-  Books, after_depositing, game_of, idle_until, lot_named, open_game, open_vault, percents_now,
-  red_fife, seed_of, text_at, turkey_red, without_the_arctic,
+  Books, accepted_until, after_depositing, game_of, idle_until, lot_named, open_game, open_vault,
+  percents_now, red_fife, seed_of, text_at, turkey_red,
 }
 import ../rules/aging { to_percent }
 import ../rules/catalog { all_lots, full_name_of }
@@ -79,12 +79,12 @@ test "nothing on the page tells of the requests or the failure that 2080 would h
     == screens_of(Books { year: 2080, requests: [] })
 }
 
+// Few terms end with a lot past recovery and a grower's promise at stake. The vaults in the next
+// three tests were found by playing many, so that each case is seen at the end of a real term.
 test "a variety that's alive only with a grower is handed on, and listed apart" {
   set_time_limit(2m)
-  tab = open_game(without_the_arctic(6, 2080))
+  tab = open_game(accepted_until(6, 2080))
   expect text_at(tab, ".handover h2") == "You hand on 167 of 240 varieties"
-
-  // In this vault, the console happens to hand on as many with the Arctic as without it.
   expect tab.texts(css(".scores dd")) == ["167", "167", "20"]
   expect tab.texts(css(".handover h3")) == ["Alive only with a grower", "Past recovery"]
   expect tab.texts(css(".handover .count")) == ["1", "73"]
@@ -100,18 +100,20 @@ test "a variety that's alive only with a grower is handed on, and listed apart" 
 
 test "a grower's promise counts if it runs to the end of 2080" {
   set_time_limit(2m)
-  tab = open_game(without_the_arctic(40, 2080))
-  expect text_at(tab, ".handover h2") == "You hand on 161 of 240 varieties"
+  tab = open_game(accepted_until(650, 2080))
+  expect text_at(tab, ".handover h2") == "You hand on 197 of 240 varieties"
   expect tab.texts(css(".with-grower li"))
-    .any(line => line.starts_with("Zolfino bean") and line.ends_with("to the end of 2080"))
+    .any(line => line.starts_with("Roveja pea") and line.ends_with("to the end of 2080"))
 }
 
 test "a grower's promise doesn't count if it ended with 2079" {
   set_time_limit(2m)
-  tab = open_game(without_the_arctic(81, 2080))
-  expect text_at(tab, ".handover h2") == "You hand on 148 of 240 varieties"
+  played = accepted_until(414, 2080)
+  expect played.vault.lots[lot_named("Westland Winter kale")].last_grower() is some((_, 2079))
+  tab = open_game(played)
+  expect text_at(tab, ".handover h2") == "You hand on 172 of 240 varieties"
   expect tab.texts(css(".handover h3")) == ["Past recovery"]
-  expect tab.has_text(css(".gone"), "Omaha pumpkin")
+  expect tab.has_text(css(".gone"), "Westland Winter kale")
 }
 
 test "whoever was sent a variety, and whenever, the audit agrees with the lot's panel" {
