@@ -1,6 +1,5 @@
 import test_tabs { css, open_tab, wait }
-import ./helpers { open_game, open_vault, seed_of, text_at }
-import ./rules/game { Game }
+import ./helpers { accepted_until, open_game, open_vault, seed_of, text_at }
 
 with test_tabs
 
@@ -35,9 +34,7 @@ test "the hand-made vault's seeds stand where their years put them" {
 
 test "every tab fits a phone" {
   set_time_limit(2m)
-  var played = Game(1)
-  for _ in 0..each(7, 50) { played.close_year() }
-  tab = open_game(played, width: 360)
+  tab = open_game(accepted_until(1, each(2037, 2080)), width: 360)
   for name in ["Yearbook", "Freezers", "Register", "This year"] {
     tab.click(name)
     expect not tab.overflows_horizontally(css("html"))
@@ -50,9 +47,7 @@ const repeated_tips = ".seed, .decline circle, .wish .grower"
 
 test "whatever a tooltip tells the pointer, the keyboard can find out" {
   set_time_limit(2m)
-  var played = Game(1)
-  for _ in 0..7 { played.close_year() }
-  tab = open_game(played)
+  tab = open_game(accepted_until(1, 2037))
   for name in ["This year", "Freezers", "Register", "Yearbook"] {
     tab.click(name)
     expect tab.count(css("[data-tip]:not(button, {repeated_tips}, .census .year)")) == 0
@@ -68,9 +63,7 @@ test "whatever a tooltip tells the pointer, the keyboard can find out" {
 }
 
 test "a freezer failure is scrolled into view" {
-  var played = Game(1)
-  for _ in 0..6 { played.close_year() }
-  tab = open_game(played)
+  tab = open_game(accepted_until(1, 2036))
   tab.scroll_by(css(".lab-plan"), 0.0, 2000.0)
   tab.press("n")
   wait(1s)

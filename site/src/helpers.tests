@@ -71,10 +71,17 @@ pub fn idle_until(edit played: Game, year: Int) {
   }
 }
 
+// A vault in which every plan has been cleared, including this year's.
+pub fn cleared_until(number: Int, year: Int) -> Game {
+  var played = Game(number)
+  played.vault.clear_plan()
+  idle_until(edit played, year)
+  played
+}
+
 // Vault 1, where nothing has been done but to deposit these lots in 2030.
 pub fn after_depositing(lots: [LotId], year: Int = 2031) -> Game {
-  var played = Game(1)
-  played.vault.clear_plan()
+  var played = cleared_until(1, 2030)
   for id in lots {
     played.vault.plan_deposit(id, :curator) catch _ { panic("it can be deposited") }
   }
@@ -110,6 +117,8 @@ pub fn text_at(tab: BrowserTab, selector: Str) -> Text {
   [text] = tab.texts(css(selector)) else panic("not just one element matches {selector}")
   text
 }
+
+pub fn year_shown(tab: BrowserTab) -> Text { text_at(tab, ".calendar .year") }
 
 // Picks the first lot that a search finds, in the dialog that's open.
 pub fn pick(tab: BrowserTab, search: Str) {

@@ -5,7 +5,7 @@ import codec
 import json
 import sha256
 import test_tabs { css }
-import ./helpers { lot_named, open_save, seed_of, text_at }
+import ./helpers { lot_named, open_save, seed_of, text_at, year_shown }
 import ./rules/game { Game }
 
 with test_tabs
@@ -40,7 +40,7 @@ test "an old save loses nothing as it's read, and gains only that no lot is reca
 test "a save from before the Arctic loads with its plan and no boxes, and plays to the end" {
   set_time_limit(2m)
   tab = open_save(before_the_arctic)
-  expect text_at(tab, ".calendar .year") == "2055" and not tab.is_visible(css(".alert"))
+  expect year_shown(tab) == "2055" and not tab.is_visible(css(".alert"))
   expect (tab.count(css(".dish")), tab.count(css(".planted"))) == (18, 7)
   expect text_at(tab, ".arctic-plan .count") == "0 of 5 deposits, 0 recalls"
   expect not tab.is_visible("Add a recall")

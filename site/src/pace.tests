@@ -1,11 +1,11 @@
 import test_tabs { BrowserTab, becomes_true, css, role, wait }
-import ./helpers { Books, accepted_until, open_game, open_vault, red_fife, seed_of, text_at }
+import ./helpers {
+  Books, accepted_until, open_game, open_vault, red_fife, seed_of, text_at, year_shown,
+}
 import ./rules/game { Game }
 import ./rules/outage { Outage }
 
 with test_tabs
-
-fn year(tab: BrowserTab) -> Text { text_at(tab, ".calendar .year") }
 
 test "the years run by until they're paused" {
   tab = open_game(Game(1))
@@ -13,7 +13,7 @@ test "the years run by until they're paused" {
   wait(2500ms)
   tab.click("Pause")
   wait(10s)
-  expect year(tab) == "2033"
+  expect year_shown(tab) == "2033"
 }
 
 test "a freezer failure stops the run, and shows the alarm whichever tab was open" {
@@ -21,9 +21,9 @@ test "a freezer failure stops the run, and shows the alarm whichever tab was ope
   tab.click("Yearbook")
   tab.click("Let it run")
   wait(1m)
-  expect year(tab) == "2037" and tab.is_visible(css(".alarm"))
+  expect year_shown(tab) == "2037" and tab.is_visible(css(".alarm"))
   tab.click("Let it run")
-  expect year(tab) == "2038"
+  expect year_shown(tab) == "2038"
 }
 
 test "the run stops when the curator touches the plan, closes a year or looks away" {
@@ -36,17 +36,17 @@ test "the run stops when the curator touches the plan, closes a year or looks aw
     else => tab.hide()
   }
 
-  stopped_in = year(tab)
+  stopped_in = year_shown(tab)
   wait(10s)
   tab.show()
-  expect year(tab) == stopped_in and tab.is_visible("Let it run")
+  expect year_shown(tab) == stopped_in and tab.is_visible("Let it run")
 }
 
 test "the run stops at the end of the term" {
   tab = open_vault(books: Books { year: 2079 })
   tab.click("Let it run")
   wait(10s)
-  expect year(tab) == "2080" and not tab.is_visible("Pause")
+  expect year_shown(tab) == "2080" and not tab.is_visible("Pause")
 }
 
 // Each of these is the clicks that open something over the page, in the next tests' vault.
@@ -82,7 +82,7 @@ test "neither n nor r spends a year under any list or dialog, wherever the focus
   }
 
   wait(2s)
-  expect year(tab) == "2030"
+  expect year_shown(tab) == "2030"
 }
 
 test "no key works the masthead's buttons under a list, though each does once it's shut" {
@@ -91,12 +91,12 @@ test "no key works the masthead's buttons under a list, though each does once it
   (button, key) = (each("Close the year", "Let it run"), each("enter", "space", "n", "r"))
   tab.press_in(button, key)
   wait(2s)
-  expect year(tab) == "2030"
+  expect year_shown(tab) == "2030"
 
   // On Let it run, Escape would only put its tooltip away.
   tab.press_in("Columns", "escape")
   tab.press_in(button, key)
-  expect year(tab) == "2031"
+  expect year_shown(tab) == "2031"
 }
 
 test "a click or a tap on the masthead shuts a list, and works" {
@@ -104,20 +104,20 @@ test "a click or a tap on the masthead shuts a list, and works" {
   tab = open_under(lists[0])
   button = each("Close the year", "Let it run")
   if each(false, true) { tab.tap(button) } else { tab.click(button) }
-  expect year(tab) == "2031"
+  expect year_shown(tab) == "2031"
 }
 
 test "r doesn't start a run again under the list that paused it" {
   tab = open_under(["Register", "Let it run", "Filter by Crop"])
   for letter in "carrot".chars { tab.press("{letter}") }
   wait(10s)
-  expect year(tab) == "2031" and tab.is_visible("Let it run")
+  expect year_shown(tab) == "2031" and tab.is_visible("Let it run")
 }
 
 test "the keys still work from a lot's switch, which takes no typing" {
   tab = open_vault(books: Books { outage: Outage(0, 7) })
   tab.press_in("Keep in the spare cabinet", each("n", "r"))
-  expect year(tab) == "2031"
+  expect year_shown(tab) == "2031"
 }
 
 test "neither a toast nor a tooltip stops the keys" {
@@ -126,7 +126,7 @@ test "neither a toast nor a tooltip stops the keys" {
   wait(1s)
   expect tab.is_visible(css(".toast")) and tab.is_visible(role(:tooltip))
   tab.press(each("n", "r"))
-  expect year(tab) == "2031"
+  expect year_shown(tab) == "2031"
 }
 
 const search = css(".register input[type=search]")
@@ -139,18 +139,18 @@ test "a run waits while a name is typed in the register, and goes on when it's s
   tab = open_game(Game(1))
   tab.click("Register")
   tab.click("Let it run")
-  expect becomes_true(10s, () => year(tab) == "2036")
+  expect becomes_true(10s, () => year_shown(tab) == "2036")
   tab.click(search)
   press_keys(tab, "ba")
   wait(2s)
   press_keys(tab, "rley")
   wait(30s)
-  expect year(tab) == "2036" and tab.is_visible("Let it run")
+  expect year_shown(tab) == "2036" and tab.is_visible("Let it run")
   expect tab.value(search) == "barley"
 
   tab.click("Let it run")
   wait(30s)
-  expect year(tab) == "2037" and text_at(tab, ".alarm h3") == "Freezer 1 has failed"
+  expect year_shown(tab) == "2037" and text_at(tab, ".alarm h3") == "Freezer 1 has failed"
 }
 
 test "the Crop filter pauses a run, and shutting it doesn't start the run again" {
@@ -158,10 +158,10 @@ test "the Crop filter pauses a run, and shutting it doesn't start the run again"
   for control in ["Register", "Let it run", "Filter by Crop"] { tab.click(control) }
   wait(30s)
   press_keys(tab, "onion")
-  expect year(tab) == "2031"
+  expect year_shown(tab) == "2031"
   tab.press("escape")
   wait(30s)
-  expect year(tab) == "2031" and tab.is_visible("Let it run")
+  expect year_shown(tab) == "2031" and tab.is_visible("Let it run")
 }
 
 test "a lot pauses a run when it opens in a sheet, but not in the side panel" {
@@ -171,7 +171,7 @@ test "a lot pauses a run when it opens in a sheet, but not in the side panel" {
   tab.click(seed_of(red_fife))
   wait(30s)
   expect text_at(tab, ".lot-sheet h2") == "Red Fife" and tab.is_visible(role(:dialog)) == has_sheet
-  expect year(tab) == stopped_in
+  expect year_shown(tab) == stopped_in
 }
 
 // The run has closed 2030, and is waiting to close 2031.
@@ -183,7 +183,7 @@ fn open_running(width: Int) -> BrowserTab {
 
 fn stays_paused(tab: BrowserTab) -> Bool {
   wait(5s)
-  year(tab) == "2031" and tab.is_visible("Let it run")
+  year_shown(tab) == "2031" and tab.is_visible("Let it run")
 }
 
 test "any list or dialog pauses a run at once, even if it's shut before the next year is due" {
@@ -235,22 +235,22 @@ test "a run goes on through every tab, and beside a lot's panel" {
   }
 
   wait(2500ms)
-  expect year(tab) == "2033" and tab.is_visible("Pause")
+  expect year_shown(tab) == "2033" and tab.is_visible("Pause")
 }
 
 test "a double click closes one year, and a separate click the next" {
   tab = open_game(accepted_until(1, 2036))
   tab.double_click("Close the year")
-  expect year(tab) == "2037" and text_at(tab, ".alarm h3") == "Freezer 1 has failed"
+  expect year_shown(tab) == "2037" and text_at(tab, ".alarm h3") == "Freezer 1 has failed"
   tab.click("Close the year")
-  expect year(tab) == "2038"
+  expect year_shown(tab) == "2038"
 }
 
 test "two presses of a key close two years" {
   tab = open_game(accepted_until(1, 2036))
   key = each("n", "enter", "space")
   for _ in 0..2 { tab.press_in("Close the year", key) }
-  expect year(tab) == "2038"
+  expect year_shown(tab) == "2038"
 }
 
 // The first click can move another button under the pointer. A failure scrolls a phone's title row
@@ -262,7 +262,7 @@ test "a double click does just what one click does, whatever that year brings" {
   tab.scroll_by(css(".lab-plan"), 0.0, 2000.0)
   tab.double_click("Close the year")
   wait(500ms)
-  expect year(tab) == "{began_in + 1}" and not tab.is_visible(role(:dialog))
+  expect year_shown(tab) == "{began_in + 1}" and not tab.is_visible(role(:dialog))
 }
 
 test "the second click of a double click can pause a run, but never starts one" {
@@ -271,5 +271,5 @@ test "the second click of a double click can pause a run, but never starts one" 
   if was_running { tab.press("r") }
   tab.double_click(css(".run"))
   wait(10s)
-  expect year(tab) == "{began_in + 1}" and tab.is_visible("Let it run")
+  expect year_shown(tab) == "{began_in + 1}" and tab.is_visible("Let it run")
 }

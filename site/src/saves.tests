@@ -1,7 +1,10 @@
 // Loading and keeping the game. Those that earlier builds saved are in old_saves.tests.
 import json
 import test_tabs { css }
-import ./helpers { after_depositing, open_game, open_save, open_vault, red_fife, seed_of, text_at }
+import ./helpers {
+  accepted_until, after_depositing, open_game, open_save, open_vault, red_fife, seed_of, text_at,
+  year_shown,
+}
 import ./rules/game { Game }
 
 with test_tabs
@@ -10,7 +13,7 @@ test "a saved vault that can't be read is reported, and the page still works" {
   tab = open_save("\{\"luck\": 7")
   expect tab.is_visible("Your saved vault couldn't be read, so this is a new one.")
   tab.click("Close the year")
-  expect text_at(tab, ".calendar .year") == "2031" and not tab.is_visible(css(".alert"))
+  expect year_shown(tab) == "2031" and not tab.is_visible(css(".alert"))
 }
 
 test "a save with an impossible date is refused, and the page still works" {
@@ -23,16 +26,14 @@ test "a save with an impossible date is refused, and the page still works" {
   tab = open_save(json.encode(Game(1)).replace(written, edited))
   expect tab.is_visible("Your saved vault couldn't be read, so this is a new one.")
   tab.click("Close the year")
-  expect text_at(tab, ".calendar .year") == "2031" and tab.is_visible(css(".decline"))
+  expect year_shown(tab) == "2031" and tab.is_visible(css(".decline"))
 }
 
 test "a save from the start, the middle or the end of a term loads, and plays out the same" {
   set_time_limit(2m)
   year = each(2030, 2055, 2080)
-  var played = Game(1)
-  while played.vault.year < year { played.close_year() }
-  tab = open_game(played)
-  expect text_at(tab, ".calendar .year") == "{year}" and not tab.is_visible(css(".alert"))
+  tab = open_game(accepted_until(1, year))
+  expect year_shown(tab) == "{year}" and not tab.is_visible(css(".alert"))
   for _ in year..2080 { tab.press("n") }
   expect text_at(tab, ".handover h2") == "You hand on 203 of 240 varieties"
 }
@@ -60,5 +61,5 @@ test "the game goes on while the browser can't save it" {
   tab.click("Close the year")
   tab.reload()
   tab.click(seed_of(1))
-  expect text_at(tab, ".calendar .year") == "2032" and text_at(tab, ".stock h3") == "430 seeds"
+  expect year_shown(tab) == "2032" and text_at(tab, ".stock h3") == "430 seeds"
 }

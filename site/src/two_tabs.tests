@@ -1,7 +1,9 @@
 // Two browser tabs share one save, and either of them can miss the other's change.
 import json
 import test_tabs { BrowserTab, css, open_tab, role, wait }
-import ./helpers { Books, accepted_until, game_of, open_game, open_vault, seed_of, text_at }
+import ./helpers {
+  Books, accepted_until, game_of, open_game, open_vault, seed_of, text_at, year_shown,
+}
 import ./rules/game { Game }
 import ./rules/lot { Lot }
 import ./rules/outage { Outage }
@@ -27,30 +29,30 @@ fn open_behind_by(years: Int) -> BrowserTab {
 test "a tab that has fallen behind doesn't close a year that it hasn't shown" {
   tab = open_behind_by(1)
   tab.click("Close the year")
-  expect text_at(tab, ".calendar .year") == "2031"
+  expect year_shown(tab) == "2031"
 }
 
 test "a tab that has fallen behind doesn't revise a year that it hasn't shown" {
   tab = open_behind_by(1)
   tab.click("Clear the plan")
-  expect text_at(tab, ".calendar .year") == "2031" and tab.count(css(".planted")) == 7
+  expect year_shown(tab) == "2031" and tab.count(css(".planted")) == 7
 }
 
 test "a tab that has fallen behind doesn't erase years that it hasn't warned of" {
   tab = open_behind_by(30)
   tab.click("New vault")
   tab.click("Open the vault")
-  expect text_at(tab, ".calendar .year") == "2060"
+  expect year_shown(tab) == "2060"
   expect tab.is_visible("You'll lose your 30 years of work in this one.")
   tab.click("Open the vault")
-  expect text_at(tab, ".calendar .year") == "2030"
+  expect year_shown(tab) == "2030"
 }
 
 test "a tab that has fallen behind doesn't let the years run" {
   tab = open_behind_by(1)
   tab.click("Let it run")
   wait(20s)
-  expect text_at(tab, ".calendar .year") == "2031" and tab.is_visible("Let it run")
+  expect year_shown(tab) == "2031" and tab.is_visible("Let it run")
 }
 
 // Each of these is the clicks that make one change to the vault in the next test.
@@ -91,7 +93,7 @@ test "whatever is pressed in a tab that has fallen behind, it says so and leaves
   for control in each(changes) { tab.click(control) }
   expect tab.is_visible("The vault had changed in another tab, so nothing was done.")
   wait(20s)
-  expect tab.stored(:local, "vault") == missed and text_at(tab, ".calendar .year") == "2031"
+  expect tab.stored(:local, "vault") == missed and year_shown(tab) == "2031"
 }
 
 // Red Fife has 300 seeds and a reserve of 160. Another tab has shipped 100, and this one missed it.
@@ -117,7 +119,7 @@ test "a tab that has missed an order doesn't cut into the reserve without asking
 test "a tab that has missed an order doesn't carry out a plan that it hasn't shown" {
   tab = open_behind_on_the_plan()
   tab.click("Close the year")
-  expect text_at(tab, ".calendar .year") == "2030" and tab.count(css(".letter.shipping")) == 1
+  expect year_shown(tab) == "2030" and tab.count(css(".letter.shipping")) == 1
   tab.click("Close the year")
-  expect text_at(tab, ".calendar .year") == "2031" and text_at(tab, ".stock h3") == "200 seeds"
+  expect year_shown(tab) == "2031" and text_at(tab, ".stock h3") == "200 seeds"
 }

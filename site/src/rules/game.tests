@@ -1,4 +1,5 @@
 import random { Rng }
+import ../helpers { accepted_until }
 import ./crop { Crop }
 import ./ledger { Entry, Event, Source, Trial }
 import ./lot { Author, Lot, Order }
@@ -19,8 +20,7 @@ test "the console does far better than nobody" {
 }
 
 test "a game reads back as it was saved" {
-  var game = Game(1)
-  for _ in 0..20 { game.close_year() }
+  game = accepted_until(1, 2050)
   expect json.try_decode<Game>(json.encode(game)) == game
 }
 
@@ -127,18 +127,19 @@ fn model_grower(lot: Lot, events: [Event], year: Int) -> Requester? {
   grower
 }
 
-data Books { id: LotId, seeds: Int, ledger: List<Entry>, orders: List<Order> = [] }
+// A lot as a save has it, so that the model can make one without the code that it checks.
+data ModelLot { id: LotId, seeds: Int, ledger: List<Entry>, orders: List<Order> = [] }
 
-Books is Json
+ModelLot is Json
 
 fn is_lost_after(lot: Lot, events: [Event], left: Int, year: Int) -> Bool {
-  books = Books {
+  saved = ModelLot {
     id: lot.id,
     seeds: left,
     ledger: lot.ledger + events.map(event => Entry { year, event }),
   }
 
-  after = json.try_decode<Lot>(json.encode(books)) else panic("the model's ledger doesn't add up")
+  after = json.try_decode<Lot>(json.encode(saved)) else panic("the model's ledger doesn't add up")
   Forecast.of(after, year + 1).status() == :lost
 }
 
@@ -307,8 +308,7 @@ fn with_date(saved: Str, position: Size, year: Int) -> Text {
 
 test "a save with any one date changed loads just if its dates are still possible" {
   set_time_limit(2m)
-  var played = Game(1)
-  for _ in 0..each(0, 50) { played.close_year() }
+  played = accepted_until(1, each(2030, 2080))
   (saved, ledgers) = (json.encode(played), played.vault.lots.map(lot => lot.ledger))
   now = played.vault.year
   latest = ledgers.flat_map(lines => lines.map(line => line.year)).max() else panic("there's one")

@@ -2,7 +2,7 @@ import codec
 import json
 import sha256
 import ../helpers {
-  Books, accepted_until, after_depositing, game_of, idle_until, lot_named, plant, red_fife,
+  Books, accepted_until, after_depositing, cleared_until, game_of, lot_named, plant, red_fife,
 }
 import ./catalog { crop_of, full_name_of }
 import ./forecast { Status }
@@ -125,9 +125,7 @@ test "every request that the reserve allows is proposed, and no other" {
 
 // Each plan has been cleared until this year, whose proposal stands.
 fn first_proposal_in(number: Int, year: Int) -> Game {
-  var played = Game(number)
-  played.vault.clear_plan()
-  idle_until(edit played, year - 1)
+  var played = cleared_until(number, year - 1)
   played.close_year()
   played
 }

@@ -1,10 +1,9 @@
-import ../helpers { Books, game_of, sample_lots }
+import ../helpers { Books, accepted_until, game_of, sample_lots }
 import ./catalog { all_lots }
 import ./requester { Requester }
 
 test "there's a report only for the years that have been closed" {
-  var played = Game(1)
-  played.close_year()
+  played = accepted_until(1, 2031)
   expect [2029, 2030, 2031].map(year => Report.of(played, year) is not none) == [false, true, false]
 }
 

@@ -1,8 +1,8 @@
 import test_tabs { BrowserTab, css }
 import ../desk { Tab }
 import ../helpers {
-  Books, accepted_until, after_depositing, game_of, idle_until, lot_named, open_game, open_vault,
-  percents_now, red_fife, seed_of, text_at, turkey_red,
+  Books, accepted_until, after_depositing, cleared_until, game_of, idle_until, lot_named, open_game,
+  open_vault, percents_now, red_fife, seed_of, text_at, turkey_red,
 }
 import ../rules/aging { to_percent }
 import ../rules/catalog { all_lots, full_name_of }
@@ -14,9 +14,7 @@ import ../rules/requester { Requester }
 with test_tabs
 
 test "a curator who changes nothing ties with the console" {
-  var played = Game(1)
-  for _ in 0..49 { played.close_year() }
-  tab = open_game(played)
+  tab = open_game(accepted_until(1, 2079))
   expect not tab.is_visible(css(".decline .truth"))
   tab.click("Close the year")
 
@@ -48,9 +46,8 @@ test "the audit counts what's really left, and says when each loss was known" {
 }
 
 test "a lot that was given up before the term began didn't slip away unnoticed" {
-  var played = Game(415)
-  expect played.censuses[0].lost == [58]
-  for _ in 0..50 { played.close_year() }
+  played = accepted_until(415, 2080)
+  expect played.censuses[0].lost == [lot_named("Cracoviensis lettuce")]
   expect open_game(played).texts(css(".gone li")).has("Cracoviensis lettuce Given up in 2029")
 }
 
@@ -191,14 +188,10 @@ test "a variety with a box and a grower is listed once, and not at all if its lo
 
 test "a curator who clears every plan ties with a locked door, far behind the console" {
   set_time_limit(2m)
-  tab = open_game(Game(1))
-  for year in 2030..2080 {
-    for control in ["Clear the plan", "Close the year"] { tab.click(control) }
-    if year == 2030 {
-      expect text_at(tab, ".briefing").starts_with("In 2030: nothing was sown.")
-    }
-  }
+  briefing = text_at(open_game(cleared_until(1, 2031)), ".briefing")
+  expect briefing.starts_with("In 2030: nothing was sown.")
 
+  tab = open_game(cleared_until(1, 2080))
   expect text_at(tab, ".handover h2") == "You hand on 24 of 240 varieties"
   expect tab.has_text(
     css(".handover"),

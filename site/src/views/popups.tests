@@ -1,5 +1,5 @@
 import test_tabs { css, role, wait }
-import ../helpers { Books, open_game, open_vault, pick, text_at }
+import ../helpers { Books, accepted_until, open_game, open_vault, pick, text_at, year_shown }
 import ../rules/game { Game }
 
 with test_tabs
@@ -10,7 +10,7 @@ test "a new vault warns of what will be lost, and follows its number" {
   tab.click("New vault")
   expect tab.is_visible("You'll lose your 12 years of work in this one.")
   tab.click("Stay here")
-  expect text_at(tab, ".calendar .year") == "2042"
+  expect year_shown(tab) == "2042"
 
   tab.click("New vault")
   tab.type(css(".new-vault input"), "77")
@@ -26,13 +26,12 @@ test "a new vault warns that a finished term will be lost" {
 }
 
 test "a new vault warns just when the curator has done something in this one" {
-  (years, is_revised) = (each(0, 1, 49, 50), each(false, true))
-  var played = Game(2)
-  for _ in 0..years { played.close_year() }
+  (year, is_revised) = (each(2030, 2031, 2079, 2080), each(false, true))
+  var played = accepted_until(2, year)
   if is_revised { played.vault.clear_plot(0) }
   tab = open_game(played)
   tab.click("New vault")
-  expect tab.is_visible(css(".new-vault .warning")) == (years > 0 or is_revised)
+  expect tab.is_visible(css(".new-vault .warning")) == (year > 2030 or is_revised)
 }
 
 test "a new vault warns of changes to the first plan, until they're undone" {
@@ -50,7 +49,7 @@ test "a new vault takes the place of a finished one, or of a save that can't be 
   tab.type(css(".new-vault input"), each("1", "2"))
   tab.click("Open the vault")
   tab.reload()
-  expect text_at(tab, ".calendar .year") == "2030" and not tab.is_visible(css(".alert"))
+  expect year_shown(tab) == "2030" and not tab.is_visible(css(".alert"))
 }
 
 test "a vault's number has to be in range" {
@@ -58,7 +57,7 @@ test "a vault's number has to be in range" {
   tab.click("New vault")
   tab.type(css(".new-vault input"), each("", "0", "100000", "seven"))
   tab.click("Open the vault")
-  expect tab.is_visible(role(:dialog)) and text_at(tab, ".calendar .year") == "2042"
+  expect tab.is_visible(role(:dialog)) and year_shown(tab) == "2042"
 }
 
 test "the keys close a year and find a variety, but not while a name is being typed" {
@@ -69,7 +68,7 @@ test "the keys close a year and find a variety, but not while a name is being ty
   expect text_at(tab, ".lot-sheet h2") == "Haná"
   tab.click("Register")
   tab.type(css(".register input[type=search]"), "onion")
-  expect text_at(tab, ".calendar .year") == "2031"
+  expect year_shown(tab) == "2031"
 }
 
 test "a list of lots offers its first 60, and a name finds the rest" {
@@ -86,7 +85,7 @@ test "holding a key down closes only one year" {
   tab.key_down("n")
   tab.key_repeat("n")
   tab.key_up("n")
-  expect text_at(tab, ".calendar .year") == "2031"
+  expect year_shown(tab) == "2031"
 }
 
 test "the years stand still while the guide is open" {
@@ -95,7 +94,7 @@ test "the years stand still while the guide is open" {
   tab.click("How it works")
   tab.press("n")
   wait(10s)
-  expect tab.is_visible(role(:dialog)) and text_at(tab, ".calendar .year") == "2031"
+  expect tab.is_visible(role(:dialog)) and year_shown(tab) == "2031"
 }
 
 test "the guide explains deposits and recalls" {

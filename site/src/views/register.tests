@@ -1,7 +1,7 @@
 import test_tabs { BrowserTab, css, role, wait }
 import ../helpers {
-  Books, after_depositing, game_of, idle_until, lot_named, open_game, sample_lots, open_vault,
-  plant, red_fife, text_at, turkey_red,
+  Books, after_depositing, game_of, idle_until, lot_named, open_game, open_vault, plant, red_fife,
+  sample_lots, text_at, turkey_red, year_shown,
 }
 import ../rules/game { Game }
 import ../rules/lot { Lot }
@@ -37,7 +37,7 @@ test "typing a crop's name in one of the register's lists spends no years" {
   tab.click(each("Filter by Crop", "Filter by Status", "Columns"))
   for letter in "riceonion".chars { tab.press("{letter}") }
   wait(30s)
-  expect text_at(tab, ".calendar .year") == "2030" and tab.is_visible("Let it run")
+  expect year_shown(tab) == "2030" and tab.is_visible("Let it run")
   expect tab.stored(:local, "vault") == saved
 }
 
@@ -47,7 +47,7 @@ test "the keys work again once a list is shut" {
   tab.click("Filter by Crop")
   tab.press("escape")
   tab.press(each("n", "r"))
-  expect text_at(tab, ".calendar .year") == "2031"
+  expect year_shown(tab) == "2031"
 }
 
 test "the register sorts by the year in which a box was sent, and shows deposits and recalls" {
