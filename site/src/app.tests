@@ -1,5 +1,7 @@
 import test_tabs { css, open_tab, wait }
-import ./helpers { accepted_until, open_game, open_vault, seed_of, text_at }
+import ./helpers {
+  accepted_until, bere, january_king, open_game, open_vault, red_fife, seed_of, text_at,
+}
 
 with test_tabs
 
@@ -25,7 +27,12 @@ test "the hand-made vault's seeds stand where their years put them" {
   expect text_at(tab, ".tally") == "Secure 236 Fading 2 Critical 1 Lost 1"
 
   // The edge is at 764, and a year is 16 wide.
-  for (id, place) in [(0, "(692px, 132px)"), (75, "(564px, 132px)"), (15, "(786px, 184px)")] {
+  places = [
+    (red_fife, "(692px, 132px)"),
+    (january_king, "(564px, 132px)"),
+    (bere, "(786px, 184px)"),
+  ]
+  for (id, place) in places {
     expect (tab.attribute(seed_of(id), "style") else "").contains(place)
   }
 

@@ -1,23 +1,57 @@
-// A hand-made vault for the page's tests, whose figures can be worked out on paper.
+// What the tests share: lots by name, vaults to start from, and ways to open and read the page.
 import json { Json }
 import test_tabs { BrowserTab, css, open_blank_tab }
 import ./rules/catalog { LotId, all_lots, full_name_of }
 import ./rules/field { Field }
 import ./rules/game { Census, Game }
-import ./rules/lot { Lot }
+import ./rules/lot { Lot, Purpose }
 import ./rules/nature { Nature }
 import ./rules/outage { Outage }
 import ./rules/planner
-import ./rules/requester { Request }
+import ./rules/requester { Request, Requester }
 import ./rules/vault { Vault }
 
-// Seven plots are funded, and nothing is planned.
+pub fn lot_named(name: Str) -> LotId {
+  all_lots.first_where(id => full_name_of(id) == name) else panic("there's no {name}")
+}
+
+// Three wheats, a barley, a cabbage and a kale, which can cross with the cabbage.
+pub const red_fife = 0
+pub const turkey_red = 1
+pub const sonora = 2
+pub const bere = 15
+pub const january_king = 75
+pub const nero_di_toscana = 90
+
+// Writes an order into a lot's ledger, as if that year had been closed.
+fn record(edit lot: Lot, year: Int, purpose: Purpose, seeds: Size, sprouted: Size = 0) {
+  if not lot.order(purpose, seeds) { panic("the lot hasn't the seeds") }
+  _ = lot.carry_out(year, 0, _ => sprouted)
+}
+
+pub fn record_test(edit lot: Lot, year: Int, seeds: Size, sprouted: Size) {
+  record(edit lot, year, :testing, seeds, sprouted: sprouted)
+}
+
+pub fn record_shipment(edit lot: Lot, year: Int, seeds: Size, to: Requester) {
+  record(edit lot, year, :shipping(to), seeds)
+}
+
+pub fn record_deposit(edit lot: Lot, year: Int) {
+  record(edit lot, year, :depositing, lot.crop().reserve())
+}
+
+// A hand-made vault, whose figures can be worked out on paper. Seven plots are funded, and nothing
+// is planned.
 pub data Books {
   year: Int = 2030,
   lots: List<Lot> = sample_lots(),
   field: Field = Field.empty(),
   goodwill: Int = 45,
-  requests: List<Request> = [Request { lot: 0, from: :farmers }, Request { lot: 1, from: :chef }],
+  requests: List<Request> = [
+    Request { lot: red_fife, from: :farmers },
+    Request { lot: turkey_red, from: :chef },
+  ],
   outage: Outage? = none,
 }
 
@@ -27,20 +61,18 @@ pub Books is Json
 pub fn sample_lots() -> List<Lot> {
   var lots = all_lots.map(id => Lot.collected(id, 2029, 500))
 
-  // Red Fife wheat is critical, with 4 years left.
-  lots[0] = Lot.collected(0, 1980, 300)
+  // This is critical, with 4 years left.
+  lots[red_fife] = Lot.collected(red_fife, 1980, 300)
 
-  // Bere barley has too few seeds for a stand, so it's lost.
-  lots[15] = Lot.collected(15, 2029, 10)
+  // This has too few seeds for a stand, so it's lost.
+  lots[bere] = Lot.collected(bere, 2029, 10)
 
-  // January King cabbage is fading, with 12 years left. Half of a large sample sprouted this
-  // spring.
-  lots[75] = Lot.collected(75, 2010, 520)
-  _ = lots[75].order(:testing, 100)
-  _ = lots[75].carry_out(2030, 0, _ => 50)
+  // This is fading, with 12 years left. Half of a large sample sprouted this spring.
+  lots[january_king] = Lot.collected(january_king, 2010, 520)
+  record_test(edit lots[january_king], 2030, 100, 50)
 
-  // Nero di Toscana kale is fading, with 10 years left.
-  lots[90] = Lot.collected(90, 2005, 400)
+  // This is fading, with 10 years left.
+  lots[nero_di_toscana] = Lot.collected(nero_di_toscana, 2005, 400)
   lots
 }
 
@@ -52,9 +84,6 @@ pub fn game_of(books: Books) -> Game {
     censuses: [Census.of(planner.forecast_all(saved))],
   }
 }
-
-pub const red_fife = 0
-pub const turkey_red = 1
 
 // A vault in which every proposal has been accepted. This year's is still to be carried out.
 pub fn accepted_until(number: Int, year: Int) -> Game {
@@ -88,10 +117,6 @@ pub fn after_depositing(lots: [LotId], year: Int = 2031) -> Game {
 
   idle_until(edit played, year)
   played
-}
-
-pub fn lot_named(name: Str) -> LotId {
-  all_lots.first_where(id => full_name_of(id) == name) else panic("there's no {name}")
 }
 
 pub fn open_save(saved: Str, width: Int = 1280) -> BrowserTab {

@@ -61,7 +61,7 @@ const dialogs_of_any_year: List<List<Text>> = [
   ["How it works"],
   ["New vault"],
   ["Add a deposit"],
-  [seed_of(0)],
+  [seed_of(red_fife)],
 ]
 
 const dialogs: List<List<Text>> =

@@ -3,7 +3,7 @@ import json
 import test_tabs { css }
 import ./helpers {
   accepted_until, after_depositing, open_game, open_save, open_vault, red_fife, seed_of, text_at,
-  year_shown,
+  turkey_red, year_shown,
 }
 import ./rules/game { Game }
 
@@ -52,7 +52,7 @@ test "a save whose deposit has been edited is refused, even if its count matches
 test "the game goes on while the browser can't save it" {
   tab = open_vault()
   tab.set_storage_full(true)
-  tab.click(seed_of(1))
+  tab.click(seed_of(turkey_red))
   tab.click("Test 20 seeds")
   tab.click("Ship Turkey Red wheat")
   tab.click("Close the year")
@@ -60,6 +60,6 @@ test "the game goes on while the browser can't save it" {
   tab.click("Clear the plan")
   tab.click("Close the year")
   tab.reload()
-  tab.click(seed_of(1))
+  tab.click(seed_of(turkey_red))
   expect year_shown(tab) == "2032" and text_at(tab, ".stock h3") == "430 seeds"
 }

@@ -2,7 +2,8 @@
 import json
 import test_tabs { BrowserTab, css, open_tab, role, wait }
 import ./helpers {
-  Books, accepted_until, game_of, open_game, open_vault, seed_of, text_at, year_shown,
+  Books, accepted_until, game_of, nero_di_toscana, open_game, open_vault, record_deposit, red_fife,
+  seed_of, sonora, text_at, year_shown,
 }
 import ./rules/game { Game }
 import ./rules/lot { Lot }
@@ -79,12 +80,11 @@ const changes: List<List<Text>> = [
 test "whatever is pressed in a tab that has fallen behind, it says so and leaves the save alone" {
   set_time_limit(2m)
   var books = Books { outage: Outage(0, 7) }
-  books.lots[0] = Lot.collected(0, 1980, 460)
-  expect books.lots[0].order(:depositing, 160)
-  _ = books.lots[0].carry_out(2029, 0, _ => 0)
+  books.lots[red_fife] = Lot.collected(red_fife, 1980, 460)
+  record_deposit(edit books.lots[red_fife], 2029)
   var shown = game_of(books)
-  shown.vault.plant(5, 90, 50)
-  shown.vault.rescue(2)
+  shown.vault.plant(5, nero_di_toscana, 50)
+  shown.vault.rescue(sonora)
   tab = open_game(shown)
   shown.close_year()
   missed = json.encode(shown)
@@ -98,10 +98,10 @@ test "whatever is pressed in a tab that has fallen behind, it says so and leaves
 
 // Red Fife has 300 seeds and a reserve of 160. Another tab has shipped 100, and this one missed it.
 fn open_behind_on_the_plan() -> BrowserTab {
-  request = Request { lot: 0, from: :chef }
+  request = Request { lot: red_fife, from: :chef }
   var ahead = game_of(Books { requests: [request] })
   tab = open_game(ahead)
-  tab.click(seed_of(0))
+  tab.click(seed_of(red_fife))
   ahead.vault.plan_shipment(request, :curator)
   tab.store(:local, "vault", json.encode(ahead), is_heard: false)
   tab

@@ -1,7 +1,7 @@
 // Terms in vault 1 in which each year's plan is cleared, and only what's said is ordered. Freezer 1
 // ages its lots by 5 years in 2037, 5 in 2048, 8 in 2056 and 6 in 2065.
 import json
-import ../helpers { Books, after_depositing, idle_until, red_fife, turkey_red }
+import ../helpers { Books, after_depositing, idle_until, record_deposit, red_fife, turkey_red }
 import ./aging { Batch }
 import ./forecast { Forecast }
 import ./game { Game }
@@ -96,8 +96,7 @@ test "a recall lapses if the lot gives a harvest, but not if the crop fails" {
 
 test "a box brings back its own life, and the next harvest has a life that no batch has had" {
   var lot = Lot.collected(0, 2000, 500)
-  expect lot.order(:depositing, 160)
-  _ = lot.carry_out(2030, 0, _ => 0)
+  record_deposit(edit lot, 2030)
   lot.restock(2031, 400, :harvest)
   lot.restock(2032, 160, :arctic)
   expect Batch.of(lot.ledger).generation == 1

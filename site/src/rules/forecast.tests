@@ -1,12 +1,8 @@
 import random
+import ../helpers { record_test }
 
 // Wheat's typical life is 34 years, and it was stored in 2000.
 fn wheat(seeds: Size = 900) -> Lot { Lot.collected(0, 2000, seeds) }
-
-fn sprout(edit lot: Lot, year: Int, seeds: Size, sprouted: Size) {
-  expect lot.order(:testing, seeds)
-  _ = lot.carry_out(year, 0, _ => sprouted)
-}
 
 test "an untested lot is taken to be typical of its crop" {
   forecast = Forecast.of(wheat(), 2034)
@@ -23,14 +19,14 @@ test "a status goes by the years that are likely left" {
 
 test "a test narrows the estimate, and moves it toward what sprouted" {
   var lot = wheat()
-  sprout(edit lot, 2020, 100, 30)
+  record_test(edit lot, 2020, 100, 30)
   percent = Forecast.of(lot, 2020).percent
   expect 30 <= percent.likely <= 32 and percent.high - percent.low <= 13
 }
 
 test "a sowing tells as much as a test of the same seeds" {
   var tested = wheat(), sown = wheat()
-  sprout(edit tested, 2020, 100, 30)
+  record_test(edit tested, 2020, 100, 30)
   _ = sown.carry_out(2020, 100, _ => 30)
   expect Forecast.of(sown, 2025).percent == Forecast.of(tested, 2025).percent
 }
@@ -38,7 +34,7 @@ test "a sowing tells as much as a test of the same seeds" {
 test "a lot where nothing sprouts is given up, however young it is" {
   year = each(2001, 2020, 2400)
   var lot = wheat()
-  sprout(edit lot, year, 100, 0)
+  record_test(edit lot, year, 100, 0)
   expect Forecast.of(lot, year + 14).status() == :lost
 }
 
@@ -54,7 +50,7 @@ test "the truth is inside the range about eight times in ten" {
     var lot = wheat()
     for year in [2010, 2025] {
       chance = germination(life, year - 2000)
-      sprout(edit lot, year, 50, List.filled_by(50, _ => rng.chance(chance)).count(it => it))
+      record_test(edit lot, year, 50, List.filled_by(50, _ => rng.chance(chance)).count(it => it))
     }
 
     estimate = Forecast.of(lot, 2030).life

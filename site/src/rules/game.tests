@@ -1,5 +1,5 @@
 import random { Rng }
-import ../helpers { accepted_until }
+import ../helpers { accepted_until, january_king, lot_named, nero_di_toscana }
 import ./crop { Crop }
 import ./ledger { Entry, Event, Source, Trial }
 import ./lot { Author, Lot, Order }
@@ -276,17 +276,20 @@ test "a meddling curator's terms agree with the model, line by line" {
 }
 
 test "a saved game whose plan breaks a rule isn't loaded" {
+  beet = lot_named("Chioggia beet")
   var plan = Vault.inherited(Nature { number: 1 })
-  plan.plant(0, 75, 50)
-  plan.plant(3, 135, 50)
+  plan.plant(0, january_king, 50)
+  plan.plant(3, beet, 50)
   roomy = plan.lots.first_where(lot => lot.spare() >= 100) else panic("some lot has seeds to spare")
   (id, spare) = copy (roomy.id, roomy.spare())
   plan.plan_test(id, :large, :console)
   saved = json.encode(plan)
   expect json.try_decode<Vault>(saved) == plan
 
-  (fair, unfair) =
-    each((`"lot":135`, `"lot":90`), (`"seeds":100,"author"`, "\"seeds\":{spare + 1},\"author\""))
+  (fair, unfair) = each(
+    ("\"lot\":{beet}", "\"lot\":{nero_di_toscana}"),
+    (`"seeds":100,"author"`, "\"seeds\":{spare + 1},\"author\""),
+  )
   expect saved.contains(fair)
   expect json.try_decode<Vault>(saved.replace(fair, unfair)) is none
 }

@@ -1,3 +1,5 @@
+import ../helpers { nero_di_toscana }
+
 test "the same number gives the same lots, and another gives others" {
   lots_of =
     [1, 1, 2].map(number => List.filled_by(20, id => Nature { number }.inherited_lot(id, 2030)))
@@ -28,7 +30,7 @@ test "wheat needs 20 plants for a harvest, and gains nothing from more than 40" 
 }
 
 test "kale is open-pollinated, so it needs 40 plants, and gains nothing from more than 80" {
-  (nature, kale, year) = (Nature { number: 3 }, 90, each(2030..2060))
+  (nature, kale, year) = (Nature { number: 3 }, nero_di_toscana, each(2030..2060))
   expect nature.harvest(kale, year, 39) == :too_thin
   expect nature.harvest(kale, year, 40) != :too_thin
   expect nature.harvest(kale, year, 80) == nature.harvest(kale, year, 300)

@@ -2,7 +2,8 @@ import codec
 import json
 import sha256
 import ../helpers {
-  Books, accepted_until, after_depositing, cleared_until, game_of, lot_named, plant, red_fife,
+  Books, accepted_until, after_depositing, cleared_until, game_of, lot_named, nero_di_toscana,
+  red_fife,
 }
 import ./catalog { crop_of, full_name_of }
 import ./forecast { Status }
@@ -250,10 +251,11 @@ test "the console's recall gives way to the curator's deposit" {
 }
 
 test "a deposit needs 75% to sprout, and 200 seeds to spare afterwards" {
+  next_kale = nero_di_toscana + 1
   var lots = all_lots.map(id => Lot.collected(id, 2029, 300))
   for (id, year, seeds) in [
-    (0, 2029, 519), (1, 2029, 520), (2, 2007, 900), (3, 2008, 900), (90, 2029, 839),
-    (91, 2029, 840),
+    (0, 2029, 519), (1, 2029, 520), (2, 2007, 900), (3, 2008, 900),
+    (nero_di_toscana, 2029, 839), (next_kale, 2029, 840),
   ] {
     lots[id] = Lot.collected(id, year, seeds)
   }
@@ -261,7 +263,7 @@ test "a deposit needs 75% to sprout, and 200 seeds to spare afterwards" {
   var vault = game_of(Books { lots, requests: [] }).vault
   propose(edit vault)
   expect [2, 3].map(id => vault.forecast(id).percent.likely) == [74, 76]
-  expect all_lots.filter(id => vault.lots[id].is_being_deposited()) == [1, 3, 91]
+  expect all_lots.filter(id => vault.lots[id].is_being_deposited()) == [1, 3, next_kale]
 }
 
 test "all term, the console proposes just the deposits and recalls that its rules call for" {

@@ -1,4 +1,4 @@
-import ../helpers { Books, accepted_until, game_of, sample_lots }
+import ../helpers { Books, accepted_until, game_of, red_fife, sample_lots }
 import ./catalog { all_lots }
 import ./requester { Requester }
 
@@ -37,9 +37,9 @@ test "each year's report has just what was planned, and what the console expecte
 }
 
 test "a report names the grower who sent a variety back" {
-  request = Request { lot: 0, from: each(Requester.savers, Requester.farmers) }
+  request = Request { lot: red_fife, from: each(Requester.savers, Requester.farmers) }
   var lots = sample_lots()
-  lots[0] = Lot.collected(0, 2029, request.from.seeds)
+  lots[red_fife] = Lot.collected(red_fife, 2029, request.from.seeds)
   var played = game_of(Books { lots, requests: [request] })
   played.vault.plan_shipment(request, :curator)
   played.close_year()

@@ -1,3 +1,4 @@
+import ../helpers { january_king, nero_di_toscana, record_deposit }
 import ./ledger { Entry }
 
 const luck = Nature { number: 1 }
@@ -27,18 +28,18 @@ test "only the curator can test the reserve, and nobody can test seeds that aren
 
 test "a planting is refused beside a relative, or with too few seeds for a stand" {
   var vault = fresh_vault(40)
-  vault.plant(0, 75, 90)
-  expect vault.plant(3, 90, 90) fails :would_cross(75)
+  vault.plant(0, january_king, 90)
+  expect vault.plant(3, nero_di_toscana, 90) fails :would_cross(january_king)
   var bare = fresh_vault(39)
-  expect bare.plant(0, 75, 90) fails :too_few_seeds
+  expect bare.plant(0, january_king, 90) fails :too_few_seeds
 }
 
 test "seeds that are set aside don't count toward a stand" {
   var vault = fresh_vault(70)
   vault.plan_test(0, :standard, :curator)
   vault.plant(0, 0, 90)
-  vault.plan_test(75, :standard, :curator)
-  expect vault.plant(1, 75, 90) fails :too_few_seeds
+  vault.plan_test(january_king, :standard, :curator)
+  expect vault.plant(1, january_king, 90) fails :too_few_seeds
 }
 
 test "closing a year takes out what was planned, and stores the harvest" {
@@ -171,12 +172,12 @@ test "a grower sends back a variety that's lost, for twenty years" {
 }
 
 test "a grower sends back the larger reserve of an open-pollinated crop" {
-  (kale, request) = (90, Request { lot: 90, from: :savers })
+  request = Request { lot: nero_di_toscana, from: :savers }
   var vault = Vault { ..fresh_vault(70), requests: [request] }
   vault.plan_shipment(request, :curator)
   vault.close_year(luck)
   vault.open_year(luck)
-  expect vault.lots[kale].ledger[1..] == [
+  expect vault.lots[nero_di_toscana].ledger[1..] == [
     Entry { year: 2030, event: :shipped(60, :savers) },
     Entry { year: 2030, event: :retired(10) },
     Entry { year: 2030, event: :stored(320, :grower(:savers)) },
@@ -221,13 +222,13 @@ test "clearing the plan empties the field, the lab and the cabinet" {
 
 test "a plan has five deposits at most, each of one reserve, and they earn no goodwill" {
   var vault = fresh_vault(700)
-  for id in [0, 1, 2, 3, 90] { vault.plan_deposit(id, :console) }
+  for id in [0, 1, 2, 3, nero_di_toscana] { vault.plan_deposit(id, :console) }
   expect vault.plan_deposit(4, :curator) fails :too_many_deposits
   vault.plan_deposit(3, :curator)
   vault.cancel(0, :depositing)
   vault.plan_deposit(4, :curator)
   vault.close_year(luck)
-  expect [0, 4, 90].map(id => (vault.lots[id].seeds, vault.lots[id].boxed()))
+  expect [0, 4, nero_di_toscana].map(id => (vault.lots[id].seeds, vault.lots[id].boxed()))
     == [(700, 0), (540, 160), (380, 320)]
   expect vault.goodwill == 45 - 9
 }
@@ -244,8 +245,7 @@ test "a grower sends seed back only if the lot is still given up after its recal
   collected = each(2029, 1900)
   var vault = Vault { ..fresh_vault(310), requests: [from_farmers] }
   vault.lots[0] = Lot.collected(0, collected, 310)
-  expect vault.lots[0].order(:depositing, 160)
-  _ = vault.lots[0].carry_out(2029, 0, _ => 0)
+  record_deposit(edit vault.lots[0], 2029)
   vault.plan_shipment(from_farmers, :curator)
   vault.plan_recall(0, :curator)
   vault.close_year(luck)

@@ -1,7 +1,7 @@
 import test_tabs { BrowserTab, css, role }
 import ../helpers {
-  Books, accepted_until, after_depositing, lot_named, open_game, open_vault, pick, red_fife,
-  seed_of, text_at,
+  Books, accepted_until, after_depositing, lot_named, open_game, open_vault, pick, record_deposit,
+  red_fife, seed_of, sonora, text_at,
 }
 import ../rules/catalog { all_lots }
 import ../rules/game { Game }
@@ -44,16 +44,15 @@ test "a recall is added by name, for a lot with a box, and is dropped" {
 
 test "a lot that's given up can be recalled" {
   var books = Books {}
-  books.lots[2] = Lot.collected(2, 2029, 160)
-  expect books.lots[2].order(:depositing, 160)
-  _ = books.lots[2].carry_out(2029, 0, _ => 0)
+  books.lots[sonora] = Lot.collected(sonora, 2029, 160)
+  record_deposit(edit books.lots[sonora], 2029)
   tab = open_vault(books: books)
-  expect tab.attribute(seed_of(2), "data-status") == "lost"
+  expect tab.attribute(seed_of(sonora), "data-status") == "lost"
   tab.click("Add a recall")
   pick(tab, "sonora")
   expect not tab.is_visible(role(:dialog))
   tab.click("Close the year")
-  expect tab.attribute(seed_of(2), "data-status") == "secure"
+  expect tab.attribute(seed_of(sonora), "data-status") == "secure"
 }
 
 test "a new vault has five deposits beside its other plans, and refuses a sixth" {
@@ -61,7 +60,7 @@ test "a new vault has five deposits beside its other plans, and refuses a sixth"
   tab = open_game(Game(1))
   expect tab.texts(css(".year-plan .count"))[2..]
     == ["18 of 18 dishes", "5 of 5 deposits, 0 recalls"]
-  tab.click(seed_of(lot_named("Sonora wheat")))
+  tab.click(seed_of(sonora))
   tab.click("Deposit")
   expect tab.is_visible("Only 5 boxes can go to the Arctic in a year. Drop another deposit first.")
   tab.click("Add a deposit")
@@ -109,8 +108,8 @@ test "a deposit is warned of, withdraws the console's orders and is refused as a
 
 test "the console withdraws its deposit when the curator needs the seeds, and says so" {
   var books = Books {}
-  books.lots[0] = Lot.collected(0, 1980, 320)
-  expect books.lots[0].propose(:depositing, 160)
+  books.lots[red_fife] = Lot.collected(red_fife, 1980, 320)
+  expect books.lots[red_fife].propose(:depositing, 160)
   tab = open_vault(books: books)
   tab.click("Test 20 seeds")
   expect tab.is_visible(
@@ -166,8 +165,7 @@ test "every box in the vault can be recalled in one year" {
   set_time_limit(2m)
   var lots = all_lots.map(id => Lot.collected(id, 2029, 320))
   for edit lot in lots {
-    expect lot.order(:depositing, lot.crop().reserve())
-    _ = lot.carry_out(2029, 0, _ => 0)
+    record_deposit(edit lot, 2029)
     lot.recall()
   }
 

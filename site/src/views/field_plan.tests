@@ -1,5 +1,5 @@
 import test_tabs { BoundingBox, BrowserTab, css, role }
-import ../helpers { open_vault, pick, plant, seed_of, text_at }
+import ../helpers { open_vault, pick, plant, red_fife, seed_of, text_at }
 import ../rules/field { are_neighbors, plot_count }
 
 with test_tabs
@@ -85,7 +85,7 @@ test "the plots that touch on the screen are those that the rule keeps apart, ev
   tab = open_vault(width: each(1280, 390))
   expect tab.texts(css(".stake")).join(" ") == "A1 A2 B1 B2 C1 C2 D1 D2 E1 E2"
   expect_drawn_as_ruled(tab, ".plot")
-  tab.click(seed_of(0))
+  tab.click(seed_of(red_fife))
   expect tab.texts(css(".small-plot")).join(" ") == "A1 A2 B1 B2 C1 C2 D1 D2 E1 E2"
   expect_drawn_as_ruled(tab, ".small-plot")
 }

@@ -2,7 +2,8 @@ import test_tabs { BrowserTab, css }
 import ../desk { Tab }
 import ../helpers {
   Books, accepted_until, after_depositing, cleared_until, game_of, idle_until, lot_named, open_game,
-  open_vault, percents_now, red_fife, seed_of, text_at, turkey_red,
+  open_vault, percents_now, record_deposit, record_shipment, red_fife, seed_of, sonora, text_at,
+  turkey_red,
 }
 import ../rules/aging { to_percent }
 import ../rules/catalog { all_lots, full_name_of }
@@ -54,8 +55,8 @@ test "a lot that was given up before the term began didn't slip away unnoticed" 
 test "the chart's dotted line is the truth, and not the estimate" {
   played = game_of(Books { year: 2080, lots: all_lots.map(id => Lot.collected(id, 2050, 500)) })
   tab = open_game(played)
-  tab.click(seed_of(2))
-  truth = to_percent(played.luck.germination_of(played.vault.lots[2], 2080))
+  tab.click(seed_of(sonora))
+  truth = to_percent(played.luck.germination_of(played.vault.lots[sonora], 2080))
   expect percents_now(tab, ".truth") == [truth] and percents_now(tab, ".likely") != [truth]
 }
 
@@ -120,8 +121,7 @@ test "whoever was sent a variety, and whenever, the audit agrees with the lot's 
   var lots = all_lots.map(id => Lot.collected(id, 2079, 500))
   for id, year in years {
     lots[id] = Lot.collected(id, year, to.seeds + left)
-    expect lots[id].order(:shipping(to), to.seeds)
-    _ = lots[id].carry_out(year, 0, _ => 0)
+    record_shipment(edit lots[id], year, to.seeds, to)
   }
 
   tab = open_vault(books: Books { year: 2080, lots, requests: [] })
@@ -176,8 +176,8 @@ test "a variety with a box and a grower is listed once, and not at all if its lo
   // Each sends 150 seeds to a grower and 160 to the Arctic. The last one's seed is long dead.
   for id, (year, seeds) in [(2079, 500), (2079, 315), (1700, 500)] {
     lots[id] = Lot.collected(id, year, seeds)
-    expect lots[id].order(:shipping(:farmers), 150) and lots[id].order(:depositing, 160)
-    _ = lots[id].carry_out(2079, 0, _ => 0)
+    record_shipment(edit lots[id], 2079, 150, :farmers)
+    record_deposit(edit lots[id], 2079)
   }
 
   tab = open_vault(books: Books { year: 2080, lots, requests: [] })

@@ -1,7 +1,7 @@
 import test_tabs { css }
 import ../helpers {
-  Books, accepted_until, after_depositing, idle_until, lot_named, open_game, open_vault,
-  percents_now, red_fife, sample_lots, seed_of, text_at,
+  Books, accepted_until, after_depositing, bere, idle_until, january_king, lot_named, open_game,
+  open_vault, percents_now, record_shipment, red_fife, sample_lots, seed_of, text_at,
 }
 import ../rules/lot { Lot }
 import ../rules/requester { Requester }
@@ -14,7 +14,7 @@ test "the most urgent lot is shown until another is chosen" {
   expect tab.texts(css(".outlook > div"))
     == ["Would sprout 18% 1 to 64%, untested", "Critical 4 years left could be none at all"]
 
-  tab.click(seed_of(75))
+  tab.click(seed_of(january_king))
   expect text_at(tab, ".lot-sheet header") == "January King Cabbage · Freezer 2 · seed of 2010"
   expect tab.texts(css(".outlook > div"))
     == ["Would sprout 50% 44 to 57%, seen in 2030", "Fading 12 years left could be 9 to 15"]
@@ -34,7 +34,7 @@ test "the time that's left is put into words, from decades down to none" {
 
 test "the chart draws the test, the estimate and the point of no recovery where they belong" {
   tab = open_vault()
-  tab.click(seed_of(75))
+  tab.click(seed_of(january_king))
 
   // The chart runs from 2010 to 2050, so this year and 50% are both in its middle.
   expect tab.texts(css(".decline .tick")) == ["2010", "2020", "2030", "2040", "2050"]
@@ -48,7 +48,7 @@ test "the chart draws the test, the estimate and the point of no recovery where 
 test "on a phone a lot opens in a sheet, which can be closed" {
   tab = open_vault(width: 390)
   expect not tab.is_visible(css(".lot-sheet"))
-  tab.click(seed_of(0))
+  tab.click(seed_of(red_fife))
   expect text_at(tab, "dialog h2") == "Red Fife"
   tab.click("Close")
   expect not tab.is_visible(css(".lot-sheet"))
@@ -56,7 +56,7 @@ test "on a phone a lot opens in a sheet, which can be closed" {
 
 test "the stock is divided into the reserve and what's spare, and the ledger adds up to it" {
   tab = open_vault()
-  tab.click(seed_of(75))
+  tab.click(seed_of(january_king))
   expect text_at(tab, ".stock") == "420 seeds 320 in reserve 100 spare 0 to test or ship"
   expect tab.bounding_boxes(css(".stock .bar i")).map(box => box.width) is [held, spare, ordered]
     and (held / spare).is_near(3.2, 0.05)
@@ -64,22 +64,22 @@ test "the stock is divided into the reserve and what's spare, and the ledger add
   expect tab.texts(css(".ledger tbody td"))
     == ["2030", "Tested, 50 sprouted", "−100", "420", "2010", "Collected", "+520", "520"]
 
-  tab.click(seed_of(15))
+  tab.click(seed_of(bere))
   expect text_at(tab, ".stock") == "10 seeds 10 of a 160 reserve 0 spare 0 to test or ship"
   expect text_at(tab, ".outlook > div:last-child") == "Lost given up too few seeds to regrow"
 }
 
 test "a long ledger shows every line" {
   var lots = sample_lots()
-  for year in 1990..2020 { lots[0].thaw(year, 1) }
+  for year in 1990..2020 { lots[red_fife].thaw(year, 1) }
   tab = open_vault(books: Books { lots })
-  tab.click(seed_of(0))
+  tab.click(seed_of(red_fife))
   expect tab.count(css(".ledger tbody tr")) == 31
 }
 
 test "the ledger says what each kind of line was, and what it left" {
   var lots = sample_lots()
-  edit lot = lots[0]
+  edit lot = lots[red_fife]
   expect lot.order(:testing, 20) and lot.order(:shipping(:savers), 60)
   _ = lot.carry_out(2020, 100, seeds => seeds / 4)
   lot.thaw(2020, 6)
@@ -88,7 +88,7 @@ test "the ledger says what each kind of line was, and what it left" {
   _ = lot.carry_out(2022, 45, _ => 41)
   lot.restock(2022, 512, :harvest)
   tab = open_vault(books: Books { lots })
-  tab.click(seed_of(0))
+  tab.click(seed_of(red_fife))
   expect tab.texts(css(".ledger tbody td")).chunks(4).map(cells => cells.join(" | ")).reversed()
     == [
       "1980 | Collected | +300 | 300",
@@ -108,15 +108,14 @@ test "the ledger says what each kind of line was, and what it left" {
 // Red Fife was sent to a grower in 2030, which left it too few seeds to regrow.
 fn after_last_shipment(to: Requester, year: Int) -> Books {
   var lots = sample_lots()
-  lots[0] = Lot.collected(0, 2029, to.seeds + 10)
-  expect lots[0].order(:shipping(to), to.seeds)
-  _ = lots[0].carry_out(2030, 0, _ => 0)
+  lots[red_fife] = Lot.collected(red_fife, 2029, to.seeds + 10)
+  record_shipment(edit lots[red_fife], 2030, to.seeds, to)
   Books { year, lots, requests: [] }
 }
 
 test "a grower isn't said to keep a variety alive once it's too late to send any back" {
   tab = open_vault(books: after_last_shipment(:farmers, 2050))
-  tab.click(seed_of(0))
+  tab.click(seed_of(red_fife))
   expect not tab.is_visible(css(".lot-sheet .grower"))
   tab.click("Close the year")
   expect text_at(tab, ".stock h3") == "10 seeds"
@@ -126,7 +125,7 @@ test "a lost lot comes back in just the years for which its sheet promises that"
   set_time_limit(2m)
   (to, year) = (each(Requester.all), each(2031, 2048, 2049, 2050, 2051))
   tab = open_vault(books: after_last_shipment(to, year))
-  tab.click(seed_of(0))
+  tab.click(seed_of(red_fife))
   promises = tab.texts(css(".lot-sheet .grower"))
   tab.click("Close the year")
   has_come_back = text_at(tab, ".stock h3") == "160 seeds"

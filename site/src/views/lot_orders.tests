@@ -1,7 +1,7 @@
 import test_tabs { css, open_tab, role }
 import ../helpers {
-  Books, after_depositing, lot_named, open_game, open_vault, plant, red_fife, sample_lots, seed_of,
-  text_at, turkey_red,
+  Books, after_depositing, bere, lot_named, nero_di_toscana, open_game, open_vault, plant,
+  record_deposit, red_fife, sample_lots, seed_of, text_at, turkey_red,
 }
 import ../rules/lot { Lot }
 import ../rules/requester { Request }
@@ -11,14 +11,14 @@ with test_tabs
 // Red Fife is the first lot shown, and its reserve is 160.
 fn with_red_fife(seeds: Size) -> Books {
   var lots = sample_lots()
-  lots[0] = Lot.collected(0, 1970, seeds)
+  lots[red_fife] = Lot.collected(red_fife, 1970, seeds)
   Books { lots }
 }
 
 test "each size of test takes the seeds that its button and its dish show" {
   seeds = each(20, 50, 100)
   tab = open_vault()
-  tab.click(seed_of(1))
+  tab.click(seed_of(turkey_red))
   tab.click("Test {seeds} seeds")
   expect text_at(tab, ".dish").starts_with("Turkey Red wheat {seeds} seeds ·")
   tab.click("Close the year")
@@ -27,7 +27,7 @@ test "each size of test takes the seeds that its button and its dish show" {
 
 test "a test is set aside, resized, and subtracted when the year closes" {
   tab = open_vault()
-  tab.click(seed_of(0))
+  tab.click(seed_of(red_fife))
   tab.click("Test 100 seeds")
   tab.click("Test 20 seeds")
   expect text_at(tab, ".stock") == "300 seeds 160 in reserve 120 spare 20 to test or ship"
@@ -64,16 +64,16 @@ test "the warning for an open-pollinated crop goes by its larger reserve and sta
     (140, "40 seeds of Nero di Toscana kale, short of the 320 kept for regrowing. That's too few"),
   )
   var lots = sample_lots()
-  lots[90] = Lot.collected(90, 2005, seeds)
+  lots[nero_di_toscana] = Lot.collected(nero_di_toscana, 2005, seeds)
   tab = open_vault(books: Books { lots })
-  tab.click(seed_of(90))
+  tab.click(seed_of(nero_di_toscana))
   tab.click("Test 100 seeds")
   expect tab.has_text(role(:dialog), warning)
 }
 
 test "the console withdraws its shipment when the curator tests the seeds that were spare" {
-  var books = Books { requests: [Request { lot: 0, from: :chef }] }
-  expect books.lots[0].propose(:shipping(:chef), 50)
+  var books = Books { requests: [Request { lot: red_fife, from: :chef }] }
+  expect books.lots[red_fife].propose(:shipping(:chef), 50)
   tab = open_vault(books: books)
   tab.click("Test 100 seeds")
   expect text_at(tab, ".shares") == "160 in reserve 40 spare 100 to test or ship"
@@ -84,7 +84,7 @@ test "the console withdraws its shipment when the curator tests the seeds that w
 
 test "a test can't have more seeds than there are" {
   tab = open_vault()
-  tab.click(seed_of(15))
+  tab.click(seed_of(bere))
   tab.click("Test 20 seeds")
   expect tab.is_visible("There aren't enough seeds of Bere barley for that.")
 }
@@ -103,7 +103,7 @@ test "a lot is planted, moved and taken out from its own sheet" {
 test "the plots beside a relative are ruled out, but the relative can be replaced" {
   tab = open_vault()
   plant(tab, "A1", "january")
-  tab.click(seed_of(90))
+  tab.click(seed_of(nero_di_toscana))
   expect text_at(tab, ".pollination")
     == "It takes 40 plants to save it, with no other cabbage or kale next door."
   expect tab.texts(css(".ruled-out:enabled")) == ["A2", "B1", "B2"]
@@ -128,7 +128,7 @@ test "a plot shows the seeds that are left for it, and that's what is sown" {
 
 test "a deposit is set aside, and the next year's panel has the box" {
   tab = open_vault()
-  tab.click(seed_of(1))
+  tab.click(seed_of(turkey_red))
   expect tab.is_disabled("Recall") and not tab.is_visible(css(".in-arctic"))
   tab.click("Deposit")
   expect text_at(tab, ".shares") == "160 in reserve 180 spare 160 to test or ship"
@@ -176,15 +176,14 @@ test "a deposit that would discard a better box has to be confirmed, and drops t
 // Red Fife's box is of 1970, and the lot has been regrown since.
 fn with_old_box() -> Books {
   var books = with_red_fife(500)
-  expect books.lots[0].order(:depositing, 160)
-  _ = books.lots[0].carry_out(2029, 0, _ => 0)
-  books.lots[0].restock(2029, 500, :harvest)
+  record_deposit(edit books.lots[red_fife], 2029)
+  books.lots[red_fife].restock(2029, 500, :harvest)
   books
 }
 
 test "a recall that would retire better seed has to be confirmed, and drops the deposit" {
   tab = open_vault(books: with_old_box())
-  tab.click(seed_of(0))
+  tab.click(seed_of(red_fife))
   tab.click("Deposit")
   tab.click("Recall")
   expect tab.has_text(role(:dialog), "The lot of Red Fife wheat likely has 53 years left")
@@ -220,7 +219,7 @@ test "a deposit that costs both a better box and the reserve needs a yes to each
 
 test "a yes doesn't count if another tab has changed the lot meanwhile" {
   first = open_vault(books: with_old_box())
-  first.click(seed_of(0))
+  first.click(seed_of(red_fife))
   first.click("Recall")
   open_tab("/").click("Close the year")
   first.click("Replace the lot")

@@ -1,6 +1,7 @@
 import test_tabs { BrowserTab, css, role }
 import ../helpers {
-  Books, accepted_until, lot_named, open_game, open_vault, pick, plant, seed_of, text_at,
+  Books, accepted_until, january_king, lot_named, nero_di_toscana, open_game, open_vault, pick,
+  plant, record_deposit, seed_of, text_at,
 }
 import ../rules/lot { Lot }
 import ../rules/outage { Outage }
@@ -26,14 +27,14 @@ test "the alarm names the lots that the thaw would finish" {
 
 test "a rescued lot ages one year, and one that's left ages by the thaw too" {
   tab = open_outage(7)
-  tab.click(seed_of(75))
+  tab.click(seed_of(january_king))
   tab.click("Keep in the spare cabinet")
   expect tab.texts(css(".cabinet .lot-label")) == ["January King cabbage 12 years left"]
   tab.click("Close the year")
 
   expect not tab.is_visible(css(".alarm"))
   expect text_at(tab, ".outlook .toned") == "11 years left"
-  tab.click(seed_of(90))
+  tab.click(seed_of(nero_di_toscana))
   expect text_at(tab, ".outlook .toned") == "2 years left"
   expect tab.is_visible("Thawed, aged 7 years")
 }
@@ -60,7 +61,7 @@ test "only the failed freezer's lots are offered, and the cabinet takes ten" {
 
 test "a lot's own switch takes it out of the cabinet, and leaves the others there" {
   tab = open_outage(7)
-  for id in [75, 90] {
+  for id in [january_king, nero_di_toscana] {
     tab.click(seed_of(id))
     tab.click("Keep in the spare cabinet")
   }
@@ -71,12 +72,11 @@ test "a lot's own switch takes it out of the cabinet, and leaves the others ther
 
 test "the alarm doesn't name a lot that its box is going to replace" {
   var books = Books { outage: Outage(1, 10) }
-  books.lots[90] = Lot.collected(90, 2005, 720)
-  expect books.lots[90].order(:depositing, 320)
-  _ = books.lots[90].carry_out(2029, 0, _ => 0)
+  books.lots[nero_di_toscana] = Lot.collected(nero_di_toscana, 2005, 720)
+  record_deposit(edit books.lots[nero_di_toscana], 2029)
   tab = open_vault(books: books)
   expect tab.has_text(css(".doomed"), "Nero di Toscana kale")
-  tab.click(seed_of(90))
+  tab.click(seed_of(nero_di_toscana))
   tab.click("Recall")
   expect not tab.is_visible(css(".doomed"))
 }

@@ -1,6 +1,7 @@
 import test_tabs { BrowserTab, css, open_tab, role }
 import ../helpers {
-  Books, accepted_until, lot_named, open_game, open_vault, sample_lots, seed_of, text_at,
+  Books, accepted_until, bere, lot_named, nero_di_toscana, open_game, open_vault, red_fife,
+  sample_lots, seed_of, text_at, turkey_red,
 }
 import ../rules/lot { Lot }
 import ../rules/requester { Request, Requester }
@@ -29,14 +30,14 @@ test "shipments raise next year's goodwill and plots by just what was promised" 
   tab.click("Close the year")
   expect tab.has_text(css(".request-desk .heading"), "Goodwill goes from 44 to")
   expect tab.count(css(".unfunded")) == 3
-  tab.click(seed_of(0))
+  tab.click(seed_of(red_fife))
   expect tab.texts(css(".ledger tbody tr"))[..2]
     == ["2030 Sent back by a farmers' co-op +160 160", "2030 Sent to a farmers' co-op −300 0"]
   expect tab.is_visible("A farmers' co-op is keeping it alive to the end of 2049.")
 }
 
 test "the curator is asked when it's only the extra seed that cuts into the reserve" {
-  tab = open_vault(books: Books { requests: [Request { lot: 0, from: :university }] })
+  tab = open_vault(books: Books { requests: [Request { lot: red_fife, from: :university }] })
   tab.click("Ship Red Fife wheat")
   expect tab.has_text(role(:dialog), "That leaves 60 seeds of Red Fife wheat")
   (answer, shares) = each(
@@ -52,12 +53,12 @@ test "a second press takes a shipment back" {
   tab.click("Ship Turkey Red wheat")
   tab.click("Ship Turkey Red wheat")
   tab.click("Close the year")
-  tab.click(seed_of(1))
+  tab.click(seed_of(turkey_red))
   expect text_at(tab, ".stock h3") == "500 seeds"
 }
 
 test "a request for more than the lot has can't be shipped" {
-  tab = open_vault(books: Books { requests: [Request { lot: 15, from: :school }] })
+  tab = open_vault(books: Books { requests: [Request { lot: bere, from: :school }] })
   expect tab.is_disabled("Ship Bere barley") and tab.is_visible("Too few seeds")
 }
 
@@ -67,7 +68,7 @@ test "a year with no requests says so" {
 
 test "the console withdraws its test when the curator ships the seeds that were spare" {
   var books = Books {}
-  expect books.lots[0].propose(:testing, 50)
+  expect books.lots[red_fife].propose(:testing, 50)
   tab = open_vault(books: books)
   tab.click("Ship Red Fife wheat")
   tab.click("Use the reserve")
@@ -95,11 +96,11 @@ test "whoever asks, the seeds in the letter are the seeds in the ledger" {
     (Requester.savers, "a seed savers' club", 60),
     (Requester.farmers, "a farmers' co-op", 150),
   )
-  tab = open_vault(books: Books { requests: [Request { lot: 1, from }] })
+  tab = open_vault(books: Books { requests: [Request { lot: turkey_red, from }] })
   expect text_at(tab, ".wish b") == "{seeds} seeds"
   tab.click("Ship Turkey Red wheat")
   tab.click("Close the year")
-  tab.click(seed_of(1))
+  tab.click(seed_of(turkey_red))
   expect tab.texts(css(".ledger tbody td"))[..4]
     == ["2030", "Sent to {who}", "−{seeds}", "{500 - seeds}"]
   tab.click("Yearbook")
@@ -107,7 +108,7 @@ test "whoever asks, the seeds in the letter are the seeds in the ledger" {
 }
 
 test "a request for an open-pollinated crop is measured against its larger reserve" {
-  tab = open_vault(books: Books { requests: [Request { lot: 90, from: :university }] })
+  tab = open_vault(books: Books { requests: [Request { lot: nero_di_toscana, from: :university }] })
   expect text_at(tab, ".letter footer") == "160 from reserve Ship +5"
 }
 
@@ -171,9 +172,9 @@ const breeder_gets_double = "{breeder_wants} We send 400, as only 18% would spro
 
 fn open_weak_wheat(seeds: Size) -> BrowserTab {
   var lots = sample_lots()
-  lots[0] = Lot.collected(0, 1980, seeds)
-  tab = open_vault(books: Books { lots, requests: [Request { lot: 0, from: :breeder }] })
-  tab.click(seed_of(0))
+  lots[red_fife] = Lot.collected(red_fife, 1980, seeds)
+  tab = open_vault(books: Books { lots, requests: [Request { lot: red_fife, from: :breeder }] })
+  tab.click(seed_of(red_fife))
   tab
 }
 

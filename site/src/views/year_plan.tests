@@ -1,5 +1,5 @@
 import test_tabs { BrowserTab, css }
-import ../helpers { Books, open_game, open_vault, plant, sample_lots, seed_of }
+import ../helpers { Books, open_game, open_vault, plant, red_fife, sample_lots, seed_of, sonora }
 import ../rules/game { Game }
 import ../rules/lot { Lot }
 import ../rules/outage { Outage }
@@ -18,7 +18,7 @@ test "the console fills the gaps round the curator's choices, and spares the res
 
 test "the console gives no plot or rescue to a lot whose seeds have all been promised" {
   var lots = sample_lots()
-  lots[0] = Lot.collected(0, 1980, 150)
+  lots[red_fife] = Lot.collected(red_fife, 1980, 150)
   tab = open_vault(books: Books { lots, outage: Outage(0, 7) })
   tab.click("Ship Red Fife wheat")
   tab.click("Use the reserve")
@@ -43,7 +43,7 @@ test "a revised plan is still there after a reload" {
   tab = open_vault()
   plant(tab, "B1", "brandywine")
   tab.click("Ship Turkey Red wheat")
-  tab.click(seed_of(2))
+  tab.click(seed_of(sonora))
   tab.click("Deposit")
   tab.reload()
   expect counts(tab)

@@ -1,6 +1,7 @@
 import test_tabs { BrowserTab, css }
 import ../helpers {
-  Books, after_depositing, game_of, open_game, open_vault, seed_of, text_at, turkey_red,
+  Books, after_depositing, bere, game_of, nero_di_toscana, open_game, open_vault, record_shipment,
+  record_test, red_fife, seed_of, sonora, text_at, turkey_red,
 }
 import ../rules/catalog
 import ../rules/game { Census }
@@ -9,23 +10,18 @@ import ../rules/planner
 
 with test_tabs
 
-fn test_lot(edit lot: Lot, seeds: Size, sprouted: Size) {
-  expect lot.order(:testing, seeds)
-  _ = lot.carry_out(2030, 0, _ => sprouted)
-}
-
 // It's 2031, and last year's results have been written into the ledgers by hand.
 fn open_after_a_year() -> BrowserTab {
   var books = Books { year: 2031 }
-  test_lot(edit books.lots[0], 100, 0)
-  test_lot(edit books.lots[1], 20, 20)
-  expect books.lots[2].order(:shipping(:school), 30)
-  _ = books.lots[2].carry_out(2030, 44, _ => 41)
-  books.lots[2].restock(2030, 512, :harvest)
+  record_test(edit books.lots[red_fife], 2030, 100, 0)
+  record_test(edit books.lots[turkey_red], 2030, 20, 20)
+  expect books.lots[sonora].order(:shipping(:school), 30)
+  _ = books.lots[sonora].carry_out(2030, 44, _ => 41)
+  books.lots[sonora].restock(2030, 512, :harvest)
   _ = books.lots[3].carry_out(2030, 50, _ => 45)
   books.lots[3].lose_crop(2030, :hail)
-  _ = books.lots[90].carry_out(2030, 80, _ => 39)
-  books.lots[15].restock(2030, 160, :grower(:savers))
+  _ = books.lots[nero_di_toscana].carry_out(2030, 80, _ => 39)
+  books.lots[bere].restock(2030, 160, :grower(:savers))
   books.lots[200].thaw(2030, 6)
   books.lots[201].thaw(2030, 6)
 
@@ -55,8 +51,7 @@ test "the yearbook has each sowing, shipment and loss" {
 
 test "a shipment is written up with the seeds that went, whatever was asked" {
   var books = Books { year: 2031 }
-  expect books.lots[2].order(:shipping(:school), 60)
-  _ = books.lots[2].carry_out(2030, 0, _ => 0)
+  record_shipment(edit books.lots[sonora], 2030, 60, :school)
   var played = game_of(books)
   played.censuses.push(played.censuses[0])
   tab = open_game(played)
