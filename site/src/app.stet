@@ -1,11 +1,8 @@
 // A seed bank's console. The rules are in rules/, the saved game is in session.stet, and each part
 // of the screen has a file in views/.
 import widgets/dialog
-import widgets/shortcuts
 import widgets/toasts
 import widgets/tooltips
-import ./commands
-import ./desk
 import ./pace
 import ./revisions
 import ./rules/game { Game }
@@ -25,7 +22,7 @@ claim never uses Vault.open_year except [Game.close_year, Game.new, game.kept_by
 
 // A year is closed in one place, and only once the curator has been found not to be busy.
 claim never uses session.close_year except [pace.close_year]
-claim before session.close_year() { desk.is_busy() returned false }
+claim before session.close_year() { pace.is_busy() returned false }
 
 // The save is only written by the function that first compares it with the game on the screen.
 claim never uses Storage.set except [session.change_shown_game]
@@ -49,16 +46,7 @@ claim before Vault.plan_deposit(_, id, author) {
 }
 
 view Page() {
-  var listener = shortcuts.Listener()
-
-  // A key that's held down mustn't spend a decade.
-  fn press(key: KeyEvent) {
-    if not key.repeat and @listener.press(key, commands.available) is some(chosen) {
-      commands.run(chosen)
-    }
-  }
-
-  <div class="console" on.keydown={press(event)}>
+  <div class="console" on.keydown={pace.press(event)}>
     <Masthead/>
     <div class="desk">
       <main>

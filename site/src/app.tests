@@ -1,4 +1,4 @@
-import test_tabs { css, open_tab, wait }
+import test_tabs { css, open_tab }
 import ./helpers {
   accepted_until, bere, january_king, open_game, open_vault, red_fife, seed_of, text_at,
 }
@@ -67,14 +67,6 @@ test "whatever a tooltip tells the pointer, the keyboard can find out" {
     expect tab.has_text(css(".yearbook"), counts)
     if bar > 1 { tab.press_in("Earlier year", "enter") }
   }
-}
-
-test "a freezer failure is scrolled into view" {
-  tab = open_game(accepted_until(1, 2036))
-  tab.scroll_by(css(".lab-plan"), 0.0, 2000.0)
-  tab.press("n")
-  wait(1s)
-  expect 64.0 < tab.bounding_box(css(".alarm")).y < 500.0
 }
 
 test "random use never breaks the page" {

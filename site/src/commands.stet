@@ -1,7 +1,5 @@
-// What the masthead's buttons and the keyboard can do.
+// What the masthead's buttons and the keyboard can ask for. pace.stet decides whether it's done.
 import widgets/shortcuts { Command }
-import ./desk
-import ./pace
 import ./session
 
 pub type Action = close_year | run_or_pause | find | new_vault | guide
@@ -16,14 +14,4 @@ pub live available: List<Command<Action>> = {
   list.push(Command { id: :find, label: "Find a variety", keys: "/" })
   list.push(Command { id: :guide, label: "How it works", keys: "?" })
   list
-}
-
-pub fn run(chosen: Action) {
-  match chosen {
-    :close_year => pace.step()
-    :run_or_pause => pace.toggle()
-    :find => desk.open(:finder)
-    :new_vault => desk.open(:new_vault)
-    :guide => desk.open(:guide)
-  }
 }

@@ -30,20 +30,6 @@ task follow_window {
   }
 }
 
-// The curator is busy while a list, a dialog or a sheet is open, or a field that takes typing has
-// the focus. Toasts and tooltips are manual popovers, and don't count.
-const signs_of_work =
-  "dialog[open], :popover-open:not([popover=manual]), :is(input:not([type=checkbox]), select):focus"
-
-// The browser is asked, since the register keeps the state of its lists and fields to itself.
-pub fn is_busy() -> Bool { not Window.find(signs_of_work, "id").is_empty() }
-
-// It looks at every frame, since a list can open with no event that reaches the window, and with no
-// change that `Window.wait_for_match` would notice.
-pub fn wait_until_busy() {
-  while not is_busy() { _ = await Window.next_frame() }
-}
-
 pub fn show(next: Tab) { @tab = next }
 
 pub fn inspect(id: LotId) { @chosen = id }

@@ -1,11 +1,17 @@
 import test_tabs { BrowserTab, becomes_true, css, role, wait }
 import ./helpers {
-  Books, accepted_until, open_game, open_vault, red_fife, seed_of, text_at, year_shown,
+  Books, accepted_until, open_game, open_vault, pick, red_fife, seed_of, text_at, year_shown,
 }
 import ./rules/game { Game }
 import ./rules/outage { Outage }
 
 with test_tabs
+
+const search = css(".register input[type=search]")
+
+fn press_keys(tab: BrowserTab, word: Str) {
+  for letter in word.chars { tab.press("{letter}") }
+}
 
 test "the years run by until they're paused" {
   tab = open_game(Game(1))
@@ -24,6 +30,14 @@ test "a freezer failure stops the run, and shows the alarm whichever tab was ope
   expect year_shown(tab) == "2037" and tab.is_visible(css(".alarm"))
   tab.click("Let it run")
   expect year_shown(tab) == "2038"
+}
+
+test "a freezer failure is scrolled into view" {
+  tab = open_game(accepted_until(1, 2036))
+  tab.scroll_by(css(".lab-plan"), 0.0, 2000.0)
+  tab.press("n")
+  wait(1s)
+  expect 64.0 < tab.bounding_box(css(".alarm")).y < 500.0
 }
 
 test "the run stops when the curator touches the plan, closes a year or looks away" {
@@ -47,6 +61,46 @@ test "the run stops at the end of the term" {
   tab.click("Let it run")
   wait(10s)
   expect year_shown(tab) == "2080" and not tab.is_visible("Pause")
+}
+
+test "the keys close a year and find a variety, but not while a name is being typed" {
+  tab = open_vault()
+  tab.press("n")
+  tab.press("/")
+  pick(tab, "hana barley")
+  expect text_at(tab, ".lot-sheet h2") == "Haná"
+  tab.click("Register")
+  tab.type(search, "onion")
+  expect year_shown(tab) == "2031"
+}
+
+test "the years stand still while the guide is open" {
+  tab = open_vault()
+  tab.press("r")
+  tab.click("How it works")
+  tab.press("n")
+  wait(10s)
+  expect tab.is_visible(role(:dialog)) and year_shown(tab) == "2031"
+}
+
+test "typing a crop's name in one of the register's lists spends no years" {
+  tab = open_game(Game(1))
+  saved = tab.stored(:local, "vault")
+  tab.click("Register")
+  tab.click(each("Filter by Crop", "Filter by Status", "Columns"))
+  press_keys(tab, "riceonion")
+  wait(30s)
+  expect year_shown(tab) == "2030" and tab.is_visible("Let it run")
+  expect tab.stored(:local, "vault") == saved
+}
+
+test "the keys work again once a list is shut" {
+  tab = open_game(Game(1))
+  tab.click("Register")
+  tab.click("Filter by Crop")
+  tab.press("escape")
+  tab.press(each("n", "r"))
+  expect year_shown(tab) == "2031"
 }
 
 // Each of these is the clicks that open something over the page, in the next tests' vault.
@@ -109,7 +163,7 @@ test "a click or a tap on the masthead shuts a list, and works" {
 
 test "r doesn't start a run again under the list that paused it" {
   tab = open_under(["Register", "Let it run", "Filter by Crop"])
-  for letter in "carrot".chars { tab.press("{letter}") }
+  press_keys(tab, "carrot")
   wait(10s)
   expect year_shown(tab) == "2031" and tab.is_visible("Let it run")
 }
@@ -127,12 +181,6 @@ test "neither a toast nor a tooltip stops the keys" {
   expect tab.is_visible(css(".toast")) and tab.is_visible(role(:tooltip))
   tab.press(each("n", "r"))
   expect year_shown(tab) == "2031"
-}
-
-const search = css(".register input[type=search]")
-
-fn press_keys(tab: BrowserTab, word: Str) {
-  for letter in word.chars { tab.press("{letter}") }
 }
 
 test "a run waits while a name is typed in the register, and goes on when it's started again" {
@@ -244,6 +292,14 @@ test "a double click closes one year, and a separate click the next" {
   expect year_shown(tab) == "2037" and text_at(tab, ".alarm h3") == "Freezer 1 has failed"
   tab.click("Close the year")
   expect year_shown(tab) == "2038"
+}
+
+test "holding a key down closes only one year" {
+  tab = open_vault()
+  tab.key_down("n")
+  tab.key_repeat("n")
+  tab.key_up("n")
+  expect year_shown(tab) == "2031"
 }
 
 test "two presses of a key close two years" {

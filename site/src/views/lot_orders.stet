@@ -9,7 +9,7 @@ import ../wording { planting_obstacle }
 import ./crop_art { CropArt }
 
 pub view LotOrders(id: LotId) {
-  <div class="orders" role="presentation" on.click={pace.pause()}>
+  <div class="orders" role="presentation" on.click={pace.pause_for_revision()}>
     <TestChoice id={id}/>
     <ArcticChoice id={id}/>
     <PlotChoice id={id}/>

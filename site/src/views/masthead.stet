@@ -6,18 +6,6 @@ import ../rules/game { years_in_post }
 import ../rules/vault { first_year }
 import ../session
 
-// What the latest burst of clicks did.
-var burst: commands.Action? = none
-
-// Only the first click of a burst can spend a year. After Close the year the rest do nothing, even
-// if the new year has moved another button under the pointer. A key's press has a count of 0.
-fn click(chosen: commands.Action, count: Int) {
-  spends_a_year = chosen == :close_year or (chosen == :run_or_pause and not pace.is_running)
-  if count > 1 and (spends_a_year or @burst == :close_year) { return }
-  @burst = chosen
-  commands.run(chosen)
-}
-
 pub view Masthead() {
   live years_done = session.year - first_year
 
@@ -43,14 +31,14 @@ pub view Masthead() {
     </div>
     <div class="controls">
       if session.is_over {
-        <button class="primary" on.click={click(:new_vault, event.click_count)}>
+        <button class="primary" on.click={pace.click(:new_vault, event.click_count)}>
           "Try another vault"
         </button>
       } else {
         <button
           class="run"
           data-tip="The console accepts its own plans until a freezer fails"
-          on.click={click(:run_or_pause, event.click_count)}
+          on.click={pace.click(:run_or_pause, event.click_count)}
         >
           if pace.is_running {
             <Icon name={icons.pause}/>"Pause"
@@ -58,7 +46,7 @@ pub view Masthead() {
             <Icon name={icons.play}/>"Let it run"
           }
         </button>
-        <button class="primary" on.click={click(:close_year, event.click_count)}>
+        <button class="primary" on.click={pace.click(:close_year, event.click_count)}>
           "Close the year"<Icon name={icons.arrow_right}/>
         </button>
       }
@@ -71,7 +59,7 @@ view Tool(label: Str, icon: icons.Drawing, does: commands.Action) {
     class="ghost icon"
     aria-label={label}
     data-tip={label}
-    on.click={click(does, event.click_count)}
+    on.click={pace.click(does, event.click_count)}
   >
     <Icon name={icon}/>
   </button>

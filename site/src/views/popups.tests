@@ -1,4 +1,4 @@
-import test_tabs { css, role, wait }
+import test_tabs { css, role }
 import ../helpers { Books, accepted_until, open_game, open_vault, pick, text_at, year_shown }
 import ../rules/game { Game }
 
@@ -60,17 +60,6 @@ test "a vault's number has to be in range" {
   expect tab.is_visible(role(:dialog)) and year_shown(tab) == "2042"
 }
 
-test "the keys close a year and find a variety, but not while a name is being typed" {
-  tab = open_vault()
-  tab.press("n")
-  tab.press("/")
-  pick(tab, "hana barley")
-  expect text_at(tab, ".lot-sheet h2") == "Haná"
-  tab.click("Register")
-  tab.type(css(".register input[type=search]"), "onion")
-  expect year_shown(tab) == "2031"
-}
-
 test "a list of lots offers its first 60, and a name finds the rest" {
   tab = open_vault()
   tab.click("Find a variety")
@@ -78,23 +67,6 @@ test "a list of lots offers its first 60, and a name finds the rest" {
   expect offered.size == 60 and not offered.has("Bere barley")
   pick(tab, "bere")
   expect text_at(tab, ".lot-sheet h2") == "Bere"
-}
-
-test "holding a key down closes only one year" {
-  tab = open_vault()
-  tab.key_down("n")
-  tab.key_repeat("n")
-  tab.key_up("n")
-  expect year_shown(tab) == "2031"
-}
-
-test "the years stand still while the guide is open" {
-  tab = open_vault()
-  tab.press("r")
-  tab.click("How it works")
-  tab.press("n")
-  wait(10s)
-  expect tab.is_visible(role(:dialog)) and year_shown(tab) == "2031"
 }
 
 test "the guide explains deposits and recalls" {

@@ -1,7 +1,7 @@
-import test_tabs { BrowserTab, css, role, wait }
+import test_tabs { BrowserTab, css, role }
 import ../helpers {
   Books, after_depositing, game_of, idle_until, lot_named, open_game, open_vault, plant, red_fife,
-  sample_lots, text_at, turkey_red, year_shown,
+  sample_lots, text_at, turkey_red,
 }
 import ../rules/game { Game }
 import ../rules/lot { Lot }
@@ -28,26 +28,6 @@ test "a lot is found by searching, and opened" {
   expect tab.texts(css(".register tbody tr")) == ["Bere Barley Lost given up 96% 10"]
   tab.click(role(:button, "Bere"))
   expect text_at(tab, ".lot-sheet h2") == "Bere"
-}
-
-test "typing a crop's name in one of the register's lists spends no years" {
-  tab = open_game(Game(1))
-  saved = tab.stored(:local, "vault")
-  tab.click("Register")
-  tab.click(each("Filter by Crop", "Filter by Status", "Columns"))
-  for letter in "riceonion".chars { tab.press("{letter}") }
-  wait(30s)
-  expect year_shown(tab) == "2030" and tab.is_visible("Let it run")
-  expect tab.stored(:local, "vault") == saved
-}
-
-test "the keys work again once a list is shut" {
-  tab = open_game(Game(1))
-  tab.click("Register")
-  tab.click("Filter by Crop")
-  tab.press("escape")
-  tab.press(each("n", "r"))
-  expect year_shown(tab) == "2031"
 }
 
 test "the register sorts by the year in which a box was sent, and shows deposits and recalls" {

@@ -9,10 +9,9 @@ import ./lab_plan { LabPlan }
 import ./outage_alarm { OutageAlarm }
 import ./request_desk { RequestDesk }
 
-// A dialog that was opened for one year's plan doesn't carry over to the next. Any click here stops
-// the years from running, so that the plan holds still while it's being revised.
+// A dialog that was opened for one year's plan doesn't carry over to the next.
 pub view YearPlan() {
-  <div class="year-plan" key={session.year} on.click={pace.pause()}>
+  <div class="year-plan" key={session.year} on.click={pace.pause_for_revision()}>
     <Briefing/>
     if session.outage is some(failure) { <OutageAlarm failure={failure}/> }
     <FieldPlan/>
