@@ -4,7 +4,7 @@ import widgets/dialog
 import widgets/toasts
 import widgets/tooltips
 import ./pace
-import ./revisions
+import ./questions
 import ./rules/game { Game }
 import ./rules/lot { Lot }
 import ./rules/vault { Vault }
@@ -31,18 +31,18 @@ claim never uses Storage.set except [session.change_shown_game]
 claim never uses Lot.order except [Vault.set_aside]
 
 claim before Vault.set_aside(_, id, purpose, seeds, author) {
-  author == :console or revisions.is_agreed(id, purpose, seeds) returned true
+  author == :console or questions.is_agreed(id, purpose, seeds) returned true
 }
 
 // Nor does a deposit or a recall of theirs throw away the better seed unless they've agreed to it.
 claim never uses Lot.recall except [Vault.plan_recall]
 
 claim before Vault.plan_recall(_, id, author) {
-  author == :console or revisions.is_swap_agreed(id, :recall) returned true
+  author == :console or questions.is_swap_agreed(id, :recall) returned true
 }
 
 claim before Vault.plan_deposit(_, id, author) {
-  author == :console or revisions.is_swap_agreed(id, :deposit) returned true
+  author == :console or questions.is_swap_agreed(id, :deposit) returned true
 }
 
 view Page() {

@@ -1,10 +1,7 @@
 // Phrases that several parts of the page share.
-import ./rules/catalog { LotId, full_name_of }
-import ./rules/field { Plot }
 import ./rules/forecast { Forecast, Status }
 import ./rules/game { Census }
 import ./rules/ledger { Mishap }
-import ./rules/vault { Vault }
 
 // Beyond this many years, a forecast is too loose to be worth a number.
 pub const far_off = 40
@@ -39,19 +36,6 @@ pub table mishap_text(mishap: Mishap) -> Str {
   :blight  => "Taken by blight"
   :drought => "Withered by drought"
   :voles   => "Eaten by voles"
-}
-
-// Why a lot can't go in a plot, if it can't.
-pub fn planting_obstacle(books: Vault, plot: Plot, id: LotId) -> Text? {
-  books.check_planting(plot, id) catch refusal {
-    return match refusal {
-      :would_cross(neighbor) => "Would cross with {full_name_of(neighbor)}"
-      :not_funded => "Not funded this year"
-      else => "Too few seeds to regrow"
-    }
-  }
-
-  none
 }
 
 pub fn capitalized(phrase: Str) -> Text { "{phrase[..1].upper_ascii()}{phrase[1..]}" }

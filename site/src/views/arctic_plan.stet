@@ -1,6 +1,8 @@
 // This year's deposits in the Arctic, and recalls from it.
 import icons { Icon }
-import ../revisions { Transfer }
+import ../questions { Transfer }
+import ../refusals { deposit_obstacle, recall_obstacle }
+import ../revisions
 import ../rules/catalog { LotId, crop_of, full_name_of }
 import ../rules/vault { most_deposits }
 import ../session
@@ -51,7 +53,7 @@ pub view ArcticPlan() {
       some(:deposit) => <LotPicker
         title="Add a deposit"
         lots={session.by_urgency}
-        obstacle={id => deposit_obstacle(id)}
+        obstacle={id => deposit_obstacle(session.vault, id)}
         on.pick={
           @choosing = none
           revisions.deposit(value)
@@ -61,7 +63,7 @@ pub view ArcticPlan() {
       some(:recall) => <LotPicker
         title="Add a recall"
         lots={session.by_urgency.sorted_by(id => not @with_boxes.has(id))}
-        obstacle={id => recall_obstacle(id)}
+        obstacle={id => recall_obstacle(session.vault, id)}
         on.pick={
           @choosing = none
           revisions.recall(value)
@@ -88,24 +90,4 @@ view Planned(id: LotId, transfer: Transfer, children: view()) {
 fn box_outlook(id: LotId) -> Text {
   forecast = session.vault.box_forecast(id) else panic("only a box can be recalled")
   "box: {time_left(forecast)}"
-}
-
-fn deposit_obstacle(id: LotId) -> Text? {
-  lot = session.vault.lots[id]
-  if lot.is_being_deposited() { return "Already being deposited" }
-  if not session.vault.has_room_to_deposit(id) {
-    return "Only {most_deposits} boxes can go in a year"
-  }
-
-  if lot.left_after(:depositing, lot.crop().reserve()) < 0 {
-    "Too few seeds for a box"
-  } else {
-    none
-  }
-}
-
-fn recall_obstacle(id: LotId) -> Text? {
-  lot = session.vault.lots[id]
-  if lot.is_recalled { return "Already being recalled" }
-  if lot.has_box() { none } else { "No box in the Arctic" }
 }

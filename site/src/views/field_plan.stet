@@ -1,12 +1,13 @@
 // This year's plantings, drawn as the field that they'll grow in.
 import icons { Icon }
 import ../desk
+import ../refusals { vacant_plot_obstacle }
 import ../revisions
 import ../rules/catalog { LotId, crop_of, full_name_of, name_of }
 import ../rules/field { Plot, plot_count, plot_name }
 import ../rules/requester { goodwill_for_plot }
 import ../session
-import ../wording { planting_obstacle, time_left }
+import ../wording { time_left }
 import ./crop_art { CropArt }
 import ./lot_picker { LotPicker }
 
@@ -44,7 +45,7 @@ pub view FieldPlan() {
       <LotPicker
         title="Plant in {plot_name(plot)}"
         lots={session.by_urgency.sorted_by(id => session.vault.field.plot_of(id) is not none)}
-        obstacle={id => obstacle(plot, id)}
+        obstacle={id => vacant_plot_obstacle(session.vault, plot, id)}
         on.pick={
           revisions.plant(plot, value)
           @choosing_for = none
@@ -53,12 +54,6 @@ pub view FieldPlan() {
       />
     }
   </section>
-}
-
-// Picking a lot that has a plot already would quietly empty that one.
-fn obstacle(plot: Plot, id: LotId) -> Text? {
-  if session.vault.field.plot_of(id) is some(taken) { return "Already in {plot_name(taken)}" }
-  planting_obstacle(session.vault, plot, id)
 }
 
 view Planted(plot: Plot, id: LotId) {

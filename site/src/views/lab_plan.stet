@@ -1,10 +1,11 @@
 // This year's germination tests.
 import icons { Icon }
+import ../refusals { test_obstacle }
 import ../revisions
 import ../rules/catalog { LotId, full_name_of }
 import ../rules/lot { Order }
 import ../rules/planner
-import ../rules/vault { Sample, dish_count }
+import ../rules/vault { dish_count }
 import ../session
 import ./lot_label { LotButton }
 import ./lot_picker { LotPicker }
@@ -37,7 +38,7 @@ pub view LabPlan() {
       <LotPicker
         title="Add a test"
         lots={session.by_urgency}
-        obstacle={id => obstacle(id)}
+        obstacle={id => test_obstacle(session.vault, id)}
         on.pick={
           @is_choosing = false
           revisions.plan_test(value, planner.sample_for(session.vault.lots[value]))
@@ -46,12 +47,6 @@ pub view LabPlan() {
       />
     }
   </section>
-}
-
-fn obstacle(id: LotId) -> Text? {
-  lot = session.vault.lots[id]
-  if lot.order_for(:testing) is not none { return "Already being tested" }
-  if lot.left_after(:testing, Sample.small.seeds) < 0 { "Too few seeds to test" } else { none }
 }
 
 view Dish(id: LotId, order: Order) {

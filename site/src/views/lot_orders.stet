@@ -1,11 +1,11 @@
 // The controls for what this year's plan does with one lot.
 import ../pace
+import ../refusals { planting_obstacle }
 import ../revisions
 import ../rules/catalog { LotId, crop_of, full_name_of }
 import ../rules/field { Plot, plot_count, plot_name }
 import ../rules/vault { Sample }
 import ../session
-import ../wording { planting_obstacle }
 import ./crop_art { CropArt }
 
 pub view LotOrders(id: LotId) {
