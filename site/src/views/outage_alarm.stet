@@ -4,11 +4,10 @@ import ../revisions
 import ../rules/catalog { LotId, freezer_name, full_name_of }
 import ../rules/outage { Outage, cabinet_places }
 import ../session
-import ./lot_label { LotButton, TimeLeft }
-import ./lot_picker { LotPicker }
+import ./lot_label { TimeLeft }
+import ./tray { Tray, TrayRow }
 
 pub view OutageAlarm(failure: Outage) {
-  var is_choosing = false
   live doomed = session.by_urgency.filter(id => is_doomed(id))
 
   <section class="alarm">
@@ -23,43 +22,24 @@ pub view OutageAlarm(failure: Outage) {
       </div>
       <span class="count">"{failure.rescued.size} of {cabinet_places} places"</span>
     </header>
-    <ul class="tray cabinet" tabindex="-1">
+    <Tray
+      class="cabinet"
+      add_label="Rescue a lot"
+      has_room={failure.rescued.size < cabinet_places}
+      offered={() => session.by_urgency.filter(id => failure.thaw_of(id) > 0)}
+      obstacle={_ => none}
+      on.add={revisions.rescue(value)}
+    >
       for id in failure.rescued {
-        <li>
-          <LotButton id={id}><TimeLeft id={id}/></LotButton>
-          <button
-            class="ghost icon small"
-            aria-label="Don't rescue {full_name_of(id)}"
-            on.click={revisions.leave_to_thaw(id)}
-          >
-            <Icon name={icons.x}/>
-          </button>
-        </li>
+        <TrayRow id={id} verb="rescue" on.drop={revisions.leave_to_thaw(id)}>
+          <TimeLeft id={id}/>
+        </TrayRow>
       }
-      if failure.rescued.size < cabinet_places {
-        <li>
-          <button class="ghost" on.click={@is_choosing = true}>
-            <Icon name={icons.plus}/>"Rescue a lot"
-          </button>
-        </li>
-      }
-    </ul>
+    </Tray>
     if not @doomed.is_empty() {
       <p class="doomed">
         <b>"Likely to be past recovery if left: "</b>{@doomed.map(full_name_of).join(", ")}
       </p>
-    }
-    if @is_choosing {
-      <LotPicker
-        title="Rescue a lot"
-        lots={session.by_urgency.filter(id => failure.thaw_of(id) > 0)}
-        obstacle={_ => none}
-        on.pick={
-          @is_choosing = false
-          revisions.rescue(value)
-        }
-        on.close={@is_choosing = false}
-      />
     }
   </section>
 }
