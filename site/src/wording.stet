@@ -1,4 +1,5 @@
 // Phrases that several parts of the page share.
+import ./rules/aging { ArcticBox }
 import ./rules/forecast { Forecast, Status }
 import ./rules/game { Census }
 import ./rules/ledger { Mishap }
@@ -26,6 +27,8 @@ pub fn years_range(forecast: Forecast) -> Text {
 
   if low == high { "with little doubt" } else { "could be {max(low, 0)} to {high}" }
 }
+
+pub fn box_text(box: ArcticBox) -> Text { "{box.seeds} seeds, sent in {box.sent}" }
 
 pub fn census_text(counted: Census) -> Text {
   Status.all.map(status => "{counted.count(status)} {status.name}").join(", ")

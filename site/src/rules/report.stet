@@ -5,12 +5,15 @@ import ./game { Game }
 import ./ledger { Entry, Trial }
 import ./lot { Lot }
 import ./nature { Harvest }
-import ./requester { Request, Requester }
+import ./requester { Requester }
 import ./vault { first_year }
 
 pub data Sowing { lot: LotId, trial: Trial, harvest: Harvest }
 
 pub data Shipment { lot: LotId, seeds: Size, to: Requester }
+
+// Seed that a grower sent back, unasked, when the lot was given up.
+pub data Gift { lot: LotId, grower: Requester }
 
 // `expected` is the percentage that the console thought most likely, before it saw the dish.
 pub data TestResult { lot: LotId, trial: Trial, expected: Int }
@@ -23,7 +26,7 @@ pub data Report {
   // The worst surprises come first.
   tests: List<TestResult> = [],
   shipments: List<Shipment> = [],
-  sent_back: List<Request> = [],
+  sent_back: List<Gift> = [],
   deposits: List<LotId> = [],
   // The lots whose boxes came back from the Arctic.
   returns: List<LotId> = [],
@@ -54,7 +57,7 @@ fn Report.read_ledger(edit self, lot: Lot) {
       :sown(trial) =>
         @sowings.push(Sowing { lot: lot.id, trial, harvest: harvest_in(lot.ledger, @year) })
       :shipped(seeds, to) => @shipments.push(Shipment { lot: lot.id, seeds, to })
-      :stored(_, :grower(from)) => @sent_back.push(Request { lot: lot.id, from })
+      :stored(_, :grower(grower)) => @sent_back.push(Gift { lot: lot.id, grower })
       :deposited(_) => @deposits.push(lot.id)
       :stored(_, :arctic) => @returns.push(lot.id)
       :thawed(_) => @thawed.push(lot.id)

@@ -1,6 +1,6 @@
 import ../helpers { Books, accepted_until, game_of, red_fife, sample_lots }
 import ./catalog { all_lots }
-import ./requester { Requester }
+import ./requester { Request, Requester }
 
 test "there's a report only for the years that have been closed" {
   played = accepted_until(1, 2031)
@@ -43,5 +43,5 @@ test "a report names the grower who sent a variety back" {
   var played = game_of(Books { lots, requests: [request] })
   played.vault.plan_shipment(request, :curator)
   played.close_year()
-  expect Report.of(played, 2030)?.sent_back == [request]
+  expect Report.of(played, 2030)?.sent_back == [Gift { lot: red_fife, grower: request.from }]
 }

@@ -1,6 +1,7 @@
 // The seed bank's books, and its plan for the year. Nothing here says how the seeds really are, so
 // the console can be given all of it.
 import json { Json }
+import ./aging { ArcticBox }
 import ./catalog { LotId, crop_of, lot_count }
 import ./field { Field, Planting, Plot, plot_count }
 import ./forecast { Forecast }
@@ -87,6 +88,8 @@ pub fn Vault.inherited(nature: Nature) -> Vault {
 }
 
 pub fn Vault.forecast(self, id: LotId) -> Forecast { Forecast.of(@lots[id], @year) }
+
+pub fn Vault.box_of(self, id: LotId) -> ArcticBox? { ArcticBox.of(@lots[id].ledger) }
 
 pub fn Vault.box_forecast(self, id: LotId) -> Forecast? { Forecast.of_box(@lots[id], @year) }
 

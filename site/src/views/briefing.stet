@@ -14,7 +14,7 @@ pub view Briefing() {
         <span class="danger">"Given up: {found.given_up.map(full_name_of).join(", ")}. "</span>
       }
       for gift in found.sent_back key gift.lot {
-        <span class="success">"{full_name_of(gift.lot)} came back from {gift.from.noun}. "</span>
+        <span class="success">"{full_name_of(gift.lot)} came back from {gift.grower.noun}. "</span>
       }
       <button class="link" on.click={desk.show(:yearbook)}>"See the results"</button>
     } else {

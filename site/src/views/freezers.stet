@@ -18,11 +18,11 @@ pub view Freezers() {
     if session.outage is not none { " Those ringed in blue are going to the spare cabinet." }
   </p>
   <div class="freezers">
-    for freezer in 0..freezer_count { <Cabinet freezer={freezer}/> }
+    for freezer in 0..freezer_count { <FreezerShelves freezer={freezer}/> }
   </div>
 }
 
-view Cabinet(freezer: Freezer) {
+view FreezerShelves(freezer: Freezer) {
   live has_failed = session.outage?.freezer == freezer
 
   <section class="freezer" class.failed={@has_failed}>

@@ -1,10 +1,10 @@
 // The end of the curator's term, when an audit finds out how every lot really is.
-import ../rules/aging { ArcticBox }
 import ../rules/catalog { LotId, lot_count }
 import ../rules/game { kept_by_console, kept_by_nobody }
 import ../session
-import ../wording { capitalized }
+import ../wording { box_text, capitalized }
 import ./census_chart { CensusChart }
+import ./chapter { Chapter }
 import ./lot_label { LotButton }
 
 // Playing the term over again takes a moment, so it's done once, and not at each visit to the tab.
@@ -31,37 +31,24 @@ pub view Handover() {
       <Score label="A locked door" kept={@by_nobody}/>
     </dl>
     <CensusChart/>
-    if not @in_arctic.is_empty() {
-      <section>
-        <header class="heading">
-          <h3>"Safe in the Arctic"</h3><span class="count">{@in_arctic.size}</span>
-        </header>
-        <ul class="tray in-arctic">
-          for id in @in_arctic { <li><LotButton id={id}>{box_note(id)}</LotButton></li> }
-        </ul>
-      </section>
-    }
-    if not @with_growers.is_empty() {
-      <section>
-        <header class="heading">
-          <h3>"Alive only with a grower"</h3><span class="count">{@with_growers.size}</span>
-        </header>
-        <ul class="tray with-grower">
-          for id in @with_growers { <li><LotButton id={id}>{promise(id)}</LotButton></li> }
-        </ul>
-      </section>
-    }
-    if not @gone.is_empty() {
-      <section>
-        <header class="heading">
-          <h3>"Past recovery"</h3><span class="count">{@gone.size}</span>
-          <p>"The console's own count was {session.census.lost.size}."</p>
-        </header>
-        <ul class="tray gone">
-          for id in @gone { <li><LotButton id={id}>{epitaph(id)}</LotButton></li> }
-        </ul>
-      </section>
-    }
+    <Chapter title="Safe in the Arctic" count={@in_arctic.size}>
+      <ul class="tray in-arctic">
+        for id in @in_arctic { <li><LotButton id={id}>{box_note(id)}</LotButton></li> }
+      </ul>
+    </Chapter>
+    <Chapter title="Alive only with a grower" count={@with_growers.size}>
+      <ul class="tray with-grower">
+        for id in @with_growers { <li><LotButton id={id}>{promise(id)}</LotButton></li> }
+      </ul>
+    </Chapter>
+    <Chapter title="Past recovery" count={@gone.size}>
+      view note() {
+        <p>"The console's own count was {session.census.lost.size}."</p>
+      }
+      <ul class="tray gone">
+        for id in @gone { <li><LotButton id={id}>{epitaph(id)}</LotButton></li> }
+      </ul>
+    </Chapter>
   </div>
 }
 
@@ -85,8 +72,7 @@ fn verdict(lead: Int) -> Text {
 }
 
 fn box_note(id: LotId) -> Text {
-  box = ArcticBox.of(session.vault.lots[id].ledger) else panic("it's listed as having a box")
-  "{box.seeds} seeds, sent in {box.sent}"
+  box_text(session.vault.box_of(id) else panic("it's listed as having a box"))
 }
 
 fn promise(id: LotId) -> Text {

@@ -2,11 +2,11 @@
 import icons { Icon }
 import widgets/dialog
 import ../desk
-import ../rules/aging { ArcticBox, to_percent }
+import ../rules/aging { to_percent }
 import ../rules/catalog { LotId, crop_of, freezer_name, freezer_of, name_of }
 import ../rules/forecast { Forecast }
 import ../session
-import ../wording { capitalized, time_left, years_range }
+import ../wording { box_text, capitalized, time_left, years_range }
 import ./crop_art { CropArt }
 import ./decline_chart { DeclineChart }
 import ./lot_books { Ledger, Stock }
@@ -89,11 +89,11 @@ view Grower(id: LotId) {
 }
 
 view InArctic(id: LotId) {
-  box = ArcticBox.of(session.vault.lots[id].ledger) else return
+  box = session.vault.box_of(id) else return
   forecast = session.vault.box_forecast(id) else return
 
   <section class="in-arctic" data-status={forecast.status().name}>
-    <h3>"In the Arctic " <small>"{box.seeds} seeds, sent in {box.sent}"</small></h3>
+    <h3>"In the Arctic " <small>{box_text(box)}</small></h3>
     <Outlook forecast={forecast} title="If it were home"/>
   </section>
 }

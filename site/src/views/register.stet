@@ -2,7 +2,6 @@
 import fields
 import extra/data_table { DataTable }
 import ../desk
-import ../rules/aging { ArcticBox }
 import ../rules/catalog { LotId, all_lots, crop_of, name_of }
 import ../rules/crop { Crop }
 import ../rules/forecast { Status }
@@ -39,7 +38,7 @@ fn row_of(id: LotId) -> Row {
     percent: outlook.percent.likely,
     seeds: session.vault.lots[id].seeds,
     seen: outlook.last_seen().map(year => "{year}") else "",
-    arctic: ArcticBox.of(session.vault.lots[id].ledger)?.sent,
+    arctic: session.vault.box_of(id)?.sent,
     plan: plan_of(id),
   }
 }

@@ -7,6 +7,7 @@ import ../rules/vault { first_year }
 import ../session
 import ../wording { census_text, mishap_text }
 import ./census_chart { CensusChart }
+import ./chapter { Chapter }
 import ./lot_label { LotButton }
 import ./petri_dish { PetriDish }
 
@@ -67,7 +68,7 @@ view Outcomes(found: Report) {
   <Chapter title="Sent back" count={found.sent_back.size}>
     <ul class="tray sent-back">
       for gift in found.sent_back key gift.lot {
-        <li><LotButton id={gift.lot}>"Saved by {gift.from.noun}"</LotButton></li>
+        <li><LotButton id={gift.lot}>"Saved by {gift.grower.noun}"</LotButton></li>
       }
     </ul>
   </Chapter>
@@ -100,15 +101,6 @@ view Outcomes(found: Report) {
   </Chapter>
   if found == Report { year: found.year } {
     <p class="empty">"Nothing was sown, tested or shipped."</p>
-  }
-}
-
-view Chapter(title: Str, count: Int, children: view()) {
-  if count > 0 {
-    <section>
-      <header class="heading"><h3>{title}</h3><span class="count">{count}</span></header>
-      children()
-    </section>
   }
 }
 
