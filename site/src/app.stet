@@ -28,9 +28,9 @@ claim before session.close_year() { pace.is_busy() returned false }
 claim never uses Storage.set except [session.change_shown_game]
 
 // No order is placed in the curator's name unless they've agreed to any cut that it makes.
-claim never uses Lot.order except [Vault.set_aside]
+claim never uses Lot.order except [Vault.place_order]
 
-claim before Vault.set_aside(_, id, purpose, seeds, author) {
+claim before Vault.place_order(_, id, purpose, seeds, author) {
   author == :console or questions.is_agreed(id, purpose, seeds) returned true
 }
 

@@ -144,7 +144,7 @@ pub fn Vault.plan_test(edit self, id: LotId, sample: Sample, author: Author) {
   claim if succeeds { differ_only_in_lot(old self, self, id) } else { identical(self, old self) }
 
   if not @has_dish_for(id) { fail Refusal.no_dish_free }
-  @set_aside(id, :testing, sample.seeds, author)
+  @place_order(id, :testing, sample.seeds, author)
 }
 
 // The seeds that a shipment would have if it were planned now. Weak seed is sent double, if the
@@ -185,7 +185,7 @@ pub fn Vault.plan_shipment(edit self, request: Request, author: Author) {
   }
 
   if not @requests.has(request) { fail Refusal.not_requested }
-  @set_aside(request.lot, :shipping(request.from), @shipment_size(request, author), author)
+  @place_order(request.lot, :shipping(request.from), @shipment_size(request, author), author)
 }
 
 pub fn Vault.has_room_to_deposit(self, id: LotId) -> Bool {
@@ -205,7 +205,7 @@ pub fn Vault.plan_deposit(edit self, id: LotId, author: Author) {
   claim if succeeds { differ_only_in_lot(old self, self, id) } else { identical(self, old self) }
 
   if not @has_room_to_deposit(id) { fail Refusal.too_many_deposits }
-  @set_aside(id, :depositing, crop_of(id).reserve(), author)
+  @place_order(id, :depositing, crop_of(id).reserve(), author)
 }
 
 // The curator's recall takes the place of a deposit, and the console's gives way to one.
@@ -248,7 +248,7 @@ spec fn differ_only_in_lot(before: Vault, after: Vault, id: LotId) -> Bool {
     and every other in 0..lot_count { other == id or after.lots[other] == before.lots[other] }
 }
 
-fn Vault.set_aside(edit self, id: LotId, purpose: Purpose, seeds: Size, author: Author) {
+fn Vault.place_order(edit self, id: LotId, purpose: Purpose, seeds: Size, author: Author) {
   proved require match purpose {
     :testing => @has_dish_for(id)
     :shipping(to) =>

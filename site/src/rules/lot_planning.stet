@@ -1,0 +1,148 @@
+// Adding to a lot's plan for the year, and taking away. This promises seeds, and moves none.
+part of lot
+
+// The console's way to set seeds aside. It can only have spare ones, and never drops a recall.
+pub fn Lot.propose(edit self, purpose: Purpose, seeds: Size) -> Bool {
+  require seeds >= 1 and (purpose != :depositing or seeds == @crop().reserve())
+  claim result == (old @is_open_to(purpose) and seeds <= old @spare())
+  claim @is_recalled == old @is_recalled
+  claim if result {
+    @orders == old @orders + [Order { purpose, seeds, author: :console }]
+  }
+
+  claim if not result { identical(self, old self) }
+
+  if not @is_open_to(purpose) or seeds > @spare() { return false }
+  @orders.push(Order { purpose, seeds, author: :console })
+  true
+}
+
+// Whether an order for this purpose would take the place of nothing that's planned.
+pub fn Lot.is_open_to(self, purpose: Purpose) -> Bool {
+  @order_for(purpose) is none and not (purpose == :depositing and @is_recalled)
+}
+
+// What would be left if the curator ordered these seeds, which is negative if there aren't enough.
+// The console's orders aren't counted, since they give way.
+pub fn Lot.left_after(self, purpose: Purpose, seeds: Size) -> Int {
+  @seeds - seeds - @curators_other_orders(purpose).sum(seeds_of)
+}
+
+// The part of an order of the curator's that the reserve would give, if the lot has the seeds.
+pub fn Lot.taken_from_reserve(self, purpose: Purpose, seeds: Size) -> Int {
+  // It's just what the reserve would lose, so it's never more than the order or the lot has.
+  spec without = @left_after(purpose, 0)
+  claim if seeds <= without {
+    result == min(without, @crop().reserve()) - min(without - seeds, @crop().reserve())
+  }
+
+  (@crop().reserve() - @left_after(purpose, seeds)).clamp(0, seeds)
+}
+
+fn Lot.curators_other_orders(self, purpose: Purpose) -> List<Order> {
+  @orders.filter(order => order.purpose != purpose and order.author == :curator)
+}
+
+// The curator's way to set seeds aside, in place of any order for the same purpose. It may cut into
+// the reserve, and the console's orders give way to it. Returns false if there aren't enough.
+pub fn Lot.order(edit self, purpose: Purpose, seeds: Size) -> Bool {
+  require seeds >= 1 and (purpose != :depositing or seeds == @crop().reserve())
+  claim result == (old @left_after(purpose, seeds) >= 0)
+  claim if result {
+    @order_for(purpose) == Order { purpose, seeds, author: :curator }
+  }
+
+  claim @keeps_other_orders(old self, purpose)
+  claim @is_recalled == (old @is_recalled and not (result and purpose == :depositing))
+
+  // The reserve is cut into just when `left_after` warned that it would be, and by that much.
+  claim if result {
+    min(@seeds - @set_aside(), @crop().reserve())
+      == min(old @left_after(purpose, seeds), @crop().reserve())
+  }
+
+  claim if not result { identical(self, old self) }
+
+  if @left_after(purpose, seeds) < 0 { return false }
+  @orders = @orders_kept_beside(purpose, seeds) + [Order { purpose, seeds, author: :curator }]
+  if purpose == :depositing { @is_recalled = false }
+  true
+}
+
+// The console's orders take turns at what the curator's leave above the reserve, and each stays if
+// it still fits.
+fn Lot.orders_kept_beside(self, purpose: Purpose, seeds: Size) -> List<Order> {
+  spec others = @orders.filter(order => order.purpose != purpose)
+  spec offered = @left_after(purpose, seeds) - @crop().reserve()
+  spec unused = @seeds - seeds - result.sum(seeds_of) - @crop().reserve()
+  claim is_selection(result, others, unused) and min(unused, 0) == min(offered, 0)
+  claim every order in result { order.author == :curator or unused >= 0 }
+
+  var kept = @orders.filter(order => order.purpose != purpose)
+  var room = @left_after(purpose, seeds) - @crop().reserve()
+  var queue = kept.filter(order => order.author == :console)
+  spec unsorted = queue
+  queue.sort_by(order => turn_of(order.purpose))
+
+  // The queue has each of the console's orders once, and the rest of `kept` is the curator's.
+  proof permutation_sum(queue, unsorted, seeds_of)
+  proof permutation_distinct(queue, unsorted, order => order.purpose)
+  proof filter_sum(kept, order => order.author == :console, seeds_of)
+  prove kept.filter(order => not (order.author == :console)) == @curators_other_orders(purpose)
+  prove @orders.all_distinct(order => order.purpose)
+  prove kept.all_distinct(order => order.purpose)
+  prove unsorted.all_distinct(order => order.purpose)
+
+  for at, order in queue {
+    invariant is_selection(kept, others, room) and min(room, 0) == min(offered, 0)
+    invariant room - queue[at..].sum(seeds_of)
+      == @seeds - seeds - kept.sum(seeds_of) - @crop().reserve()
+    invariant every later in at..queue.size { kept.has(queue[later]) }
+    invariant every it in kept { it.author == :curator or room >= 0 or queue[at..].has(it) }
+
+    if order.seeds <= room {
+      room -= order.seeds
+    } else {
+      _ = kept.remove(kept.find(order) else panic("each order has one turn"))
+    }
+  }
+
+  kept
+}
+
+// Whether `kept` has each of these orders once, apart from any of the console's that has no room.
+spec fn is_selection(kept: [Order], orders: [Order], room: Int) -> Bool {
+  (every order in orders {
+    kept.has(order) or (order.author == :console and order.seeds > room)
+  })
+    and (every order in kept { orders.has(order) })
+    and kept.all_distinct(order => order.purpose)
+}
+
+table turn_of(purpose: Purpose) -> Int {
+  :shipping(_) => 1
+  :testing     => 2
+  :depositing  => 3
+}
+
+pub fn Lot.cancel(edit self, purpose: Purpose) {
+  claim @order_for(purpose) is none
+  claim @orders == (old @orders).filter(order => order.purpose != purpose)
+
+  @orders = @orders.filter(order => order.purpose != purpose)
+}
+
+// Plans to bring the box back, in place of any deposit.
+pub fn Lot.recall(edit self) {
+  require @has_box()
+
+  @cancel(:depositing)
+  @is_recalled = true
+}
+
+pub fn Lot.cancel_recall(edit self) { @is_recalled = false }
+
+pub fn Lot.cancel_all(edit self) {
+  @orders = []
+  @is_recalled = false
+}
