@@ -53,12 +53,19 @@ pub spec fn Lot.has_same_uses(self, other: Lot) -> Bool {
     and @last_stand() == other.last_stand()
 }
 
-// Whether the orders for other purposes are as they were. The curator's all stay, and one of the
-// console's has gone only if it would cut into the reserve, beside the orders that there are now.
+// The rule on withdrawing orders. Nothing is added, the curator's all stay, and one of the
+// console's goes only if it's more than the `room` that the rest leave above the reserve.
+spec fn keeps_all_that_fit(planned: [Order], kept: [Order], room: Int) -> Bool {
+  (every order in planned {
+    kept.has(order) or (order.author == :console and order.seeds > room)
+  }) and every order in kept { planned.has(order) }
+}
+
+// Whether a change to the order for one purpose has treated the others by that rule.
 pub spec fn Lot.keeps_other_orders(self, before: Lot, purpose: Purpose) -> Bool {
-  others = before.orders.filter(order => order.purpose != purpose)
-  room = @seeds - @orders.sum(seeds_of) - @crop().reserve()
-  (every order in others {
-    @orders.has(order) or (order.author == :console and order.seeds > room)
-  }) and every order in @orders { order.purpose == purpose or others.has(order) }
+  keeps_all_that_fit(
+    before.orders.filter(order => order.purpose != purpose),
+    @orders.filter(order => order.purpose != purpose),
+    @seeds - @orders.sum(seeds_of) - @crop().reserve(),
+  )
 }

@@ -69,39 +69,46 @@ pub fn Lot.order(edit self, purpose: Purpose, seeds: Size) -> Bool {
   true
 }
 
-// The console's orders take turns at what the curator's leave above the reserve, and each stays if
-// it still fits.
+// The orders that stay when the curator places one. Their own all do, and then the console's take
+// turns, and each stays if it still leaves the reserve whole.
 fn Lot.orders_kept_beside(self, purpose: Purpose, seeds: Size) -> List<Order> {
   spec others = @orders.filter(order => order.purpose != purpose)
-  spec offered = @left_after(purpose, seeds) - @crop().reserve()
-  spec unused = @seeds - seeds - result.sum(seeds_of) - @crop().reserve()
-  claim is_selection(result, others, unused) and min(unused, 0) == min(offered, 0)
-  claim every order in result { order.author == :curator or unused >= 0 }
+  spec reserve = @crop().reserve()
+  spec left_in_the_end = @seeds - seeds - result.sum(seeds_of)
+  claim keeps_all_that_fit(others, result, left_in_the_end - reserve)
+  claim result.all_distinct(order => order.purpose)
+
+  // The reserve stays whole unless the curator's own orders cut into it, and then only theirs stay.
+  spec cuts_reserve = @left_after(purpose, seeds) < reserve
+  claim if cuts_reserve {
+    left_in_the_end == @left_after(purpose, seeds) and every it in result { it.author == :curator }
+  } else {
+    left_in_the_end >= reserve
+  }
 
   var kept = @orders.filter(order => order.purpose != purpose)
-  var room = @left_after(purpose, seeds) - @crop().reserve()
-  var queue = kept.filter(order => order.author == :console)
-  spec unsorted = queue
-  queue.sort_by(order => turn_of(order.purpose))
+  var left = @left_after(purpose, seeds)
 
-  // The queue has each of the console's orders once, and the rest of `kept` is the curator's.
-  proof permutation_sum(queue, unsorted, seeds_of)
-  proof permutation_distinct(queue, unsorted, order => order.purpose)
-  proof filter_sum(kept, order => order.author == :console, seeds_of)
-  prove kept.filter(order => not (order.author == :console)) == @curators_other_orders(purpose)
+  // No two orders have one purpose, and those that don't queue are the curator's.
   prove @orders.all_distinct(order => order.purpose)
-  prove kept.all_distinct(order => order.purpose)
-  prove unsorted.all_distinct(order => order.purpose)
+  prove kept.filter(order => not (order.author == :console)) == @curators_other_orders(purpose)
 
+  queue = consoles_queue(kept)
   for at, order in queue {
-    invariant is_selection(kept, others, room) and min(room, 0) == min(offered, 0)
-    invariant room - queue[at..].sum(seeds_of)
-      == @seeds - seeds - kept.sum(seeds_of) - @crop().reserve()
+    // `left` is what would remain if all the orders that are still waiting were withdrawn.
+    invariant left == @seeds - seeds - kept.sum(seeds_of) + queue[at..].sum(seeds_of)
     invariant every later in at..queue.size { kept.has(queue[later]) }
-    invariant every it in kept { it.author == :curator or room >= 0 or queue[at..].has(it) }
 
-    if order.seeds <= room {
-      room -= order.seeds
+    // The claims above hold of the orders that have had their turn.
+    invariant keeps_all_that_fit(others, kept, left - reserve)
+      and kept.all_distinct(it => it.purpose)
+    invariant if cuts_reserve { left == @left_after(purpose, seeds) } else { left >= reserve }
+    invariant every it in kept {
+      it.author == :curator or not cuts_reserve or queue[at..].has(it)
+    }
+
+    if left - order.seeds >= @crop().reserve() {
+      left -= order.seeds
     } else {
       _ = kept.remove(kept.find(order) else panic("each order has one turn"))
     }
@@ -110,13 +117,23 @@ fn Lot.orders_kept_beside(self, purpose: Purpose, seeds: Size) -> List<Order> {
   kept
 }
 
-// Whether `kept` has each of these orders once, apart from any of the console's that has no room.
-spec fn is_selection(kept: [Order], orders: [Order], room: Int) -> Bool {
-  (every order in orders {
-    kept.has(order) or (order.author == :console and order.seeds > room)
-  })
-    and (every order in kept { orders.has(order) })
-    and kept.all_distinct(order => order.purpose)
+// The console's orders among these, each of them once, in the order of their turns.
+fn consoles_queue(orders: [Order]) -> List<Order> {
+  proved require orders.all_distinct(order => order.purpose)
+  claim every order in orders { order.author == :curator or result.has(order) }
+  claim every order in result { order.author == :console and orders.has(order) }
+  claim result.all_distinct(order => order.purpose)
+  spec curators = orders.filter(order => not (order.author == :console))
+  claim result.sum(seeds_of) + curators.sum(seeds_of) == orders.sum(seeds_of)
+
+  var queue = orders.filter(order => order.author == :console)
+  spec unsorted = queue
+  queue.sort_by(order => turn_of(order.purpose))
+  prove unsorted.all_distinct(order => order.purpose)
+  proof permutation_sum(queue, unsorted, seeds_of)
+  proof permutation_distinct(queue, unsorted, order => order.purpose)
+  proof filter_sum(orders, order => order.author == :console, seeds_of)
+  queue
 }
 
 table turn_of(purpose: Purpose) -> Int {

@@ -256,6 +256,8 @@ fn Vault.place_order(edit self, id: LotId, purpose: Purpose, seeds: Size, author
     :depositing => seeds == crop_of(id).reserve() and @has_room_to_deposit(id)
   }
 
+  claim @lots[id].keeps_other_orders(old @lots[id], purpose)
+
   match author {
     :console => if not @lots[id].propose(purpose, seeds) { fail Refusal.needs_reserve }
     :curator => if not @lots[id].order(purpose, seeds) { fail Refusal.too_few_seeds }
@@ -365,15 +367,8 @@ pub fn Vault.close_year(edit self, nature: Nature) {
     @lots[id].withdrawals() == old @lots[id].withdrawals() + (old self).planned_withdrawals(id)
   }
 
-  // Its count falls by just that many, unless a harvest or its recalled box has taken its place.
-  claim every id in 0..lot_count {
-    @lots[id].seeds == old @lots[id].seeds - (old self).planned_use(id)
-      or ((old self).sowing(id) > 0 and @lots[id].was_just_harvested(old @year))
-      or has_come_back(old @lots[id], @lots[id], old @year)
-  }
-
-  // A harvest takes its place just when nature gives one, for the plants that the ledger records.
-  // A recalled box does just when there's no harvest.
+  // A lot's count falls by just those seeds, unless a harvest or its recalled box takes its place.
+  // A harvest does just when nature gives one, and a recalled box just when there's no harvest.
   claim every id in 0..lot_count {
     has_outcome(old @lots[id], @lots[id], old @year, (old self).sowing(id), nature)
   }
@@ -470,9 +465,6 @@ fn pass_year(edit lot: Lot, year: Int, wanted: Size, thaw: Size, nature: Nature)
   claim lot.orders.is_empty() and not lot.is_recalled
   claim lot.withdrawals()
     == old lot.withdrawals() + old lot.planned_withdrawals(year, lot.sowing(wanted))
-  claim lot.seeds == old lot.seeds - taken
-    or (old lot.sowing(wanted) > 0 and lot.was_just_harvested(year))
-    or has_come_back(old lot, lot, year)
   claim has_outcome(old lot, lot, year, old lot.sowing(wanted), nature)
 
   is_sown = lot.sowing(wanted) > 0
