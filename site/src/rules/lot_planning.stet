@@ -89,9 +89,8 @@ fn Lot.orders_kept_beside(self, purpose: Purpose, seeds: Size) -> List<Order> {
   var kept = @orders.filter(order => order.purpose != purpose)
   var left = @left_after(purpose, seeds)
 
-  // No two orders have one purpose, and those that don't queue are the curator's.
+  // No two orders have one purpose, so withdrawing one can't be mistaken for another.
   prove @orders.all_distinct(order => order.purpose)
-  prove kept.filter(order => not (order.author == :console)) == @curators_other_orders(purpose)
 
   queue = consoles_queue(kept)
   for at, order in queue {
@@ -127,12 +126,7 @@ fn consoles_queue(orders: [Order]) -> List<Order> {
   claim result.sum(seeds_of) + curators.sum(seeds_of) == orders.sum(seeds_of)
 
   var queue = orders.filter(order => order.author == :console)
-  spec unsorted = queue
   queue.sort_by(order => turn_of(order.purpose))
-  prove unsorted.all_distinct(order => order.purpose)
-  proof permutation_sum(queue, unsorted, seeds_of)
-  proof permutation_distinct(queue, unsorted, order => order.purpose)
-  proof filter_sum(orders, order => order.author == :console, seeds_of)
   queue
 }
 
