@@ -1,6 +1,7 @@
-import test_tabs { css, open_tab }
+import test_tabs { css, open_tab, role, wait }
 import ./helpers {
-  accepted_until, bere, january_king, open_game, open_vault, red_fife, seed_of, text_at,
+  accepted_until, bere, january_king, open_game, open_vault, pick, red_fife, seed_of, text_at,
+  year_shown,
 }
 
 with test_tabs
@@ -11,6 +12,34 @@ test "closing a year moves the calendar on, and a reload keeps it" {
   tab.click("Close the year")
   tab.reload()
   expect tab.texts(css(".calendar")) == ["2031 Year 2 of 50"]
+}
+
+test "the README's term in vault 1 goes as it says" {
+  set_time_limit(3m)
+  tab = open_tab("/")
+  expect tab.texts(css(".year-plan .count"))
+    == ["7 of 7 plots", "3 of 4 requests", "18 of 18 dishes", "5 of 5 deposits, 0 recalls"]
+
+  tab.press("/")
+  pick(tab, "walla")
+  expect tab.texts(css(".lot-sheet :is(h2, .figure, .stock h3, .regrow small)"))
+    == ["Walla Walla", "23%", "2 years left", "985 seeds", "320 seeds in A2"]
+
+  tab.click("Ship Chak-hao rice")
+  expect tab.has_text(role(:dialog), "That leaves 36 seeds of Chak-hao rice, short of the 160")
+  for control in ["Use the reserve", "Close the year"] { tab.click(control) }
+  expect text_at(tab, ".briefing").starts_with("In 2030: 7 of 7 sowings gave new seed.")
+  expect text_at(tab, ".stock h3") == "724 seeds"
+
+  tab.set_frame_rate(1)
+  for stop in [2037, 2045, 2048, 2056, 2065, 2076, 2080] {
+    tab.click("Let it run")
+    wait(15s)
+    expect year_shown(tab) == "{stop}"
+    if stop == 2037 { expect text_at(tab, ".alarm h3") == "Freezer 1 has failed" }
+  }
+
+  expect tab.texts(css(".scores dd")) == ["195", "203", "24"]
 }
 
 test "the tally counts the seeds that are drawn" {
