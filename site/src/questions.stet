@@ -1,6 +1,5 @@
 // The two questions that the curator is asked before a revision does harm: whether to cut into a
-// reserve, and whether to throw away the better seed. The claims in app.stet see that they're
-// asked.
+// reserve, and whether to throw away the better seed. Claims in app.stet make sure of both.
 import widgets/dialog
 import widgets/toasts
 import ./rules/aging { recovery_line, to_percent }

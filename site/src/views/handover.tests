@@ -1,4 +1,4 @@
-import test_tabs { BrowserTab, css }
+import test_tabs { css }
 import ../desk { Tab }
 import ../helpers {
   Books, accepted_until, after_depositing, cleared_until, game_of, idle_until, lot_named, open_game,
@@ -7,7 +7,7 @@ import ../helpers {
 }
 import ../rules/aging { to_percent }
 import ../rules/catalog { all_lots, full_name_of }
-import ../rules/game { Census, Game, kept_by_console, kept_by_nobody }
+import ../rules/game { Census, kept_by_console, kept_by_nobody }
 import ../rules/lot { Lot }
 import ../rules/outage { Outage }
 import ../rules/requester { Requester }
